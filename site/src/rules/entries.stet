@@ -1,0 +1,99 @@
+// The things that an author enters. They refer to one another by name and have no ids, since even
+// a serial number would hint at how many entries are still hidden.
+import json { Json }
+
+pub const max_episodes = 2000
+
+pub type Episode = Int where 1 <= it <= max_episodes
+
+// One identity, as the audience first meets it. A disguise is a Character like any other, so that
+// nothing about it can give it away.
+pub data Character { name: Text, debut: Episode, about: Text = "", emblem: Text = "" }
+  where not name.is_empty()
+
+pub table Bond | label: Str {
+  family       | "Family"
+  love         | "Love"
+  friendship   | "Friends"
+  rivalry      | "Enemies"
+  work         | "Work"
+  other        | "Other"
+}
+
+// It reads as a sentence, as in "Wren" "is the daughter of" "Tobias".
+pub data Relationship { from: Text, phrase: Text, to: Text, bond: Bond }
+pub data Disguise { mask: Text, wearer: Text }
+pub data Note { name: Text, text: Text }
+
+pub type Statement = relationship(Relationship) | disguise(Disguise) | note(Note)
+
+// The episode that proves a statement false, and what the audience learns instead.
+pub data Correction { episode: Episode, truth: Text = "" }
+
+pub data Fact { statement: Statement, revealed: Episode, correction: Correction? = none }
+  where is_in_order(revealed, correction)
+
+pub Character is Json
+pub Statement is Json { tag = :member("type") }
+pub Fact is Json
+
+pub fn is_in_order(revealed: Episode, correction: Correction?) -> Bool {
+  if correction is some(later) { later.episode > revealed } else { true }
+}
+
+// The first name in the statement.
+pub fn Statement.subject(self) -> Str {
+  match self {
+    :relationship(it) => it.from
+    :disguise(it) => it.mask
+    :note(it) => it.name
+  }
+}
+
+// The second name. A note has only one, which is both its subject and its object.
+pub fn Statement.object(self) -> Str {
+  match self {
+    :relationship(it) => it.to
+    :disguise(it) => it.wearer
+    :note(it) => it.name
+  }
+}
+
+pub fn Statement.mentions(self, name: Str) -> Bool { @subject() == name or @object() == name }
+
+pub fn Statement.sentence(self) -> Text {
+  match self {
+    :relationship(it) => "{it.from} {it.phrase} {it.to}"
+    :disguise(it) => "{it.mask} is really {it.wearer}"
+    :note(it) => "{it.name}: {it.text}"
+  }
+}
+
+pub fn Statement.renamed(self, before: Str, after: Str) -> Statement {
+  subject: Text = if @subject() == before { after } else { @subject() }
+  object: Text = if @object() == before { after } else { @object() }
+  match self {
+    :relationship(it) => :relationship(Relationship { ..it, from: subject, to: object })
+    :disguise(_) => :disguise(Disguise { mask: subject, wearer: object })
+    :note(it) => :note(Note { ..it, name: subject })
+  }
+}
+
+// The last episode that has anything to say about the fact.
+pub fn Fact.last_episode(self) -> Episode { @correction?.episode else @revealed }
+
+pub fn Fact.proved_false(self, episode: Episode, truth: Str) -> Fact {
+  Fact { ..self, correction: Correction { episode, truth } }
+}
+
+pub fn relationship(revealed: Episode, bond: Bond, from: Str, phrase: Str, to: Str) -> Fact {
+  Fact { statement: :relationship(Relationship { from, phrase, to, bond }), revealed }
+}
+
+pub fn disguise(revealed: Episode, mask: Str, wearer: Str) -> Fact {
+  Fact { statement: :disguise(Disguise { mask, wearer }), revealed }
+}
+
+pub fn note(revealed: Episode, name: Str, text: Str) -> Fact {
+  Fact { statement: :note(Note { name, text }), revealed }
+}

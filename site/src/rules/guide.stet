@@ -1,0 +1,130 @@
+// A whole guide, spoilers and all, and the changes that its author can make to it.
+import json { Json }
+import ./entries { Character, Episode, Fact, max_episodes }
+
+// Each episode's title, which may be blank.
+pub type Titles = List<Text> where 1 <= it.size <= max_episodes
+
+pub type Guide {
+  pub readonly title: Text,
+  pub readonly episodes: Titles,
+  pub readonly characters: List<Character>,
+  pub readonly facts: List<Fact>,
+}
+  claim has_unique_names(@characters)
+  // No fact names someone before the audience has met them.
+  claim every fact in @facts { is_introduced(fact, @characters) }
+  claim every character in @characters { character.debut <= @episodes.size }
+  claim every fact in @facts { fact.last_episode() <= @episodes.size }
+
+pub Guide is Json { is_saved = true }
+
+pub type Refusal =
+  | name_taken(name: Text)
+  | not_met_yet(name: Text, fact: Fact)
+  | past_the_end(episode: Int)
+  | already_there
+  | gone
+
+fn has_unique_names(characters: [Character]) -> Bool {
+  characters.all(one => characters.count(other => other.name == one.name) == 1)
+}
+
+pub fn is_met(characters: [Character], name: Str, episode: Int) -> Bool {
+  characters.any(character => character.name == name and character.debut <= episode)
+}
+
+pub fn is_introduced(fact: Fact, characters: [Character]) -> Bool {
+  is_met(characters, fact.statement.subject(), fact.revealed)
+    and is_met(characters, fact.statement.object(), fact.revealed)
+}
+
+// Every change goes through here, so it's the one place that has to check the rules.
+pub fn Guide.new(
+  title: Str,
+  take episodes: Titles,
+  take characters: List<Character> = [],
+  take facts: List<Fact> = [],
+) -> Guide fails Refusal {
+  claim if succeeds { result.title == title and result.episodes == old episodes }
+  claim if succeeds {
+    result.characters == old characters and result.facts == old facts
+  }
+
+  for one in characters {
+    if characters.count(it => it.name == one.name) != 1 { fail Refusal.name_taken(one.name) }
+    if one.debut > episodes.size { fail Refusal.past_the_end(one.debut) }
+  }
+
+  for fact in facts { check_fact(fact, characters, episodes.size) }
+
+  Guide { title, episodes, characters, facts }
+}
+
+fn check_fact(fact: Fact, characters: [Character], episode_count: Int) fails Refusal {
+  claim succeeds == (is_introduced(fact, characters) and fact.last_episode() <= episode_count)
+
+  (subject, object) = (fact.statement.subject(), fact.statement.object())
+  if not is_met(characters, subject, fact.revealed) { fail Refusal.not_met_yet(subject, fact) }
+  if not is_met(characters, object, fact.revealed) { fail Refusal.not_met_yet(object, fact) }
+  if fact.last_episode() > episode_count { fail Refusal.past_the_end(fact.last_episode()) }
+}
+
+pub fn Guide.blank(title: Str, episode_count: Episode) -> Guide {
+  Guide { title, episodes: List.filled(episode_count, ""), characters: [], facts: [] }
+}
+
+// An entry is found by its whole value, so that a form which was opened before another tab changed
+// the entry is refused, and doesn't overwrite that change.
+pub type Change =
+  | add_character(Character)
+  | replace_character(before: Character, after: Character)
+  | remove_character(name: Text)
+  | add_fact(Fact)
+  | replace_fact(before: Fact, after: Fact)
+  | remove_fact(Fact)
+  | describe(title: Text, episode_count: Episode)
+  | name_episode(episode: Episode, title: Text)
+
+pub fn Guide.changed(self, change: Change) -> Guide fails Refusal {
+  match change {
+    :add_character(character) => Guide(@title, @episodes, @characters + [character], @facts)
+    :replace_character(before, after) => @with_character_replaced(before, after)
+    :remove_character(name) => @without_character(name)
+    :add_fact(fact) => {
+      if @facts.has(fact) { fail Refusal.already_there }
+      @with_facts(@facts + [fact])
+    }
+    :replace_fact(before, after) => {
+      if not @facts.has(before) { fail Refusal.gone }
+      if after != before and @facts.has(after) { fail Refusal.already_there }
+      @with_facts(@facts.map(fact => if fact == before { after } else { fact }))
+    }
+    :remove_fact(unwanted) => @with_facts(@facts.filter(fact => fact != unwanted))
+    :describe(title, count) => {
+      Guide(title, List.filled_by(count, i => @episodes.get(i) else ""), @characters, @facts)
+    }
+    :name_episode(episode, title) => {
+      if episode > @episodes.size { fail Refusal.past_the_end(episode) }
+      titles =
+        List.filled_by(@episodes.size, i => if i + 1 == episode { title } else { @episodes[i] })
+      Guide(@title, titles, @characters, @facts)
+    }
+  }
+}
+
+fn Guide.with_facts(self, take facts: List<Fact>) -> Guide fails Refusal {
+  Guide(@title, @episodes, @characters, facts)
+}
+
+fn Guide.with_character_replaced(self, before: Character, after: Character) -> Guide fails Refusal {
+  if not @characters.has(before) { fail Refusal.gone }
+  characters = @characters.map(it => if it == before { after } else { it })
+  facts = @facts.map(it => Fact { ..it, statement: it.statement.renamed(before.name, after.name) })
+  Guide(@title, @episodes, characters, facts)
+}
+
+fn Guide.without_character(self, name: Str) -> Guide fails Refusal {
+  characters = @characters.filter(it => it.name != name)
+  Guide(@title, @episodes, characters, @facts.filter(it => not it.statement.mentions(name)))
+}

@@ -1,0 +1,66 @@
+import ./entries { disguise, note, relationship }
+
+const ann = Character { name: "Ann", debut: 1 }
+const bo = Character { name: "Bo", debut: 3 }
+const owl = Character { name: "The Owl", debut: 2 }
+const rivals = relationship(3, :rivalry, "Bo", "hunts", "The Owl")
+
+fn small() -> Guide {
+  facts: List<Fact> = [rivals, disguise(4, "The Owl", "Ann"), note(2, "The Owl", "Flies.")]
+  Guide("Owls", ["One", "", "", "", "Five"], [ann, bo, owl], facts)
+}
+
+fn sentences(guide: Guide) -> List<Text> { guide.facts.map(it => it.statement.sentence()) }
+
+test "a fact can't come before either of its characters" {
+  for (from, to) in [("Ann", "Bo"), ("Bo", "Ann")] {
+    early = relationship(2, :love, from, "loves", to)
+    expect small().changed(:add_fact(early)) fails Refusal.not_met_yet("Bo", _)
+    expect small().changed(:add_fact(Fact { ..early, revealed: 3 })).facts.size == 4
+  }
+
+  later = Character { ..bo, debut: 4 }
+  expect small().changed(:replace_character(bo, later)) fails Refusal.not_met_yet("Bo", _)
+}
+
+test "a name is used once, and so is a fact" {
+  expect small().changed(:add_character(Character { ..ann, debut: 2 })) fails Refusal.name_taken(_)
+  expect small().changed(:replace_character(bo, ann)) fails Refusal.name_taken("Ann")
+  expect small().changed(:add_fact(rivals)) fails Refusal.already_there
+  expect small().changed(:replace_fact(small().facts[1], rivals)) fails Refusal.already_there
+  expect small().changed(:replace_fact(rivals, rivals)) == small()
+}
+
+test "a new name goes into every fact" {
+  guide = small().changed(:replace_character(owl, Character { ..owl, name: "The Bat" }))
+  expect sentences(guide) == ["Bo hunts The Bat", "The Bat is really Ann", "The Bat: Flies."]
+}
+
+test "a character's facts go with them, and the others stay" {
+  guide = small().changed(:remove_character("Ann"))
+  expect guide.characters == [bo, owl]
+  expect sentences(guide) == ["Bo hunts The Owl", "The Owl: Flies."]
+}
+
+test "an entry that has changed meanwhile isn't overwritten" {
+  guide = small().changed(:remove_character("Bo"))
+  expect guide.changed(:replace_character(bo, bo)) fails Refusal.gone
+  expect guide.changed(:replace_fact(rivals, rivals)) fails Refusal.gone
+}
+
+test "the serial can grow, but can't shrink past what's entered" {
+  expect small().changed(:describe("Bats", 6)).episodes == ["One", "", "", "", "Five", ""]
+  expect small().changed(:describe("Bats", 4)).episodes == ["One", "", "", ""]
+  expect small().changed(:describe("Bats", 3)) fails Refusal.past_the_end(4)
+  expect small().changed(:add_fact(rivals.proved_false(6, ""))) fails Refusal.past_the_end(6)
+  expect small().changed(:name_episode(2, "Two")).episodes == ["One", "Two", "", "", "Five"]
+}
+
+test "a file that breaks a rule isn't read" {
+  text = json.encode(small())
+  expect json.try_decode<Guide>(text) == small()
+  expect json.try_decode<Guide>(text.replace(`"debut":3`, `"debut":4`)) is none
+  expect json.try_decode<Guide>(text.replace(`"wearer":"Ann"`, `"wearer":"Cy"`)) is none
+  backward = `"revealed":4,"correction":{"episode":4}`
+  expect json.try_decode<Guide>(text.replace(`"revealed":4`, backward)) is none
+}
