@@ -1,0 +1,69 @@
+// What someone who has watched up to one episode could know. This is the only way from a guide to
+// a visitor's screen: the web, the counts, the search and the layout are all made from a Known.
+import ./entries { Character, Correction, Fact, Statement }
+import ./guide { Guide, is_met }
+
+// A belief has nowhere to say whether it's true, so one that's false can't look any different.
+pub data Belief { statement: Statement, since: Int }
+pub data Mistake { statement: Statement, since: Int, correction: Correction }
+
+pub type Known {
+  // This is 0 for someone who hasn't started.
+  pub readonly episode: Size,
+  pub readonly titles: List<Text>,
+  pub readonly characters: List<Character>,
+  pub readonly beliefs: List<Belief>,
+  pub readonly mistakes: List<Mistake>,
+}
+  // It holds nothing from a later episode.
+  claim @titles.size <= @episode
+  claim every character in @characters { character.debut <= @episode }
+  claim every belief in @beliefs { belief.since <= @episode }
+  claim every mistake in @mistakes { mistake.since < mistake.correction.episode <= @episode }
+  // No belief gives away the name of someone who's still to come.
+  claim every belief in @beliefs {
+    is_met(@characters, belief.statement.subject(), @episode)
+      and is_met(@characters, belief.statement.object(), @episode)
+  }
+
+pub fn Known.new(guide: Guide, episode: Size) -> Known {
+  claim result.episode == episode
+  claim result.titles == guide.episodes[..min(episode, guide.episodes.size)]
+  claim every character in guide.characters {
+    result.characters.has(character) == (character.debut <= episode)
+  }
+
+  // The beliefs are exactly the facts that have been revealed and not yet proved false.
+  claim every belief: Belief {
+    result.beliefs.has(belief) == any fact in guide.facts {
+      belief == Belief { statement: fact.statement, since: fact.revealed }
+        and fact.revealed <= episode
+        and (if fact.correction is some(correction) { episode < correction.episode })
+    }
+  }
+
+  claim every fact in guide.facts {
+    if fact.correction is some(correction) and correction.episode <= episode {
+      result.mistakes.has(Mistake { statement: fact.statement, since: fact.revealed, correction })
+    }
+  }
+
+  Known {
+    episode,
+    titles: guide.episodes[..min(episode, guide.episodes.size)],
+    characters: guide.characters.filter(character => character.debut <= episode),
+    beliefs: guide.facts.filter_map(fact => belief_in(fact, episode)),
+    mistakes: guide.facts.filter_map(fact => mistake_in(fact, episode)),
+  }
+}
+
+fn belief_in(fact: Fact, episode: Int) -> Belief? {
+  if fact.revealed > episode or mistake_in(fact, episode) is not none { return none }
+  Belief { statement: fact.statement, since: fact.revealed }
+}
+
+fn mistake_in(fact: Fact, episode: Int) -> Mistake? {
+  correction = try fact.correction
+  if correction.episode > episode { return none }
+  Mistake { statement: fact.statement, since: fact.revealed, correction }
+}

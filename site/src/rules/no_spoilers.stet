@@ -1,0 +1,63 @@
+// The promise that the page makes, in a visitor's terms. Each lemma takes two guides that differ
+// only in something later than the visitor's episode, and shows that he's given the very same
+// Known for both. So nothing that's worked out from it can tell him which guide he has.
+import ./entries { Character, Fact }
+import ./guide { Guide }
+import ./known { Known }
+
+pub proof fn a_later_character_changes_nothing(
+  without: Guide,
+  including: Guide,
+  place: Size,
+  later: Character,
+  episode: Size,
+) {
+  require later.debut > episode and place <= without.characters.size
+  require including.characters
+    == without.characters[..place] + [later] + without.characters[place..]
+  require including.facts == without.facts and including.episodes == without.episodes
+
+  claim Known(including, episode) == Known(without, episode)
+}
+
+// This covers relationships, notes and disguises alike.
+pub proof fn a_later_fact_changes_nothing(
+  without: Guide,
+  including: Guide,
+  place: Size,
+  later: Fact,
+  episode: Size,
+) {
+  require later.revealed > episode and place <= without.facts.size
+  require including.facts == without.facts[..place] + [later] + without.facts[place..]
+  require including.characters == without.characters and including.episodes == without.episodes
+
+  claim Known(including, episode) == Known(without, episode)
+}
+
+pub proof fn a_false_belief_looks_like_a_true_one(
+  when_true: Guide,
+  when_false: Guide,
+  place: Size,
+  belief: Fact,
+  episode: Size,
+) {
+  require belief.correction is some(correction) and correction.episode > episode
+  require when_false.facts.get(place) == belief
+  require when_true.facts
+    == when_false.facts[..place]
+      + [Fact { ..belief, correction: none }]
+      + when_false.facts[place + 1..]
+  require when_true.characters == when_false.characters
+  require when_true.episodes == when_false.episodes
+
+  claim Known(when_false, episode) == Known(when_true, episode)
+}
+
+pub proof fn later_titles_change_nothing(one: Guide, other: Guide, episode: Size) {
+  require episode <= one.episodes.size and episode <= other.episodes.size
+  require one.episodes[..episode] == other.episodes[..episode]
+  require one.characters == other.characters and one.facts == other.facts
+
+  claim Known(one, episode) == Known(other, episode)
+}
