@@ -1,0 +1,109 @@
+// The people and the links between them, as a visitor sees them at one episode.
+import ./entries { Character, Disguise, Relationship }
+import ./identities { Identities, are_chained }
+import ./known { Belief, Known, Mistake }
+
+// Someone who goes by one or more identities, which are their faces. `name` is the real one.
+pub data Person { key name: Text, faces: List<Character> }
+
+// A relationship, and the positions in `Web.people` of the two people whom it joins. They're the
+// same position if its two names have turned out to be one person.
+pub data Link { from: Size, to: Size, relationship: Relationship, since: Int }
+
+// Everything is sorted by episode and then by its words, and never left in the order that it was
+// entered. An author tends to enter a mask right after its wearer, which would be a hint.
+pub type Web {
+  pub readonly episode: Size,
+  pub readonly titles: List<Text>,
+  pub readonly people: List<Person>,
+  pub readonly links: List<Link>,
+  pub readonly beliefs: List<Belief>,
+  pub readonly mistakes: List<Mistake>,
+}
+
+pub fn Web.new(known: Known) -> Web {
+  claim is_permutation(result.beliefs, known.beliefs)
+  claim is_permutation(result.mistakes, known.mistakes)
+  claim are_grouped(result.people, known.characters, disguises_in(result.beliefs))
+
+  beliefs = known.beliefs.sorted_by(it => (it.since, it.statement.sentence()))
+  mistakes = known.mistakes.sorted_by(it => (it.since, it.statement.sentence()))
+  people = gather(known.characters, disguises_in(beliefs))
+  links = links_between(people, beliefs)
+  Web { episode: known.episode, titles: known.titles, people, links, beliefs, mistakes }
+}
+
+// Every character is some person's face, and shares that person with exactly those characters that
+// the disguises chain it to.
+spec fn are_grouped(people: [Person], characters: [Character], disguises: [Disguise]) -> Bool {
+  (every character in characters {
+    any person in people { person.faces.has(character) }
+  })
+    and every person in people {
+      every face in person.faces {
+        characters.has(face) and every other in characters {
+          person.faces.has(other) == are_chained(disguises, face.name, other.name)
+        }
+      }
+    }
+}
+
+fn gather(characters: [Character], disguises: [Disguise]) -> List<Person> {
+  claim are_grouped(result, characters, disguises)
+
+  identities = Identities(disguises)
+  in_order = characters.sorted_by(it => (it.debut, it.name[..]))
+  var faces_of = Map<Text, List<Character>>()
+  for done, face in in_order {
+    invariant every placed in in_order[..done] {
+      faces_of.get(identities.real_name(placed.name)) is some(faces) and faces.has(placed)
+    }
+    invariant every name, faces in faces_of {
+      every placed in faces { characters.has(placed) and identities.real_name(placed.name) == name }
+    }
+
+    faces_of.get_or_insert(identities.real_name(face.name), []).push(face)
+  }
+
+  faces_of.map((name, faces) => Person { name, faces })
+}
+
+fn disguises_in(beliefs: [Belief]) -> List<Disguise> {
+  beliefs.filter_map(it => if it.statement is :disguise(disguise) { disguise } else { none })
+}
+
+fn links_between(people: [Person], beliefs: [Belief]) -> List<Link> {
+  var positions = Map<Text, Size>()
+  for position, person in people {
+    for face in person.faces { positions[face.name] = position }
+  }
+
+  beliefs.filter_map(belief => {
+    :relationship(relationship) = belief.statement else return none
+    (from, to) = (positions[relationship.from], positions[relationship.to])
+    Link { from, to, relationship, since: belief.since }
+  })
+}
+
+pub fn Person.goes_by(self, name: Str) -> Bool { @faces.any(face => face.name == name) }
+
+pub fn Person.real_face(self) -> Character {
+  @faces.first_where(face => face.name == @name) else panic("a real name is one of the faces")
+}
+
+pub fn Person.masks(self) -> List<Character> { @faces.filter(face => face.name != @name) }
+
+pub fn Link.touches(self, position: Int) -> Bool { @from == position or @to == position }
+
+pub fn Link.other_end(self, position: Int) -> Size {
+  if @from == position { @to } else { @from }
+}
+
+// A name that's still to come gets the same answer as one that's made up.
+pub fn Web.find(self, name: Str) -> Size? { @people.find_where(person => person.goes_by(name)) }
+
+pub fn Web.links_of(self, position: Int) -> List<Link> { @links.filter(it => it.touches(position)) }
+
+pub fn Web.mask_count(self) -> Int { @people.sum(person => person.faces.size - 1) }
+
+pub fn Web.title(self) -> Str { @titles.last() else "" }

@@ -1,0 +1,41 @@
+import ./guide { Guide }
+import ./sample { saltlight }
+
+fn web_at(episode: Size) -> Web { Web(Known(saltlight, episode)) }
+
+fn faces(episode: Size, name: Str) -> List<Text> {
+  web = web_at(episode)
+  web.people[web.find(name) else return []].faces.map(it => it.name)
+}
+
+fn neighbors(episode: Size, name: Str) -> List<Text> {
+  web = web_at(episode)
+  position = web.find(name) else return []
+  web.links_of(position).map(link => web.people[link.other_end(position)].name)
+}
+
+test "a mask is a separate person until it comes off" {
+  expect faces(6, "The Heron") == ["The Heron"] and faces(6, "Isolde Thorne") == ["Isolde Thorne"]
+  expect faces(7, "The Heron") == ["Isolde Thorne", "The Heron"]
+  expect faces(9, "Nobody") == ["The Ferryman", "Nobody"]
+  expect faces(10, "Nobody") == ["The Ferryman", "Nobody", "Marina Vale"]
+}
+
+test "a false unmasking joins two people, and its correction parts them" {
+  expect faces(3, "Felix Dray") == ["Felix Dray"]
+  expect faces(4, "Felix Dray") == ["The Heron", "Felix Dray"]
+  expect faces(6, "Felix Dray") == ["Felix Dray"]
+  expect neighbors(4, "Felix Dray")
+    == ["Captain Rook", "Granny Moss", "Wren Ashby", "Isolde Thorne"]
+  expect neighbors(6, "Felix Dray") == ["Granny Moss", "Juno Marlow"]
+}
+
+test "a name that's still to come isn't found" {
+  expect web_at(7).find("Marina Vale") is none and web_at(8).find("Marina Vale") is not none
+}
+
+test "the order in which things were entered doesn't show" (episode: Size) {
+  characters = saltlight.characters.reversed()
+  backward = Guide(saltlight.title, saltlight.episodes, characters, saltlight.facts.reversed())
+  expect Web(Known(backward, episode % 11)) == web_at(episode % 11)
+}
