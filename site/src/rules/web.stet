@@ -58,8 +58,11 @@ fn gather(characters: [Character], disguises: [Disguise]) -> List<Person> {
     invariant every placed in in_order[..done] {
       faces_of.get(identities.real_name(placed.name)) is some(faces) and faces.has(placed)
     }
+
     invariant every name, faces in faces_of {
-      every placed in faces { characters.has(placed) and identities.real_name(placed.name) == name }
+      every placed in faces {
+        characters.has(placed) and identities.real_name(placed.name) == name
+      }
     }
 
     faces_of.get_or_insert(identities.real_name(face.name), []).push(face)
