@@ -1,0 +1,17 @@
+import test_tabs { BrowserTab, open_tab, wait }
+
+pub fn watch(tab: BrowserTab, episode: Int) {
+  tab.click(
+    if tab.is_visible("Move my bookmark") { "Move my bookmark" } else { "I’ve watched more" }
+  )
+  tab.type("Last episode watched", "{episode}")
+  tab.click("Set my bookmark")
+  wait(1s)
+}
+
+// The sample, for a visitor who has watched up to `episode`.
+pub fn sample_at(episode: Int) -> BrowserTab {
+  tab = open_tab("/")
+  watch(tab, episode)
+  tab
+}

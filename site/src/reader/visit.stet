@@ -1,0 +1,23 @@
+// All that the reader's views are given. They never import the library, so they can't reach a
+// guide.
+import ../library
+import ../rules/known { Known }
+import ../rules/web { Web }
+
+var rewound_to: Size? = none
+
+live guide = library.book.guide
+
+pub live episode_count = @guide.episodes.size
+pub live watched = library.book.episode_shown(none)
+pub live episode = library.book.episode_shown(@rewound_to)
+pub live web = Web(Known(@guide, @episode))
+
+pub fn rewind(episode: Int) {
+  @rewound_to = if episode < @watched { max(episode, 0) } else { none }
+}
+
+pub fn set_watched(watched: Size) {
+  @rewound_to = none
+  library.set_watched(watched)
+}

@@ -1,0 +1,33 @@
+// The guides that this browser keeps, each with a bookmark of how far its reader has watched.
+import json { Json }
+import ./guide { Guide }
+import ./sample
+
+pub data Book { key id: Int, guide: Guide, watched: Size = 0 }
+
+pub type Books = List<Book> where not it.is_empty()
+
+pub data Shelf { books: Books, last_opened: Int, next_id: Int }
+
+pub Shelf is Json
+
+pub fn Shelf.new() -> Shelf {
+  Shelf { books: [Book { id: 1, guide: sample.saltlight, watched: 1 }], last_opened: 1, next_id: 2 }
+}
+
+// Another tab may have removed the book, and then the first one stands in for it.
+pub fn Shelf.book(self, id: Int) -> Book { @books.first_where(it => it.id == id) else @books[0] }
+
+pub fn Shelf.set_watched(edit self, id: Int, watched: Size) {
+  for edit book in @books {
+    if book.id == id { book.watched = watched }
+  }
+}
+
+// The episode to show, for a visitor who may have gone back to an earlier one.
+pub fn Book.episode_shown(self, rewound_to: Size?) -> Size {
+  claim result <= @watched and result <= @guide.episodes.size
+  claim if rewound_to is none { result == @watched or result == @guide.episodes.size }
+
+  min(rewound_to else @watched, min(@watched, @guide.episodes.size))
+}
