@@ -42,3 +42,17 @@
   .top { padding-inline: 0.75rem; }
   .reader { display: flex; flex-direction: column; }
 }
+
+.portrait {
+  display: inline-grid;
+  flex: none;
+  place-items: center;
+  width: 2em;
+  height: 2em;
+  border: 1.5px solid hsl(var(--hue) 55% 66%);
+  border-radius: 50%;
+  background: hsl(var(--hue) 35% 26%);
+  color: var(--moon);
+  font-size: 1.1rem;
+  line-height: 1;
+}

@@ -1,4 +1,4 @@
-import test_tabs { BrowserTab, open_tab, wait }
+import test_tabs { BrowserTab, css, open_tab, wait }
 
 pub fn watch(tab: BrowserTab, episode: Int) {
   tab.click(
@@ -14,4 +14,12 @@ pub fn sample_at(episode: Int) -> BrowserTab {
   tab = open_tab("/")
   watch(tab, episode)
   tab
+}
+
+// An attribute of each of the elements that match, which have to be siblings.
+pub fn attributes(tab: BrowserTab, selector: Str, name: Str) -> List<Text> {
+  List.filled_by(
+    tab.count(css(selector)),
+    i => tab.attribute(css(":nth-child({i + 1} of {selector})"), name) else "",
+  )
 }

@@ -23,6 +23,7 @@
 .watched small { color: var(--mist); font-size: 0.75rem; text-align: center; white-space: nowrap; }
 
 .locked {
+  min-width: 10.5rem;
   display: flex;
   align-items: center;
   justify-content: center;

@@ -24,7 +24,7 @@ pub view Timeline() {
       if @locked > 0 {
         <div class="locked" style.flex-grow="{@locked}">
           <Icon name={icons.lock}/>
-          "{@locked} hidden"
+          "{@locked.with_noun("episode", "episodes")} hidden"
         </div>
       }
     </div>

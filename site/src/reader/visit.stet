@@ -2,6 +2,7 @@
 // guide.
 import ../library
 import ../rules/known { Known }
+import ../rules/layout { layouts_up_to }
 import ../rules/web { Web }
 
 var rewound_to: Size? = none
@@ -12,6 +13,10 @@ pub live episode_count = @guide.episodes.size
 pub live watched = library.book.episode_shown(none)
 pub live episode = library.book.episode_shown(@rewound_to)
 pub live web = Web(Known(@guide, @episode))
+
+// These are kept, so that dragging the slider doesn't lay anything out again.
+live layouts = layouts_up_to(@guide, @watched)
+pub live layout = @layouts[@episode]
 
 pub fn rewind(episode: Int) {
   @rewound_to = if episode < @watched { max(episode, 0) } else { none }

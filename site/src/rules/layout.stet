@@ -44,9 +44,7 @@ fn Layout.grown(self, known: Known) -> Layout {
 fn edges_of(web: Web) -> List<(Size, Size)> {
   var pairs = Set<(Size, Size)>()
   for link in web.links {
-    if link.from != link.to {
-      pairs.add((min(link.from, link.to), max(link.from, link.to)))
-    }
+    if link.from != link.to { pairs.add(link.pair()) }
   }
 
   pairs.map(pair => pair)

@@ -98,6 +98,9 @@ pub fn Person.masks(self) -> List<Character> { @faces.filter(face => face.name !
 
 pub fn Link.touches(self, position: Int) -> Bool { @from == position or @to == position }
 
+// The two ends, whichever way the link runs.
+pub fn Link.pair(self) -> (Size, Size) { (min(@from, @to), max(@from, @to)) }
+
 pub fn Link.other_end(self, position: Int) -> Size {
   if @from == position { @to } else { @from }
 }
@@ -106,6 +109,14 @@ pub fn Link.other_end(self, position: Int) -> Size {
 pub fn Web.find(self, name: Str) -> Size? { @people.find_where(person => person.goes_by(name)) }
 
 pub fn Web.links_of(self, position: Int) -> List<Link> { @links.filter(it => it.touches(position)) }
+
+// Each face with its person's position. The masks come last, so that they're drawn on top.
+pub fn Web.faces(self) -> List<(Size, Character)> {
+  var faces = List<(Size, Character)>()
+  for position, person in @people { faces.push((position, person.real_face())) }
+  for position, person in @people { faces.append(person.masks().map(mask => (position, mask))) }
+  faces
+}
 
 pub fn Web.mask_count(self) -> Int { @people.sum(person => person.faces.size - 1) }
 
