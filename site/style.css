@@ -10,6 +10,7 @@
   --night-line: #232d45;
   --moon: #f1ecdf;
   --mist: #a3aec6;
+  --paper: light-dark(#fbf8f1, #131b2e);
   --gold: #f2c063;
 }
 

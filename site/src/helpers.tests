@@ -23,3 +23,10 @@ pub fn attributes(tab: BrowserTab, selector: Str, name: Str) -> List<Text> {
     i => tab.attribute(css(":nth-child({i + 1} of {selector})"), name) else "",
   )
 }
+
+pub fn pick(tab: BrowserTab, name: Str) { tab.click(css(".token[aria-label='{name}'] circle")) }
+
+// The sentences in one of the panel's lists.
+pub fn sentences(tab: BrowserTab, title: Str) -> List<Text> {
+  tab.texts(css(".group[aria-label='{title}'] .sentence"))
+}

@@ -33,6 +33,16 @@
   stroke-width: 5;
 }
 
+.token:hover .disc circle, .token:focus-visible .disc circle { stroke: #fff; stroke-width: 4; }
+.token[aria-pressed="true"] .disc circle { stroke: var(--gold); stroke-width: 4; filter: drop-shadow(0 0 10px var(--gold)); }
+
+.spotlit .thread { opacity: 0.1; }
+.spotlit .token:not(.lit, :hover, :focus-visible) { opacity: 0.28; }
+.spotlit .thread.lit { stroke-width: 3; opacity: 1; }
+
+.caption { fill: var(--bond); pointer-events: none; }
+.caption text { fill: color-mix(in srgb, var(--bond) 55%, white); font-size: 13px; paint-order: stroke; stroke: #141e35; stroke-linejoin: round; stroke-width: 3; }
+
 .legend {
   display: flex;
   flex-wrap: wrap;

@@ -4,7 +4,6 @@ import ../portrait { emblem_of, hue_of }
 import ../rules/drawing { Curve, Placement, Thread, label_lines, threads_of }
 import ../rules/entries { Bond, Character }
 import ../rules/point { Point }
-import ../rules/web { Person }
 import ./visit
 
 const glide_ms = 700.0
@@ -46,10 +45,17 @@ pub view Stage() {
   <section class="stage dark" aria-label="The web">
     <Zoomable label="Web of characters" fills={true} wheel_zooms={true}>
       corner = @drawn.corner()
-      <svg class="web" viewBox="{corner.x} {corner.y} {@drawn.size.x} {@drawn.size.y}">
+      <svg
+        class="web"
+        class.spotlit={visit.selected is not none}
+        viewBox="{corner.x} {corner.y} {@drawn.size.x} {@drawn.size.y}"
+      >
         for i, thread in @threads key i { <Line thread={thread} curve={curve(thread)}/> }
         for (position, face) in visit.web.faces() key face.name {
-          <Token person={visit.web.people[position]} face={face} at={spot(face.name)}/>
+          <Token position={position} face={face} at={spot(face.name)}/>
+        }
+        for i, thread in @threads if visit.lit_links.has(thread.link) key i {
+          <Caption thread={thread} curve={curve(thread)}/>
         }
       </svg>
     </Zoomable>
@@ -62,23 +68,49 @@ view Line(thread: Thread, curve: Curve) {
 
   <path
     class="thread"
+    class.lit={visit.lit_links.has(thread.link)}
     data-bond={thread.link.relationship.bond}
     d="M {start.x} {start.y} Q {control.x} {control.y} {end.x} {end.y}"
   />
 }
 
+// A link's words, with an arrow that says which way to read them.
+view Caption(thread: Thread, curve: Curve) {
+  (tip, angle) = curve.arrow(38.0)
+  lines = label_lines(thread.link.relationship.phrase, 14)
+
+  <g class="caption" data-bond={thread.link.relationship.bond} aria-hidden="true">
+    <path d="M 2 0 L -11 -6 L -11 6 Z" transform="translate({tip.x} {tip.y}) rotate({angle})"/>
+    <g transform="translate({curve.middle.x} {curve.middle.y}) rotate({curve.tilt})">
+      for i, line in lines key i { <text y={-6 + 21 * i}>{line}</text> }
+    </g>
+  </g>
+}
+
 // Every face keeps its own token. When a mask comes off, its token shrinks and glides over to its
 // wearer's shoulder.
-view Token(person: Person, face: Character, at: Point) {
-  live mask_number = person.masks().find(face)
+view Token(position: Size, face: Character, at: Point) {
+  live mask_number = visit.web.people[position].masks().find(face)
+  live is_selected = visit.selected == position
+
+  fn toggle() {
+    if @is_selected { visit.select_nobody() } else { visit.select(face.name) }
+  }
 
   <g
     class="token"
-    data-name={face.name}
     class.mask={@mask_number is not none}
     style.--hue="{hue_of(face.name)}"
     style.--mask-number="{@mask_number else 0}"
+    class.lit={@is_selected or visit.lit_links.any(link => link.touches(position))}
     transform="translate({at.x} {at.y})"
+    role="button"
+    tabindex="0"
+    aria-label={face.name}
+    aria-pressed={@is_selected}
+    on.click={toggle()}
+    on.keydown.enter={toggle()}
+    on.keydown.space.prevent={toggle()}
   >
     <g class="disc">
       <circle r="30"/>

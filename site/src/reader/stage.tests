@@ -4,13 +4,13 @@ import ../helpers { attributes, sample_at, watch }
 with test_tabs
 
 fn place_of(tab: BrowserTab, name: Str) -> Text {
-  transform = tab.attribute(css(".token[data-name='{name}']"), "transform") else ""
+  transform = tab.attribute(css(".token[aria-label='{name}']"), "transform") else ""
   transform.replace("translate(", "").replace(")", "")
 }
 
 // Each line's color and the people at its ends, as found from the coordinates that were drawn.
 fn lines(tab: BrowserTab) -> List<Text> {
-  names = attributes(tab, ".token:not(.mask)", "data-name")
+  names = attributes(tab, ".token:not(.mask)", "aria-label")
   places = names.map(name => place_of(tab, name))
   (paths, bonds) = (attributes(tab, ".thread", "d"), attributes(tab, ".thread", "data-bond"))
   List.filled_by(paths.size, i => {
@@ -41,7 +41,7 @@ test "a mask joins its wearer at the reveal, and brings its lines along" {
   expect tab.count(css(".mask")) == 0
   expect place_of(tab, "The Heron") != place_of(tab, "Isolde Thorne")
   watch(tab, 7)
-  expect attributes(tab, ".mask", "data-name") == ["The Heron"]
+  expect attributes(tab, ".mask", "aria-label") == ["The Heron"]
   expect place_of(tab, "The Heron") == place_of(tab, "Isolde Thorne")
   expect lines(tab).filter(line => line.starts_with("Captain Rook")) == [
     "Captain Rook work Governor Thorne",

@@ -1,5 +1,6 @@
 // All that the reader's views are given. They never import the library, so they can't reach a
 // guide.
+import router
 import ../library
 import ../rules/known { Known }
 import ../rules/layout { layouts_up_to }
@@ -17,6 +18,21 @@ pub live web = Web(Known(@guide, @episode))
 // These are kept, so that dragging the slider doesn't lay anything out again.
 live layouts = layouts_up_to(@guide, @watched)
 pub live layout = @layouts[@episode]
+
+// Who's selected is in the address, so that Back retraces the visitor's steps.
+pub live asked_name = router.query("who") else ""
+pub live selected = @web.find(@asked_name)
+
+// The links that stand out in the picture.
+pub live lit_links = if @selected is some(position) { @web.links_of(position) } else { [] }
+
+pub fn select(name: Str) {
+  if name != @asked_name { router.step("?who={name}") }
+}
+
+pub fn select_nobody() {
+  if not @asked_name.is_empty() { router.step("?") }
+}
 
 pub fn rewind(episode: Int) {
   @rewound_to = if episode < @watched { max(episode, 0) } else { none }

@@ -108,6 +108,10 @@ pub fn Link.other_end(self, position: Int) -> Size {
 // A name that's still to come gets the same answer as one that's made up.
 pub fn Web.find(self, name: Str) -> Size? { @people.find_where(person => person.goes_by(name)) }
 
+pub fn Web.face(self, name: Str) -> Character? {
+  @people[try @find(name)].faces.first_where(face => face.name == name)
+}
+
 pub fn Web.links_of(self, position: Int) -> List<Link> { @links.filter(it => it.touches(position)) }
 
 // Each face with its person's position. The masks come last, so that they're drawn on top.

@@ -1,0 +1,8 @@
+.panel { grid-area: panel; padding: 1rem 1.25rem 2rem; overflow-y: auto; outline: none; background: var(--paper); }
+#panel-top { scroll-margin-top: 2rem; }
+.back { margin: 0 0 0.75rem -0.5rem; }
+
+@media (max-width: 860px) {
+  .panel { flex: 1; }
+  #panel-top { scroll-margin-block: 20svh 50svh; }
+}

@@ -1,0 +1,44 @@
+// One person's page in the panel.
+import ../portrait { Portrait }
+import ../rules/entries { Statement }
+import ../rules/profile { Profile }
+import ./rows { Beliefs, FactRow, Group, MistakeRow }
+import ./visit
+
+pub view ProfilePage(position: Size) {
+  live profile = Profile(visit.web, position)
+  live person = @profile.person
+
+  fn other_name(statement: Statement) -> Text {
+    if @person.goes_by(statement.subject()) { statement.object() } else { statement.subject() }
+  }
+
+  <article class="profile">
+    for face in [@person.real_face()] + @person.masks() key face.name {
+      <header class="face" class.alias={face.name != @person.name}>
+        <Portrait character={face}/>
+        <hgroup>
+          if face.name == @person.name { <h2>{face.name}</h2> } else { <h3>"Also {face.name}"</h3> }
+          <p>"First seen in episode {face.debut}"</p>
+        </hgroup>
+        if not face.about.is_empty() { <p class="about">{face.about}</p> }
+      </header>
+    }
+    <Beliefs title="Unmasked" beliefs={@profile.unmaskings}/>
+    <Beliefs title="Known so far" beliefs={@profile.notes}/>
+    <Group title="Relationships">
+      for i, link in @profile.links key i {
+        statement = Statement.relationship(link.relationship)
+        <FactRow statement={statement} since={link.since} leads_to={other_name(statement)}/>
+      }
+      if @profile.links.is_empty() { <li class="none muted">"None that you know of."</li> }
+    </Group>
+    if not @profile.mistakes.is_empty() {
+      <Group title="Turned out false">
+        for i, mistake in @profile.mistakes key i {
+          <MistakeRow mistake={mistake} leads_to={other_name(mistake.statement)}/>
+        }
+      </Group>
+    }
+  </article>
+}

@@ -1,0 +1,61 @@
+import test_tabs { BrowserTab, css }
+import ../helpers { attributes, pick, sample_at, sentences, watch }
+
+with test_tabs
+
+fn names(tab: BrowserTab) -> List<Text> { tab.texts(css(".face :is(h2, h3)")) }
+
+test "a visitor wanders from one person to the next, and Back retraces his steps" {
+  tab = sample_at(1)
+  pick(tab, "The Heron")
+  expect attributes(tab, ".token.lit", "aria-label")
+    == ["Captain Rook", "The Heron", "Tobias Ashby"]
+  expect tab.count(css(".thread.lit")) == 2 and tab.count(css(".caption")) == 2
+  tab.click(css(".sentence", text: "Captain Rook is hunting The Heron"))
+  expect names(tab) == ["Captain Rook"]
+  tab.back()
+  expect names(tab) == ["The Heron"]
+  tab.click("Everyone")
+  expect names(tab) == [] and tab.count(css(".lit")) == 0
+  tab.press_in(css(".token[aria-label='Pip Marlow']"), "enter")
+  expect names(tab) == ["Pip Marlow"]
+}
+
+test "two identities have separate pages until the reveal, and then one" {
+  tab = sample_at(6)
+  pick(tab, "The Heron")
+  expect names(tab) == ["The Heron"] and sentences(tab, "Known so far") == []
+  expect sentences(tab, "Relationships") == [
+    "Captain Rook is hunting The Heron",
+    "The Heron leaves clues for Wren Ashby",
+    "The Heron stole a necklace from Isolde Thorne",
+  ]
+
+  watch(tab, 7)
+  expect names(tab) == ["Isolde Thorne", "Also The Heron"]
+  expect sentences(tab, "Unmasked") == ["The Heron is really Isolde Thorne"]
+  expect sentences(tab, "Known so far").size == 2
+  expect sentences(tab, "Relationships").size == 7
+}
+
+test "a false belief is an ordinary fact until it's corrected" {
+  tab = sample_at(5)
+  pick(tab, "Tobias Ashby")
+  drowned = "Tobias Ashby: Drowned on the night the lamp went out."
+  expect sentences(tab, "Known so far") == [drowned]
+  expect not sentences(tab, "Turned out false").has(drowned)
+  watch(tab, 6)
+  expect sentences(tab, "Known so far") == []
+  expect sentences(tab, "Turned out false").has(drowned)
+  expect tab.is_visible("He’s alive, in the crypt under the chapel.")
+  expect tab.is_visible("Believed from episode 2 until 6")
+}
+
+test "an address can't be used to guess at a name" {
+  tab = sample_at(7)
+  tab.visit("/?who=Marina%20Vale")
+  still_to_come = tab.texts(css("body"))
+  expect tab.is_visible("You haven’t met anyone by that name.")
+  tab.visit("/?who=Made%20Up")
+  expect tab.texts(css("body")) == still_to_come
+}

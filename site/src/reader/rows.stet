@@ -1,0 +1,70 @@
+// The rows that the panel's lists are made of.
+import ../portrait { Portrait }
+import ../rules/entries { Statement }
+import ../rules/known { Belief, Mistake }
+import ./visit
+
+pub view Group(title: Str, children: view(), ...section) {
+  <section class="group" aria-label={title} ...>
+    <h3>{title}</h3>
+    <ul>children()</ul>
+  </section>
+}
+
+// A row that opens the profile of whoever goes by `name`.
+pub view Row(name: Str, children: view(), ...li) {
+  fn open() {
+    visit.select(name)
+    Window.scroll_into_view("panel-top")
+  }
+
+  <li ...>
+    <button class="plain entry" on.click={open()}>
+      if visit.web.face(name) is some(face) { <Portrait character={face}/> }
+      <span class="words">children()</span>
+    </button>
+  </li>
+}
+
+pub view FactRow(statement: Statement, since: Int, leads_to: Str) {
+  <Row name={leads_to}>
+    <Sentence statement={statement}/>
+    <small>
+      if statement is :relationship(relationship) {
+        <span class="bond" data-bond={relationship.bond}>"{relationship.bond.label} · "</span>
+      }
+      "Episode {since}"
+    </small>
+  </Row>
+}
+
+pub view Beliefs(title: Str, beliefs: [Belief]) {
+  if not beliefs.is_empty() {
+    <Group title={title}>
+      for i, it in beliefs key i {
+        <FactRow statement={it.statement} since={it.since} leads_to={it.statement.subject()}/>
+      }
+    </Group>
+  }
+}
+
+pub view MistakeRow(mistake: Mistake, leads_to: Str) {
+  <Row name={leads_to}>
+    <del><Sentence statement={mistake.statement}/></del>
+    if not mistake.correction.truth.is_empty() {
+      <span class="truth">{mistake.correction.truth}</span>
+    }
+    <small>"Believed from episode {mistake.since} until {mistake.correction.episode}"</small>
+  </Row>
+}
+
+view Sentence(statement: Statement) {
+  <span class="sentence">
+    <b>{statement.subject()}</b>
+    match statement {
+      :relationship(it) => { " {it.phrase} " <b>{it.to}</b> }
+      :disguise(it) => { " is really " <b>{it.wearer}</b> }
+      :note(it) => ": {it.text}"
+    }
+  </span>
+}

@@ -1,0 +1,28 @@
+// What a visitor knows about one person, under all of their known names.
+import ./entries { Statement }
+import ./known { Belief, Mistake }
+import ./web { Link, Person, Web }
+
+pub data Profile {
+  person: Person,
+  unmaskings: List<Belief>,
+  notes: List<Belief>,
+  links: List<Link>,
+  mistakes: List<Mistake>,
+}
+
+pub fn Profile.new(web: Web, position: Size) -> Profile {
+  person = web.people[position]
+  beliefs = web.beliefs.filter(it => is_about(it.statement, person))
+  Profile {
+    person,
+    unmaskings: beliefs.filter(it => it.statement is :disguise(_)),
+    notes: beliefs.filter(it => it.statement is :note(_)),
+    links: web.links_of(position),
+    mistakes: web.mistakes.filter(it => is_about(it.statement, person)),
+  }
+}
+
+fn is_about(statement: Statement, person: Person) -> Bool {
+  person.goes_by(statement.subject()) or person.goes_by(statement.object())
+}
