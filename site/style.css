@@ -5,7 +5,7 @@
 /* The stage and its bars are always dark. The panel, the editor and the dialogs follow the device. */
 :root {
   --font-heading: "Iowan Old Style", "Palatino Linotype", Palatino, Georgia, "Liberation Serif", serif;
-  --night: #0e1526;
+  --spotlight: radial-gradient(ellipse at 50% 40%, #1c2a49, #0e1526 75%);
   --night-bar: #0a101d;
   --night-line: #232d45;
   --moon: #f1ecdf;

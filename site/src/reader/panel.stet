@@ -1,12 +1,15 @@
 // The panel beside the web, which has whatever the address asks for.
 import icons { Icon }
+import ./overview { Overview }
 import ./profile_page { ProfilePage }
 import ./visit
 
 pub view Panel() {
   <aside class="panel" aria-label="Details" tabindex="-1">
     <div id="panel-top"></div>
-    if not visit.asked_name.is_empty() {
+    if visit.asked_name.is_empty() {
+      <Overview/>
+    } else {
       <button class="ghost small back" on.click={visit.select_nobody()}>
         <Icon name={icons.arrow_left}/>
         "Everyone"

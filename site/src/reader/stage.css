@@ -3,7 +3,7 @@
   position: relative;
   display: grid;
   grid-template: minmax(0, 1fr) auto / minmax(0, 1fr);
-  background: radial-gradient(ellipse at 50% 40%, #1c2a49, var(--night) 75%);
+  background: var(--spotlight);
   color: var(--moon);
 }
 

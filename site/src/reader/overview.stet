@@ -1,0 +1,72 @@
+// What the panel shows while nobody is selected: the counts, the episode's news and the cast.
+import text_search
+import widgets/tabs
+import ../rules/recap { Recap }
+import ./rows { Beliefs, Group, MistakeRow, Row }
+import ./visit
+
+type Section = news | cast
+
+var section = Section.news
+
+pub view Overview() {
+  <dl class="counts">
+    <div><dt>"People"</dt><dd>"{visit.web.people.size}"</dd></div>
+    <div><dt>"Relationships"</dt><dd>"{visit.web.links.size}"</dd></div>
+    <div><dt>"Unmasked"</dt><dd>"{visit.web.mask_count()}"</dd></div>
+  </dl>
+  <tabs.Tabs
+    id="overview"
+    aria-label="Overview"
+    items={Section.all}
+    selected={@section}
+    on.select={@section = value}
+  >
+    view label(tab) {
+      if tab == :news { "New in episode {visit.episode}" } else { "Cast so far" }
+    }
+  </tabs.Tabs>
+  <tabs.Panel id="overview">
+    if @section == :news { <News/> } else { <Cast/> }
+  </tabs.Panel>
+}
+
+view News() {
+  live recap = Recap(visit.web)
+
+  if @recap.is_empty() {
+    <p class="empty">"The guide has nothing new for this episode."</p>
+  }
+  <Beliefs title="Unmasked" beliefs={@recap.unmaskings}/>
+  if not @recap.mistakes.is_empty() {
+    <Group title="Turned out false">
+      for i, mistake in @recap.mistakes key i {
+        <MistakeRow mistake={mistake} leads_to={mistake.statement.subject()}/>
+      }
+    </Group>
+  }
+  if not @recap.newcomers.is_empty() {
+    <Group title="New faces">
+      for face in @recap.newcomers key face.name {
+        <Row name={face.name}><b>{face.name}</b><small>{face.about}</small></Row>
+      }
+    </Group>
+  }
+  <Beliefs title="New relationships" beliefs={@recap.relationships}/>
+  <Beliefs title="Also learned" beliefs={@recap.notes}/>
+}
+
+view Cast() {
+  <Group title="A to Z">
+    for person in visit.web.people.sorted_by(it => text_search.fold(it.name)) {
+      position = visit.web.find(person.name) else continue
+      <Row name={person.name}>
+        <b>{person.name}</b>
+        <small>
+          for mask in person.masks() key mask.name { "Also {mask.name} · " }
+          {visit.web.links_of(position).size.with_noun("relationship", "relationships")}
+        </small>
+      </Row>
+    }
+  </Group>
+}

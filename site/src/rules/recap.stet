@@ -1,0 +1,27 @@
+// What the visitor's latest episode changed.
+import ./entries { Character }
+import ./known { Belief, Mistake }
+import ./web { Web }
+
+pub data Recap {
+  unmaskings: List<Belief>,
+  mistakes: List<Mistake>,
+  newcomers: List<Character>,
+  relationships: List<Belief>,
+  notes: List<Belief>,
+}
+
+pub fn Recap.new(web: Web) -> Recap {
+  news = web.beliefs.filter(it => it.since == web.episode)
+  Recap {
+    unmaskings: news.filter(it => it.statement is :disguise(_)),
+    mistakes: web.mistakes.filter(it => it.correction.episode == web.episode),
+    newcomers: web.people.flat_map(person => person.faces.filter(it => it.debut == web.episode)),
+    relationships: news.filter(it => it.statement is :relationship(_)),
+    notes: news.filter(it => it.statement is :note(_)),
+  }
+}
+
+pub fn Recap.is_empty(self) -> Bool {
+  self == Recap { unmaskings: [], mistakes: [], newcomers: [], relationships: [], notes: [] }
+}
