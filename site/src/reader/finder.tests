@@ -1,0 +1,39 @@
+import test_tabs { BrowserTab, css }
+import ../helpers { sample_at, watch }
+
+with test_tabs
+
+fn found(tab: BrowserTab, query: Str) -> List<Text> {
+  tab.type("Search the cast", query)
+  texts = tab.texts(css(".found > *"))
+  tab.press("escape")
+  texts
+}
+
+test "a search finds a mask's wearer only after the reveal" {
+  tab = sample_at(6)
+  expect found(tab, " HÉRON ") == ["The Heron"]
+  watch(tab, 7)
+  expect found(tab, "heron") == ["The Heron", "Really Isolde Thorne"]
+}
+
+test "later names and notes aren't searched, and nor are beliefs that were corrected" {
+  tab = sample_at(5)
+  expect found(tab, "marina") == []
+  expect found(tab, "compass") == ["Wren Ashby", "Wears half of a brass compass on a string."]
+  expect found(tab, "drowned") == ["Tobias Ashby", "Drowned on the night the lamp went out."]
+  expect found(tab, "crypt") == []
+  watch(tab, 9)
+  expect found(tab, "marina") == ["Marina Vale"] and found(tab, "drowned") == []
+  expect found(tab, "compass")[0] == "The Ferryman"
+}
+
+test "names come before descriptions, and Enter opens the first" {
+  tab = sample_at(1)
+  expect found(tab, "wren") == ["Wren Ashby"]
+  expect found(tab, "moss") == ["Granny Moss"]
+  expect found(tab, "roo")[..2] == ["Captain Rook", "Pip Marlow"]
+  tab.type("Search the cast", "to")
+  tab.press("enter")
+  expect tab.texts(css(".face h2")) == ["Tobias Ashby"] and tab.value("Search the cast") == ""
+}
