@@ -1,5 +1,6 @@
 // The panel beside the web, which has whatever the address asks for.
 import icons { Icon }
+import ./connection { Connection }
 import ./finder { Finder }
 import ./overview { Overview }
 import ./profile_page { ProfilePage }
@@ -18,6 +19,8 @@ pub view Panel() {
     </div>
     if visit.asked_name.is_empty() {
       <Overview/>
+    } else if (visit.selected, visit.goal) is (some(from), some(to)) {
+      <Connection from={from} to={to}/>
     } else if visit.selected is some(position) {
       <ProfilePage key={visit.asked_name} position={position}/>
     } else {

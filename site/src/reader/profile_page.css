@@ -9,3 +9,6 @@
 .face.alias :global(.portrait) { border-color: var(--gold); font-size: 1.25rem; }
 
 .none { padding: 0.25rem 0.5rem; }
+
+.trace { display: flex; align-items: center; gap: 0.6rem; margin-top: 1rem; }
+.trace > :global(svg) { flex: none; color: var(--primary-text); }

@@ -1,7 +1,9 @@
 // One person's page in the panel.
+import icons { Icon }
 import ../portrait { Portrait }
 import ../rules/entries { Statement }
 import ../rules/profile { Profile }
+import ./finder { Finder }
 import ./rows { Beliefs, FactRow, Group, MistakeRow }
 import ./visit
 
@@ -24,6 +26,14 @@ pub view ProfilePage(position: Size) {
         if not face.about.is_empty() { <p class="about">{face.about}</p> }
       </header>
     }
+    <div class="trace">
+      <Icon name={icons.route}/>
+      <Finder
+        label="Find a connection to"
+        left_out={@person.name}
+        on.pick={visit.connect_to(value)}
+      />
+    </div>
     <Beliefs title="Unmasked" beliefs={@profile.unmaskings}/>
     <Beliefs title="Known so far" beliefs={@profile.notes}/>
     <Group title="Relationships">

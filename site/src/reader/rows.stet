@@ -58,7 +58,7 @@ pub view MistakeRow(mistake: Mistake, leads_to: Str) {
   </Row>
 }
 
-view Sentence(statement: Statement) {
+pub view Sentence(statement: Statement) {
   <span class="sentence">
     <b>{statement.subject()}</b>
     match statement {

@@ -91,10 +91,14 @@ view Caption(thread: Thread, curve: Curve) {
 // wearer's shoulder.
 view Token(position: Size, face: Character, at: Point) {
   live mask_number = visit.web.people[position].masks().find(face)
-  live is_selected = visit.selected == position
+  live is_selected = visit.selected == position or visit.goal == position
 
   fn toggle() {
-    if @is_selected { visit.select_nobody() } else { visit.select(face.name) }
+    if @is_selected and visit.goal is none {
+      visit.select_nobody()
+    } else {
+      visit.select(face.name)
+    }
   }
 
   <g

@@ -2,6 +2,7 @@
 // guide.
 import router
 import ../library
+import ../rules/chain { shortest_chain }
 import ../rules/known { Known }
 import ../rules/layout { layouts_up_to }
 import ../rules/web { Web }
@@ -23,12 +24,27 @@ pub live layout = @layouts[@episode]
 pub live asked_name = router.query("who") else ""
 pub live selected = @web.find(@asked_name)
 
+// The person to whom a connection is being traced.
+pub live asked_goal = router.query("to") else ""
+pub live goal = @web.find(@asked_goal)
+
+pub live trail = if (@selected, @goal) is (some(from), some(to)) {
+  shortest_chain(@web, from, to)
+} else {
+  none
+}
+
 // The links that stand out in the picture.
-pub live lit_links = if @selected is some(position) { @web.links_of(position) } else { [] }
+pub live lit_links = match (@selected, @goal) {
+  (some(position), none) => @web.links_of(position)
+  else => (@trail else []).map(step => step.link)
+}
 
 pub fn select(name: Str) {
-  if name != @asked_name { router.step("?who={name}") }
+  if name != @asked_name or not @asked_goal.is_empty() { router.step("?who={name}") }
 }
+
+pub fn connect_to(name: Str) { router.step("?who={@asked_name}&to={name}") }
 
 pub fn select_nobody() {
   if not @asked_name.is_empty() { router.step("?") }

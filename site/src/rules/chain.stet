@@ -1,0 +1,22 @@
+// Finds how two people are connected.
+import graph
+import ./web { Link, Web }
+
+// One link of a chain, and the position of the person whom it arrives at.
+pub data Step { link: Link, arrives_at: Size }
+
+// A chain with the fewest links between two of the web's people, or none if nothing joins them.
+// Going from a mask to its known wearer takes no step, since they're one person.
+pub fn shortest_chain(web: Web, from: Size, to: Size) -> List<Step>? {
+  claim if result is some(steps) {
+    every step in steps { web.links.has(step.link) }
+  }
+
+  ends: List<(Int, Int)> = web.links.map(link => (link.from, link.to))
+  network = graph.Network.undirected(web.people.size, ends) else panic("links join people")
+  path = try network.shortest_path(from, to, List.filled(ends.size, u32(1)))
+  List.filled_by(path.edges.size, i => Step {
+    link: web.links[path.edges[i]],
+    arrives_at: path.nodes[i + 1],
+  })
+}

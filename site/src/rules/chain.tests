@@ -1,0 +1,73 @@
+import ./entries { Character, Fact, disguise, relationship }
+import ./guide { Guide }
+import ./known { Known }
+
+type Someone = Int where 0 <= it < 7
+type Early = Int where 1 <= it <= 3
+
+data Tie { a: Someone, b: Someone, is_disguise: Bool, revealed: Early, lasts: Early? }
+
+const no_way = 99
+
+fn guide_of(ties: [Tie]) -> Guide {
+  facts = ties.map(tie => {
+    fact = if tie.is_disguise {
+      disguise(tie.revealed, "{tie.a}", "{tie.b}")
+    } else {
+      relationship(tie.revealed, :other, "{tie.a}", "knows", "{tie.b}")
+    }
+
+    if tie.lasts is some(lasts) { fact.proved_false(tie.revealed + lasts, "") } else { fact }
+  })
+
+  Guide(
+    "Ties",
+    List.filled(6, ""),
+    List.filled_by(7, i => Character { name: "{i}", debut: 1 }),
+    facts,
+  )
+}
+
+// The slow, plain answer, which shares nothing with the code: Floyd and Warshall's table.
+fn distances(ties: [Tie], episode: Int) -> List<List<Int>> {
+  var table = List.filled_by(7, a => List.filled_by(7, b => if a == b { 0 } else { no_way }))
+  for tie in ties {
+    if not tie.revealed <= episode < tie.revealed + (tie.lasts else no_way) { continue }
+    table[tie.a][tie.b] = min(table[tie.a][tie.b], if tie.is_disguise { 0 } else { 1 })
+    table[tie.b][tie.a] = table[tie.a][tie.b]
+  }
+
+  for via in 0..7 {
+    for a in 0..7 {
+      for b in 0..7 {
+        table[a][b] = min(table[a][b], table[a][via] + table[via][b])
+      }
+    }
+  }
+
+  table
+}
+
+test "a chain is unbroken, and as short as the visitor's beliefs allow" (
+  ties: List<Tie>,
+  episode: Early,
+) {
+  web = Web(Known(guide_of(ties), episode))
+  for a, row in distances(ties, episode) {
+    for b, distance in row {
+      (some(from), some(to)) = (web.find("{a}"), web.find("{b}")) else panic("all are met")
+      steps = shortest_chain(web, from, to)
+      expect (steps?.size else no_way) == distance
+
+      var here = from
+      for step in steps else continue {
+        expect step.link.touches(here) and step.link.other_end(here) == step.arrives_at
+        expect web.find(step.link.relationship.from) == step.link.from
+        expect web.find(step.link.relationship.to) == step.link.to
+        here = step.arrives_at
+      }
+
+      expect here == to
+    }
+  }
+}
