@@ -8,6 +8,7 @@
   --spotlight: radial-gradient(ellipse at 50% 40%, #1c2a49, #0e1526 75%);
   --night-bar: #0a101d;
   --night-line: #232d45;
+  --halo: #141e35;
   --moon: #f1ecdf;
   --mist: #a3aec6;
   --paper: light-dark(#fbf8f1, #131b2e);
@@ -20,6 +21,10 @@
 [data-bond="rivalry"] { --bond: #f0594f; }
 [data-bond="work"] { --bond: #5fa4f5; }
 [data-bond="other"] { --bond: #9aa3b8; }
+
+h2 { font-family: var(--font-heading); }
+
+@keyframes appear { from { opacity: 0; } }
 
 .app { display: grid; grid-template: auto minmax(0, 1fr) / minmax(0, 1fr); height: 100dvh; }
 

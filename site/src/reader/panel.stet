@@ -15,7 +15,7 @@ pub view Panel() {
           "Everyone"
         </button>
       }
-      <Finder label="Search the cast" on.pick={visit.select(value)}/>
+      <search><Finder label="Search the cast" on.pick={visit.select(value)}/></search>
     </div>
     if visit.asked_name.is_empty() {
       <Overview/>

@@ -9,7 +9,7 @@
 .group ul { margin: 0 -0.5rem; padding: 0; list-style: none; }
 .group li { margin: 0; }
 
-.entry { display: flex; align-items: start; gap: 0.7rem; width: 100%; padding: 0.45rem 0.5rem; border-radius: var(--radius); text-align: start; }
+.entry { display: flex; align-items: start; justify-content: start; gap: 0.7rem; width: 100%; padding: 0.45rem 0.5rem; border-radius: var(--radius); text-align: start; }
 .entry:hover { background: color-mix(in srgb, var(--primary) 14%, transparent); }
 .words { display: grid; gap: 0.1rem; min-width: 0; font-size: 0.925rem; line-height: 1.35; overflow-wrap: anywhere; }
 .words :global(small), .words del { color: var(--muted-foreground); }

@@ -1,9 +1,9 @@
 // The picture of the web. When the episode changes, everyone glides to their new place.
 import extra/zoomable { Zoomable }
-import ../portrait { emblem_of, hue_of }
 import ../rules/drawing { Curve, Placement, Thread, label_lines, threads_of }
-import ../rules/entries { Bond, Character }
+import ../rules/entries { Bond }
 import ../rules/point { Point }
+import ./token { Token }
 import ./visit
 
 const glide_ms = 700.0
@@ -42,6 +42,11 @@ pub view Stage() {
     Curve(spot(thread.link.relationship.from), spot(thread.link.relationship.to), thread.bend)
   }
 
+  fn lit_toward(position: Size) -> List<Point> {
+    links = visit.lit_links.filter(link => link.touches(position) and link.from != link.to)
+    links.map(link => spot(visit.web.people[link.other_end(position)].name))
+  }
+
   <section class="stage dark" aria-label="The web">
     <Zoomable label="Web of characters" fills={true} wheel_zooms={true}>
       corner = @drawn.corner()
@@ -52,7 +57,13 @@ pub view Stage() {
       >
         for i, thread in @threads key i { <Line thread={thread} curve={curve(thread)}/> }
         for (position, face) in visit.web.faces() key face.name {
-          <Token position={position} face={face} at={spot(face.name)}/>
+          <Token
+            position={position}
+            face={face}
+            at={spot(face.name)}
+            lit_toward={lit_toward(position)}
+            name_width={if @is_upright { 10 } else { 16 }}
+          />
         }
         for i, thread in @threads if visit.lit_links.has(thread.link) key i {
           <Caption thread={thread} curve={curve(thread)}/>
@@ -84,47 +95,6 @@ view Caption(thread: Thread, curve: Curve) {
     <g transform="translate({curve.middle.x} {curve.middle.y}) rotate({curve.tilt})">
       for i, line in lines key i { <text y={-6 + 21 * i}>{line}</text> }
     </g>
-  </g>
-}
-
-// Every face keeps its own token. When a mask comes off, its token shrinks and glides over to its
-// wearer's shoulder.
-view Token(position: Size, face: Character, at: Point) {
-  live mask_number = visit.web.people[position].masks().find(face)
-  live is_selected = visit.selected == position or visit.goal == position
-
-  fn toggle() {
-    if @is_selected and visit.goal is none {
-      visit.select_nobody()
-    } else {
-      visit.select(face.name)
-    }
-  }
-
-  <g
-    class="token"
-    class.mask={@mask_number is not none}
-    style.--hue="{hue_of(face.name)}"
-    style.--mask-number="{@mask_number else 0}"
-    class.lit={@is_selected or visit.lit_links.any(link => link.touches(position))}
-    transform="translate({at.x} {at.y})"
-    role="button"
-    tabindex="0"
-    aria-label={face.name}
-    aria-pressed={@is_selected}
-    on.click={toggle()}
-    on.keydown.enter={toggle()}
-    on.keydown.space.prevent={toggle()}
-  >
-    <g class="disc">
-      <circle r="30"/>
-      <text aria-hidden="true">{emblem_of(face)}</text>
-    </g>
-    if @mask_number is none {
-      for i, line in label_lines(face.name, 16) key i {
-        <text class="name" y={51 + 19 * i}>{line}</text>
-      }
-    }
   </g>
 }
 

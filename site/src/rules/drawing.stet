@@ -81,6 +81,15 @@ pub fn Curve.arrow(self, gap: F64) -> (Point, F64) {
 
 fn degrees(direction: Point) -> F64 { direction.y.atan2(direction.x) * 180.0 / 3.141592653589793 }
 
+pub type Side = below | above
+
+// The side of `at` where a name is clear of the lines that run to `others`, if there is one.
+pub fn free_side(at: Point, others: [Point]) -> Side? {
+  slopes = others.map(other => other.minus(at).with_length(1.0).y)
+  if slopes.all(slope => slope < 0.3) { return :below }
+  if slopes.all(slope => slope > -0.3) { :above } else { none }
+}
+
 // SVG doesn't wrap text, so a label is broken into one or two lines of up to `width` characters.
 pub fn label_lines(text: Str, width: Size) -> List<Text> {
   if text.char_count() <= width { return [text] }
@@ -105,3 +114,5 @@ expect label_lines("is the big sister of", 12) == ["is the big", "sister of"]
 expect label_lines("Rumpelstiltskin", 8) == ["Rumpels…"]
 expect Curve(Point { x: 100.0 }, Point {}, 0.0).tilt == 0.0
 expect Curve(Point {}, Point { x: 100.0 }, 0.0).arrow(25.0) == (Point { x: 75.0 }, 0.0)
+expect free_side(Point {}, [Point { x: 90.0 }, Point { y: 90.0 }]) == Side.above
+expect free_side(Point {}, [Point { y: -90.0 }, Point { y: 90.0 }]) is none
