@@ -28,16 +28,6 @@ h2 { font-family: var(--font-heading); }
 
 .app { display: grid; grid-template: auto minmax(0, 1fr) / minmax(0, 1fr); height: 100dvh; }
 
-.top {
-  display: flex;
-  align-items: center;
-  gap: 0.5rem;
-  padding: 0.6rem 1.25rem;
-  border-bottom: 1px solid var(--night-line);
-  background: var(--night-bar);
-  color: var(--moon);
-}
-
 .reader {
   display: grid;
   grid-template: "stage panel" minmax(0, 1fr) "timeline timeline" auto / minmax(0, 1fr) 24rem;
@@ -45,7 +35,6 @@ h2 { font-family: var(--font-heading); }
 
 @media (max-width: 860px) {
   .app { height: auto; min-height: 100dvh; }
-  .top { padding-inline: 0.75rem; }
   .reader { display: flex; flex-direction: column; }
 }
 

@@ -30,3 +30,17 @@ pub fn pick(tab: BrowserTab, name: Str) { tab.click(css(".token[aria-label='{nam
 pub fn sentences(tab: BrowserTab, title: Str) -> List<Text> {
   tab.texts(css(".group[aria-label='{title}'] .sentence"))
 }
+
+pub fn open_editor(tab: BrowserTab) {
+  tab.click("Edit")
+  if tab.is_visible("Show me everything") { tab.click("Show me everything") }
+}
+
+// Types each text into the field that has that label.
+pub fn fill(tab: BrowserTab, answers: [(Str, Str)]) {
+  for (label, text) in answers { tab.type(label, text) }
+}
+
+pub fn problem(tab: BrowserTab) -> Text { tab.texts(css("dialog [role=alert]")).join("") }
+
+pub fn status(tab: BrowserTab) -> Text { tab.texts(css(".editor hgroup p")).join("") }

@@ -1,6 +1,6 @@
 // The guides that this browser keeps, each with a bookmark of how far its reader has watched.
 import json { Json }
-import ./guide { Guide }
+import ./guide { Change, Guide, Refusal }
 import ./sample
 
 pub data Book { key id: Int, guide: Guide, watched: Size = 0 }
@@ -22,6 +22,19 @@ pub fn Shelf.set_watched(edit self, id: Int, watched: Size) {
   for edit book in @books {
     if book.id == id { book.watched = watched }
   }
+}
+
+pub fn Shelf.replace_guide(edit self, id: Int, guide: Guide) {
+  for edit book in @books {
+    if book.id == id { book.guide = guide }
+  }
+}
+
+// Returns the guide as it was.
+pub fn Shelf.change(edit self, id: Int, change: Change) -> Guide fails Refusal {
+  before = copy (@books.first_where(it => it.id == id) else fail Refusal.gone).guide
+  @replace_guide(id, before.changed(change))
+  before
 }
 
 // The episode to show, for a visitor who may have gone back to an earlier one.

@@ -1,0 +1,93 @@
+import test_tabs { BrowserTab, css, open_tab }
+import ../helpers { fill, open_editor, problem, sample_at, status, watch }
+
+with test_tabs
+
+fn editor() -> BrowserTab {
+  tab = open_tab("/")
+  open_editor(tab)
+  tab
+}
+
+fn has_token(tab: BrowserTab, name: Str) -> Bool {
+  tab.count(css(".token[aria-label='{name}']")) == 1
+}
+
+test "the editor warns before it shows later episodes, and a reload closes it" {
+  tab = open_tab("/")
+  tab.click("Edit")
+  tab.click("Keep them hidden")
+  expect not tab.has_text(css("body"), "Marina Vale")
+  open_editor(tab)
+  expect tab.has_text(css("body"), "Marina Vale")
+  tab.reload()
+  expect not tab.has_text(css("body"), "Marina Vale")
+}
+
+test "new characters appear in their episode" {
+  tab = editor()
+  tab.click("Add a character")
+  fill(tab, [("Name", "  Old   Salt "), ("First seen in episode", "2")])
+  tab.click("Save and add another")
+  expect tab.value("Name") == "" and tab.is_focused("Name")
+  tab.type("Name", "Young Salt")
+  tab.press("enter")
+  tab.reload()
+  expect not has_token(tab, "Old Salt") and not has_token(tab, "Young Salt")
+  watch(tab, 2)
+  expect has_token(tab, "Old Salt") and has_token(tab, "Young Salt")
+}
+
+test "a mistake is explained, and what was typed stays" {
+  tab = editor()
+  tab.click("Edit Felix Dray")
+  for (name, debut, expected) in [
+    (" ", "2", "Give the character a name."),
+    ("pip marlow", "2", "There’s already a character called Pip Marlow."),
+    ("Felix", "soon", "Enter an episode from 1 to 10."),
+    ("Felix", "11", "The guide ends at episode 10. You can add more under Episodes."),
+    (
+      "Felix",
+      "3",
+      "“Felix lodges with Granny Moss” is revealed in episode 2, which would give away Felix before they’ve appeared.",
+    ),
+  ] {
+    fill(tab, [("Name", name), ("First seen in episode", debut)])
+    tab.click("Save")
+    expect problem(tab) == expected and tab.value("Name") == name
+  }
+
+  fill(tab, [("Name", "FELIX DRAY"), ("First seen in episode", "1")])
+  tab.click("Save")
+  expect status(tab) == "Saved FELIX DRAY."
+}
+
+test "a removal takes the character's facts along, and Undo brings them all back" {
+  tab = sample_at(10)
+  before = tab.texts(css(".counts dd"))
+  open_editor(tab)
+  tab.double_click("Remove Felix Dray")
+  expect status(tab) == "Removed Felix Dray and 4 entries about them."
+  tab.click("Undo")
+  tab.click("Redo")
+  expect not tab.is_visible("Edit Felix Dray")
+  tab.click("Undo")
+  expect tab.is_visible("Edit Felix Dray") and tab.is_disabled("Undo")
+  tab.click("Done")
+  expect tab.texts(css(".counts dd")) == before
+}
+
+test "two tabs don't erase each other's work" {
+  (one, other) = (editor(), editor())
+  one.click("Remove Lord Vane")
+  one.click("Edit Pip Marlow")
+  other.click("Edit Pip Marlow")
+  other.type("Name", "Pippa")
+  other.click("Save")
+  one.type("Name", "Philip")
+  one.click("Save")
+  expect problem(one) == "This was changed in another tab. Close the form, and open it again."
+  one.click("Cancel")
+  expect one.is_visible("Edit Pippa") and one.is_disabled("Undo")
+  expect not other.is_visible("Edit Lord Vane")
+}
