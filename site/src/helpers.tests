@@ -44,3 +44,9 @@ pub fn fill(tab: BrowserTab, answers: [(Str, Str)]) {
 pub fn problem(tab: BrowserTab) -> Text { tab.texts(css("dialog [role=alert]")).join("") }
 
 pub fn status(tab: BrowserTab) -> Text { tab.texts(css(".editor hgroup p")).join("") }
+
+// Picks the first name that a field offers for what's typed.
+pub fn choose(tab: BrowserTab, label: Str, typed: Str) {
+  tab.type(label, typed)
+  tab.press("enter")
+}

@@ -1,9 +1,20 @@
 // The author's side of the page, where every episode shows at once.
 import icons { Icon }
+import widgets/tabs
 import ./characters { Characters }
 import ./desk
+import ./facts { Facts }
+
+table Section   | label: Str {
+  characters    | "Characters"
+  relationships | "Relationships"
+  disguises     | "Disguises"
+  notes         | "Notes"
+}
 
 pub view Editor() {
+  var section = Section.characters
+
   <main class="editor">
     <div class="sheet">
       <header>
@@ -26,7 +37,23 @@ pub view Editor() {
           "Redo"
         </button>
       </header>
-      <Characters/>
+      <tabs.Tabs
+        id="editor"
+        aria-label="Entries"
+        items={Section.all}
+        selected={@section}
+        on.select={@section = value}
+      >
+        view label(tab) { {tab.label} }
+      </tabs.Tabs>
+      <tabs.Panel id="editor">
+        match @section {
+          :characters => <Characters/>
+          :relationships => <Facts kind={:relationship}/>
+          :disguises => <Facts kind={:disguise}/>
+          :notes => <Facts kind={:note}/>
+        }
+      </tabs.Panel>
     </div>
   </main>
 }

@@ -1,0 +1,112 @@
+// The form for a relationship, a disguise or a note.
+import text_search
+import widgets/combobox
+import ../rules/entries { Bond, Fact }
+import ../rules/fact_drafts { FactDraft, Kind }
+import ./desk
+import ./form { FormDialog }
+
+pub view FactForm(kind: Kind, before: Fact?, on.close) {
+  var draft = if before is some(fact) { FactDraft.of(fact) } else { FactDraft { kind } }
+  var problem = ""
+  var added = ""
+
+  fn save(adds_another: Bool) {
+    save_fact(@draft, before) catch refused {
+      @problem = refused.message
+      return
+    }
+
+    if not adds_another { return on.close() }
+    (@draft, @problem, @added) = (FactDraft { kind, revealed: @draft.revealed }, "", desk.status)
+    Window.focus("fact-subject")
+  }
+
+  <FormDialog
+    title={if before is none { "Add a {kind.name}" } else { "Edit a {kind.name}" }}
+    problem={@problem}
+    added={@added}
+    offers_another={before is none}
+    on.save={save(value)}
+    on.close={on.close()}
+  >
+    <StatementFields draft={edit @draft}/>
+    <div class="pair">
+      <label>"Revealed in episode" <input inputmode="numeric" value={edit @draft.revealed}/></label>
+      if kind == :relationship {
+        <label>
+          "Kind"
+          <select value={edit @draft.bond}>
+            for bond in Bond.all { <option value={bond.name}>{bond.label}</option> }
+          </select>
+        </label>
+      }
+    </div>
+    <label><input type="checkbox" checked={edit @draft.is_false}/>"It turns out to be false"</label>
+    if @draft.is_false {
+      <div class="pair">
+        <label>
+          "Proved false in episode" <input inputmode="numeric" value={edit @draft.corrected}/>
+        </label>
+        <label>"What we learn instead" <input maxlength="300" value={edit @draft.truth}/></label>
+      </div>
+      <small class="hint">"Until then, it will look like any other fact."</small>
+    }
+  </FormDialog>
+}
+
+view StatementFields(edit draft: FactDraft) {
+  match @draft.kind {
+    :relationship => {
+      <NameField id="fact-subject" label="Who" name={edit @draft.subject}/>
+      <label>
+        "How they’re related"
+        <input maxlength="60" placeholder="is the sister of" value={edit @draft.words}/>
+      </label>
+      <NameField id="fact-object" label="To whom" name={edit @draft.object}/>
+    }
+    :disguise => {
+      <div class="pair">
+        <NameField id="fact-subject" label="The secret identity" name={edit @draft.subject}/>
+        <NameField id="fact-object" label="Is really" name={edit @draft.object}/>
+      </div>
+      <small class="hint">
+        "They’ll be two separate people until the reveal, and one after it."
+      </small>
+    }
+    :note => {
+      <NameField id="fact-subject" label="About" name={edit @draft.subject}/>
+      <label>"What we learn" <textarea maxlength="300" value={edit @draft.words}></textarea></label>
+    }
+  }
+}
+
+view NameField(id: HtmlName, label: Str, edit name: Text) {
+  live names =
+    desk.guide.characters.map(it => it.name).filter(it => text_search.contains(it, @name.trim()))
+
+  // The shortest comes first, so that Enter on a whole name never picks a longer one.
+  live options = @names.sorted_by(it => if @name.is_blank() { 0 } else { it.size })
+
+  <div class="name-field">
+    <label for={id}>{label}</label>
+    <combobox.Combobox
+      id={id}
+      mode={:auto_highlight}
+      text={@name}
+      options={@options}
+      on.input={@name = value}
+      on.pick={@name = value}
+    >
+      view row(option) { {option} }
+    </combobox.Combobox>
+  </div>
+}
+
+fn save_fact(draft: FactDraft, before: Fact?) {
+  fact = draft.read(desk.guide)
+  match before {
+    none => desk.apply(:add_fact(fact), "Added “{fact.statement.sentence()}”")
+    some(earlier) => desk.apply(:replace_fact(earlier, fact), "Saved “{fact.statement.sentence()}”")
+  }
+}

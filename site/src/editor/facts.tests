@@ -1,0 +1,63 @@
+import test_tabs { BrowserTab, css, open_tab }
+import ../helpers { choose, fill, open_editor, pick, problem, sentences, status, watch }
+
+with test_tabs
+
+fn editor_at(section: Str) -> BrowserTab {
+  tab = open_tab("/")
+  open_editor(tab)
+  tab.click(section)
+  tab
+}
+
+test "a false relationship is drawn from its reveal until its correction" {
+  tab = editor_at("Relationships")
+  tab.click("Add a relationship")
+  choose(tab, "Who", "pip")
+  choose(tab, "To whom", "isolde")
+  fill(tab, [("How they’re related", "adores"), ("Kind", "Love"), ("Revealed in episode", "2")])
+  tab.click("It turns out to be false")
+  fill(tab, [("Proved false in episode", "3"), ("What we learn instead", "It was a dare.")])
+  tab.click("Save")
+  tab.click("Done")
+  pick(tab, "Pip Marlow")
+  for (episode, lines) in [(1, 0), (2, 1), (3, 0)] {
+    watch(tab, episode)
+    expect tab.count(css(".thread.lit[data-bond=love]")) == lines
+  }
+
+  expect sentences(tab, "Turned out false") == ["Pip Marlow adores Isolde Thorne"]
+  expect tab.is_visible("It was a dare.")
+}
+
+test "the table of disguises has their episodes, and one can be moved" {
+  tab = editor_at("Disguises")
+  expect tab.texts(css("tbody td:not(:last-child)"))[..6] == [
+    "The Heron is really Felix Dray", "Episode 4", "Episode 6",
+    "The Heron is really Isolde Thorne", "Episode 7", "",
+  ]
+  tab.click("Edit The Tidemaster is really Granny Moss")
+  tab.type("Revealed in episode", "3")
+  tab.click("Save")
+  expect problem(tab).contains("would give away The Tidemaster before they’ve appeared")
+  tab.type("Revealed in episode", "6")
+  tab.click("Save")
+  tab.click("Done")
+  watch(tab, 6)
+  expect sentences(tab, "Unmasked") == ["The Tidemaster is really Granny Moss"]
+}
+
+test "the same note isn't added twice, and can be removed" {
+  tab = editor_at("Notes")
+  tab.click("Add a note")
+  for _ in 0..2 {
+    choose(tab, "About", "rook")
+    fill(tab, [("What we learn", "Hums."), ("Revealed in episode", "1")])
+    tab.click("Save and add another")
+  }
+
+  expect problem(tab) == "That’s already in the guide."
+  tab.click("Cancel")
+  tab.click("Remove Captain Rook: Hums.")
+  expect status(tab) == "Removed “Captain Rook: Hums.”" and tab.count(css("tbody tr")) == 9
+}

@@ -1,0 +1,82 @@
+// The form for a relationship, a disguise or a note, which share most of their fields.
+import ./drafts { Problem, read_episode, required, spelling_of, tidy }
+import ./entries { Bond, Correction, Disguise, Fact, Note, Relationship, Statement }
+import ./guide { Guide }
+
+pub type Kind = relationship | disguise | note
+
+pub fn kind_of(statement: Statement) -> Kind {
+  match statement {
+    :relationship(_) => :relationship
+    :disguise(_) => :disguise
+    :note(_) => :note
+  }
+}
+
+pub data FactDraft {
+  kind: Kind,
+  subject: Text = "",
+  words: Text = "",
+  object: Text = "",
+  bond: Bond = :friendship,
+  revealed: Int? = none,
+  is_false: Bool = false,
+  corrected: Int? = none,
+  truth: Text = "",
+}
+
+pub fn FactDraft.of(fact: Fact) -> FactDraft {
+  draft = FactDraft {
+    kind: kind_of(fact.statement),
+    subject: fact.statement.subject(),
+    object: fact.statement.object(),
+    revealed: fact.revealed,
+    is_false: fact.correction is not none,
+    corrected: fact.correction?.episode,
+    truth: fact.correction?.truth else "",
+  }
+
+  match fact.statement {
+    :relationship(it) => FactDraft { ..draft, words: it.phrase, bond: it.bond }
+    :disguise(_) => draft
+    :note(it) => FactDraft { ..draft, words: it.text }
+  }
+}
+
+pub fn FactDraft.read(self, guide: Guide) -> Fact fails Problem {
+  statement = @read_statement(guide)
+  revealed = read_episode(@revealed, guide)
+  if not @is_false { return Fact { statement, revealed } }
+
+  if @corrected is none {
+    fail Problem { message: "Say which episode proves it false." }
+  }
+
+  corrected = read_episode(@corrected, guide)
+  if corrected <= revealed {
+    fail Problem { message: "It can only be proved false after episode {revealed}." }
+  }
+
+  Fact { statement, revealed, correction: Correction { episode: corrected, truth: tidy(@truth) } }
+}
+
+fn FactDraft.read_statement(self, guide: Guide) -> Statement fails Problem {
+  subject = read_name(@subject, guide)
+  if @kind == :note {
+    return :note(Note { name: subject, text: required(@words, "Write the note.") })
+  }
+
+  object = read_name(@object, guide)
+  if subject == object { fail Problem { message: "Choose two different characters." } }
+  if @kind == :disguise { return :disguise(Disguise { mask: subject, wearer: object }) }
+
+  phrase = required(@words, "Say how they’re related, as in “is the sister of”.")
+  :relationship(Relationship { from: subject, phrase, to: object, bond: @bond })
+}
+
+fn read_name(typed: Str, guide: Guide) -> Text fails Problem {
+  name = required(typed, "Choose a character for each name.")
+  spelling_of(typed, guide) else spelling_of(name, guide) else fail Problem {
+    message: "There’s no character called {name}. Add them under Characters first.",
+  }
+}
