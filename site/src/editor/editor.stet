@@ -3,6 +3,7 @@ import icons { Icon }
 import widgets/tabs
 import ./characters { Characters }
 import ./desk
+import ./episodes { Episodes }
 import ./facts { Facts }
 
 table Section   | label: Str {
@@ -10,6 +11,7 @@ table Section   | label: Str {
   relationships | "Relationships"
   disguises     | "Disguises"
   notes         | "Notes"
+  episodes      | "Episodes"
 }
 
 pub view Editor() {
@@ -52,6 +54,7 @@ pub view Editor() {
           :relationships => <Facts kind={:relationship}/>
           :disguises => <Facts kind={:disguise}/>
           :notes => <Facts kind={:note}/>
+          :episodes => <Episodes/>
         }
       </tabs.Panel>
     </div>

@@ -1,7 +1,7 @@
 // What an author has typed into a form, and how it becomes an entry.
 import text_search
 import unicode
-import ./entries { Character, Episode }
+import ./entries { Character, Episode, max_episodes }
 import ./guide { Guide, Refusal }
 
 // Why a form can't be saved, as a sentence for its author.
@@ -22,6 +22,15 @@ pub fn CharacterDraft.read(self, guide: Guide, before: Character?) -> Character 
   }
 
   Character { name, debut: read_episode(@debut, guide), about: tidy(@about), emblem: tidy(@emblem) }
+}
+
+pub data SerialDraft { title: Text = "", episode_count: Int? = none }
+
+pub fn SerialDraft.read(self) -> (Text, Episode) fails Problem {
+  title = required(@title, "Give the serial a title.")
+  episode_count = Episode.of(@episode_count else 0)
+    else fail Problem { message: "Enter a number of episodes from 1 to {max_episodes}." }
+  (title, episode_count)
 }
 
 pub fn tidy(text: Str) -> Text { unicode.trim(text).words().list().join(" ") }

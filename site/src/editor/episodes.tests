@@ -1,0 +1,36 @@
+import test_tabs { css }
+import ../helpers { fill, open_editor, problem, sample_at, watch }
+
+with test_tabs
+
+test "a new episode stays hidden, title and all, from someone who had seen the rest" {
+  tab = sample_at(10)
+  open_editor(tab)
+  tab.click("Episodes")
+  tab.click("Change title or length")
+  fill(tab, [("Title", "Saltlight II"), ("Number of episodes", "11")])
+  tab.click("Save")
+  tab.type("Episode 11", "Wren Sails")
+  tab.click("Done")
+  expect tab.texts(css("h1, .now > *, .locked"))
+    == ["Saltlight II", "Episode 10 of 11", "First Light", "1 episode hidden"]
+  watch(tab, 11)
+  expect tab.is_visible("Wren Sails")
+    and tab.is_visible("The guide has nothing new for this episode.")
+}
+
+test "the serial can't be cut short of its entries" {
+  tab = sample_at(10)
+  open_editor(tab)
+  tab.click("Episodes")
+  tab.click("Change title or length")
+  for (count, expected) in [
+    ("0", "Enter a number of episodes from 1 to 2000."),
+    ("2001", "Enter a number of episodes from 1 to 2000."),
+    ("9", "The guide has an entry for episode 10, so it can’t end before that."),
+  ] {
+    tab.type("Number of episodes", count)
+    tab.click("Save")
+    expect problem(tab) == expected
+  }
+}
