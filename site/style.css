@@ -26,7 +26,9 @@ h2 { font-family: var(--font-heading); }
 
 @keyframes appear { from { opacity: 0; } }
 
-.app { display: grid; grid-template: auto minmax(0, 1fr) / minmax(0, 1fr); height: 100dvh; }
+.app { display: flex; flex-direction: column; height: 100dvh; }
+.app > main { flex: 1; min-height: 0; }
+.unreadable { margin: 0; border-radius: 0; }
 
 .reader {
   display: grid;

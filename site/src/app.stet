@@ -16,7 +16,12 @@ const config = site.Config { base: "./" }
 view Page() {
   <div class="app">
     <TopBar/>
-    if desk.is_open { <Editor/> } else { <Reader key={library.book.id}/> }
+    if library.is_unreadable {
+      <p class="unreadable alert warning" role="alert">
+        "The guides that were saved here couldn’t be read. If you have a link or a file, open it again."
+      </p>
+    }
+    if desk.is_open { <Editor key={library.book.id}/> } else { <Reader key={library.book.id}/> }
   </div>
   <dialog.ConfirmDialog/>
 }

@@ -50,3 +50,10 @@ pub fn choose(tab: BrowserTab, label: Str, typed: Str) {
   tab.type(label, typed)
   tab.press("enter")
 }
+
+pub fn start_guide(tab: BrowserTab, title: Str, episode_count: Int) {
+  tab.click("Guides")
+  tab.click("Start my own guide")
+  fill(tab, [("Title", title), ("Number of episodes", "{episode_count}")])
+  tab.click("Save")
+}

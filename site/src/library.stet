@@ -8,6 +8,19 @@ live store = storage.slot("character-web", Shelf())
 var open_id = @store.value.last_opened
 
 pub live book = @store.value.book(@open_id)
+pub live spines = @store.value.books.map(it => it.spine())
+pub live is_unreadable = @store.is_unreadable
+
+pub fn open(id: Int) {
+  @open_id = id
+  @store.change(shelf => shelf.last_opened = id)
+}
+
+// Returns the new book's id.
+pub fn add(guide: Guide, watched: Size) -> Int { @store.change(shelf => shelf.add(guide, watched)) }
+
+// Returns the id of a book that's left.
+pub fn remove(id: Int) -> Int { @store.change(shelf => shelf.remove(id)) }
 
 pub fn set_watched(watched: Size) {
   id = @book.id

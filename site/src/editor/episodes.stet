@@ -26,7 +26,9 @@ pub view Episodes() {
       </label>
     }
   </div>
-  if @is_describing { <SerialForm on.close={@is_describing = false}/> }
+  if @is_describing {
+    <SerialForm is_new={false} on.close={@is_describing = false}/>
+  }
 }
 
 fn rename(episode: Episode, title: Str) {

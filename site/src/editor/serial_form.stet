@@ -1,22 +1,30 @@
-// The form for a serial's title and length.
+// The form for a serial's title and length. It edits the open guide, or hands back a new one.
 import ../rules/drafts { SerialDraft }
+import ../rules/guide { Guide }
 import ./desk
 import ./form { FormDialog }
 
-pub view SerialForm(on.close) {
-  var draft = SerialDraft { title: desk.guide.title, episode_count: desk.guide.episodes.size }
+pub view SerialForm(is_new: Bool, on.start: Guide, on.close) {
+  var draft = if is_new { SerialDraft {} } else { SerialDraft.of(desk.guide) }
   var problem = ""
 
   fn save() {
-    save_serial(@draft) catch refused {
-      @problem = refused.message
-      return
+    (title, episode_count) = @draft.read()
+    if is_new {
+      on.start(Guide.blank(title, episode_count))
+    } else {
+      desk.apply(:describe(title, episode_count), "Saved {title}.")
     }
 
     on.close()
   }
 
-  <FormDialog title="About the serial" problem={@problem} on.save={save()} on.close={on.close()}>
+  <FormDialog
+    title={if is_new { "Start a guide" } else { "About the serial" }}
+    problem={@problem}
+    on.save={save() catch refused { @problem = refused.message }}
+    on.close={on.close()}
+  >
     <label>
       "Title" <input maxlength="80" autocomplete="off" value={edit @draft.title} autofocus/>
     </label>
@@ -28,9 +36,4 @@ pub view SerialForm(on.close) {
       "Count straight through the seasons. Everyone can see this number, and you can raise it later."
     </small>
   </FormDialog>
-}
-
-fn save_serial(draft: SerialDraft) {
-  (title, episode_count) = draft.read()
-  desk.apply(:describe(title, episode_count), "Saved {title}.")
 }

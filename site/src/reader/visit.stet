@@ -58,3 +58,8 @@ pub fn set_watched(watched: Size) {
   @rewound_to = none
   library.set_watched(watched)
 }
+
+pub fn start_over() {
+  @rewound_to = none
+  select_nobody()
+}

@@ -26,6 +26,10 @@ pub fn CharacterDraft.read(self, guide: Guide, before: Character?) -> Character 
 
 pub data SerialDraft { title: Text = "", episode_count: Int? = none }
 
+pub fn SerialDraft.of(guide: Guide) -> SerialDraft {
+  SerialDraft { title: guide.title, episode_count: guide.episodes.size }
+}
+
 pub fn SerialDraft.read(self) -> (Text, Episode) fails Problem {
   title = required(@title, "Give the serial a title.")
   episode_count = Episode.of(@episode_count else 0)

@@ -1,0 +1,60 @@
+// The menu for moving between the guides on the shelf, and for starting or removing one.
+import icons { Icon }
+import widgets/dialog
+import widgets/menus
+import ./editor/desk
+import ./editor/serial_form { SerialForm }
+import ./library
+import ./reader/visit
+import ./rules/guide { Guide }
+
+// Leaves the editor, and forgets where the visitor was in the guide that was open before.
+pub fn switch_to(id: Int) {
+  desk.close()
+  visit.start_over()
+  library.open(id)
+}
+
+pub view GuideMenu() {
+  var is_starting = false
+
+  <menus.Menu class="ghost" aria-label="Guides">
+    view label() {
+      <Icon name={icons.library_big}/><span class="wide-only">"Guides"</span>
+    }
+    for book in library.spines {
+      <menus.RadioItem checked={book.id == library.book.id} on.click={switch_to(book.id)}>
+        <span class="spine">
+          {book.title}
+          <small>"{book.watched} of {book.episode_count} watched"</small>
+        </span>
+      </menus.RadioItem>
+    }
+    <hr/>
+    <menus.MenuItem on.click={@is_starting = true}>
+      <Icon name={icons.plus}/>"Start my own guide"
+    </menus.MenuItem>
+    <menus.MenuItem on.click={ask_and_remove()}>
+      <Icon name={icons.trash_2}/>"Remove this guide"
+    </menus.MenuItem>
+  </menus.Menu>
+  if @is_starting {
+    <SerialForm is_new={true} on.start={start(value)} on.close={@is_starting = false}/>
+  }
+}
+
+// An author has seen the episodes that she's writing about.
+fn start(guide: Guide) {
+  switch_to(library.add(guide, guide.episodes.size))
+  desk.open()
+}
+
+action ask_and_remove() {
+  skip if running
+
+  (id, title) = (library.book.id, copy library.book.guide.title)
+  detail = "It will be gone from this browser for good, unless you have its link or its file."
+  if await dialog.confirm("Remove {title}?", detail, accept: "Remove", is_destructive: true) {
+    switch_to(library.remove(id))
+  }
+}
