@@ -1,6 +1,7 @@
 // A guide to a serial's characters that shows each visitor only what he has watched.
 import site
 import widgets/dialog
+import widgets/toasts
 import ./editor/desk
 import ./editor/editor { Editor }
 import ./library
@@ -9,6 +10,7 @@ import ./reader/panel { Panel }
 import ./reader/stage { Stage }
 import ./reader/timeline { Timeline }
 import ./reader/visit
+import ./sharing/inbox { LinkWatcher }
 import ./top_bar { TopBar }
 
 const config = site.Config { base: "./" }
@@ -24,6 +26,8 @@ view Page() {
     if desk.is_open { <Editor key={library.book.id}/> } else { <Reader key={library.book.id}/> }
   </div>
   <dialog.ConfirmDialog/>
+  <toasts.ToastList/>
+  <LinkWatcher/>
 }
 
 view Reader() {

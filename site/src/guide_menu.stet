@@ -5,18 +5,13 @@ import widgets/menus
 import ./editor/desk
 import ./editor/serial_form { SerialForm }
 import ./library
-import ./reader/visit
 import ./rules/guide { Guide }
-
-// Leaves the editor, and forgets where the visitor was in the guide that was open before.
-pub fn switch_to(id: Int) {
-  desk.close()
-  visit.start_over()
-  library.open(id)
-}
+import ./sharing/open_dialog { OpenDialog }
+import ./switching { switch_to }
 
 pub view GuideMenu() {
   var is_starting = false
+  var is_opening = false
 
   <menus.Menu class="ghost" aria-label="Guides">
     view label() {
@@ -34,10 +29,14 @@ pub view GuideMenu() {
     <menus.MenuItem on.click={@is_starting = true}>
       <Icon name={icons.plus}/>"Start my own guide"
     </menus.MenuItem>
+    <menus.MenuItem on.click={@is_opening = true}>
+      <Icon name={icons.folder_open}/>"Open a file"
+    </menus.MenuItem>
     <menus.MenuItem on.click={ask_and_remove()}>
       <Icon name={icons.trash_2}/>"Remove this guide"
     </menus.MenuItem>
   </menus.Menu>
+  if @is_opening { <OpenDialog on.close={@is_opening = false}/> }
   if @is_starting {
     <SerialForm is_new={true} on.start={start(value)} on.close={@is_starting = false}/>
   }

@@ -11,6 +11,15 @@ pub live book = @store.value.book(@open_id)
 pub live spines = @store.value.books.map(it => it.spine())
 pub live is_unreadable = @store.is_unreadable
 
+pub fn find_copy(guide: Guide) -> Int? {
+  @store.value.books.first_where(it => it.guide == guide)?.id
+}
+
+// The latest book with this guide's title.
+pub fn find_namesake(guide: Guide) -> Int? {
+  @store.value.books.last_where(it => it.guide.title == guide.title)?.id
+}
+
 pub fn open(id: Int) {
   @open_id = id
   @store.change(shelf => shelf.last_opened = id)
@@ -33,7 +42,6 @@ pub fn change(change: Change) -> Guide fails Refusal {
   @store.change(shelf => shelf.change(id, change))
 }
 
-pub fn replace_guide(guide: Guide) {
-  id = @book.id
+pub fn replace_guide(id: Int, guide: Guide) {
   @store.change(shelf => shelf.replace_guide(id, guide))
 }

@@ -75,7 +75,7 @@ pub fn redo() {
 }
 
 fn restore(restored: Guide, description: Str) {
-  library.replace_guide(restored)
+  library.replace_guide(library.book.id, restored)
   @last_written = restored
   @status = description
 }

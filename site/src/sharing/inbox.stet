@@ -1,0 +1,68 @@
+// Takes in the guides that come by a link or a file.
+import json
+import router
+import widgets/dialog
+import widgets/toasts
+import ../library
+import ../rules/guide { Guide }
+import ../switching { switch_to }
+import ./packing
+
+pub const link_prefix = "guide="
+
+pub view LinkWatcher() {
+  task watch {
+    restart on router.fragment()
+
+    if router.fragment().strip_prefix(link_prefix) is some(code) { open_link(code) }
+  }
+}
+
+action open_link(code: Text) {
+  queue if running
+
+  // Otherwise a reload would bring the same guide in again.
+  router.replace("?")
+  await receive(
+    await packing.unpack(code),
+    "That link is damaged, or was cut short. Ask for the file instead.",
+  )
+}
+
+pub action open_file(file: File) {
+  queue if running
+
+  text = if Files.size(file) <= packing.max_guide_bytes {
+    await Files.read_text(file)
+  } else {
+    none
+  }
+
+  await receive(
+    json.try_decode<Guide>(text else ""),
+    "That file isn’t a guide that this page can read.",
+  )
+}
+
+// A complaint never says what was wrong with a guide, since that could name someone still to come.
+fn receive(received: Guide?, complaint: Str) {
+  guide = received else return toasts.show(complaint, kind: :error, duration: 0s)
+  if library.find_copy(guide) is some(id) { return switch_to(id) }
+
+  if library.find_namesake(guide) is some(id) and await wants_update(guide.title) {
+    library.replace_guide(id, guide)
+    switch_to(id)
+  } else {
+    switch_to(library.add(guide, 0))
+  }
+}
+
+fn wants_update(title: Str) -> Bool {
+  await dialog.confirm(
+    "You already have a guide to {title}",
+    "Replacing it keeps your bookmark, and loses any changes that you made to it.",
+    accept: "Replace mine",
+    decline: "Keep both",
+    is_destructive: true,
+  )
+}

@@ -1,0 +1,83 @@
+import test_tabs { BrowserTab, becomes_true, css, open_tab }
+import ../helpers { open_editor, sample_at, start_guide, watch }
+
+with test_tabs
+
+const damaged_link = "That link is damaged, or was cut short. Ask for the file instead."
+
+fn link_from(tab: BrowserTab) -> Text {
+  tab.click("Share")
+  expect becomes_true(5s, () => tab.is_enabled("Copy a link"))
+  tab.click("Copy a link")
+  expect becomes_true(5s, () => tab.is_visible("Copied."))
+  tab.click("Close")
+  "/#{(tab.copied() else "").cut('#').1 else ""}"
+}
+
+fn shelf(tab: BrowserTab) -> List<Text> {
+  tab.click("Guides")
+  spines = tab.texts(css(".spine small"))
+  tab.press("escape")
+  spines
+}
+
+fn drop_in(tab: BrowserTab, contents: [u8]) {
+  tab.add_file("guide.json", "application/json", contents)
+  tab.click("Guides")
+  tab.click("Open a file")
+  tab.drop_files(css(".drop-zone"), ["guide.json"])
+}
+
+test "a friend who follows a link starts with everything hidden" {
+  author = open_tab("/")
+  start_guide(author, "Moon Court", 3)
+  author.click("Add a character")
+  author.type("Name", "Queen Io")
+  author.click("Save")
+  link = link_from(author)
+
+  friend = open_tab(link, browser: "friend")
+  expect becomes_true(5s, () => friend.is_visible("No spoilers here"))
+  expect not friend.address().contains("#") and not friend.has_text(css("body"), "Queen Io")
+  watch(friend, 1)
+  expect friend.texts(css(".token .name")) == ["Queen Io"]
+
+  friend.visit(link)
+  expect becomes_true(5s, () => not friend.address().contains("#"))
+  expect shelf(friend) == ["1 of 10 watched", "1 of 3 watched"]
+}
+
+test "a link that was cut short is refused" {
+  link = link_from(open_tab("/"))
+  friend = open_tab(link[..link.size - each(1, 40, 41)], browser: "friend")
+  expect becomes_true(5s, () => friend.is_visible(damaged_link))
+  expect shelf(friend) == ["1 of 10 watched"]
+}
+
+test "a newer file can replace a friend's copy and keep his bookmark, or sit beside it" {
+  author = sample_at(10)
+  open_editor(author)
+  author.click("Remove Pip Marlow")
+  author.click("Share")
+  author.click("Save as a file")
+  expect author.downloads()[0].name == "Saltlight.json"
+
+  friend = open_tab("/", browser: "friend")
+  watch(friend, 3)
+  drop_in(friend, author.downloads()[0].body)
+  expect becomes_true(5s, () => friend.is_visible("Keep both"))
+  if each(true, false) {
+    friend.click("Replace mine")
+    expect shelf(friend) == ["3 of 10 watched"] and friend.texts(css(".counts dd"))[0] == "11"
+  } else {
+    friend.click("Keep both")
+    expect shelf(friend) == ["3 of 10 watched", "0 of 10 watched"]
+  }
+}
+
+test "a file that isn't a guide is refused" {
+  tab = open_tab("/")
+  drop_in(tab, `{"title":"Half a guide"}`)
+  expect becomes_true(5s, () => tab.is_visible("That file isn’t a guide that this page can read."))
+  expect shelf(tab) == ["1 of 10 watched"]
+}
