@@ -1,0 +1,108 @@
+import json
+import test_tabs { BrowserTab, css, open_tab, wait }
+import ./helpers { attributes, open_editor, pick, sample_at }
+import ./rules/entries { Character, Fact, disguise, note, relationship }
+import ./rules/guide { Guide }
+import ./rules/sample { saltlight }
+import ./rules/shelf { Book, Shelf }
+
+with test_tabs
+
+// The sample as far as `episode`, and then a different story. Every belief that's still standing
+// turns out the other way, and other people are unmasked. It's entered in another order, too.
+fn with_another_ending(episode: Int) -> Guide {
+  next = episode + 1
+  met = saltlight.characters.filter(it => it.debut <= episode)
+  var facts = saltlight.facts.filter(it => it.revealed <= episode).map(it => match it.correction {
+    none => it.proved_false(next, "It was all a dream.")
+    some(correction) if correction.episode > episode => Fact { ..it, correction: none }
+    some(_) => it
+  })
+
+  for character in met {
+    facts.push(relationship(next, :love, "Aardvark", "adores", character.name))
+    facts.push(disguise(next, character.name, "Aardvark"))
+    facts.push(note(next, character.name, "Dreams of a compass."))
+  }
+
+  titles: List<Text> = List.filled_by(10, i => if i < episode { saltlight.episodes[i] } else { "" })
+  characters = met + [Character { name: "Aardvark", debut: next }]
+  Guide("Saltlight", titles, characters.reversed(), facts.reversed())
+}
+
+fn open_guide(guide: Guide, watched: Size, browser: Str) -> BrowserTab {
+  tab = open_tab("/", browser: browser)
+  shelf = Shelf { books: [Book { id: 1, guide, watched }], last_opened: 1, next_id: 2 }
+  tab.store(:local, "character-web", json.encode(shelf))
+  tab.reload()
+  tab
+}
+
+fn picture(tab: BrowserTab) -> List<Text> {
+  var parts = attributes(tab, ".web", "viewBox")
+  for name in ["class", "style", "transform"] { parts += attributes(tab, ".token", name) }
+  for name in ["class", "data-bond", "d"] { parts += attributes(tab, ".thread", name) }
+  parts
+}
+
+// The picture, and the words of the news, the cast, each profile, a connection and some searches.
+fn tour(tab: BrowserTab) -> List<Text> {
+  var seen = picture(tab) + tab.texts(css("body"))
+  tab.click("Cast so far")
+  seen += tab.texts(css("body"))
+  for name in attributes(tab, ".token", "aria-label") {
+    tab.press_in(css(".token[aria-label='{name}']"), "enter")
+    seen += tab.texts(css("body"))
+  }
+
+  for address in ["/?who=Aardvark", "/?who=Pip%20Marlow&to=Isolde%20Thorne"] {
+    tab.visit(address)
+    seen += tab.texts(css("body"))
+  }
+
+  for query in ["a", "compass", "dream", "heron"] {
+    tab.type("Search the cast", query)
+    seen += tab.texts(css(".found"))
+  }
+
+  seen
+}
+
+test "the page is the same whatever happens in later episodes" {
+  set_time_limit(3m)
+  episode = each(1..10)
+  expect tour(open_guide(with_another_ending(episode), episode, "other"))
+    == tour(open_guide(saltlight, episode, "real"))
+}
+
+test "the other ending does show once it's been watched" {
+  expect picture(open_guide(with_another_ending(4), 5, "other"))
+    != picture(open_guide(saltlight, 5, "real"))
+}
+
+test "looking back shows the picture that a newcomer to that episode gets" {
+  tab = sample_at(10)
+  tab.type("Look back at an episode", "5")
+  wait(1s)
+  expect picture(tab) == picture(open_guide(saltlight, 5, "newcomer"))
+}
+
+test "the reader and the editor fit a phone" {
+  tab = sample_at(10)
+  tab.resize(360, 740)
+  wait(1s)
+  pick(tab, "Wren Ashby")
+  expect tab.is_visible("First seen in episode 1") and not tab.overflows_horizontally(css("html"))
+  open_editor(tab)
+  for section in ["Characters", "Relationships", "Disguises", "Notes", "Episodes"] {
+    tab.click(section)
+    expect not tab.overflows_horizontally(css("html"))
+  }
+}
+
+test "no run of clicks and keys breaks the page" {
+  set_time_limit(3m)
+  tab = sample_at(7)
+  if each(false, true) { open_editor(tab) }
+  tab.run_random_steps(120)
+}
