@@ -23,6 +23,7 @@
 [data-bond="other"] { --bond: #9aa3b8; }
 
 h2 { font-family: var(--font-heading); }
+dialog h2 { font-size: 1.4rem; }
 
 @keyframes appear { from { opacity: 0; } }
 

@@ -17,6 +17,7 @@ const config = site.Config { base: "./" }
 
 view Page() {
   <div class="app">
+    <title>"{library.book.guide.title} · Character Web"</title>
     <TopBar/>
     if library.is_unreadable {
       <p class="unreadable alert warning" role="alert">

@@ -1,6 +1,25 @@
-.editor { padding: 1.5rem 1.25rem 3rem; overflow-y: auto; background: var(--paper); }
-.sheet { display: grid; grid-template-columns: minmax(0, 1fr); gap: 1rem; max-width: 68rem; margin-inline: auto; }
-.sheet > header { display: flex; flex-wrap: wrap; align-items: center; gap: 0.25rem; }
-.sheet hgroup { flex: 1 1 18rem; margin: 0; }
+.editor { --background: var(--paper); padding: 0 1.25rem 3rem; overflow-y: auto; background: var(--paper); }
+.sheet { display: grid; grid-template-columns: minmax(0, 1fr); gap: 0.25rem; max-width: 68rem; margin-inline: auto; }
+
+/* The last change and its Undo stay in view, however far down the table it was made. */
+.sheet > header {
+  position: sticky;
+  top: 0;
+  z-index: 5;
+  display: flex;
+  align-items: center;
+  gap: 0.25rem;
+  margin-inline: -1rem;
+  padding: 1rem 1rem 0.5rem;
+  background: var(--paper);
+}
+.sheet hgroup { flex: 1; margin: 0; }
 .sheet hgroup h2 { margin: 0; font-size: 1.75rem; }
 .sheet hgroup p { margin: 0; color: var(--muted-foreground); overflow-wrap: anywhere; }
+
+@media (max-width: 600px) {
+  .editor { padding-inline: 1rem; overflow: visible; }
+  .sheet hgroup h2 { font-size: 1.35rem; }
+  .sheet :global([role="tablist"]) { gap: 0; justify-content: space-between; }
+  .sheet :global([role="tab"]) { margin: 0; padding-inline: 0; font-size: 0.8rem; }
+}

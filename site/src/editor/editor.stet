@@ -30,13 +30,13 @@ pub view Editor() {
             }
           </p>
         </hgroup>
-        <button class="ghost" disabled={not desk.can_undo} on.click={desk.undo()}>
+        <button class="ghost" aria-label="Undo" disabled={not desk.can_undo} on.click={desk.undo()}>
           <Icon name={icons.undo_2}/>
-          "Undo"
+          <span class="wide-only">"Undo"</span>
         </button>
-        <button class="ghost" disabled={not desk.can_redo} on.click={desk.redo()}>
+        <button class="ghost" aria-label="Redo" disabled={not desk.can_redo} on.click={desk.redo()}>
           <Icon name={icons.redo_2}/>
-          "Redo"
+          <span class="wide-only">"Redo"</span>
         </button>
       </header>
       <tabs.Tabs

@@ -71,7 +71,8 @@ view StatementFields(edit draft: FactDraft) {
         <NameField id="fact-object" label="Is really" name={edit @draft.object}/>
       </div>
       <small class="hint">
-        "They’ll be two separate people until the reveal, and one after it."
+        "They’ll be two separate people until the reveal, and one after it. "
+        "If an earlier unmasking was wrong, mark that one as false."
       </small>
     }
     :note => {

@@ -10,6 +10,15 @@ type Section = news | cast
 var section = Section.news
 
 pub view Overview() {
+  if visit.is_sample and visit.watched == 1 {
+    <p class="welcome">
+      "This serial is made up, so spoil it freely. Pick anyone to see who they know, then press "
+      <b>"I’ve watched more"</b>
+      " and see what changes. You can start your own under "
+      <b>"Guides"</b>
+      "."
+    </p>
+  }
   <dl class="counts">
     <div><dt>"People"</dt><dd>"{visit.web.people.size}"</dd></div>
     <div><dt>"Relationships"</dt><dd>"{visit.web.links.size}"</dd></div>

@@ -37,7 +37,9 @@
 }
 
 @media (max-width: 860px) {
-  .stage { height: 62svh; }
+  .stage { height: 64svh; }
+  /* This leaves room for the zoom buttons. */
+  .web { padding-bottom: 2rem; }
   .legend { gap: 0 0.6rem; padding-inline: 0.75rem; font-size: 0.7rem; }
   .legend li::before { width: 0.5rem; }
 }

@@ -19,21 +19,19 @@
 .watched, .locked { flex-basis: 0; min-width: 7.5rem; }
 .watched { display: grid; }
 .watched input { width: 100%; min-height: 1.5rem; margin: 0; accent-color: var(--gold); }
-.watched input:disabled { opacity: 1; }
 .watched small { color: var(--mist); font-size: 0.75rem; text-align: center; white-space: nowrap; }
 
-.locked {
-  min-width: 10.5rem;
+.first, .locked {
   display: flex;
   align-items: center;
   justify-content: center;
   gap: 0.4rem;
   height: 2.25rem;
   border-radius: var(--radius);
-  background: repeating-linear-gradient(120deg, #ffffff10 0 8px, #ffffff05 8px 16px);
-  color: var(--mist);
   font-size: 0.85rem;
 }
+.first { flex: none; padding-inline: 1rem; background: #f2c0631f; color: var(--gold); }
+.locked { min-width: 10.5rem; background: repeating-linear-gradient(120deg, #ffffff10 0 8px, #ffffff05 8px 16px); color: var(--mist); }
 
 .bookmark { width: 24rem; text-align: center; }
 .stepper { display: flex; align-items: center; justify-content: center; gap: 0.75rem; }

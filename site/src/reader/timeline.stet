@@ -20,7 +20,10 @@ pub view Timeline() {
       }
     </div>
     <div class="track">
-      if visit.watched > 0 { <Rewinder/> }
+      if visit.watched == 1 {
+        <div class="first"><Icon name={icons.check}/>"1 watched"</div>
+      }
+      if visit.watched > 1 { <Rewinder/> }
       if @locked > 0 {
         <div class="locked" style.flex-grow="{@locked}">
           <Icon name={icons.lock}/>
@@ -44,17 +47,14 @@ view Rewinder() {
       aria-valuetext="Episode {visit.episode}"
       min="1"
       max={visit.watched}
-      disabled={visit.watched == 1}
       value={Int(visit.episode)}
       on.input={visit.rewind(value)}
     />
     <small>
       if visit.episode < visit.watched {
         "Looking back from {visit.watched}"
-      } else if visit.watched > 1 {
-        "Drag to look back"
       } else {
-        "Watched"
+        "Drag to look back"
       }
     </small>
   </div>

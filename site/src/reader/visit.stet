@@ -5,12 +5,14 @@ import ../library
 import ../rules/chain { shortest_chain }
 import ../rules/known { Known }
 import ../rules/layout { layouts_up_to }
+import ../rules/sample
 import ../rules/web { Web }
 
 var rewound_to: Size? = none
 
 live guide = library.book.guide
 
+pub live is_sample = @guide.title == sample.saltlight.title
 pub live episode_count = @guide.episodes.size
 pub live watched = library.book.episode_shown(none)
 pub live episode = library.book.episode_shown(@rewound_to)

@@ -46,11 +46,11 @@ pub view ShareDialog(on.close) {
         <button on.click={download()}><Icon name={icons.download}/>"Save as a file"</button>
         <button class="ghost end" on.click={on.close()}>"Close"</button>
       </div>
-      <p role="status">{@notice}</p>
       <small class="muted">
         "The whole guide is inside the link, so some chat apps find it too long. "
-        "The file always works, and is a good backup too. Friends open it from the Guides menu."
+        "If so, send the file, which opens from the Guides menu. It makes a good backup too."
       </small>
+      <p role="status">{@notice}</p>
     </div>
   </dialog.Dialog>
 }
