@@ -3,6 +3,7 @@ import test_tabs { BrowserTab, css, open_tab, wait }
 import ./helpers { attributes, open_editor, pick, sample_at }
 import ./rules/entries { Character, Fact, disguise, note, relationship }
 import ./rules/guide { Guide }
+import ./rules/long_serial { long_serial }
 import ./rules/sample { saltlight }
 import ./rules/shelf { Book, Shelf }
 
@@ -105,4 +106,11 @@ test "no run of clicks and keys breaks the page" {
   tab = sample_at(7)
   if each(false, true) { open_editor(tab) }
   tab.run_random_steps(120)
+}
+
+test "a long serial opens, and can be looked back through" {
+  tab = open_guide(long_serial(200), 200, "fan")
+  expect tab.texts(css(".counts dd"))[0] == "191"
+  tab.type("Look back at an episode", "60")
+  expect tab.texts(css(".counts dd"))[0] == "58"
 }

@@ -1,4 +1,5 @@
 import ./entries { Character }
+import ./long_serial { long_serial }
 import ./sample { saltlight }
 
 fn least_gap(points: [Point]) -> F64 {
@@ -32,4 +33,9 @@ test "a crowd of strangers is spread out" {
 test "going back shows the layout that was there at the time" {
   all = layouts_up_to(saltlight, 10)
   for episode in 0..10 { expect layouts_up_to(saltlight, episode) == all[..=episode] }
+}
+
+test "nobody overlaps in a long serial" {
+  set_time_limit(2m)
+  for layout in layouts_up_to(long_serial(150), 150) { expect least_gap(layout.points) > 90.0 }
 }

@@ -13,17 +13,27 @@ const max_hops = 4
 // A large graph gets fewer rounds, so that each takes about this many steps at most.
 const step_budget = 150_000
 
+// Beyond this many nodes, links get longer, so that the crowd has somewhere to stand.
+const roomy_count = 24.0
+const most_final_rounds = 30
+
 pub fn relax(edit points: List<Point>, edges: [(Size, Size)]) {
   hops = hops_between(points.size, edges)
-  rounds = (step_budget / (points.size * (points.size + edges.size) + 1)).clamp(2, 80)
+  length = link_length * max(F64(points.size) / roomy_count, 1.0).sqrt()
+  rounds = (step_budget / (points.size * (points.size + edges.size) + 1)).clamp(1, 80)
   for _ in 0..rounds {
-    for node in 0..points.size { points[node] = best_place(node, points, hops[node]) }
+    for node in 0..points.size { points[node] = best_place(node, points, hops[node], length) }
     flatten(edit points)
   }
 
   for _ in 0..rounds {
     clear_lines(edit points, edges)
-    clear_nodes(edit points)
+    _ = clear_nodes(edit points)
+  }
+
+  // Nodes that overlap are worse than a line behind one, so they have the last word.
+  for _ in 0..most_final_rounds {
+    if clear_nodes(edit points) < node_clearance / 4.0 { break }
   }
 }
 
@@ -44,12 +54,12 @@ fn hops_between(count: Size, edges: [(Size, Size)]) -> List<List<Int>> {
 
 // Every other node says where this one would be at the right distance from it, and the near ones
 // have the most say. This is known as stress majorization.
-fn best_place(node: Size, points: [Point], hops: [Int]) -> Point {
+fn best_place(node: Size, points: [Point], hops: [Int], length: F64) -> Point {
   var total = Point {}, total_weight = 0.0
   for other, point in points {
     if other == node { continue }
     steps = F64(hops[other])
-    wanted = point.plus(points[node].minus(point).with_length(link_length * (0.25 + 0.75 * steps)))
+    wanted = point.plus(points[node].minus(point).with_length(length * (0.25 + 0.75 * steps)))
     weight = 1.0 / (steps * steps)
     total = total.plus(wanted.times(weight))
     total_weight += weight
@@ -79,13 +89,18 @@ fn clear_lines(edit points: List<Point>, edges: [(Size, Size)]) {
   }
 }
 
-fn clear_nodes(edit points: List<Point>) {
+// Returns the worst overlap that it found.
+fn clear_nodes(edit points: List<Point>) -> F64 {
+  var worst = 0.0
   for a in 0..points.size {
     for b in 0..a {
       away = points[a].minus(points[b])
       if away.length() >= node_clearance { continue }
+      worst = max(worst, node_clearance - away.length())
       push = away.with_length((node_clearance - away.length()) / 2.0)
       (points[a], points[b]) = (points[a].plus(push), points[b].minus(push))
     }
   }
+
+  worst
 }
