@@ -1,5 +1,6 @@
 // The bar that says how far the visitor has watched. Its slider stops at his bookmark, so no slip
 // of the hand can show him too much. Moving the bookmark takes a question and an answer.
+import browser
 import icons { Icon }
 import widgets/dialog
 import ./visit
@@ -82,6 +83,7 @@ pub view BookmarkDialog(on.close) {
           <Icon name={icons.minus}/>
         </button>
         <input
+          on.focus={select_all()}
           aria-label="Last episode watched"
           inputmode="numeric"
           value={edit @answer}
@@ -105,4 +107,9 @@ pub view BookmarkDialog(on.close) {
       </footer>
     </form>
   </dialog.Dialog>
+}
+
+// Without this, typing 5 after an offer of 1 would unhide 15 episodes.
+fn select_all() {
+  if document.active_element?.as<HTMLInputElement>() is some(field) { field.select() }
 }

@@ -44,3 +44,10 @@ test "a bookmark that's moved back in another tab hides things in this one" {
   watch(open_tab("/"), 3)
   expect now(tab) == ["Episode 3 of 10", "The Governor’s Ball", "7 episodes hidden"]
 }
+
+test "a typed number replaces the one that's offered" {
+  tab = sample_at(0)
+  tab.click("Choose my episode")
+  tab.press("0")
+  expect tab.value("Last episode watched") == "0"
+}
