@@ -4,6 +4,7 @@
 import ./entries { Character, Fact }
 import ./guide { Guide }
 import ./known { Known }
+import ./layout { layouts_up_to }
 
 pub proof fn a_later_character_changes_nothing(
   without: Guide,
@@ -60,4 +61,28 @@ pub proof fn later_titles_change_nothing(one: Guide, other: Guide, episode: Size
   require one.characters == other.characters and one.facts == other.facts
 
   claim Known(one, episode) == Known(other, episode)
+}
+
+// The layout is the one thing that's made from more than one Known. If two guides have looked the
+// same in every episode up to the one that's shown, then so does the layout. That holds even for a
+// visitor who has watched further, and is looking back.
+pub proof fn the_layout_never_looks_ahead(
+  one: Guide,
+  other: Guide,
+  watched_of_one: Size,
+  watched_of_other: Size,
+  episode: Size,
+) {
+  require episode <= watched_of_one and episode <= watched_of_other
+  require every earlier in 1..=episode { identical(Known(one, earlier), Known(other, earlier)) }
+
+  claim if layouts_up_to(one, watched_of_one) returns ours {
+    if layouts_up_to(other, watched_of_other) returns theirs {
+      identical(ours[episode], theirs[episode])
+    }
+  }
+
+  if episode > 0 {
+    the_layout_never_looks_ahead(one, other, watched_of_one, watched_of_other, episode - 1)
+  }
 }

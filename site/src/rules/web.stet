@@ -72,6 +72,10 @@ fn gather(characters: [Character], disguises: [Disguise]) -> List<Person> {
 }
 
 fn disguises_in(beliefs: [Belief]) -> List<Disguise> {
+  claim every disguise: Disguise {
+    result.has(disguise) == any belief in beliefs { belief.statement == :disguise(disguise) }
+  }
+
   beliefs.filter_map(it => if it.statement is :disguise(disguise) { disguise } else { none })
 }
 
