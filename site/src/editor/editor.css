@@ -1,5 +1,9 @@
-.editor { --background: var(--paper); padding: 0 1.25rem 3rem; overflow-y: auto; background: var(--paper); }
+.editor { padding: 0 1.25rem 3rem; overflow-y: auto; background: var(--paper); }
 .sheet { display: grid; grid-template-columns: minmax(0, 1fr); gap: 0.25rem; max-width: 68rem; margin-inline: auto; }
+.sheet :global([role="tabpanel"]) { padding-top: 0.75rem; }
+.sheet :global(tr) { --row-background: var(--paper); }
+.sheet :global(tbody tr:hover) { --row-background: color-mix(in srgb, var(--primary) 12%, var(--paper)); }
+.sheet :global(thead th) { background: var(--paper); }
 
 /* The last change and its Undo stay in view, however far down the table it was made. */
 .sheet > header {
