@@ -1,5 +1,5 @@
 import test_tabs { BrowserTab, css }
-import ../helpers { attributes, pick, sample_at, sentences, watch }
+import ../helpers { attributes, open_editor, pick, sample_at, sentences, watch }
 
 with test_tabs
 
@@ -36,4 +36,27 @@ test "looking back to before someone appeared hides the connection" {
   expect verdict(tab) == "They’re 2 steps apart, as of episode 8."
   tab.type("Look back at an episode", "7")
   expect verdict(tab) == "" and tab.texts(css(".face h2")) == ["Pip Marlow"]
+}
+
+test "people whom only a later episode connects are said to be unconnected" {
+  tab = sample_at(1)
+  open_editor(tab)
+  tab.click("Remove Governor Thorne")
+  tab.click("Done")
+  tab.visit("/?who=Isolde%20Thorne&to=Wren%20Ashby")
+  expect verdict(tab) == "Nothing that you know of connects them."
+  expect tab.count(css(".thread.lit")) == 0
+  watch(tab, 2)
+  expect verdict(tab) == "They’re 2 steps apart, as of episode 2."
+}
+
+test "someone isn't offered as their own connection, once it's known who they are" {
+  tab = sample_at(6)
+  pick(tab, "Isolde Thorne")
+  tab.type("Find a connection to", "heron")
+  expect tab.texts(css(".found b")) == ["The Heron"]
+  tab.press("escape")
+  watch(tab, 7)
+  tab.type("Find a connection to", "the heron")
+  expect tab.is_visible("Nobody you’ve met matches that.")
 }

@@ -59,3 +59,14 @@ test "an address can't be used to guess at a name" {
   tab.visit("/?who=Made%20Up")
   expect tab.texts(css("body")) == still_to_come
 }
+
+test "a profile dates each thing, and has only that person's mistakes" {
+  tab = sample_at(8)
+  pick(tab, "Juno Marlow")
+  expect tab.texts(css(".face hgroup p")) == ["First seen in episode 3"]
+  expect tab.texts(css("[aria-label=Relationships] small"))
+    == ["Family · Episode 3", "Love · Episode 5", "Work · Episode 7"]
+  expect sentences(tab, "Turned out false") == ["Juno Marlow smuggles for The Tidemaster"]
+  expect tab.texts(css(".caption text"))
+    == ["is the big", "sister of", "is falling for", "spies for"]
+}
