@@ -29,8 +29,9 @@ pub type Known {
 pub fn Known.new(guide: Guide, episode: Size) -> Known {
   claim result.episode == episode
   claim result.titles == guide.episodes[..min(episode, guide.episodes.size)]
-  claim every character in guide.characters {
-    result.characters.has(character) == (character.debut <= episode)
+  claim every character: Character {
+    result.characters.has(character)
+      == (guide.characters.has(character) and character.debut <= episode)
   }
 
   // The beliefs are exactly the facts that have been revealed and not yet proved false.
