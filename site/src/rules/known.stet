@@ -25,6 +25,11 @@ pub type Known {
     is_met(@characters, belief.statement.subject(), @episode)
       and is_met(@characters, belief.statement.object(), @episode)
   }
+  // Nor does any mistake.
+  claim every mistake in @mistakes {
+    is_met(@characters, mistake.statement.subject(), @episode)
+      and is_met(@characters, mistake.statement.object(), @episode)
+  }
 
 pub fn Known.new(guide: Guide, episode: Size) -> Known {
   claim result.episode == episode
@@ -38,16 +43,25 @@ pub fn Known.new(guide: Guide, episode: Size) -> Known {
   claim every belief: Belief {
     result.beliefs.has(belief) == any fact in guide.facts {
       belief == Belief { statement: fact.statement, since: fact.revealed }
-        and fact.revealed <= episode
-        and (if fact.correction is some(correction) { episode < correction.episode })
+        and stands_at(fact, episode)
     }
   }
 
-  claim every fact in guide.facts {
-    if fact.correction is some(correction) and correction.episode <= episode {
-      result.mistakes.has(Mistake { statement: fact.statement, since: fact.revealed, correction })
+  // The mistakes are exactly the facts that have been proved false.
+  claim every mistake: Mistake {
+    result.mistakes.has(mistake) == any fact in guide.facts {
+      fact.statement == mistake.statement
+        and fact.revealed == mistake.since
+        and fact.correction == mistake.correction
+        and mistake.correction.episode <= episode
     }
   }
+
+  // Nothing is there twice, so the counts are right too.
+  claim result.characters.size == guide.characters.count(it => it.debut <= episode)
+  claim result.beliefs.size == guide.facts.count(it => stands_at(it, episode))
+  claim result.mistakes.size
+    == guide.facts.count(it => it.correction is some(later) and later.episode <= episode)
 
   Known {
     episode,
@@ -56,6 +70,12 @@ pub fn Known.new(guide: Guide, episode: Size) -> Known {
     beliefs: guide.facts.filter_map(fact => belief_in(fact, episode)),
     mistakes: guide.facts.filter_map(fact => mistake_in(fact, episode)),
   }
+}
+
+// Whether a fact has been revealed, and not yet proved false.
+pub spec fn stands_at(fact: Fact, episode: Int) -> Bool {
+  fact.revealed <= episode
+    and (if fact.correction is some(correction) { episode < correction.episode })
 }
 
 fn belief_in(fact: Fact, episode: Int) -> Belief? {
