@@ -69,6 +69,15 @@ pub fn Statement.sentence(self) -> Text {
   }
 }
 
+// Tells apart two statements that read alike, such as one sentence entered as Love and as Work.
+pub fn Statement.sort_key(self) -> (Int, Str, Str, Str, Int) {
+  match self {
+    :relationship(it) => (0, it.from, it.phrase, it.to, Int(it.bond))
+    :disguise(it) => (1, it.mask, "", it.wearer, 0)
+    :note(it) => (2, it.name, it.text, "", 0)
+  }
+}
+
 pub fn Statement.renamed(self, before: Str, after: Str) -> Statement {
   subject: Text = if @subject() == before { after } else { @subject() }
   object: Text = if @object() == before { after } else { @object() }

@@ -78,12 +78,12 @@ pub spec fn stands_at(fact: Fact, episode: Int) -> Bool {
     and (if fact.correction is some(correction) { episode < correction.episode })
 }
 
-fn belief_in(fact: Fact, episode: Int) -> Belief? {
+internal fn belief_in(fact: Fact, episode: Int) -> Belief? {
   if fact.revealed > episode or mistake_in(fact, episode) is not none { return none }
   Belief { statement: fact.statement, since: fact.revealed }
 }
 
-fn mistake_in(fact: Fact, episode: Int) -> Mistake? {
+internal fn mistake_in(fact: Fact, episode: Int) -> Mistake? {
   correction = try fact.correction
   if correction.episode > episode { return none }
   Mistake { statement: fact.statement, since: fact.revealed, correction }

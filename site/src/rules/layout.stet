@@ -19,19 +19,19 @@ pub type Layout {
 pub fn layouts_up_to(guide: Guide, watched: Size) -> List<Layout> {
   claim result.size == watched + 1 and identical(result[0], Layout {})
   claim every episode in 1..=watched {
-    identical(result[episode], result[episode - 1].grown(Known(guide, episode)))
+    Web(Known(guide, episode)) returns _
+      and identical(result[episode], result[episode - 1].grown(Web(Known(guide, episode))))
   }
 
   var layouts: List<Layout> = [Layout {}]
   for previous in 0..watched {
-    layouts.push(layouts[previous].grown(Known(guide, previous + 1)))
+    layouts.push(layouts[previous].grown(Web(Known(guide, previous + 1))))
   }
 
   layouts
 }
 
-fn Layout.grown(self, known: Known) -> Layout {
-  web = Web(known)
+fn Layout.grown(self, web: Web) -> Layout {
   edges = edges_of(web)
   if web.people == @people and edges == @edges { return self }
 

@@ -2,6 +2,7 @@
 import ./entries { Character, Disguise, Relationship }
 import ./identities { Identities, are_chained }
 import ./known { Belief, Known, Mistake }
+import ./order { beliefs_in_order, characters_in_order, mistakes_in_order }
 
 // Someone who goes by one or more identities, which are their faces. `name` is the real one.
 pub data Person { key name: Text, faces: List<Character> }
@@ -26,9 +27,9 @@ pub fn Web.new(known: Known) -> Web {
   claim is_permutation(result.mistakes, known.mistakes)
   claim are_grouped(result.people, known.characters, disguises_in(result.beliefs))
 
-  beliefs = known.beliefs.sorted_by(it => (it.since, it.statement.sentence()))
-  mistakes = known.mistakes.sorted_by(it => (it.since, it.statement.sentence()))
-  people = gather(known.characters, disguises_in(beliefs))
+  beliefs = beliefs_in_order(known.beliefs)
+  mistakes = mistakes_in_order(known.mistakes)
+  people = gather(characters_in_order(known.characters), disguises_in(beliefs))
   links = links_between(people, beliefs)
   Web { episode: known.episode, titles: known.titles, people, links, beliefs, mistakes }
 }
@@ -52,10 +53,9 @@ fn gather(characters: [Character], disguises: [Disguise]) -> List<Person> {
   claim are_grouped(result, characters, disguises)
 
   identities = Identities(disguises)
-  in_order = characters.sorted_by(it => (it.debut, it.name[..]))
   var faces_of = Map<Text, List<Character>>()
-  for done, face in in_order {
-    invariant every placed in in_order[..done] {
+  for done, face in characters {
+    invariant every placed in characters[..done] {
       faces_of.get(identities.real_name(placed.name)) is some(faces) and faces.has(placed)
     }
 

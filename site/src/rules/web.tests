@@ -1,5 +1,8 @@
+import random
+import ./entries { Fact, disguise, note, relationship }
 import ./guide { Guide }
 import ./sample { saltlight }
+import ./stories { Story, Watched }
 
 fn web_at(episode: Size) -> Web { Web(Known(saltlight, episode)) }
 
@@ -38,4 +41,32 @@ test "the order in which things were entered doesn't show" (episode: Size) {
   characters = saltlight.characters.reversed()
   backward = Guide(saltlight.title, saltlight.episodes, characters, saltlight.facts.reversed())
   expect Web(Known(backward, episode % 11)) == web_at(episode % 11)
+}
+
+test "nor does it in any other guide" (story: Story, episode: Watched, seed: u64) {
+  guide = story.guide()
+  var rng = random.new(seed), characters = guide.characters, facts = guide.facts
+  rng.shuffle(edit characters)
+  rng.shuffle(edit facts)
+  shuffled = Guide(guide.title, guide.episodes, characters, facts)
+  expect Web(Known(shuffled, episode)) == Web(Known(guide, episode))
+}
+
+test "entries that read alike don't change places" {
+  love = relationship(1, :love, "Ann", "knows", "Bo")
+  drowned = note(1, "Ann", "Drowned.")
+  (one, other): (Fact, Fact) = each(
+    (love, relationship(1, :work, "Ann", "knows", "Bo")),
+    (
+      relationship(1, :love, "Ann Lee", "knows", "Bo"),
+      relationship(1, :love, "Ann", "Lee knows", "Bo"),
+    ),
+    (disguise(1, "Ann", "Bo"), relationship(1, :other, "Ann", "is really", "Bo")),
+    (drowned.proved_false(2, "She swam."), drowned.proved_false(3, "She swam.")),
+    (drowned.proved_false(2, "She swam."), drowned.proved_false(2, "She flew.")),
+  )
+
+  cast = ["Ann", "Ann Lee", "Bo"].map(name => Character { name, debut: 1 })
+  expect Web(Known(Guide("Ties", ["", "", ""], cast, [one, other]), 3))
+    == Web(Known(Guide("Ties", ["", "", ""], cast, [other, one]), 3))
 }

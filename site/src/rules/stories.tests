@@ -1,0 +1,52 @@
+// Small guides for tests to generate. There are few names, words and episodes, so that entries
+// often tie, repeat, and name the same people.
+import ./entries { Bond, Character, Fact, disguise, note, relationship }
+import ./guide { Guide }
+
+pub const episode_count = 5
+
+// "Ann" "Lee knows" "Bo" reads the same as "Ann Lee" "knows" "Bo", and the last name has to be
+// escaped in an address.
+pub const names: List<Text> = ["Ann", "Ann Lee", "Bo", "The Owl", "Éloi", "R&to=Bo #1?"]
+pub const wordings: List<Text> = ["knows", "Lee knows", "is really", "fears the Owl"]
+
+pub type Name = Int where 0 <= it < 6
+pub type Wording = Int where 0 <= it < 4
+pub type Early = Int where 1 <= it < episode_count
+pub type Watched = Int where 0 <= it <= episode_count
+
+pub type Saying = relationship(Name, Wording, Bond) | disguise(Name) | note(Wording)
+pub data Sketch { subject: Name, saying: Saying, revealed: Early, ending: (Early, Wording)? }
+
+// A character who has no entrance is there from the start, with no description.
+pub data Story { entrances: List<(Early, Wording)>, sketches: List<Sketch> }
+
+pub fn Story.guide(self) -> Guide {
+  characters = List.filled_by(names.size, i => match @entrances.get(i) {
+    some((debut, about)) => Character { name: names[i], debut, about: wordings[about] }
+    none => Character { name: names[i], debut: 1 }
+  })
+
+  titles: List<Text> = List.filled_by(episode_count, i => "Part {i + 1}")
+  Guide("Stories", titles, characters, @sketches.map(it => it.fact(characters)))
+}
+
+// A fact waits until its characters have been met.
+fn Sketch.fact(self, characters: [Character]) -> Fact {
+  one = characters[@subject]
+  other = match @saying {
+    :relationship(object, _, _) | :disguise(object) => characters[object]
+    :note(_) => one
+  }
+
+  revealed = max(@revealed, max(one.debut, other.debut))
+  fact = match @saying {
+    :relationship(_, phrase, bond) =>
+      relationship(revealed, bond, one.name, wordings[phrase], other.name)
+    :disguise(_) => disguise(revealed, one.name, other.name)
+    :note(text) => note(revealed, one.name, wordings[text])
+  }
+
+  (lasts, truth) = @ending else return fact
+  fact.proved_false(min(revealed + lasts, episode_count), wordings[truth])
+}
