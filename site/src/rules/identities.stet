@@ -20,10 +20,29 @@ pub fn Identities.new(disguises: [Disguise]) -> Identities {
     (result.real_name(a) == result.real_name(b)) == are_chained(disguises, a, b)
   }
 
+  // A real name isn't a mask in its turn, and isn't made up.
+  claim every name: Text {
+    result.real_name(result.real_name(name)) == result.real_name(name)
+  }
+
+  claim every name: Text {
+    result.real_name(name) == name
+      or any disguise in disguises { result.real_name(name) == disguise.wearer }
+  }
+
   var identities = Identities { real_names: Map() }
   for done, disguise in disguises {
     invariant every a: Text, b: Text {
       (identities.real_name(a) == identities.real_name(b)) == are_chained(disguises[..done], a, b)
+    }
+
+    invariant every name: Text {
+      identities.real_name(identities.real_name(name)) == identities.real_name(name)
+    }
+
+    invariant every name: Text {
+      identities.real_name(name) == name
+        or any known in disguises { identities.real_name(name) == known.wearer }
     }
 
     identities.merge(identities.real_name(disguise.mask), identities.real_name(disguise.wearer))

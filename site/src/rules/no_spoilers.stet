@@ -3,8 +3,9 @@
 // Known for both. So nothing that's worked out from it can tell him which guide he has.
 import ./entries { Character, Fact }
 import ./guide { Guide }
-import ./known { Known }
+import ./known { Known, belief_in, stands_at }
 import ./layout { layouts_up_to }
+import ./web { Web }
 
 pub proof fn a_later_character_changes_nothing(
   without: Guide,
@@ -85,4 +86,40 @@ pub proof fn the_layout_never_looks_ahead(
   if episode > 0 {
     the_layout_never_looks_ahead(one, other, watched_of_one, watched_of_other, episode - 1)
   }
+}
+
+// The harm that mustn't happen: a line or a face in the web that he couldn't know of. Nor is any
+// left out.
+pub proof fn the_web_is_what_he_could_know(guide: Guide, episode: Size) {
+  claim if Web(Known(guide, episode)) returns web {
+    every link in web.links {
+      any fact in guide.facts {
+        fact.statement == :relationship(link.relationship) and stands_at(fact, episode)
+      }
+    }
+  }
+
+  claim if Web(Known(guide, episode)) returns web {
+    every person in web.people {
+      every face in person.faces { guide.characters.has(face) and face.debut <= episode }
+    }
+  }
+
+  claim if Web(Known(guide, episode)) returns web {
+    web.links.size
+      == guide.facts.count(it => it.statement is :relationship(_) and stands_at(it, episode))
+  }
+
+  claim if Web(Known(guide, episode)) returns web {
+    web.people.size + web.mask_count() == guide.characters.count(it => it.debut <= episode)
+  }
+
+  relationships_are_counted(guide.facts, episode)
+}
+
+proof fn relationships_are_counted(facts: [Fact], episode: Size) {
+  claim facts.filter_map(it => belief_in(it, episode)).count(it => it.statement is :relationship(_))
+    == facts.count(it => it.statement is :relationship(_) and stands_at(it, episode))
+
+  if facts.size > 0 { relationships_are_counted(facts[..facts.size - 1], episode) }
 }

@@ -21,11 +21,41 @@ pub type Web {
   pub readonly beliefs: List<Belief>,
   pub readonly mistakes: List<Mistake>,
 }
+  // There's one link for each relationship that's believed, and no other.
+  claim @links.map(belief_of) == @beliefs.filter(it => it.statement is :relationship(_))
+  claim every link in @links { joins_its_people(link, @people) }
+  claim are_counted_once(@people)
+
+spec fn belief_of(link: Link) -> Belief {
+  Belief { statement: :relationship(link.relationship), since: link.since }
+}
+
+// A link runs from the person who has its first name to the person who has its second.
+pub spec fn joins_its_people(link: Link, people: [Person]) -> Bool {
+  link.from < people.size
+    and link.to < people.size
+    and people[link.from].goes_by(link.relationship.from)
+    and people[link.to].goes_by(link.relationship.to)
+}
+
+// Each person's real name is one of their faces, and no two people share a name.
+spec fn are_counted_once(people: [Person]) -> Bool {
+  every position, person in people {
+    person.goes_by(person.name) and every face in person.faces {
+      every other in 0..people.size { other == position or not people[other].goes_by(face.name) }
+    }
+  }
+}
 
 pub fn Web.new(known: Known) -> Web {
+  claim result.episode == known.episode and result.titles == known.titles
   claim is_permutation(result.beliefs, known.beliefs)
   claim is_permutation(result.mistakes, known.mistakes)
   claim are_grouped(result.people, known.characters, disguises_in(result.beliefs))
+
+  // These are the three counts: of relationships, of people, and of the masks that they wear.
+  claim result.links.size == known.beliefs.count(it => it.statement is :relationship(_))
+  claim result.people.sum(person => person.faces.size) == known.characters.size
 
   beliefs = beliefs_in_order(known.beliefs)
   mistakes = mistakes_in_order(known.mistakes)
@@ -50,7 +80,13 @@ spec fn are_grouped(people: [Person], characters: [Character], disguises: [Disgu
 }
 
 fn gather(characters: [Character], disguises: [Disguise]) -> List<Person> {
+  proved require every disguise in disguises {
+    any character in characters { character.name == disguise.wearer }
+  }
+
   claim are_grouped(result, characters, disguises)
+  claim are_counted_once(result)
+  claim result.sum(person => person.faces.size) == characters.size
 
   identities = Identities(disguises)
   var faces_of = Map<Text, List<Character>>()
@@ -64,6 +100,9 @@ fn gather(characters: [Character], disguises: [Disguise]) -> List<Person> {
         characters.has(placed) and identities.real_name(placed.name) == name
       }
     }
+
+    invariant faces_of.values().sum(faces => faces.size) == done
+    invariant every _, faces in faces_of { not faces.is_empty() }
 
     faces_of.get_or_insert(identities.real_name(face.name), []).push(face)
   }
@@ -80,9 +119,18 @@ fn disguises_in(beliefs: [Belief]) -> List<Disguise> {
 }
 
 fn links_between(people: [Person], beliefs: [Belief]) -> List<Link> {
+  claim result.map(belief_of) == beliefs.filter(it => it.statement is :relationship(_))
+  claim every link in result { joins_its_people(link, people) }
+
   var positions = Map<Text, Size>()
   for position, person in people {
-    for face in person.faces { positions[face.name] = position }
+    invariant are_right(positions, people)
+
+    for face in person.faces {
+      invariant are_right(positions, people)
+
+      positions[face.name] = position
+    }
   }
 
   beliefs.filter_map(belief => {
@@ -90,6 +138,10 @@ fn links_between(people: [Person], beliefs: [Belief]) -> List<Link> {
     (from, to) = (positions[relationship.from], positions[relationship.to])
     Link { from, to, relationship, since: belief.since }
   })
+}
+
+spec fn are_right(positions: Map<Text, Size>, people: [Person]) -> Bool {
+  every name, position in positions { position < people.size and people[position].goes_by(name) }
 }
 
 pub fn Person.goes_by(self, name: Str) -> Bool { @faces.any(face => face.name == name) }
@@ -110,13 +162,26 @@ pub fn Link.other_end(self, position: Int) -> Size {
 }
 
 // A name that's still to come gets the same answer as one that's made up.
-pub fn Web.find(self, name: Str) -> Size? { @people.find_where(person => person.goes_by(name)) }
+pub fn Web.find(self, name: Str) -> Size? {
+  claim every position, person in @people { (result == position) == person.goes_by(name) }
+  claim if result is some(position) { position < @people.size }
+
+  @people.find_where(person => person.goes_by(name))
+}
 
 pub fn Web.face(self, name: Str) -> Character? {
   @people[try @find(name)].faces.first_where(face => face.name == name)
 }
 
-pub fn Web.links_of(self, position: Int) -> List<Link> { @links.filter(it => it.touches(position)) }
+pub fn Web.links_of(self, position: Int) -> List<Link> {
+  claim if @people.get(position) is some(person) {
+    result == @links.filter(
+      it => person.goes_by(it.relationship.from) or person.goes_by(it.relationship.to)
+    )
+  }
+
+  @links.filter(it => it.touches(position))
+}
 
 // Each face with its person's position. The masks come last, so that they're drawn on top.
 pub fn Web.faces(self) -> List<(Size, Character)> {
@@ -126,6 +191,10 @@ pub fn Web.faces(self) -> List<(Size, Character)> {
   faces
 }
 
-pub fn Web.mask_count(self) -> Int { @people.sum(person => person.faces.size - 1) }
+pub fn Web.mask_count(self) -> Int {
+  claim result == @people.sum(person => person.faces.size) - @people.size
+
+  @people.sum(person => person.faces.size - 1)
+}
 
 pub fn Web.title(self) -> Str { @titles.last() else "" }
