@@ -20,6 +20,7 @@ pub type Known {
   claim every character in @characters { character.debut <= @episode }
   claim every belief in @beliefs { belief.since <= @episode }
   claim every mistake in @mistakes { mistake.since < mistake.correction.episode <= @episode }
+  claim each_name_has_one_face(@characters)
   // No belief gives away the name of someone who's still to come.
   claim every belief in @beliefs {
     is_met(@characters, belief.statement.subject(), @episode)
@@ -30,6 +31,12 @@ pub type Known {
     is_met(@characters, mistake.statement.subject(), @episode)
       and is_met(@characters, mistake.statement.object(), @episode)
   }
+
+pub spec fn each_name_has_one_face(characters: [Character]) -> Bool {
+  every one in characters {
+    every other in characters { one.name != other.name or one == other }
+  }
+}
 
 pub fn Known.new(guide: Guide, episode: Size) -> Known {
   claim result.episode == episode

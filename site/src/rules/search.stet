@@ -1,7 +1,8 @@
 // Finds people by their names, their descriptions and what's believed about them.
 import text_search { contains, fold }
 import unicode
-import ./entries { Character }
+import ./entries { Character, Note }
+import ./known { each_name_has_one_face }
 import ./web { Person, Web }
 
 // `face` is the identity that matched, and `reason` is the text that did, unless its name did.
@@ -9,13 +10,52 @@ pub data Match { face: Character, real_name: Text, reason: Text? }
 
 // Each person is listed once at most. Matches by name come first.
 pub fn search(web: Web, typed: Str) -> List<Match> {
+  claim every found in result {
+    any person in web.people { is_match_for(found, person, web, unicode.trim(typed)) }
+  }
+
+  // Nobody who answers to it is left out.
+  claim every person in web.people {
+    if answers_to(person, web, unicode.trim(typed)) {
+      any found in result { found.real_name == person.name }
+    }
+  }
+
+  claim result.size == web.people.count(person => answers_to(person, web, unicode.trim(typed)))
+  claim every i in 1..result.size { result[i - 1].reason is none or result[i].reason is not none }
+
   query = unicode.trim(typed)
   web.people
     .filter_map(person => match_of(web, person, query))
     .sorted_by(it => (it.reason is not none, fold(it.face.name)))
 }
 
+// A face's description, and the notes about it that the visitor believes, are all that's searched
+// besides its name.
+spec fn is_said_of(face: Character, text: Text, web: Web) -> Bool {
+  text == face.about
+    or any belief in web.beliefs { belief.statement == :note(Note { name: face.name, text }) }
+}
+
+spec fn answers_to(person: Person, web: Web, query: Str) -> Bool {
+  any face in person.faces {
+    contains(face.name, query)
+      or any text: Text { is_said_of(face, text, web) and contains(text, query) }
+  }
+}
+
+spec fn is_match_for(found: Match, person: Person, web: Web, query: Str) -> Bool {
+  found.real_name == person.name and person.faces.has(found.face) and match found.reason {
+    none => contains(found.face.name, query)
+    some(text) => is_said_of(found.face, text, web) and contains(text, query)
+  }
+}
+
 fn match_of(web: Web, person: Person, query: Str) -> Match? {
+  proved require each_name_has_one_face(person.faces)
+  claim (result is not none) == answers_to(person, web, query)
+  claim if result is some(found) { is_match_for(found, person, web, query) }
+
   faces = [person.real_face()] + person.masks()
   if faces.first_where(face => contains(face.name, query)) is some(face) {
     return Match { face, real_name: person.name, reason: none }
@@ -31,6 +71,8 @@ fn match_of(web: Web, person: Person, query: Str) -> Match? {
 }
 
 fn texts_about(web: Web, face: Character) -> List<Text> {
+  claim every text: Text { result.has(text) == is_said_of(face, text, web) }
+
   [face.about] + web.beliefs.filter_map(belief => match belief.statement {
     :note(note) if note.name == face.name => note.text
     else => none

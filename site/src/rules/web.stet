@@ -1,7 +1,7 @@
 // The people and the links between them, as a visitor sees them at one episode.
 import ./entries { Character, Disguise, Relationship }
 import ./identities { Identities, are_chained }
-import ./known { Belief, Known, Mistake }
+import ./known { Belief, Known, Mistake, each_name_has_one_face }
 import ./order { beliefs_in_order, characters_in_order, mistakes_in_order }
 
 // Someone who goes by one or more identities, which are their faces. `name` is the real one.
@@ -25,6 +25,7 @@ pub type Web {
   claim @links.map(belief_of) == @beliefs.filter(it => it.statement is :relationship(_))
   claim every link in @links { joins_its_people(link, @people) }
   claim are_counted_once(@people)
+  claim every person in @people { each_name_has_one_face(person.faces) }
 
 spec fn belief_of(link: Link) -> Belief {
   Belief { statement: :relationship(link.relationship), since: link.since }
