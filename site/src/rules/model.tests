@@ -1,0 +1,160 @@
+// A slow, plain account of what a visitor should be shown. It's worked out straight from the guide,
+// and mustn't share any code with the rules that it checks.
+import ./entries { Character, Fact, Statement }
+import ./guide { Guide }
+import ./known { Known }
+import ./profile { Profile }
+import ./recap { Recap }
+import ./search { search }
+import ./stories { Story, Watched }
+import ./web { Web }
+
+pub data Model { met: List<Character>, believed: List<Fact>, disproved: List<Fact> }
+
+pub fn Model.new(guide: Guide, episode: Int) -> Model {
+  told = guide.facts.filter(fact => fact.revealed <= episode)
+  Model {
+    met: guide.characters.filter(character => character.debut <= episode),
+    believed: told.filter(fact => (fact.correction?.episode else episode + 1) > episode),
+    disproved: told.filter(fact => (fact.correction?.episode else episode + 1) <= episode),
+  }
+}
+
+fn Model.disguises(self) -> List<(Text, Text)> {
+  @believed.filter_map(fact => match fact.statement {
+    :disguise(it) => (it.mask, it.wearer)
+    else => none
+  })
+}
+
+// All the names of whoever goes by `name`, in order.
+pub fn Model.aliases(self, name: Str) -> List<Text> {
+  var names: List<Text> = [name]
+  for _ in @met {
+    for (mask, wearer) in @disguises() {
+      if names.has(mask) and not names.has(wearer) { names.push(wearer) }
+      if names.has(wearer) and not names.has(mask) { names.push(mask) }
+    }
+  }
+
+  names.sorted()
+}
+
+pub fn Model.people(self) -> List<List<Text>> {
+  @met
+    .map(it => it.name)
+    .sorted()
+    .filter(name => @aliases(name)[0] == name)
+    .map(name => @aliases(name))
+}
+
+// The people, the relationships and the masks that have come off.
+pub fn Model.counts(self) -> List<Int> {
+  relationships = @believed.count(fact => fact.statement is :relationship(_))
+  [@people().size, relationships, @met.size - @people().size]
+}
+
+// The people who match by a name, and those who only match by something that's said of them.
+pub fn Model.search(self, typed: Str) -> (List<List<Text>>, List<List<Text>>) {
+  by_name = @people().filter(names => names.any(name => has_words(name, typed)))
+  by_words = @people().filter(names => {
+    @met.any(it => names.has(it.name) and has_words(it.about, typed))
+      or @believed.any(
+        it => it.statement is :note(note) and names.has(note.name) and has_words(note.text, typed)
+      )
+  })
+
+  (by_name, by_words.filter(names => not by_name.has(names)))
+}
+
+fn plainly(text: Str) -> Text { text.replace("É", "E").lower_ascii() }
+
+fn has_words(text: Str, typed: Str) -> Bool { plainly(text).contains(plainly(typed.trim())) }
+
+fn is_about(statement: Statement, names: [Text]) -> Bool {
+  match statement {
+    :relationship(it) => names.has(it.from) or names.has(it.to)
+    :disguise(it) => names.has(it.mask) or names.has(it.wearer)
+    :note(it) => names.has(it.name)
+  }
+}
+
+fn names_of(web: Web, name: Str) -> List<Text> {
+  web.people[web.find(name) else return []].faces.map(it => it.name).sorted()
+}
+
+// These two are for comparing lists of facts whose order doesn't matter.
+fn dated(statement: Statement, since: Int) -> Text { "{since} {statement}" }
+
+fn listed(facts: [Fact]) -> List<Text> {
+  facts.map(it => dated(it.statement, it.revealed)).sorted()
+}
+
+test "the people and the counts are the model's" (story: Story, episode: Watched) {
+  (web, model) = (Web(Known(story.guide(), episode)), Model(story.guide(), episode))
+  expect web.people.map(person => names_of(web, person.name)).sorted() == model.people()
+  expect [web.people.size, web.links.size, web.mask_count()] == model.counts()
+  expect web.faces().map(((_, face)) => face.name).sorted() == model.met.map(it => it.name).sorted()
+}
+
+test "someone's real name is the one under all of their masks" (story: Story, episode: Watched) {
+  disguises = Model(story.guide(), episode).disguises()
+  for person in Web(Known(story.guide(), episode)).people {
+    // With two wearers for one mask, or masks in a circle, the story doesn't say who's real.
+    names = person.faces.map(it => it.name)
+    bare = names.filter(name => disguises.all(((mask, _)) => mask != name))
+    if bare.size == 1
+        and Set.of(disguises.filter(((mask, _)) => names.has(mask))).size == names.size - 1 {
+      expect person.name == bare[0]
+    }
+  }
+}
+
+test "a search finds the model's people, by name first and then A to Z" (
+  story: Story,
+  episode: Watched,
+) {
+  (web, model) = (Web(Known(story.guide(), episode)), Model(story.guide(), episode))
+  for typed in ["", "ann", " LEE ", "owl", "eloi", "knows", "really", "o", "nobody"] {
+    matches = search(web, typed)
+    (by_name, by_words) = model.search(typed)
+    expect matches.size == by_name.size + by_words.size
+    for (found, expected) in [
+      (matches[..by_name.size], by_name),
+      (matches[by_name.size..], by_words),
+    ] {
+      expect found.map(it => names_of(web, it.real_name)).sorted() == expected
+      expect found.map(it => plainly(it.face.name))
+        == found.map(it => plainly(it.face.name)).sorted()
+      expect found.all(it => has_words(it.reason else it.face.name, typed))
+    }
+  }
+}
+
+test "a profile has all that's known of a person under any name" (story: Story, episode: Watched) {
+  (web, model) = (Web(Known(story.guide(), episode)), Model(story.guide(), episode))
+  for names in model.people() {
+    profile = Profile(web, web.find(names[0]) else panic("they've been met"))
+    believed = model.believed.filter(fact => is_about(fact.statement, names))
+    expect profile.links.map(it => dated(:relationship(it.relationship), it.since)).sorted()
+      == listed(believed.filter(it => it.statement is :relationship(_)))
+    expect profile.unmaskings.map(it => dated(it.statement, it.since)).sorted()
+      == listed(believed.filter(it => it.statement is :disguise(_)))
+    expect profile.notes.map(it => dated(it.statement, it.since)).sorted()
+      == listed(believed.filter(it => it.statement is :note(_)))
+    expect profile.mistakes.map(it => dated(it.statement, it.since)).sorted()
+      == listed(model.disproved.filter(fact => is_about(fact.statement, names)))
+  }
+}
+
+test "the news is what has changed since the episode before" (story: Story, episode: Watched) {
+  (before, now) = (Model(story.guide(), episode - 1), Model(story.guide(), episode))
+  recap = Recap(Web(Known(story.guide(), episode)))
+  news = recap.unmaskings + recap.relationships + recap.notes
+  expect news.map(it => dated(it.statement, it.since)).sorted()
+    == listed(now.believed.filter(fact => not before.believed.has(fact)))
+  expect recap.mistakes.map(it => dated(it.statement, it.since)).sorted()
+    == listed(now.disproved.filter(fact => not before.disproved.has(fact)))
+  expect recap.newcomers.map(it => it.name).sorted()
+    == now.met.filter(it => not before.met.has(it)).map(it => it.name).sorted()
+}
