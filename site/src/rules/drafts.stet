@@ -16,6 +16,8 @@ pub fn CharacterDraft.of(character: Character) -> CharacterDraft {
 
 // `before` is the character that's being edited, whose own name is still free to use.
 pub fn CharacterDraft.read(self, guide: Guide, before: Character?) -> Character fails Problem {
+  claim if succeeds { @debut == result.debut }
+
   name = required(@name, "Give the character a name.")
   if name != before?.name and spelling_of(name, guide) is some(taken) and taken != before?.name {
     fail explain(:name_taken(taken))

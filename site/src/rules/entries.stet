@@ -59,7 +59,15 @@ pub fn Statement.object(self) -> Str {
   }
 }
 
-pub fn Statement.mentions(self, name: Str) -> Bool { @subject() == name or @object() == name }
+pub fn Statement.mentions(self, name: Str) -> Bool {
+  claim result == match self {
+    :relationship(it) => it.from == name or it.to == name
+    :disguise(it) => it.mask == name or it.wearer == name
+    :note(it) => it.name == name
+  }
+
+  @subject() == name or @object() == name
+}
 
 pub fn Statement.sentence(self) -> Text {
   match self {
@@ -79,6 +87,19 @@ pub fn Statement.sort_key(self) -> (Int, Str, Str, Str, Int) {
 }
 
 pub fn Statement.renamed(self, before: Str, after: Str) -> Statement {
+  // The name changes wherever it stands, and nothing else does.
+  claim match (self, result) {
+    (:relationship(was), :relationship(now)) => now.from == swapped(was.from, before, after)
+      and now.to == swapped(was.to, before, after)
+      and now.phrase == was.phrase
+      and now.bond == was.bond
+    (:disguise(was), :disguise(now)) => now.mask == swapped(was.mask, before, after)
+      and now.wearer == swapped(was.wearer, before, after)
+    (:note(was), :note(now)) =>
+      now.name == swapped(was.name, before, after) and now.text == was.text
+    else => false
+  }
+
   subject: Text = if @subject() == before { after } else { @subject() }
   object: Text = if @object() == before { after } else { @object() }
   match self {
@@ -86,6 +107,10 @@ pub fn Statement.renamed(self, before: Str, after: Str) -> Statement {
     :disguise(_) => :disguise(Disguise { mask: subject, wearer: object })
     :note(it) => :note(Note { ..it, name: subject })
   }
+}
+
+spec fn swapped(name: Str, before: Str, after: Str) -> Str {
+  if name == before { after } else { name }
 }
 
 // The last episode that has anything to say about the fact.

@@ -26,6 +26,9 @@ pub data FactDraft {
 }
 
 pub fn FactDraft.of(fact: Fact) -> FactDraft {
+  claim result.revealed == fact.revealed and result.corrected == fact.correction?.episode
+  claim result.is_false == (fact.correction is not none)
+
   draft = FactDraft {
     kind: kind_of(fact.statement),
     subject: fact.statement.subject(),
@@ -44,6 +47,16 @@ pub fn FactDraft.of(fact: Fact) -> FactDraft {
 }
 
 pub fn FactDraft.read(self, guide: Guide) -> Fact fails Problem {
+  // A fact is saved with the episodes that were typed.
+  claim if succeeds { @revealed == result.revealed }
+  claim if succeeds {
+    if result.correction is some(later) {
+      @is_false and @corrected == later.episode
+    } else {
+      not @is_false
+    }
+  }
+
   statement = @read_statement(guide)
   revealed = read_episode(@revealed, guide)
   if not @is_false { return Fact { statement, revealed } }

@@ -46,6 +46,13 @@ pub fn Guide.new(
   take characters: List<Character> = [],
   take facts: List<Fact> = [],
 ) -> Guide fails Refusal {
+  claim succeeds
+    == (has_unique_names(old characters)
+      and (every character in old characters { character.debut <= (old episodes).size })
+      and every fact in old facts {
+        is_introduced(fact, old characters) and fact.last_episode() <= (old episodes).size
+      })
+
   claim if succeeds { result.title == title and result.episodes == old episodes }
   claim if succeeds {
     result.characters == old characters and result.facts == old facts
@@ -87,6 +94,28 @@ pub type Change =
   | name_episode(episode: Episode, title: Text)
 
 pub fn Guide.changed(self, change: Change) -> Guide fails Refusal {
+  claim succeeds == is_allowed(change, self)
+  claim if succeeds { is_carried_out(change, self, result) }
+
+  // The harm that mustn't happen: an entry that the author didn't touch is lost, or has its reveal
+  // or its correction moved.
+  claim if succeeds {
+    every character in @characters {
+      is_aimed_at_character(change, character) or result.characters.has(character)
+    }
+  }
+
+  claim if succeeds {
+    every fact in @facts {
+      is_aimed_at_fact(change, fact) or any kept in result.facts {
+        kept.revealed == fact.revealed
+          and kept.correction == fact.correction
+          and (kept.statement == fact.statement
+            or (change is :replace_character(before, _) and fact.statement.mentions(before.name)))
+      }
+    }
+  }
+
   match change {
     :add_character(character) => Guide(@title, @episodes, @characters + [character], @facts)
     :replace_character(before, after) => @with_character_replaced(before, after)
@@ -111,6 +140,79 @@ pub fn Guide.changed(self, change: Change) -> Guide fails Refusal {
       Guide(@title, titles, @characters, @facts)
     }
   }
+}
+
+spec fn is_aimed_at_character(change: Change, character: Character) -> Bool {
+  match change {
+    :replace_character(before, _) => character == before
+    :remove_character(name) => character.name == name
+    else => false
+  }
+}
+
+spec fn is_aimed_at_fact(change: Change, fact: Fact) -> Bool {
+  match change {
+    :replace_fact(target, _) | :remove_fact(target) => fact == target
+    :remove_character(name) => fact.statement.mentions(name)
+    else => false
+  }
+}
+
+// A change is refused only if it would break a guide's rules, repeat a fact, or overwrite an entry
+// that has changed meanwhile.
+spec fn is_allowed(change: Change, guide: Guide) -> Bool {
+  match change {
+    :add_character(character) => character.debut <= guide.episodes.size
+      and every other in guide.characters { other.name != character.name }
+    :replace_character(before, after) => guide.characters.has(before)
+      and after.debut <= guide.episodes.size
+      and (every other in guide.characters { other == before or other.name != after.name })
+      and every fact in guide.facts {
+        if fact.statement.mentions(before.name) { after.debut <= fact.revealed }
+      }
+    :add_fact(fact) => fits(fact, guide) and not guide.facts.has(fact)
+    :replace_fact(before, after) => guide.facts.has(before)
+      and fits(after, guide)
+      and (after == before or not guide.facts.has(after))
+    :remove_character(_) | :remove_fact(_) => true
+    :describe(_, count) => (every character in guide.characters { character.debut <= count })
+      and every fact in guide.facts { fact.last_episode() <= count }
+    :name_episode(episode, _) => episode <= guide.episodes.size
+  }
+}
+
+spec fn fits(fact: Fact, guide: Guide) -> Bool {
+  is_introduced(fact, guide.characters) and fact.last_episode() <= guide.episodes.size
+}
+
+// Each part of the guide is just as it was, but for what the change asks.
+spec fn is_carried_out(change: Change, was: Guide, now: Guide) -> Bool {
+  now.title == (if change is :describe(title, _) { title } else { was.title })
+    and now.episodes.size == (if change is :describe(_, count) { count } else { was.episodes.size })
+    and (every i, title in now.episodes {
+      title
+        == if change is :name_episode(episode, named) and episode == i + 1 {
+          named
+        } else {
+          was.episodes.get(i) else ""
+        }
+    })
+    and now.characters == match change {
+      :add_character(character) => was.characters + [character]
+      :replace_character(before, after) =>
+        was.characters.map(it => if it == before { after } else { it })
+      :remove_character(name) => was.characters.filter(it => it.name != name)
+      else => was.characters
+    }
+    and now.facts == match change {
+      :replace_character(before, after) =>
+        was.facts.map(it => Fact { ..it, statement: it.statement.renamed(before.name, after.name) })
+      :remove_character(name) => was.facts.filter(it => not it.statement.mentions(name))
+      :add_fact(fact) => was.facts + [fact]
+      :replace_fact(before, after) => was.facts.map(it => if it == before { after } else { it })
+      :remove_fact(fact) => was.facts.filter(it => it != fact)
+      else => was.facts
+    }
 }
 
 fn Guide.with_facts(self, take facts: List<Fact>) -> Guide fails Refusal {
