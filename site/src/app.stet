@@ -8,12 +8,16 @@ import ./library
 import ./reader/curtain { Curtain }
 import ./reader/panel { Panel }
 import ./reader/stage { Stage }
-import ./reader/timeline { Timeline }
+import ./reader/timeline { BookmarkDialog, Timeline }
 import ./reader/visit
+import ./rules/shelf { Shelf }
 import ./sharing/inbox { LinkWatcher }
 import ./top_bar { TopBar }
 
 const config = site.Config { base: "./" }
+
+// The bookmark is set only by answering "How far have you watched?".
+claim never uses Shelf.set_watched except [BookmarkDialog]
 
 view Page() {
   <div class="app">

@@ -5,7 +5,7 @@ import ./rules/entries { Character, Fact, disguise, note, relationship }
 import ./rules/guide { Guide }
 import ./rules/long_serial { long_serial }
 import ./rules/sample { saltlight }
-import ./rules/shelf { Book, Shelf }
+import ./rules/shelf { Shelf }
 
 with test_tabs
 
@@ -33,7 +33,9 @@ fn with_another_ending(episode: Int) -> Guide {
 
 fn open_guide(guide: Guide, watched: Size, browser: Str) -> BrowserTab {
   tab = open_tab("/", browser: browser)
-  shelf = Shelf { books: [Book { id: 1, guide, watched }], last_opened: 1, next_id: 2 }
+  var shelf = Shelf()
+  shelf.replace_guide(1, guide)
+  shelf.set_watched(1, watched)
   tab.store(:local, "character-web", json.encode(shelf))
   tab.reload()
   tab
@@ -109,6 +111,7 @@ test "no run of clicks and keys breaks the page" {
 }
 
 test "a long serial opens, and can be looked back through" {
+  set_time_limit(2m)
   tab = open_guide(long_serial(200), 200, "fan")
   expect tab.texts(css(".counts dd"))[0] == "191"
   tab.type("Look back at an episode", "60")

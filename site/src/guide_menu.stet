@@ -5,7 +5,7 @@ import widgets/menus
 import ./editor/desk
 import ./editor/serial_form { SerialForm }
 import ./library
-import ./rules/guide { Guide }
+import ./rules/entries { Episode }
 import ./sharing/open_dialog { OpenDialog }
 import ./switching { switch_to }
 
@@ -38,13 +38,12 @@ pub view GuideMenu() {
   </menus.Menu>
   if @is_opening { <OpenDialog on.close={@is_opening = false}/> }
   if @is_starting {
-    <SerialForm is_new={true} on.start={start(value)} on.close={@is_starting = false}/>
+    <SerialForm is_new={true} on.start={start(value.0, value.1)} on.close={@is_starting = false}/>
   }
 }
 
-// An author has seen the episodes that she's writing about.
-fn start(guide: Guide) {
-  switch_to(library.add(guide, guide.episodes.size))
+fn start(title: Str, episode_count: Episode) {
+  switch_to(library.start(title, episode_count))
   desk.open()
 }
 

@@ -1,5 +1,6 @@
 // The shelf, as it's saved in the browser, and the book that this tab has open.
 import storage
+import ./rules/entries { Episode }
 import ./rules/guide { Change, Guide, Refusal }
 import ./rules/shelf { Shelf }
 
@@ -22,11 +23,15 @@ pub fn find_namesake(guide: Guide) -> Int? {
 
 pub fn open(id: Int) {
   @open_id = id
-  @store.change(shelf => shelf.last_opened = id)
+  @store.change(shelf => shelf.open(id))
 }
 
-// Returns the new book's id.
-pub fn add(guide: Guide, watched: Size) -> Int { @store.change(shelf => shelf.add(guide, watched)) }
+// These two return the new book's id.
+pub fn receive(guide: Guide) -> Int { @store.change(shelf => shelf.receive(guide)) }
+
+pub fn start(title: Str, episode_count: Episode) -> Int {
+  @store.change(shelf => shelf.start(title, episode_count))
+}
 
 // Returns the id of a book that's left.
 pub fn remove(id: Int) -> Int { @store.change(shelf => shelf.remove(id)) }

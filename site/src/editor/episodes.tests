@@ -1,5 +1,5 @@
-import test_tabs { css }
-import ../helpers { fill, open_editor, problem, sample_at, watch }
+import test_tabs { css, open_tab }
+import ../helpers { fill, open_editor, problem, sample_at, start_guide, watch }
 
 with test_tabs
 
@@ -33,4 +33,18 @@ test "the serial can't be cut short of its entries" {
     tab.click("Save")
     expect problem(tab) == expected
   }
+}
+
+test "a bookmark doesn't run ahead when a serial is cut short and then grows" {
+  tab = open_tab("/")
+  start_guide(tab, "Moon Court", 100)
+  tab.click("Episodes")
+  for count in ["10", "12"] {
+    tab.click("Change title or length")
+    tab.type("Number of episodes", count)
+    tab.click("Save")
+  }
+
+  tab.click("Done")
+  expect tab.texts(css(".now small, .locked")) == ["Episode 10 of 12", "2 episodes hidden"]
 }

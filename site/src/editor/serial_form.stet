@@ -1,17 +1,18 @@
-// The form for a serial's title and length. It edits the open guide, or hands back a new one.
+// The form for a serial's title and length. It edits the open guide, or hands them back for a new
+// one.
 import ../rules/drafts { SerialDraft }
-import ../rules/guide { Guide }
+import ../rules/entries { Episode }
 import ./desk
 import ./form { FormDialog }
 
-pub view SerialForm(is_new: Bool, on.start: Guide, on.close) {
+pub view SerialForm(is_new: Bool, on.start: (Text, Episode), on.close) {
   var draft = if is_new { SerialDraft {} } else { SerialDraft.of(desk.guide) }
   var problem = ""
 
   fn save() {
     (title, episode_count) = @draft.read()
     if is_new {
-      on.start(Guide.blank(title, episode_count))
+      on.start((title, episode_count))
     } else {
       desk.apply(:describe(title, episode_count), "Saved {title}.")
     }

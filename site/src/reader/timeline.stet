@@ -62,6 +62,8 @@ view Rewinder() {
 }
 
 pub view BookmarkDialog(on.close) {
+  claim never uses visit.set_watched except [submit]
+
   var answer: Int? = min(visit.watched + 1, visit.episode_count)
 
   live chosen: Size? = if @answer is some(n) and 0 <= n <= visit.episode_count { n } else { none }

@@ -1,5 +1,6 @@
 // The guides that this browser keeps, each with a bookmark of how far its reader has watched.
 import json { Json }
+import ./entries { Episode }
 import ./guide { Change, Guide, Refusal }
 import ./sample
 
@@ -7,19 +8,55 @@ pub data Book { key id: Int, guide: Guide, watched: Size = 0 }
 
 pub type Books = List<Book> where not it.is_empty()
 
-pub data Shelf { books: Books, last_opened: Int, next_id: Int }
+// Only the methods here can change a shelf, and their claims say what each does to the bookmarks.
+pub type Shelf { pub readonly books: Books, pub readonly last_opened: Int, next_id: Int }
+  // No book can be taken for another, or inherit the bookmark of one that has gone.
+  claim every later in 0..@books.size {
+    every earlier in 0..later { @books[earlier].id != @books[later].id }
+  }
+  claim every book in @books { book.id < @next_id }
 
 pub Shelf is Json
 
 pub fn Shelf.new() -> Shelf {
+  claim result.books == [Book { id: 1, guide: sample.saltlight, watched: 1 }]
+
   Shelf { books: [Book { id: 1, guide: sample.saltlight, watched: 1 }], last_opened: 1, next_id: 2 }
 }
 
 // Another tab may have removed the book, and then the first one stands in for it.
-pub fn Shelf.book(self, id: Int) -> Book { @books.first_where(it => it.id == id) else @books[0] }
+pub fn Shelf.book(self, id: Int) -> Book {
+  claim @books.has(result)
+  claim every book in @books {
+    if book.id == id { result == book }
+  }
 
-// Returns the new book's id.
-pub fn Shelf.add(edit self, guide: Guide, watched: Size) -> Int {
+  @books.first_where(it => it.id == id) else @books[0]
+}
+
+pub fn Shelf.open(edit self, id: Int) {
+  claim @books == old @books
+
+  @last_opened = id
+}
+
+// Someone else's guide starts with everything hidden. Returns the new book's id.
+pub fn Shelf.receive(edit self, guide: Guide) -> Int {
+  claim @books == old @books + [Book { id: result, guide, watched: 0 }]
+
+  @add(guide, 0)
+}
+
+// An author has seen the episodes that she's about to write about. Returns the new book's id.
+pub fn Shelf.start(edit self, title: Str, episode_count: Episode) -> Int {
+  claim @books
+    == old @books
+      + [Book { id: result, guide: Guide.blank(title, episode_count), watched: episode_count }]
+
+  @add(Guide.blank(title, episode_count), episode_count)
+}
+
+fn Shelf.add(edit self, guide: Guide, watched: Size) -> Int {
   @books.push(Book { id: @next_id, guide, watched })
   @next_id += 1
   @next_id - 1
@@ -28,28 +65,67 @@ pub fn Shelf.add(edit self, guide: Guide, watched: Size) -> Int {
 // The shelf is never empty, so the sample comes back when the last book goes. Returns the id of a
 // book that's left.
 pub fn Shelf.remove(edit self, id: Int) -> Int {
+  spec others = (old @books).filter(it => it.id != id)
+  claim @books
+    == if others.is_empty() {
+      [Book { id: result, guide: sample.saltlight, watched: 1 }]
+    } else {
+      others
+    }
+
   if @books.all(it => it.id == id) { _ = @add(sample.saltlight, 1) }
   @books = @books.filter(it => it.id != id)
   @books[0].id
 }
 
 pub fn Shelf.set_watched(edit self, id: Int, watched: Size) {
+  claim @books == (old @books).map(it => if it.id == id { Book { ..it, watched } } else { it })
+
   for edit book in @books {
     if book.id == id { book.watched = watched }
   }
 }
 
 pub fn Shelf.replace_guide(edit self, id: Int, guide: Guide) {
+  claim is_replaced(old @books, @books, id, guide)
+  claim no_bookmark_moves_forward(old @books, @books)
+
+  // A bookmark that was past the end mustn't run ahead if the new guide is longer.
   for edit book in @books {
-    if book.id == id { book.guide = guide }
+    if book.id == id { book = Book { id, guide, watched: book.episode_shown(none) } }
   }
 }
 
 // Returns the guide as it was.
 pub fn Shelf.change(edit self, id: Int, change: Change) -> Guide fails Refusal {
+  claim if fails { identical(self, old self) }
+  claim if succeeds {
+    any book in old @books { book.id == id and book.guide == result }
+  }
+
+  claim if succeeds { is_replaced(old @books, @books, id, result.changed(change)) }
+  claim no_bookmark_moves_forward(old @books, @books)
+
   before = copy (@books.first_where(it => it.id == id) else fail Refusal.gone).guide
   @replace_guide(id, before.changed(change))
   before
+}
+
+// The last episode that the reader is told he has watched.
+pub spec fn bookmark_of(book: Book) -> Int { min(book.watched, book.guide.episodes.size) }
+
+spec fn is_replaced(was: [Book], now: [Book], id: Int, guide: Guide) -> Bool {
+  now.size == was.size and every i, book in now {
+    if was[i].id == id {
+      book.id == id and book.guide == guide and book.watched == bookmark_of(was[i])
+    } else {
+      book == was[i]
+    }
+  }
+}
+
+spec fn no_bookmark_moves_forward(was: [Book], now: [Book]) -> Bool {
+  now.size == was.size and every i, book in now { bookmark_of(book) <= bookmark_of(was[i]) }
 }
 
 // What may be shown of a book that isn't open.
@@ -64,6 +140,7 @@ pub fn Book.spine(self) -> Spine {
 pub fn Book.episode_shown(self, rewound_to: Size?) -> Size {
   claim result <= @watched and result <= @guide.episodes.size
   claim if rewound_to is none { result == @watched or result == @guide.episodes.size }
+  claim if rewound_to is some(earlier) { result == min(earlier, bookmark_of(self)) }
 
   min(rewound_to else @watched, min(@watched, @guide.episodes.size))
 }

@@ -53,7 +53,7 @@ fn receive(received: Guide?, complaint: Str) {
     library.replace_guide(id, guide)
     switch_to(id)
   } else {
-    switch_to(library.add(guide, 0))
+    switch_to(library.receive(guide))
   }
 }
 
