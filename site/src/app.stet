@@ -10,6 +10,7 @@ import ./reader/panel { Panel }
 import ./reader/stage { Stage }
 import ./reader/timeline { BookmarkDialog, Timeline }
 import ./reader/visit
+import ./rules/pass { Pass }
 import ./rules/shelf { Shelf }
 import ./sharing/inbox { LinkWatcher }
 import ./top_bar { TopBar }
@@ -18,6 +19,9 @@ const config = site.Config { base: "./" }
 
 // The bookmark is set only by answering "How far have you watched?".
 claim never uses Shelf.set_watched except [BookmarkDialog]
+
+// With any other pass, the editor shows only episodes that the visitor has watched or written.
+claim before Pass.after_warning(_) { dialog.confirm(title: desk.warning) returned true }
 
 view Page() {
   <div class="app">

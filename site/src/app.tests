@@ -1,11 +1,9 @@
-import json
-import test_tabs { BrowserTab, css, open_tab, wait }
-import ./helpers { attributes, open_editor, pick, sample_at }
+import test_tabs { BrowserTab, css, wait }
+import ./helpers { attributes, open_editor, open_guide, pick, sample_at }
 import ./rules/entries { Character, Fact, disguise, note, relationship }
 import ./rules/guide { Guide }
 import ./rules/long_serial { long_serial }
 import ./rules/sample { saltlight }
-import ./rules/shelf { Shelf }
 
 with test_tabs
 
@@ -29,16 +27,6 @@ fn with_another_ending(episode: Int) -> Guide {
   titles: List<Text> = List.filled_by(10, i => if i < episode { saltlight.episodes[i] } else { "" })
   characters = met + [Character { name: "Aardvark", debut: next }]
   Guide("Saltlight", titles, characters.reversed(), facts.reversed())
-}
-
-fn open_guide(guide: Guide, watched: Size, browser: Str) -> BrowserTab {
-  tab = open_tab("/", browser: browser)
-  var shelf = Shelf()
-  shelf.replace_guide(1, guide)
-  shelf.set_watched(1, watched)
-  tab.store(:local, "character-web", json.encode(shelf))
-  tab.reload()
-  tab
 }
 
 fn picture(tab: BrowserTab) -> List<Text> {

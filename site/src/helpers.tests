@@ -1,4 +1,7 @@
-import test_tabs { BrowserTab, css, open_tab, wait }
+import json
+import test_tabs { BrowserTab, css, open_blank_tab, open_tab, wait }
+import ./rules/guide { Guide }
+import ./rules/shelf { Shelf }
 
 pub fn watch(tab: BrowserTab, episode: Int) {
   tab.click(
@@ -13,6 +16,21 @@ pub fn watch(tab: BrowserTab, episode: Int) {
 pub fn sample_at(episode: Int) -> BrowserTab {
   tab = open_tab("/")
   watch(tab, episode)
+  tab
+}
+
+// Saves a shelf that has just this guide, as another tab might.
+pub fn store_guide(tab: BrowserTab, guide: Guide, watched: Size) {
+  var shelf = Shelf()
+  shelf.replace_guide(1, guide)
+  shelf.set_watched(1, watched)
+  tab.store(:local, "character-web", json.encode(shelf))
+}
+
+pub fn open_guide(guide: Guide, watched: Size, browser: Str) -> BrowserTab {
+  tab = open_blank_tab(browser: browser)
+  store_guide(tab, guide, watched)
+  tab.visit("/")
   tab
 }
 

@@ -1,12 +1,17 @@
 // The editor's state: which guide is open in it, and the changes that can be undone.
 import extra/undo
 import widgets/dialog
+import widgets/toasts
 import ../library
 import ../rules/drafts { Problem, explain }
 import ../rules/guide { Change, Guide }
+import ../rules/pass { Pass }
+import ../rules/shelf { Book }
+
+pub const warning = "Spoilers ahead"
 
 // This isn't saved or in the address, so neither a reload nor a link can land on the spoilers.
-var editing_id: Int? = none
+var pass: Pass? = none
 
 var history = undo.History<Guide>.new(max_steps: 100)
 
@@ -17,46 +22,50 @@ var last_written: Guide? = none
 // What was done last, in words.
 pub var status = ""
 
-pub live is_open = @editing_id == library.book.id
+pub live is_open = @pass is some(held) and held.admits(library.book)
 pub live guide = library.book.guide
 pub live can_undo = @history.can_undo() and @last_written == @guide
 pub live can_redo = @history.can_redo() and @last_written == @guide
 
-pub fn open() {
-  @editing_id = library.book.id
+// This shows nothing unless the whole guide has been watched.
+pub fn open() { begin(Pass.without_warning(library.book.id)) }
+
+fn begin(take granted: Pass) {
+  @pass = granted
   @history.clear()
   @status = ""
 }
 
-pub fn close() { @editing_id = none }
+pub fn close() { @pass = none }
+
+// Otherwise the editor would come back unasked when the bookmark caught up.
+task close_if_outdated {
+  run while @pass is not none and not @is_open
+
+  toasts.show("The editor has closed, because of a change in another tab.")
+  close()
+}
 
 // Whether to warn depends on the bookmark alone. To skip the warning when the later episodes have
 // no entries would itself give something away.
 pub action warn_and_open() {
   skip if running
 
-  if library.book.watched < @guide.episodes.size {
-    detail = "The editor shows every episode at once, including those you haven’t watched."
-    if not await dialog.confirm(
-      "Spoilers ahead",
-      detail,
-      "Show me everything",
-      "Keep them hidden",
-      true,
-    ) {
-      return
-    }
-  }
+  if library.book.watched >= @guide.episodes.size { return open() }
 
-  open()
+  // Another guide may be open by the time that there's an answer.
+  id = library.book.id
+  detail = "The editor shows every episode at once, including those you haven’t watched."
+  if await dialog.confirm(warning, detail, "Show me everything", "Keep them hidden", true) {
+    begin(Pass.after_warning(id))
+  }
 }
 
 pub fn apply(change: Change, description: Str) fails Problem {
   before = library.change(change) catch refusal { fail explain(refusal) }
   if @last_written != before { @history.clear() }
   if before != @guide { @history.record(before) }
-  @last_written = @guide
-  @status = description
+  note_written(before, description)
 }
 
 // For a change that has no form in which to show a problem.
@@ -75,7 +84,13 @@ pub fn redo() {
 }
 
 fn restore(restored: Guide, description: Str) {
+  before = copy @guide
   library.replace_guide(library.book.id, restored)
-  @last_written = restored
+  note_written(before, description)
+}
+
+fn note_written(before: Guide, description: Str) {
+  if edit @pass is some(held) { held.follow(Book { ..library.book, guide: before }, @guide) }
+  @last_written = @guide
   @status = description
 }

@@ -1,0 +1,84 @@
+import sim { always }
+import test_tabs { BrowserTab, css, open_tab, wait }
+import ../helpers { open_editor, sample_at, start_guide, store_guide, watch }
+import ../rules/entries { Character }
+import ../rules/sample { saltlight }
+
+with test_tabs
+
+const closed_notice = "The editor has closed, because of a change in another tab."
+
+fn is_editing(tab: BrowserTab) -> Bool { tab.is_visible("Behind the scenes") }
+
+fn with_a_sequel() -> Guide {
+  saltlight
+    .changed(:describe("Saltlight", 11))
+    .changed(:add_character(Character { name: "Aardvark", debut: 11 }))
+}
+
+test "the warning comes just when an episode is hidden" {
+  episode = each(0, 9, 10)
+  tab = sample_at(episode)
+  tab.click("Edit")
+  expect tab.is_visible("Spoilers ahead") == (episode < 10) and is_editing(tab) == (episode == 10)
+}
+
+test "Escape and Back don't accept the warning" {
+  tab = open_tab("/")
+  tab.click(css(".sentence", text: "Captain Rook is hunting The Heron"))
+  tab.click("Edit")
+  if each(true, false) { tab.press("escape") } else { tab.back() }
+  wait(1s)
+  expect not tab.is_visible("Spoilers ahead") and not is_editing(tab)
+}
+
+test "an editor that gave no warning closes if another tab brings in later episodes" {
+  tab = sample_at(10)
+  tab.click("Edit")
+  always(
+    () => not tab.has_text(css("body"), "Aardvark"),
+    () => {
+      store_guide(tab, with_a_sequel(), 10)
+      wait(1s)
+    },
+  )
+
+  expect not is_editing(tab) and tab.is_visible(closed_notice)
+  watch(tab, 11)
+  expect not is_editing(tab) and tab.has_text(css("body"), "Aardvark")
+}
+
+test "an editor stays open if its warning was accepted" {
+  tab = sample_at(9)
+  open_editor(tab)
+  store_guide(tab, with_a_sequel(), 9)
+  expect is_editing(tab) and tab.has_text(css("body"), "Aardvark")
+}
+
+test "an author can add episodes and undo that, but isn't shown what someone else puts in them" {
+  tab = sample_at(10)
+  tab.click("Edit")
+  tab.click("Episodes")
+  tab.click("Change title or length")
+  tab.type("Number of episodes", "11")
+  tab.click("Save")
+  tab.click("Undo")
+  tab.click("Redo")
+  expect is_editing(tab) and tab.value("Episode 11") == ""
+  store_guide(tab, with_a_sequel(), 10)
+  expect not is_editing(tab)
+}
+
+test "a warning about one guide doesn't open another" {
+  tab = open_tab("/")
+  start_guide(tab, "Moon Court", 3)
+  tab.click("Done")
+  watch(tab, 1)
+  tab.click("Edit")
+  other = open_tab("/")
+  other.click("Guides")
+  other.click("Remove this guide")
+  other.click("Remove")
+  tab.click("Show me everything")
+  expect tab.texts(css("h1")) == ["Saltlight"] and not is_editing(tab)
+}
