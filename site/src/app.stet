@@ -25,14 +25,14 @@ claim before Pass.after_warning(_) { dialog.confirm(title: desk.warning) returne
 
 view Page() {
   <div class="app">
-    <title>"{library.book.guide.title} · Character Web"</title>
+    <title>"{library.spine.title} · Character Web"</title>
     <TopBar/>
     if library.is_unreadable {
       <p class="unreadable alert warning" role="alert">
         "The guides that were saved here couldn’t be read. If you have a link or a file, open it again."
       </p>
     }
-    if desk.is_open { <Editor key={library.book.id}/> } else { <Reader key={library.book.id}/> }
+    if desk.is_open { <Editor key={library.spine.id}/> } else { <Reader key={library.spine.id}/> }
   </div>
   <dialog.ConfirmDialog/>
   <toasts.ToastList/>

@@ -18,7 +18,7 @@ pub view GuideMenu() {
       <Icon name={icons.library_big}/><span class="wide-only">"Guides"</span>
     }
     for book in library.spines {
-      <menus.RadioItem checked={book.id == library.book.id} on.click={switch_to(book.id)}>
+      <menus.RadioItem checked={book.id == library.spine.id} on.click={switch_to(book.id)}>
         <span class="spine">
           {book.title}
           <small>"{book.watched} of {book.episode_count} watched"</small>
@@ -50,7 +50,7 @@ fn start(title: Str, episode_count: Episode) {
 action ask_and_remove() {
   skip if running
 
-  (id, title) = (library.book.id, copy library.book.guide.title)
+  (id, title) = (library.spine.id, copy library.spine.title)
   detail = "It will be gone from this browser for good, unless you have its link or its file."
   if await dialog.confirm("Remove {title}?", detail, accept: "Remove", is_destructive: true) {
     switch_to(library.remove(id))

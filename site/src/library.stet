@@ -8,7 +8,9 @@ live store = storage.slot("character-web", Shelf())
 
 var open_id = @store.value.last_opened
 
+// This has the whole guide, so package.stet says who may read it. The others get its spine.
 pub live book = @store.value.book(@open_id)
+pub live spine = @book.spine()
 pub live spines = @store.value.books.map(it => it.spine())
 pub live is_unreadable = @store.is_unreadable
 

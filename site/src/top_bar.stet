@@ -10,7 +10,7 @@ pub view TopBar() {
 
   <header class="top dark">
     <Icon class="logo" name={icons.drama}/>
-    <h1>{library.book.guide.title}</h1>
+    <h1>{library.spine.title}</h1>
     <p class="wide-only">"Who’s who, only as far as you’ve watched"</p>
     <div class="end row">
       <GuideMenu/>

@@ -1,5 +1,5 @@
-// All that the reader's views are given. They never import the library, so they can't reach a
-// guide.
+// All that the reader's views are given. package.stet keeps them from reaching a guide any other
+// way.
 import router
 import ../library
 import ../rules/chain { shortest_chain }
