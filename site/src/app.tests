@@ -1,5 +1,5 @@
 import test_tabs { BrowserTab, css, wait }
-import ./helpers { attributes, open_editor, open_guide, pick, sample_at }
+import ./helpers { attributes, open_editor, open_guide, pick, picture, sample_at }
 import ./rules/entries { Character, Fact, disguise, note, relationship }
 import ./rules/guide { Guide }
 import ./rules/long_serial { long_serial }
@@ -27,13 +27,6 @@ fn with_another_ending(episode: Int) -> Guide {
   titles: List<Text> = List.filled_by(10, i => if i < episode { saltlight.episodes[i] } else { "" })
   characters = met + [Character { name: "Aardvark", debut: next }]
   Guide("Saltlight", titles, characters.reversed(), facts.reversed())
-}
-
-fn picture(tab: BrowserTab) -> List<Text> {
-  var parts = attributes(tab, ".web", "viewBox")
-  for name in ["class", "style", "transform"] { parts += attributes(tab, ".token", name) }
-  for name in ["class", "data-bond", "d"] { parts += attributes(tab, ".thread", name) }
-  parts
 }
 
 // The picture, and the words of the news, the cast, each profile, a connection and some searches.

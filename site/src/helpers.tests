@@ -42,6 +42,13 @@ pub fn attributes(tab: BrowserTab, selector: Str, name: Str) -> List<Text> {
   )
 }
 
+pub fn picture(tab: BrowserTab) -> List<Text> {
+  var parts = attributes(tab, ".web", "viewBox")
+  for name in ["class", "style", "transform"] { parts += attributes(tab, ".token", name) }
+  for name in ["class", "data-bond", "d"] { parts += attributes(tab, ".thread", name) }
+  parts
+}
+
 pub fn pick(tab: BrowserTab, name: Str) { tab.click(css(".token[aria-label='{name}'] circle")) }
 
 // The sentences in one of the panel's lists.

@@ -1,5 +1,6 @@
 // Small guides for tests to generate. There are few names, words and episodes, so that entries
 // often tie, repeat, and name the same people.
+import random
 import ./entries { Bond, Character, Fact, disguise, note, relationship }
 import ./guide { Guide }
 
@@ -20,6 +21,32 @@ pub data Sketch { subject: Name, saying: Saying, revealed: Early, ending: (Early
 
 // A character who has no entrance is there from the start, with no description.
 pub data Story { entrances: List<(Early, Wording)>, sketches: List<Sketch> }
+
+// A page test is too slow for hundreds of generated stories, so it draws a few full ones by seed.
+pub fn Story.drawn(seed: u64) -> Story {
+  var rng = random.new(seed), entrances = List<(Early, Wording)>(), sketches = List<Sketch>()
+  for _ in names {
+    entrances.push((1 + min(rng.below(4), rng.below(4)), rng.below(4)))
+  }
+
+  for _ in 0..6 + rng.below(12) {
+    saying: Saying = match rng.below(5) {
+      0 => :disguise(rng.below(6))
+      1 => :note(rng.below(4))
+      else => :relationship(rng.below(6), rng.below(4), Bond.all[rng.below(6)])
+    }
+
+    ending: (Early, Wording)? = if rng.below(3) == 0 {
+      (1 + rng.below(3), rng.below(4))
+    } else {
+      none
+    }
+
+    sketches.push(Sketch { subject: rng.below(6), saying, revealed: 1 + rng.below(4), ending })
+  }
+
+  Story { entrances, sketches }
+}
 
 pub fn Story.guide(self) -> Guide {
   characters = List.filled_by(names.size, i => match @entrances.get(i) {

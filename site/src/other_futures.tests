@@ -1,0 +1,140 @@
+// Opens two guides that are the same as far as the visitor's episode, and expects that nothing he
+// does can tell them apart.
+import random
+import test_tabs { BrowserTab, becomes_true, css, wait }
+import ./helpers { attributes, open_guide, picture }
+import ./rules/entries { Character, Fact }
+import ./rules/guide { Guide }
+import ./rules/long_serial { long_serial }
+import ./rules/model { Model }
+import ./rules/sample { saltlight }
+import ./rules/stories { Story, episode_count }
+
+with test_tabs
+
+// `guide` as far as `episode`, and then the `sequel`. The beliefs that are still standing may turn
+// out another way, and it's all entered in another order.
+fn with_future(guide: Guide, episode: Int, sequel: Guide, seed: u64) -> Guide {
+  var rng = random.new(seed)
+  (next, last) = (episode + 1, guide.episodes.size)
+  var characters = guide.characters.filter(it => it.debut <= episode)
+  for newcomer in sequel.characters + [Character { name: "Aardvark", debut: 1 }] {
+    if characters.any(it => it.name == newcomer.name) { continue }
+    characters.push(Character { ..newcomer, debut: max(newcomer.debut, next) })
+  }
+
+  var facts = guide.facts.filter(it => it.revealed <= episode).map(fact => {
+    if fact.correction is some(made) and made.episode <= episode { return fact }
+    if rng.below(2) == 0 { return Fact { ..fact, correction: none } }
+    fact.proved_false(next + rng.below(last - episode), "It was all a dream.")
+  })
+
+  for fact in sequel.facts {
+    revealed = max(fact.revealed, next)
+    correction = if fact.last_episode() > revealed { fact.correction } else { none }
+    facts.push(Fact { statement: fact.statement, revealed, correction })
+  }
+
+  rng.shuffle(edit characters)
+  rng.shuffle(edit facts)
+  titles: List<Text> = List.filled_by(last, i => if i < episode { guide.episodes[i] } else { "" })
+  Guide(guide.title, titles, characters, facts)
+}
+
+fn sequel_for(seed: Int) -> Guide { Story.drawn(u64(seed + 1000)).guide() }
+
+fn open_both(one: Guide, other: Guide, watched: Size) -> List<BrowserTab> {
+  [open_guide(one, watched, "one"), open_guide(other, watched, "other")]
+}
+
+// The words, controls and address, the tab's title, the picture, and how many elements there are.
+fn look(tab: BrowserTab) -> Text {
+  "{tab.screen()}\n{tab.title()}\n{picture(tab)}\n{tab.count(css("*"))}"
+}
+
+// Both tabs take the step, and have to look the same after it.
+fn in_both(tabs: [BrowserTab], step: fn(BrowserTab)) {
+  for tab in tabs { step(tab) }
+  expect look(tabs[0]) == look(tabs[1])
+}
+
+// Goes through the cast, some searches, each profile and a connection. A search that finds nobody
+// would move the test to Chromium, which is too slow for many guides, so the last test has those.
+fn wander(tabs: [BrowserTab], model: Model) {
+  people = attributes(tabs[0], ".token:not(.mask)", "aria-label")
+  if people.is_empty() { return }
+
+  in_both(tabs, tab => tab.click("Cast so far"))
+  for typed in ["a", "owl"] {
+    if model.search(typed) != ([], []) { in_both(tabs, tab => tab.type("Search the cast", typed)) }
+  }
+
+  for name in people {
+    in_both(tabs, tab => tab.fire_event(css(".token[aria-label='{name}']"), "click"))
+  }
+
+  if people.size > 1 {
+    in_both(tabs, tab => tab.type("Find a connection to", people[0]))
+    in_both(tabs, tab => tab.press("enter"))
+  }
+}
+
+test "nothing that a visitor does depends on a later episode" {
+  set_time_limit(2m)
+  seed = each(0..20)
+  (guide, episode) = (Story.drawn(u64(seed)).guide(), seed % episode_count)
+  tabs = open_both(guide, with_future(guide, episode, sequel_for(seed), u64(seed)), episode)
+  for button in ["Guides", "Edit", "I’ve watched more"] {
+    in_both(tabs, tab => tab.click(button))
+    in_both(tabs, tab => tab.press("escape"))
+  }
+
+  wander(tabs, Model(guide, episode))
+  in_both(tabs, tab => tab.visit("/?who=Bo&to=Aardvark"))
+}
+
+test "nor does what he sees when he looks back" {
+  set_time_limit(2m)
+  seed = each(20..28)
+  (guide, episode) = (Story.drawn(u64(seed)).guide(), 1 + seed % (episode_count - 1))
+  tabs = open_both(guide, with_future(guide, episode, sequel_for(seed), u64(seed)), episode_count)
+  expect look(tabs[0]) != look(tabs[1])
+  for tab in tabs {
+    tab.set_frame_rate(4)
+    tab.type("Look back at an episode", "{episode}")
+  }
+
+  wait(2s)
+  expect look(tabs[0]) == look(tabs[1])
+  wander(tabs, Model(guide, episode))
+}
+
+test "nor do the dialogs for a whole guide, or a search for what's still to come" {
+  set_time_limit(2m)
+  episode = each(0, 1, 6)
+  tabs = open_both(saltlight, with_future(saltlight, episode, long_serial(10), 1), episode)
+  in_both(tabs, tab => {
+    tab.click("Share")
+    expect becomes_true(5s, () => tab.is_enabled("Copy a link"))
+  })
+
+  in_both(tabs, tab => {
+    tab.click("Copy a link")
+    expect becomes_true(5s, () => tab.is_visible("Copied."))
+  })
+
+  in_both(tabs, tab => tab.click("Save as a file"))
+  expect tabs[0].downloads()[0].name == tabs[1].downloads()[0].name
+  in_both(tabs, tab => tab.click("Close"))
+
+  for item in ["Start my own guide", "Open a file", "Remove this guide"] {
+    in_both(tabs, tab => tab.click("Guides"))
+    in_both(tabs, tab => tab.click(item))
+    in_both(tabs, tab => tab.click("Cancel"))
+  }
+
+  if episode == 0 { return }
+  for typed in ["marina", "aardvark", "person", "dream"] {
+    in_both(tabs, tab => tab.type("Search the cast", typed))
+  }
+}
