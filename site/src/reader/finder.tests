@@ -1,5 +1,7 @@
 import test_tabs { BrowserTab, css }
-import ../helpers { sample_at, watch }
+import ../helpers { open_guide, sample_at, watch }
+import ../rules/model { Model }
+import ../rules/stories { Story }
 
 with test_tabs
 
@@ -36,4 +38,18 @@ test "names come before descriptions, and Enter opens the first" {
   tab.type("Search the cast", "to")
   tab.press("enter")
   expect tab.texts(css(".face h2")) == ["Tobias Ashby"] and tab.value("Search the cast") == ""
+}
+
+test "the people who are offered are the model's" {
+  guide = Story.drawn(u64(each(0..6))).guide()
+  (tab, model) = (open_guide(guide, 4, "visitor"), Model(guide, 4))
+  for typed in ["lee", "owl", "&to="] {
+    tab.type("Search the cast", typed)
+    (by_name, by_words) = model.search(typed)
+    offered = tab.texts(css(".found b")).map(name => model.aliases(name))
+    expect offered.sorted() == (by_name + by_words).sorted()
+  }
+
+  tab.press("enter")
+  expect tab.texts(css(".face :is(h2, h3)")).any(heading => heading.ends_with("R&to=Bo #1?"))
 }

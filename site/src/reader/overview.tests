@@ -1,5 +1,7 @@
 import test_tabs { css }
-import ../helpers { sample_at, sentences, watch }
+import ../helpers { open_guide, sample_at, sentences, watch }
+import ../rules/model { Model }
+import ../rules/stories { Story }
 
 with test_tabs
 
@@ -45,4 +47,16 @@ test "someone who hasn't started sees nobody until he chooses an episode" {
   tab.click("Choose my episode")
   tab.click("Set my bookmark")
   expect tab.count(css(".token")) == 8
+}
+
+test "the counts and the lines that are drawn are the model's" {
+  (seed, episode) = (each(0..6), each(2, 5))
+  guide = Story.drawn(u64(seed)).guide()
+  (tab, model) = (open_guide(guide, episode, "visitor"), Model(guide, episode))
+  expect tab.texts(css(".counts dd")) == model.counts().map(count => "{count}")
+  expect tab.count(css(".token")) == model.met.size
+  expect tab.count(css(".mask")) == model.counts()[2]
+  expect tab.count(css(".thread")) == model.believed.count(fact => {
+    fact.statement is :relationship(it) and not model.aliases(it.from).has(it.to)
+  })
 }
