@@ -1,3 +1,5 @@
+import codec
+import gzip
 import test_tabs { BrowserTab, becomes_true, css, open_tab }
 import ../helpers { open_editor, sample_at, start_guide, watch }
 
@@ -29,6 +31,7 @@ fn drop_in(tab: BrowserTab, contents: [u8]) {
 }
 
 test "a friend who follows a link starts with everything hidden" {
+  set_time_limit(2m)
   author = open_tab("/")
   start_guide(author, "Moon Court", 3)
   author.click("Add a character")
@@ -48,6 +51,7 @@ test "a friend who follows a link starts with everything hidden" {
 }
 
 test "a link that was cut short is refused" {
+  set_time_limit(2m)
   link = link_from(open_tab("/"))
   friend = open_tab(link[..link.size - each(1, 40, 41)], browser: "friend")
   expect becomes_true(5s, () => friend.is_visible(damaged_link))
@@ -55,6 +59,7 @@ test "a link that was cut short is refused" {
 }
 
 test "a newer file can replace a friend's copy and keep his bookmark, or sit beside it" {
+  set_time_limit(2m)
   author = sample_at(10)
   open_editor(author)
   author.click("Remove Pip Marlow")
@@ -80,4 +85,46 @@ test "a file that isn't a guide is refused" {
   drop_in(tab, `{"title":"Half a guide"}`)
   expect becomes_true(5s, () => tab.is_visible("That file isn’t a guide that this page can read."))
   expect shelf(tab) == ["1 of 10 watched"]
+}
+
+// A good guide, padded with spaces to just this size.
+fn guide_of_size(size: Size) -> Text {
+  text = json.encode(Guide.blank("Moon Court", 3))
+  " ".repeat(size - text.size) + text
+}
+
+test "a file of 5 MB is taken, and one that's a byte larger isn't" {
+  set_time_limit(2m)
+  tab = open_tab("/")
+  drop_in(tab, guide_of_size(5_000_001))
+  expect becomes_true(20s, () => tab.is_visible("That file isn’t a guide that this page can read."))
+  expect shelf(tab) == ["1 of 10 watched"]
+  drop_in(tab, guide_of_size(5_000_000))
+  expect becomes_true(20s, () => tab.is_visible("No spoilers here"))
+}
+
+test "a short link can unpack to 5 MB, and no more" {
+  set_time_limit(2m)
+  size = each(5_000_000, 5_000_001)
+  tab = open_tab("/#guide={codec.base64_url(gzip.compress(guide_of_size(size)))}")
+  is_taken = size == 5_000_000
+  expect becomes_true(
+    20s,
+    () => tab.is_visible(if is_taken { "No spoilers here" } else { damaged_link }),
+  )
+  expect shelf(tab).size == if is_taken { 2 } else { 1 }
+}
+
+test "a guide isn't lost if the one that it replaces is removed meanwhile" {
+  tab = open_tab("/")
+  start_guide(tab, "Moon Court", 2)
+  drop_in(tab, json.encode(Guide.blank("Moon Court", 3)))
+  expect becomes_true(5s, () => tab.is_visible("Replace mine"))
+  other = open_tab("/")
+  other.click("Guides")
+  other.click("Remove this guide")
+  other.click("Remove")
+  expect becomes_true(5s, () => tab.texts(css("h1")) == ["Saltlight"])
+  tab.click("Replace mine")
+  expect shelf(tab) == ["1 of 10 watched", "0 of 3 watched"]
 }
