@@ -32,6 +32,11 @@ view Page() {
         "The guides that were saved here couldn’t be read. If you have a link or a file, open it again."
       </p>
     }
+    if library.is_unsaved {
+      <p class="unsaved alert warning" role="alert">
+        "This browser couldn’t save your latest changes. To keep them, press Share and save a file."
+      </p>
+    }
     if desk.is_open { <Editor key={library.spine.id}/> } else { <Reader key={library.spine.id}/> }
   </div>
   <dialog.ConfirmDialog/>

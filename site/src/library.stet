@@ -4,7 +4,8 @@ import ./rules/entries { Episode }
 import ./rules/guide { Change, Guide, Refusal }
 import ./rules/shelf { Shelf }
 
-live store = storage.slot("character-web", Shelf())
+// The slot's own notice shows only once, so the page draws `is_unsaved` instead.
+live store = storage.slot("character-web", Shelf(), shows_notice: false)
 
 var open_id = @store.value.last_opened
 
@@ -13,6 +14,7 @@ pub live book = @store.value.book(@open_id)
 pub live spine = @book.spine()
 pub live spines = @store.value.books.map(it => it.spine())
 pub live is_unreadable = @store.is_unreadable
+pub live is_unsaved = @store.has_failed
 
 pub fn find_copy(guide: Guide) -> Int? {
   @store.value.books.first_where(it => it.guide == guide)?.id
