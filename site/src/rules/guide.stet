@@ -78,6 +78,9 @@ fn check_fact(fact: Fact, characters: [Character], episode_count: Int) fails Ref
 }
 
 pub fn Guide.blank(title: Str, episode_count: Episode) -> Guide {
+  claim result.characters.is_empty() and result.episodes.all(it => it.is_empty())
+  claim result.episodes.size == episode_count
+
   Guide { title, episodes: List.filled(episode_count, ""), characters: [], facts: [] }
 }
 

@@ -128,10 +128,13 @@ spec fn no_bookmark_moves_forward(was: [Book], now: [Book]) -> Bool {
   now.size == was.size and every i, book in now { bookmark_of(book) <= bookmark_of(was[i]) }
 }
 
-// What may be shown of a book that isn't open.
+// What may be shown of a book whatever its bookmark.
 pub data Spine { key id: Int, title: Text, watched: Size, episode_count: Size }
 
 pub fn Book.spine(self) -> Spine {
+  claim result.id == @id and result.title == @guide.title
+  claim result.watched == bookmark_of(self) and result.episode_count == @guide.episodes.size
+
   episode_count = @guide.episodes.size
   Spine { id: @id, title: @guide.title, watched: @episode_shown(none), episode_count }
 }
