@@ -36,10 +36,12 @@ pub fn Identities.new(disguises: [Disguise]) -> Identities {
       (identities.real_name(a) == identities.real_name(b)) == are_chained(disguises[..done], a, b)
     }
 
+    // A merge moves everyone who had the mask's real name, so nobody is left pointing at it.
     invariant every name: Text {
       identities.real_name(identities.real_name(name)) == identities.real_name(name)
     }
 
+    // It only hands out the wearer's real name, which is the wearer or an earlier one.
     invariant every name: Text {
       identities.real_name(name) == name
         or any known in disguises { identities.real_name(name) == known.wearer }

@@ -35,6 +35,9 @@ pub proof fn a_later_fact_changes_nothing(
   require including.characters == without.characters and including.episodes == without.episodes
 
   claim Known(including, episode) == Known(without, episode)
+
+  // Cut at the same place, the two lists can be compared piece by piece.
+  prove without.facts == without.facts[..place] + without.facts[place..]
 }
 
 pub proof fn a_false_belief_looks_like_a_true_one(

@@ -127,11 +127,7 @@ fn links_between(people: [Person], beliefs: [Belief]) -> List<Link> {
   for position, person in people {
     invariant are_right(positions, people)
 
-    for face in person.faces {
-      invariant are_right(positions, people)
-
-      positions[face.name] = position
-    }
+    for face in person.faces { positions[face.name] = position }
   }
 
   beliefs.filter_map(belief => {
