@@ -61,3 +61,9 @@ test "the same note isn't added twice, and can be removed" {
   tab.click("Remove Captain Rook: Hums.")
   expect status(tab) == "Removed “Captain Rook: Hums.”" and tab.count(css("tbody tr")) == 9
 }
+
+test "a double click on Remove doesn't take the next note too" {
+  tab = editor_at("Notes")
+  tab.double_click("Remove Wren Ashby: Wears half of a brass compass on a string.")
+  expect tab.is_visible("Edit Tobias Ashby: Drowned on the night the lamp went out.")
+}
