@@ -1,6 +1,7 @@
 // The editor's table of relationships, of disguises or of notes.
 import fields
 import icons { Icon }
+import json
 import extra/data_table { DataTable, column }
 import ../rules/entries { Fact }
 import ../rules/fact_drafts { Kind, kind_of }
@@ -8,7 +9,9 @@ import ./desk
 import ./fact_form { FactForm }
 import ./form { RowButtons }
 
-data Row { position: Size, sentence: Text, revealed: Int, corrected: Int? }
+// A row's id is its whole fact. If it were its position, a removal would leave the same Remove
+// button under the pointer, with the next fact behind it.
+data Row { id: Text, position: Size, sentence: Text, revealed: Int, corrected: Int? }
 Row is fields.Fields
 
 type Form = closed | adding | editing(Fact)
@@ -28,7 +31,8 @@ table when_empty(kind: Kind) -> Str {
 pub view Facts(kind: Kind) {
   var form = Form.closed
 
-  live facts = desk.guide.facts.filter(fact => kind_of(fact.statement) == kind)
+  // A file that was written by hand may have a fact twice. Its copies share a row.
+  live facts = Set.of(desk.guide.facts.filter(it => kind_of(it.statement) == kind)).into_list()
   live rows = List.filled_by(@facts.size, position => row_for(@facts[position], position))
   live columns = [
     column("sentence", heading(kind)),
@@ -36,7 +40,7 @@ pub view Facts(kind: Kind) {
     column("corrected", "Proved false", width: 150),
     data_table.actions_column("Actions", 96),
   ]
-  live table = data_table.table(@rows, row => "{row.position}", @columns, default_sort: "revealed")
+  live table = data_table.table(@rows, row => row.id, @columns, default_sort: "revealed")
 
   <DataTable table={@table} label="{heading(kind)}s" empty={when_empty(kind)}>
     view buttons() {
@@ -69,6 +73,7 @@ pub view Facts(kind: Kind) {
 
 fn row_for(fact: Fact, position: Size) -> Row {
   Row {
+    id: json.encode(fact),
     position,
     sentence: fact.statement.sentence(),
     revealed: fact.revealed,

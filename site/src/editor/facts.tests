@@ -1,5 +1,7 @@
 import test_tabs { BrowserTab, css, open_tab }
-import ../helpers { choose, fill, open_editor, pick, problem, sentences, status, watch }
+import ../helpers { choose, fill, open_editor, open_guide, pick, problem, sentences, status, watch }
+import ../rules/entries { Character, note }
+import ../rules/guide { Guide }
 
 with test_tabs
 
@@ -66,4 +68,13 @@ test "a double click on Remove doesn't take the next note too" {
   tab = editor_at("Notes")
   tab.double_click("Remove Wren Ashby: Wears half of a brass compass on a string.")
   expect tab.is_visible("Edit Tobias Ashby: Drowned on the night the lamp went out.")
+}
+
+test "a note that a file has twice is listed once, and can be removed" {
+  hums = note(1, "Ann", "Hums.")
+  tab = open_guide(Guide("Owls", [""], [Character { name: "Ann", debut: 1 }], [hums, hums]), 1, "a")
+  open_editor(tab)
+  tab.click("Notes")
+  tab.click("Remove Ann: Hums.")
+  expect tab.has_text(css(".editor"), "No notes yet.")
 }
