@@ -1,8 +1,10 @@
+import json
 import sim { always }
 import test_tabs { BrowserTab, css, open_tab, wait }
 import ../helpers { open_editor, sample_at, start_guide, store_guide, watch }
 import ../rules/entries { Character }
 import ../rules/sample { saltlight }
+import ../rules/shelf { Shelf }
 
 with test_tabs
 
@@ -81,4 +83,17 @@ test "a warning about one guide doesn't open another" {
   other.click("Remove")
   tab.click("Show me everything")
   expect tab.texts(css("h1")) == ["Saltlight"] and not is_editing(tab)
+}
+
+test "Undo and Redo don't erase what another tab saved while this one was frozen" {
+  tab = sample_at(10)
+  tab.click("Edit")
+  tab.click("Remove Pip Marlow")
+  button = each("Undo", "Redo")
+  if button == "Redo" { tab.click("Undo") }
+  var shelf = json.decode<Shelf>(tab.stored(:local, "character-web") else "")
+  _ = shelf.change(1, :add_character(Character { name: "Aardvark", debut: 1 }))
+  tab.store(:local, "character-web", json.encode(shelf), is_heard: false)
+  tab.click(button)
+  expect json.decode<Shelf>(tab.stored(:local, "character-web") else "") == shelf
 }
