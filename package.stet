@@ -8,7 +8,7 @@ limits site
   // editor, and the dialog that packs it for a friend.
   only site/src/library may use Storage
   only site/src/reader/visit, site/src/editor/desk, site/src/sharing/share_dialog may use site/src/library.book
-  only site/src/editor/desk may use site/src/library.change, site/src/rules/pass.stet
+  only site/src/editor/desk may use site/src/library.change, site/src/library.restore, site/src/rules/pass.stet
   only site/src/editor/ may use site/src/editor/desk.guide
 
   // So the reader's views have nothing but reader/visit, whatever is added to these later.

@@ -51,6 +51,11 @@ pub fn change(change: Change) -> Guide fails Refusal {
   @store.change(shelf => shelf.change(id, change))
 }
 
+pub fn restore(seen: Guide, restored: Guide) fails Refusal {
+  id = @book.id
+  @store.change(shelf => shelf.restore(id, seen, restored))
+}
+
 pub fn replace_guide(id: Int, guide: Guide) {
   @store.change(shelf => shelf.replace_guide(id, guide))
 }

@@ -85,7 +85,7 @@ pub fn redo() {
 
 fn restore(restored: Guide, description: Str) {
   before = copy @guide
-  library.replace_guide(library.book.id, restored)
+  library.restore(before, restored)
   note_written(before, description)
 }
 

@@ -96,6 +96,21 @@ pub fn Shelf.replace_guide(edit self, id: Int, guide: Guide) {
   }
 }
 
+// Puts back another version of a guide, for a tab that last saw it as `seen`.
+pub fn Shelf.restore(edit self, id: Int, seen: Guide, restored: Guide) fails Refusal {
+  // The harm that mustn't happen: work that this tab has never seen is erased.
+  claim every book in old @books { book.guide == seen or @books.has(book) }
+
+  claim succeeds == any book in old @books { book.id == id and book.guide == seen }
+  claim if fails {
+    identical(self, old self)
+  } else {
+    is_replaced(old @books, @books, id, restored)
+  }
+
+  @replace_guide(id, restored)
+}
+
 // Returns the guide as it was.
 pub fn Shelf.change(edit self, id: Int, change: Change) -> Guide fails Refusal {
   claim if fails { identical(self, old self) }
