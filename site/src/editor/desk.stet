@@ -85,7 +85,12 @@ pub fn redo() {
 
 fn restore(restored: Guide, description: Str) {
   before = copy @guide
-  library.restore(before, restored)
+  library.restore(before, restored) catch _ {
+    @history.clear()
+    @status = "The guide was changed in another tab, so it’s been left as it is."
+    return
+  }
+
   note_written(before, description)
 }
 

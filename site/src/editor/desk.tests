@@ -1,7 +1,7 @@
 import json
 import sim { always }
 import test_tabs { BrowserTab, css, open_tab, wait }
-import ../helpers { open_editor, sample_at, start_guide, store_guide, watch }
+import ../helpers { open_editor, sample_at, start_guide, status, store_guide, watch }
 import ../rules/entries { Character }
 import ../rules/sample { saltlight }
 import ../rules/shelf { Shelf }
@@ -96,4 +96,6 @@ test "Undo and Redo don't erase what another tab saved while this one was frozen
   tab.store(:local, "character-web", json.encode(shelf), is_heard: false)
   tab.click(button)
   expect json.decode<Shelf>(tab.stored(:local, "character-web") else "") == shelf
+  expect status(tab) == "The guide was changed in another tab, so it’s been left as it is."
+  expect tab.is_visible("Edit Aardvark") and tab.is_disabled("Undo") and tab.is_disabled("Redo")
 }

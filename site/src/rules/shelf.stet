@@ -108,6 +108,7 @@ pub fn Shelf.restore(edit self, id: Int, seen: Guide, restored: Guide) fails Ref
     is_replaced(old @books, @books, id, restored)
   }
 
+  if not @books.any(it => it.id == id and it.guide == seen) { fail Refusal.gone }
   @replace_guide(id, restored)
 }
 
