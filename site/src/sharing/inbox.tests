@@ -2,6 +2,7 @@ import codec
 import gzip
 import test_tabs { BrowserTab, becomes_true, css, open_tab }
 import ../helpers { open_editor, sample_at, start_guide, watch }
+import ../rules/shelf { Shelf }
 
 with test_tabs
 
@@ -127,4 +128,31 @@ test "a guide isn't lost if the one that it replaces is removed meanwhile" {
   expect becomes_true(5s, () => tab.texts(css("h1")) == ["Saltlight"])
   tab.click("Replace mine")
   expect shelf(tab) == ["1 of 10 watched", "0 of 3 watched"]
+}
+
+fn saved_guides(tab: BrowserTab) -> List<Guide> {
+  json.decode<Shelf>(tab.stored(:local, "character-web") else "").books.map(it => it.guide)
+}
+
+test "nor if it was removed while this tab was frozen" {
+  tab = open_tab("/")
+  start_guide(tab, "Moon Court", 2)
+  drop_in(tab, json.encode(Guide.blank("Moon Court", 3)))
+  expect becomes_true(5s, () => tab.is_visible("Replace mine"))
+  tab.store(:local, "character-web", json.encode(Shelf()), is_heard: false)
+  tab.click("Replace mine")
+  expect saved_guides(tab)[1..] == [Guide.blank("Moon Court", 3)]
+}
+
+test "a new version of a friend's guide can't replace my own guide to the same serial" {
+  (his, mine) = (Guide.blank("Moon Court", 2), Guide.blank("Moon Court", 30))
+  his_next = Guide.blank("Moon Court", 3)
+  tab = open_tab("/")
+  drop_in(tab, json.encode(his))
+  expect becomes_true(5s, () => tab.is_visible("No spoilers here"))
+  start_guide(tab, "Moon Court", 30)
+  drop_in(tab, json.encode(his_next))
+  expect becomes_true(5s, () => tab.is_visible("Replace mine") or tab.is_visible("3 episodes"))
+  if tab.is_visible("Replace mine") { tab.click("Replace mine") }
+  expect saved_guides(tab)[1..] == [his, mine, his_next]
 }
