@@ -20,18 +20,19 @@ pub fn find_copy(guide: Guide) -> Int? {
   @store.value.books.first_where(it => it.guide == guide)?.id
 }
 
-// The latest book with this guide's title.
-pub fn find_namesake(guide: Guide) -> Int? {
-  @store.value.books.last_where(it => it.guide.title == guide.title)?.id
-}
+pub fn find_namesake(guide: Guide) -> Int? { @store.value.namesake(guide.title) }
 
 pub fn open(id: Int) {
   @open_id = id
   @store.change(shelf => shelf.open(id))
 }
 
-// These two return the new book's id.
+// These three return the id of the book that has the guide.
 pub fn receive(guide: Guide) -> Int { @store.change(shelf => shelf.receive(guide)) }
+
+pub fn receive_instead_of(id: Int, guide: Guide) -> Int {
+  @store.change(shelf => shelf.receive_instead_of(id, guide))
+}
 
 pub fn start(title: Str, episode_count: Episode) -> Int {
   @store.change(shelf => shelf.start(title, episode_count))
@@ -54,8 +55,4 @@ pub fn change(change: Change) -> Guide fails Refusal {
 pub fn restore(seen: Guide, restored: Guide) fails Refusal {
   id = @book.id
   @store.change(shelf => shelf.restore(id, seen, restored))
-}
-
-pub fn replace_guide(id: Int, guide: Guide) {
-  @store.change(shelf => shelf.replace_guide(id, guide))
 }

@@ -47,6 +47,44 @@ pub fn Shelf.receive(edit self, guide: Guide) -> Int {
   @add(guide, 0)
 }
 
+// The book that a guide with this title could replace.
+pub fn Shelf.namesake(self, title: Str) -> Int? {
+  claim every book in @books { (result == book.id) == is_known_by(title, book, @books) }
+
+  @books.last_where(it => it.guide.title == title)?.id
+}
+
+// Takes in a guide in place of the namesake that the visitor was asked about, or beside the others
+// if that's no longer its namesake. Returns the id of the book that has it.
+pub fn Shelf.receive_instead_of(edit self, id: Int, guide: Guide) -> Int {
+  spec is_meant = any book in old @books {
+    book.id == id and is_known_by(guide.title, book, old @books)
+  }
+
+  claim if is_meant {
+    result == id and is_replaced(old @books, @books, id, guide)
+  } else {
+    @books == old @books + [Book { id: result, guide, watched: 0 }]
+  }
+
+  // The harms that mustn't happen: the new guide is lost, or so is one that the visitor could have
+  // taken for another.
+  claim any book in @books { book.id == result and book.guide == guide }
+  claim every book in old @books {
+    @books.has(book) or (book.id == id and is_known_by(guide.title, book, old @books))
+  }
+
+  if not @books.any(it => it.id == id) { return @receive(guide) }
+  @replace_guide(id, guide)
+  id
+}
+
+// A question names a guide by its title, which only picks it out if no other has that title.
+spec fn is_known_by(title: Str, book: Book, books: [Book]) -> Bool {
+  book.guide.title == title
+    and every other in books { other.guide.title != title or other.id == book.id }
+}
+
 // An author has seen the episodes that she's about to write about. Returns the new book's id.
 pub fn Shelf.start(edit self, title: Str, episode_count: Episode) -> Int {
   claim @books

@@ -49,12 +49,8 @@ fn receive(received: Guide?, complaint: Str) {
   guide = received else return toasts.show(complaint, kind: :error, duration: 0s)
   if library.find_copy(guide) is some(id) { return switch_to(id) }
 
-  // Another tab may remove the namesake while the question is open.
-  if library.find_namesake(guide) is some(id)
-      and await wants_update(guide.title)
-      and library.spines.any(it => it.id == id) {
-    library.replace_guide(id, guide)
-    switch_to(id)
+  if library.find_namesake(guide) is some(id) and await wants_update(guide.title) {
+    switch_to(library.receive_instead_of(id, guide))
   } else {
     switch_to(library.receive(guide))
   }
