@@ -50,8 +50,10 @@ pub fn Shelf.receive(edit self, guide: Guide) -> Int {
 // The book that a guide with this title could replace.
 pub fn Shelf.namesake(self, title: Str) -> Int? {
   claim every book in @books { (result == book.id) == is_known_by(title, book, @books) }
+  claim result is none or any book in @books { result == book.id }
 
-  @books.last_where(it => it.guide.title == title)?.id
+  first = try @books.first_where(it => it.guide.title == title)
+  if @books.any(it => it.guide.title == title and it.id != first.id) { none } else { first.id }
 }
 
 // Takes in a guide in place of the namesake that the visitor was asked about, or beside the others
@@ -74,7 +76,7 @@ pub fn Shelf.receive_instead_of(edit self, id: Int, guide: Guide) -> Int {
     @books.has(book) or (book.id == id and is_known_by(guide.title, book, old @books))
   }
 
-  if not @books.any(it => it.id == id) { return @receive(guide) }
+  if @namesake(guide.title) != id { return @receive(guide) }
   @replace_guide(id, guide)
   id
 }

@@ -152,7 +152,6 @@ test "a new version of a friend's guide can't replace my own guide to the same s
   expect becomes_true(5s, () => tab.is_visible("No spoilers here"))
   start_guide(tab, "Moon Court", 30)
   drop_in(tab, json.encode(his_next))
-  expect becomes_true(5s, () => tab.is_visible("Replace mine") or tab.is_visible("3 episodes"))
-  if tab.is_visible("Replace mine") { tab.click("Replace mine") }
+  expect becomes_true(5s, () => tab.is_visible("3 episodes"))
   expect saved_guides(tab)[1..] == [his, mine, his_next]
 }
