@@ -2,6 +2,7 @@ import codec
 import gzip
 import test_tabs { BrowserTab, becomes_true, css, open_tab }
 import ../helpers { open_editor, sample_at, start_guide, watch }
+import ../rules/entries { Character }
 import ../rules/shelf { Shelf }
 
 with test_tabs
@@ -154,4 +155,17 @@ test "a new version of a friend's guide can't replace my own guide to the same s
   drop_in(tab, json.encode(his_next))
   expect becomes_true(5s, () => tab.is_visible("3 episodes"))
   expect saved_guides(tab)[1..] == [his, mine, his_next]
+}
+
+test "a guide that a friend fills in and sends back doesn't spoil its author" {
+  tab = open_tab("/")
+  start_guide(tab, "Moon Court", 20)
+  filled_in =
+    Guide.blank("Moon Court", 20).changed(:add_character(Character { name: "Io", debut: 20 }))
+  drop_in(tab, json.encode(filled_in))
+  expect becomes_true(5s, () => tab.is_visible("Replace mine"))
+  tab.click("Replace mine")
+  expect tab.count(css(".token")) == 0
+  watch(tab, 20)
+  expect tab.count(css(".token")) == 1
 }
