@@ -97,6 +97,9 @@ pub fn Shelf.start(edit self, title: Str, episode_count: Episode) -> Int {
 }
 
 fn Shelf.add(edit self, guide: Guide, watched: Size) -> Int {
+  // Only the visitor can say what he has watched, and the sample has nothing to spoil.
+  proved require watched == 0 or guide == sample.saltlight
+
   @books.push(Book { id: @next_id, guide, watched })
   @next_id += 1
   @next_id - 1
