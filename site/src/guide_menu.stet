@@ -44,7 +44,7 @@ pub view GuideMenu() {
 
 fn start(title: Str, episode_count: Episode) {
   switch_to(library.start(title, episode_count))
-  desk.open()
+  desk.open_new(title, episode_count)
 }
 
 action ask_and_remove() {

@@ -1,5 +1,5 @@
 import test_tabs { BrowserTab, css, open_tab }
-import ./helpers { fill, open_editor, problem, sample_at, start_guide }
+import ./helpers { fill, open_editor, problem, sample_at, start_guide, watch }
 
 with test_tabs
 
@@ -19,6 +19,8 @@ test "an author starts a guide, and sees her first character in it" {
   tab.click("Save")
   expect tab.is_visible("No characters yet. Who do we meet first?")
   tab.click("Done")
+  expect tab.is_visible("No spoilers here")
+  watch(tab, 3)
   expect tab.is_visible("Nobody has appeared by episode 3.")
   tab.click("Edit")
   tab.click("Add a character")
@@ -34,7 +36,7 @@ test "each guide has its own bookmark, and switching never lands in the editor" 
   open_editor(tab)
   start_guide(tab, "Moon Court", 30)
   tab.click("Guides")
-  expect tab.texts(css(".spine small")) == ["4 of 10 watched", "30 of 30 watched"]
+  expect tab.texts(css(".spine small")) == ["4 of 10 watched", "0 of 30 watched"]
   tab.click(css(".spine small", text: "4 of 10 watched"))
   expect heading(tab) == ["Saltlight", "Episode 4 of 10"]
 }

@@ -2,7 +2,7 @@
 import storage
 import ./rules/entries { Episode }
 import ./rules/guide { Change, Guide, Refusal }
-import ./rules/shelf { Shelf }
+import ./rules/shelf { Shelf, Spine }
 
 // The slot's own notice shows only once, so the page draws `is_unsaved` instead.
 live store = storage.slot("character-web", Shelf(), shows_notice: false)
@@ -20,7 +20,9 @@ pub fn find_copy(guide: Guide) -> Int? {
   @store.value.books.first_where(it => it.guide == guide)?.id
 }
 
-pub fn find_namesake(guide: Guide) -> Int? { @store.value.namesake(guide.title) }
+pub fn find_namesake(guide: Guide) -> Spine? {
+  @store.value.book(try @store.value.namesake(guide.title)).spine()
+}
 
 pub fn open(id: Int) {
   @open_id = id

@@ -4,6 +4,7 @@ import widgets/dialog
 import widgets/toasts
 import ../library
 import ../rules/drafts { Problem, explain }
+import ../rules/entries { Episode }
 import ../rules/guide { Change, Guide }
 import ../rules/pass { Pass }
 import ../rules/shelf { Book }
@@ -27,8 +28,10 @@ pub live guide = library.book.guide
 pub live can_undo = @history.can_undo() and @last_written == @guide
 pub live can_redo = @history.can_redo() and @last_written == @guide
 
-// This shows nothing unless the whole guide has been watched.
-pub fn open() { begin(Pass.without_warning(library.book.id)) }
+// For a guide that has just been started with this title and length.
+pub fn open_new(title: Str, episode_count: Episode) {
+  begin(Pass.for_new_guide(library.book.id, title, episode_count))
+}
 
 fn begin(take granted: Pass) {
   @pass = granted
@@ -51,10 +54,10 @@ task close_if_outdated {
 pub action warn_and_open() {
   skip if running
 
-  if library.book.watched >= @guide.episodes.size { return open() }
-
   // Another guide may be open by the time that there's an answer.
   id = library.book.id
+  if library.book.watched >= @guide.episodes.size { return begin(Pass.without_warning(id)) }
+
   detail = "The editor shows every episode at once, including those you haven’t watched."
   if await dialog.confirm(warning, detail, "Show me everything", "Keep them hidden", true) {
     begin(Pass.after_warning(id))

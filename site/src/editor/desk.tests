@@ -1,7 +1,7 @@
 import json
 import sim { always }
 import test_tabs { BrowserTab, css, open_tab, wait }
-import ../helpers { open_editor, sample_at, start_guide, status, store_guide, watch }
+import ../helpers { fill, open_editor, sample_at, start_guide, status, store_guide, watch }
 import ../rules/entries { Character }
 import ../rules/sample { saltlight }
 import ../rules/shelf { Shelf }
@@ -98,4 +98,16 @@ test "Undo and Redo don't erase what another tab saved while this one was frozen
   expect json.decode<Shelf>(tab.stored(:local, "character-web") else "") == shelf
   expect status(tab) == "The guide was changed in another tab, so it’s been left as it is."
   expect tab.is_visible("Edit Aardvark") and tab.is_disabled("Undo") and tab.is_disabled("Redo")
+}
+
+test "an author goes on with a new guide while she previews it in another tab" {
+  tab = open_tab("/")
+  start_guide(tab, "Moon Court", 20)
+  watch(open_tab("/"), 2)
+  tab.click("Add a character")
+  fill(tab, [("Name", "Queen Io"), ("First seen in episode", "5")])
+  tab.click("Save")
+  tab.click("Undo")
+  tab.click("Redo")
+  expect tab.is_visible("Edit Queen Io")
 }

@@ -38,6 +38,9 @@ test "the serial can't be cut short of its entries" {
 test "a bookmark doesn't run ahead when a serial is cut short and then grows" {
   tab = open_tab("/")
   start_guide(tab, "Moon Court", 100)
+  tab.click("Done")
+  watch(tab, 100)
+  open_editor(tab)
   tab.click("Episodes")
   for count in ["10", "12"] {
     tab.click("Change title or length")

@@ -1,5 +1,6 @@
 // Leave to see one book in the editor, where every episode shows at once. It's asked again whenever
 // the book changes, since another tab can bring in episodes that this visitor hasn't watched.
+import ./entries { Episode }
 import ./guide { Guide }
 import ./shelf { Book, bookmark_of }
 
@@ -13,6 +14,18 @@ pub fn Pass.without_warning(book_id: Int) -> Pass {
   }
 
   Pass { book_id, was_warned: false }
+}
+
+// The author of a new guide knows that it's blank, however little she has watched.
+pub fn Pass.for_new_guide(book_id: Int, title: Str, episode_count: Episode) -> Pass {
+  claim every book: Book {
+    result.admits(book)
+      == (book.id == book_id
+        and (bookmark_of(book) == book.guide.episodes.size
+          or book.guide == Guide.blank(title, episode_count)))
+  }
+
+  Pass { book_id, was_warned: false, own_work: Guide.blank(title, episode_count) }
 }
 
 // app.stet claims that this is only called once the warning has been accepted.

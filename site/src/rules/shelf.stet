@@ -87,13 +87,13 @@ spec fn is_known_by(title: Str, book: Book, books: [Book]) -> Bool {
     and every other in books { other.guide.title != title or other.id == book.id }
 }
 
-// An author has seen the episodes that she's about to write about. Returns the new book's id.
+// An author may be only partway through her serial, so she sets her bookmark as anyone does.
+// Returns the new book's id.
 pub fn Shelf.start(edit self, title: Str, episode_count: Episode) -> Int {
   claim @books
-    == old @books
-      + [Book { id: result, guide: Guide.blank(title, episode_count), watched: episode_count }]
+    == old @books + [Book { id: result, guide: Guide.blank(title, episode_count), watched: 0 }]
 
-  @add(Guide.blank(title, episode_count), episode_count)
+  @add(Guide.blank(title, episode_count), 0)
 }
 
 fn Shelf.add(edit self, guide: Guide, watched: Size) -> Int {

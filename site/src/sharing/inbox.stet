@@ -5,6 +5,7 @@ import widgets/dialog
 import widgets/toasts
 import ../library
 import ../rules/guide { Guide }
+import ../rules/shelf { Spine }
 import ../switching { switch_to }
 import ./packing
 
@@ -49,17 +50,17 @@ fn receive(received: Guide?, complaint: Str) {
   guide = received else return toasts.show(complaint, kind: :error, duration: 0s)
   if library.find_copy(guide) is some(id) { return switch_to(id) }
 
-  if library.find_namesake(guide) is some(id) and await wants_update(guide.title) {
-    switch_to(library.receive_instead_of(id, guide))
+  if library.find_namesake(guide) is some(namesake) and await wants_update(namesake) {
+    switch_to(library.receive_instead_of(namesake.id, guide))
   } else {
     switch_to(library.receive(guide))
   }
 }
 
-fn wants_update(title: Str) -> Bool {
+fn wants_update(namesake: Spine) -> Bool {
   await dialog.confirm(
-    "You already have a guide to {title}",
-    "Replacing it keeps your bookmark, and loses any changes that you made to it.",
+    "You already have a guide to {namesake.title}",
+    "Replacing it keeps your bookmark at episode {namesake.watched}, and loses any changes that you made to it.",
     accept: "Replace mine",
     decline: "Keep both",
     is_destructive: true,

@@ -73,6 +73,7 @@ test "a newer file can replace a friend's copy and keep his bookmark, or sit bes
   watch(friend, 3)
   drop_in(friend, author.downloads()[0].body)
   expect becomes_true(5s, () => friend.is_visible("Keep both"))
+  expect friend.has_text(css("dialog"), "keeps your bookmark at episode 3,")
   if each(true, false) {
     friend.click("Replace mine")
     expect shelf(friend) == ["3 of 10 watched"] and friend.texts(css(".counts dd"))[0] == "11"
