@@ -78,3 +78,19 @@ test "a note that a file has twice is listed once, and can be removed" {
   tab.click("Remove Ann: Hums.")
   expect tab.has_text(css(".editor"), "No notes yet.")
 }
+
+test "a fact that's entered again as false doesn't stand out before its correction" {
+  tab = editor_at("Notes")
+  tab.click("Add a note")
+  choose(tab, "About", "wren")
+  tab.click("It turns out to be false")
+  fill(tab, [
+    ("What we learn", "Wears half of a brass compass on a string."),
+    ("Revealed in episode", "1"),
+    ("Proved false in episode", "5"),
+  ])
+  tab.click("Save")
+  tab.reload()
+  expect sentences(tab, "Also learned")
+    == ["Wren Ashby: Wears half of a brass compass on a string."]
+}
