@@ -119,6 +119,9 @@ pub fn Guide.changed(self, change: Change) -> Guide fails Refusal {
     }
   }
 
+  // Nor does an edit make a reader hear anything twice, which would set it apart from the rest.
+  claim if succeeds and says_nothing_twice(@facts) { says_nothing_twice(result.facts) }
+
   match change {
     :add_character(character) => Guide(@title, @episodes, @characters + [character], @facts)
     :replace_character(before, after) => @with_character_replaced(before, after)
@@ -141,6 +144,15 @@ pub fn Guide.changed(self, change: Change) -> Guide fails Refusal {
       titles =
         List.filled_by(@episodes.size, i => if i + 1 == episode { title } else { @episodes[i] })
       Guide(@title, titles, @characters, @facts)
+    }
+  }
+}
+
+spec fn says_nothing_twice(facts: [Fact]) -> Bool {
+  every later in 0..facts.size {
+    every earlier in 0..later {
+      facts[earlier].statement != facts[later].statement
+        or facts[earlier].revealed != facts[later].revealed
     }
   }
 }
