@@ -58,7 +58,7 @@ test "the same note isn't added twice, and can be removed" {
     tab.click("Save and add another")
   }
 
-  expect problem(tab) == "That’s already in the guide."
+  expect problem(tab) == "That’s already in the guide. To change how it turns out, edit that entry."
   tab.click("Cancel")
   tab.click("Remove Captain Rook: Hums.")
   expect status(tab) == "Removed “Captain Rook: Hums.”" and tab.count(css("tbody tr")) == 9

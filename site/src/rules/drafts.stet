@@ -73,7 +73,7 @@ pub fn explain(refusal: Refusal) -> Problem {
     :not_met_yet(name, fact) => "“{fact.statement.sentence()}” is revealed in episode {fact.revealed}, which would give away {name} before they’ve appeared."
     :past_the_end(episode) =>
       "The guide has an entry for episode {episode}, so it can’t end before that."
-    :already_there => "That’s already in the guide."
+    :already_there => "That’s already in the guide. To change how it turns out, edit that entry."
     :gone => "This was changed in another tab. Close the form, and open it again."
   }
 

@@ -116,6 +116,11 @@ spec fn swapped(name: Str, before: Str, after: Str) -> Str {
 // The last episode that has anything to say about the fact.
 pub fn Fact.last_episode(self) -> Episode { @correction?.episode else @revealed }
 
+// Whether the two would look the same to a reader, until one of them is corrected.
+pub fn Fact.repeats(self, other: Fact) -> Bool {
+  @revealed == other.revealed and @statement == other.statement
+}
+
 pub fn Fact.proved_false(self, episode: Episode, truth: Str) -> Fact {
   Fact { ..self, correction: Correction { episode, truth } }
 }

@@ -127,12 +127,12 @@ pub fn Guide.changed(self, change: Change) -> Guide fails Refusal {
     :replace_character(before, after) => @with_character_replaced(before, after)
     :remove_character(name) => @without_character(name)
     :add_fact(fact) => {
-      if @facts.has(fact) { fail Refusal.already_there }
+      if @facts.any(it => it.repeats(fact)) { fail Refusal.already_there }
       @with_facts(@facts + [fact])
     }
     :replace_fact(before, after) => {
       if not @facts.has(before) { fail Refusal.gone }
-      if after != before and @facts.has(after) { fail Refusal.already_there }
+      if @facts.any(it => it != before and it.repeats(after)) { fail Refusal.already_there }
       @with_facts(@facts.map(fact => if fact == before { after } else { fact }))
     }
     :remove_fact(unwanted) => @with_facts(@facts.filter(fact => fact != unwanted))
@@ -185,10 +185,10 @@ spec fn is_allowed(change: Change, guide: Guide) -> Bool {
       and every fact in guide.facts {
         if fact.statement.mentions(before.name) { after.debut <= fact.revealed }
       }
-    :add_fact(fact) => fits(fact, guide) and not guide.facts.has(fact)
+    :add_fact(fact) => fits(fact, guide) and every other in guide.facts { not other.repeats(fact) }
     :replace_fact(before, after) => guide.facts.has(before)
       and fits(after, guide)
-      and (after == before or not guide.facts.has(after))
+      and every other in guide.facts { other == before or not other.repeats(after) }
     :remove_character(_) | :remove_fact(_) => true
     :describe(_, count) => (every character in guide.characters { character.debut <= count })
       and every fact in guide.facts { fact.last_episode() <= count }

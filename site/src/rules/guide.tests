@@ -31,6 +31,20 @@ test "a name is used once, and so is a fact" {
   expect small().changed(:replace_fact(rivals, rivals)) == small()
 }
 
+test "a fact can be marked false or told again later, but not copied with another ending" {
+  doubted = rivals.proved_false(5, "")
+  expect small().changed(:add_fact(doubted)) fails Refusal.already_there
+  expect small().changed(:replace_fact(small().facts[1], doubted)) fails Refusal.already_there
+  expect small().changed(:replace_fact(rivals, doubted)).facts[0] == doubted
+  expect small().changed(:add_fact(Fact { ..rivals, revealed: 4 })).facts.size == 4
+}
+
+test "a guide that was saved with such a copy is still read, and can be mended" {
+  doubled = small().with_facts([rivals, rivals.proved_false(5, "")])
+  expect json.try_decode<Guide>(json.encode(doubled)) == doubled
+  expect doubled.changed(:remove_fact(rivals)).facts == [rivals.proved_false(5, "")]
+}
+
 test "a new name goes into every fact" {
   guide = small().changed(:replace_character(owl, Character { ..owl, name: "The Bat" }))
   expect sentences(guide) == ["Bo hunts The Bat", "The Bat is really Ann", "The Bat: Flies."]
@@ -52,7 +66,8 @@ test "the serial can grow, but can't shrink past what's entered" {
   expect small().changed(:describe("Bats", 6)).episodes == ["One", "", "", "", "Five", ""]
   expect small().changed(:describe("Bats", 4)).episodes == ["One", "", "", ""]
   expect small().changed(:describe("Bats", 3)) fails Refusal.past_the_end(4)
-  expect small().changed(:add_fact(rivals.proved_false(6, ""))) fails Refusal.past_the_end(6)
+  outlasting = note(1, "Ann", "Hums.").proved_false(6, "")
+  expect small().changed(:add_fact(outlasting)) fails Refusal.past_the_end(6)
   expect small().changed(:name_episode(2, "Two")).episodes == ["One", "Two", "", "", "Five"]
 }
 
