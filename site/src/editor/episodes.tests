@@ -51,3 +51,30 @@ test "a bookmark doesn't run ahead when a serial is cut short and then grows" {
   tab.click("Done")
   expect tab.texts(css(".now small, .locked")) == ["Episode 10 of 12", "2 episodes hidden"]
 }
+
+test "a slip in the serial's length doesn't erase the titles past it" {
+  tab = open_tab("/")
+  start_guide(tab, "Moon Court", 30)
+  tab.click("Episodes")
+  tab.type("Episode 30", "The Eclipse")
+  tab.click("Change title or length")
+  tab.type("Number of episodes", "3")
+  tab.click("Save")
+  expect problem(tab) == "The guide has an entry for episode 30, so it can’t end before that."
+}
+
+test "a form that was opened earlier doesn't take back another tab's title or length" {
+  (one, other) = (open_tab("/"), open_tab("/"))
+  for tab in [one, other] {
+    open_editor(tab)
+    tab.click("Episodes")
+    tab.click("Change title or length")
+  }
+
+  other.type("Title", "Saltlight II")
+  other.click("Save")
+  one.type("Number of episodes", "12")
+  one.click("Save")
+  expect other.texts(css("h1")) == ["Saltlight II"]
+  expect problem(one) == "This was changed in another tab. Close the form, and open it again."
+}
