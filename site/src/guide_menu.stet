@@ -38,7 +38,11 @@ pub view GuideMenu() {
   </menus.Menu>
   if @is_opening { <OpenDialog on.close={@is_opening = false}/> }
   if @is_starting {
-    <SerialForm is_new={true} on.start={start(value.0, value.1)} on.close={@is_starting = false}/>
+    <SerialForm
+      before={none}
+      on.start={start(value.title, value.episode_count)}
+      on.close={@is_starting = false}
+    />
   }
 }
 

@@ -3,6 +3,7 @@ import sim { always }
 import test_tabs { BrowserTab, css, open_tab, wait }
 import ../helpers { fill, open_editor, sample_at, start_guide, status, store_guide, watch }
 import ../rules/entries { Character }
+import ../rules/guide { Serial }
 import ../rules/sample { saltlight }
 import ../rules/shelf { Shelf }
 
@@ -14,7 +15,7 @@ fn is_editing(tab: BrowserTab) -> Bool { tab.is_visible("Behind the scenes") }
 
 fn with_a_sequel() -> Guide {
   saltlight
-    .changed(:describe("Saltlight", 11))
+    .changed(:describe(saltlight.serial(), Serial { title: "Saltlight", episode_count: 11 }))
     .changed(:add_character(Character { name: "Aardvark", debut: 11 }))
 }
 

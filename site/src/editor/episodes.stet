@@ -2,11 +2,12 @@
 import icons { Icon }
 import ../rules/drafts { tidy }
 import ../rules/entries { Episode }
+import ../rules/guide { Serial }
 import ./desk
 import ./serial_form { SerialForm }
 
 pub view Episodes() {
-  var is_describing = false
+  var describing: Serial? = none
 
   <div class="summary">
     <p>
@@ -14,7 +15,7 @@ pub view Episodes() {
       " has {desk.guide.episodes.size.with_noun("episode", "episodes")}. "
       "Titles are optional, and each is hidden until its episode."
     </p>
-    <button on.click={@is_describing = true}>
+    <button on.click={@describing = desk.guide.serial()}>
       <Icon name={icons.pencil}/>"Change title or length"
     </button>
   </div>
@@ -26,8 +27,8 @@ pub view Episodes() {
       </label>
     }
   </div>
-  if @is_describing {
-    <SerialForm is_new={false} on.close={@is_describing = false}/>
+  if @describing is some(serial) {
+    <SerialForm before={serial} on.close={@describing = none}/>
   }
 }
 

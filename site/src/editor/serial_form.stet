@@ -1,27 +1,26 @@
 // The form for a serial's title and length. It edits the open guide, or hands them back for a new
 // one.
 import ../rules/drafts { SerialDraft }
-import ../rules/entries { Episode }
+import ../rules/guide { Serial }
 import ./desk
 import ./form { FormDialog }
 
-pub view SerialForm(is_new: Bool, on.start: (Text, Episode), on.close) {
-  var draft = if is_new { SerialDraft {} } else { SerialDraft.of(desk.guide) }
+pub view SerialForm(before: Serial?, on.start: Serial, on.close) {
+  var draft = if before is some(serial) { SerialDraft.of(serial) } else { SerialDraft {} }
   var problem = ""
 
   fn save() {
-    (title, episode_count) = @draft.read()
-    if is_new {
-      on.start((title, episode_count))
-    } else {
-      desk.apply(:describe(title, episode_count), "Saved {title}.")
+    serial = @draft.read()
+    match before {
+      none => on.start(serial)
+      some(earlier) => desk.apply(:describe(earlier, serial), "Saved {serial.title}.")
     }
 
     on.close()
   }
 
   <FormDialog
-    title={if is_new { "Start a guide" } else { "About the serial" }}
+    title={if before is none { "Start a guide" } else { "About the serial" }}
     problem={@problem}
     on.save={save() catch refused { @problem = refused.message }}
     on.close={on.close()}

@@ -2,7 +2,7 @@
 import text_search
 import unicode
 import ./entries { Character, Episode, max_episodes }
-import ./guide { Guide, Refusal }
+import ./guide { Guide, Refusal, Serial }
 
 // Why a form can't be saved, as a sentence for its author.
 pub data Problem { message: Text }
@@ -28,15 +28,15 @@ pub fn CharacterDraft.read(self, guide: Guide, before: Character?) -> Character 
 
 pub data SerialDraft { title: Text = "", episode_count: Int? = none }
 
-pub fn SerialDraft.of(guide: Guide) -> SerialDraft {
-  SerialDraft { title: guide.title, episode_count: guide.episodes.size }
+pub fn SerialDraft.of(serial: Serial) -> SerialDraft {
+  SerialDraft { title: serial.title, episode_count: serial.episode_count }
 }
 
-pub fn SerialDraft.read(self) -> (Text, Episode) fails Problem {
+pub fn SerialDraft.read(self) -> Serial fails Problem {
   title = required(@title, "Give the serial a title.")
   episode_count = Episode.of(@episode_count else 0)
     else fail Problem { message: "Enter a number of episodes from 1 to {max_episodes}." }
-  (title, episode_count)
+  Serial { title, episode_count }
 }
 
 pub fn tidy(text: Str) -> Text { unicode.trim(text).words().list().join(" ") }

@@ -19,6 +19,11 @@ pub type Guide {
 
 pub Guide is Json { is_saved = true }
 
+// What everyone can see of a guide.
+pub data Serial { title: Text, episode_count: Episode }
+
+pub fn Guide.serial(self) -> Serial { Serial { title: @title, episode_count: @episodes.size } }
+
 pub type Refusal =
   | name_taken(name: Text)
   | not_met_yet(name: Text, fact: Fact)
@@ -93,7 +98,7 @@ pub type Change =
   | add_fact(Fact)
   | replace_fact(before: Fact, after: Fact)
   | remove_fact(Fact)
-  | describe(title: Text, episode_count: Episode)
+  | describe(before: Serial, after: Serial)
   | name_episode(episode: Episode, title: Text)
 
 pub fn Guide.changed(self, change: Change) -> Guide fails Refusal {
@@ -119,6 +124,19 @@ pub fn Guide.changed(self, change: Change) -> Guide fails Refusal {
     }
   }
 
+  claim if succeeds {
+    every i, title in @episodes {
+      title.is_empty()
+        or result.episodes.get(i) == title
+        or (change is :name_episode(episode, _) and episode == i + 1)
+    }
+  }
+
+  // Nor is the serial's title or length changed by someone who hasn't seen what it is now.
+  claim if succeeds and (result.title != @title or result.episodes.size != @episodes.size) {
+    change is :describe(seen, _) and seen.title == @title and seen.episode_count == @episodes.size
+  }
+
   // Nor does an edit make a reader hear anything twice, which would set it apart from the rest.
   claim if succeeds and says_nothing_twice(@facts) { says_nothing_twice(result.facts) }
 
@@ -136,8 +154,9 @@ pub fn Guide.changed(self, change: Change) -> Guide fails Refusal {
       @with_facts(@facts.map(fact => if fact == before { after } else { fact }))
     }
     :remove_fact(unwanted) => @with_facts(@facts.filter(fact => fact != unwanted))
-    :describe(title, count) => {
-      Guide(title, List.filled_by(count, i => @episodes.get(i) else ""), @characters, @facts)
+    :describe(_, after) => {
+      titles: Titles = List.filled_by(after.episode_count, i => @episodes.get(i) else "")
+      Guide(after.title, titles, @characters, @facts)
     }
     :name_episode(episode, title) => {
       if episode > @episodes.size { fail Refusal.past_the_end(episode) }
@@ -190,8 +209,9 @@ spec fn is_allowed(change: Change, guide: Guide) -> Bool {
       and fits(after, guide)
       and every other in guide.facts { other == before or not other.repeats(after) }
     :remove_character(_) | :remove_fact(_) => true
-    :describe(_, count) => (every character in guide.characters { character.debut <= count })
-      and every fact in guide.facts { fact.last_episode() <= count }
+    :describe(_, after) => (every character in guide.characters {
+      character.debut <= after.episode_count
+    }) and every fact in guide.facts { fact.last_episode() <= after.episode_count }
     :name_episode(episode, _) => episode <= guide.episodes.size
   }
 }
@@ -202,8 +222,9 @@ spec fn fits(fact: Fact, guide: Guide) -> Bool {
 
 // Each part of the guide is just as it was, but for what the change asks.
 spec fn is_carried_out(change: Change, was: Guide, now: Guide) -> Bool {
-  now.title == (if change is :describe(title, _) { title } else { was.title })
-    and now.episodes.size == (if change is :describe(_, count) { count } else { was.episodes.size })
+  now.title == (if change is :describe(_, after) { after.title } else { was.title })
+    and now.episodes.size
+      == (if change is :describe(_, after) { after.episode_count } else { was.episodes.size })
     and (every i, title in now.episodes {
       title
         == if change is :name_episode(episode, named) and episode == i + 1 {

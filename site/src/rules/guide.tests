@@ -62,10 +62,14 @@ test "an entry that has changed meanwhile isn't overwritten" {
   expect guide.changed(:replace_fact(rivals, rivals)) fails Refusal.gone
 }
 
+fn resized(guide: Guide, episode_count: Episode) -> Guide {
+  guide.changed(:describe(guide.serial(), Serial { title: "Bats", episode_count }))
+}
+
 test "the serial can grow, but can't shrink past what's entered" {
-  expect small().changed(:describe("Bats", 6)).episodes == ["One", "", "", "", "Five", ""]
-  expect small().changed(:describe("Bats", 4)).episodes == ["One", "", "", ""]
-  expect small().changed(:describe("Bats", 3)) fails Refusal.past_the_end(4)
+  expect resized(small(), 6).episodes == ["One", "", "", "", "Five", ""]
+  expect resized(small(), 4).episodes == ["One", "", "", ""]
+  expect resized(small(), 3) fails Refusal.past_the_end(4)
   outlasting = note(1, "Ann", "Hums.").proved_false(6, "")
   expect small().changed(:add_fact(outlasting)) fails Refusal.past_the_end(6)
   expect small().changed(:name_episode(2, "Two")).episodes == ["One", "Two", "", "", "Five"]
