@@ -154,10 +154,7 @@ pub fn Guide.changed(self, change: Change) -> Guide fails Refusal {
       @with_facts(@facts.map(fact => if fact == before { after } else { fact }))
     }
     :remove_fact(unwanted) => @with_facts(@facts.filter(fact => fact != unwanted))
-    :describe(_, after) => {
-      titles: Titles = List.filled_by(after.episode_count, i => @episodes.get(i) else "")
-      Guide(after.title, titles, @characters, @facts)
-    }
+    :describe(before, after) => @with_serial_replaced(before, after)
     :name_episode(episode, title) => {
       if episode > @episodes.size { fail Refusal.past_the_end(episode) }
       titles =
@@ -209,9 +206,10 @@ spec fn is_allowed(change: Change, guide: Guide) -> Bool {
       and fits(after, guide)
       and every other in guide.facts { other == before or not other.repeats(after) }
     :remove_character(_) | :remove_fact(_) => true
-    :describe(_, after) => (every character in guide.characters {
-      character.debut <= after.episode_count
-    }) and every fact in guide.facts { fact.last_episode() <= after.episode_count }
+    :describe(before, after) => before == guide.serial()
+      and (every i, title in guide.episodes { i < after.episode_count or title.is_empty() })
+      and (every character in guide.characters { character.debut <= after.episode_count })
+      and every fact in guide.facts { fact.last_episode() <= after.episode_count }
     :name_episode(episode, _) => episode <= guide.episodes.size
   }
 }
@@ -260,6 +258,17 @@ fn Guide.with_character_replaced(self, before: Character, after: Character) -> G
   characters = @characters.map(it => if it == before { after } else { it })
   facts = @facts.map(it => Fact { ..it, statement: it.statement.renamed(before.name, after.name) })
   Guide(@title, @episodes, characters, facts)
+}
+
+fn Guide.with_serial_replaced(self, before: Serial, after: Serial) -> Guide fails Refusal {
+  if before != @serial() { fail Refusal.gone }
+  if @episodes.find_last_where(it => not it.is_empty()) is some(last)
+      and last >= after.episode_count {
+    fail Refusal.past_the_end(last + 1)
+  }
+
+  titles: Titles = List.filled_by(after.episode_count, i => @episodes.get(i) else "")
+  Guide(after.title, titles, @characters, @facts)
 }
 
 fn Guide.without_character(self, name: Str) -> Guide fails Refusal {

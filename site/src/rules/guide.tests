@@ -68,8 +68,10 @@ fn resized(guide: Guide, episode_count: Episode) -> Guide {
 
 test "the serial can grow, but can't shrink past what's entered" {
   expect resized(small(), 6).episodes == ["One", "", "", "", "Five", ""]
-  expect resized(small(), 4).episodes == ["One", "", "", ""]
-  expect resized(small(), 3) fails Refusal.past_the_end(4)
+  expect resized(small(), 4) fails Refusal.past_the_end(5)
+  untitled = small().changed(:name_episode(5, ""))
+  expect resized(untitled, 4).episodes == ["One", "", "", ""]
+  expect resized(untitled, 3) fails Refusal.past_the_end(4)
   outlasting = note(1, "Ann", "Hums.").proved_false(6, "")
   expect small().changed(:add_fact(outlasting)) fails Refusal.past_the_end(6)
   expect small().changed(:name_episode(2, "Two")).episodes == ["One", "Two", "", "", "Five"]
