@@ -62,3 +62,9 @@ test "a new guide that can't be saved doesn't open the editor on another" {
   start_guide(tab, "Moon Court", 3)
   expect is_told(tab) and tab.is_visible("No characters yet. Who do we meet first?")
 }
+
+test "a tab that has the only copy of some work asks before it's reloaded" {
+  tab = editor_with_a_full_store()
+  tab.reload()
+  expect tab.browser_messages() == ["Leave site?"]
+}

@@ -78,3 +78,12 @@ test "a form that was opened earlier doesn't take back another tab's title or le
   expect other.texts(css("h1")) == ["Saltlight II"]
   expect problem(one) == "This was changed in another tab. Close the form, and open it again."
 }
+
+test "a title that's still being typed isn't lost to a reload without a word" {
+  tab = sample_at(10)
+  open_editor(tab)
+  tab.click("Episodes")
+  tab.type("Episode 10", "Dawn")
+  tab.reload()
+  expect tab.browser_messages() == ["Leave site?"]
+}
