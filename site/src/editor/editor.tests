@@ -1,5 +1,5 @@
 import test_tabs { BrowserTab, css }
-import ../helpers { open_editor, open_guide }
+import ../helpers { open_editor, open_guide, sample_at }
 import ../rules/stories { Story, episode_count }
 
 with test_tabs
@@ -28,5 +28,46 @@ test "in any table, two quick presses on a row's Remove take that row and no oth
         tab.click("Undo")
       }
     }
+  }
+}
+
+// The labels of the fields that take text, in the open form or else among the episodes' titles.
+fn text_fields(tab: BrowserTab) -> List<Text> {
+  place = if tab.count(css("dialog[open]")) > 0 { "dialog[open]" } else { ".titles" }
+  tab.texts(css("{place} label:not(:has(select, [type=checkbox]))"))
+}
+
+fn editor_after(clicks: [Text]) -> BrowserTab {
+  tab = sample_at(10)
+  open_editor(tab)
+  for target in clicks { tab.click(target) }
+  tab
+}
+
+const ways_to_a_field: List<List<Text>> = [
+  ["Add a character"],
+  ["Edit Pip Marlow"],
+  ["Relationships", "Add a relationship"],
+  ["Disguises", "Edit The Heron is really Felix Dray"],
+  ["Notes", "Add a note"],
+  ["Episodes"],
+  ["Episodes", "Change title or length"],
+  ["Guides", "Start my own guide"],
+]
+
+test "the browser asks before a reload just when something has been typed, in any field" {
+  set_time_limit(2m)
+  clicks = ways_to_a_field[each(0..ways_to_a_field.size)]
+  tab = editor_after(clicks)
+  labels = text_fields(tab)
+  expect labels.size > 1
+  tab.reload()
+  expect tab.browser_messages() == []
+  for i, label in labels {
+    open_editor(tab)
+    for target in clicks { tab.click(target) }
+    tab.type(label, "7")
+    tab.reload()
+    expect tab.browser_messages() == List.filled(i + 1, "Leave site?")
   }
 }
