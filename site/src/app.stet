@@ -14,6 +14,7 @@ import ./rules/pass { Pass }
 import ./rules/shelf { Shelf }
 import ./sharing/inbox { LinkWatcher }
 import ./top_bar { TopBar }
+import ./unsaved { AskBeforeClosing }
 
 const config = site.Config { base: "./" }
 
@@ -36,6 +37,7 @@ view Page() {
       <p class="unsaved alert warning" role="alert">
         "This browser couldn’t save your latest changes. To keep them, press Share and save a file."
       </p>
+      <AskBeforeClosing/>
     }
     if desk.is_open { <Editor key={library.spine.id}/> } else { <Reader key={library.spine.id}/> }
   </div>

@@ -1,6 +1,6 @@
 import json
 import test_tabs { BrowserTab, css, open_tab, role, wait }
-import ./helpers { open_editor, sample_at, start_guide, watch }
+import ./helpers { open_editor, pick, sample_at, start_guide, watch }
 
 with test_tabs
 
@@ -67,4 +67,21 @@ test "a tab that has the only copy of some work asks before it's reloaded" {
   tab = editor_with_a_full_store()
   tab.reload()
   expect tab.browser_messages() == ["Leave site?"]
+}
+
+test "Back still retraces a visitor's steps while the store is full, and asks nothing" {
+  tab = sample_at(3)
+  tab.set_storage_full(true)
+  watch(tab, 4)
+  for name in ["Wren Ashby", "Pip Marlow"] { pick(tab, name) }
+  profiles: List<List<Text>> = [["Wren Ashby"], []]
+  for left in profiles {
+    tab.back()
+    wait(1s)
+    expect tab.texts(css(".profile h2")) == left and tab.browser_messages() == []
+  }
+
+  tab.forward()
+  wait(1s)
+  expect tab.texts(css(".profile h2")) == ["Wren Ashby"]
 }

@@ -71,6 +71,7 @@ view CharacterForm(before: Character?, on.close) {
     CharacterDraft {}
   }
 
+  var untouched = @draft
   var problem = ""
   var added = ""
 
@@ -82,11 +83,13 @@ view CharacterForm(before: Character?, on.close) {
 
     if not adds_another { return on.close() }
     (@draft, @problem, @added) = (CharacterDraft { debut: @draft.debut }, "", desk.status)
+    @untouched = @draft
     Window.focus("character-name")
   }
 
   <FormDialog
     title={if before is none { "Add a character" } else { "Edit a character" }}
+    has_changes={@draft != @untouched}
     problem={@problem}
     added={@added}
     offers_another={before is none}

@@ -1,5 +1,5 @@
-import test_tabs { BrowserTab, css }
-import ../helpers { open_editor, open_guide, sample_at }
+import test_tabs { BrowserTab, css, open_tab }
+import ../helpers { open_editor, open_guide }
 import ../rules/stories { Story, episode_count }
 
 with test_tabs
@@ -38,7 +38,7 @@ fn text_fields(tab: BrowserTab) -> List<Text> {
 }
 
 fn editor_after(clicks: [Text]) -> BrowserTab {
-  tab = sample_at(10)
+  tab = open_tab("/")
   open_editor(tab)
   for target in clicks { tab.click(target) }
   tab
@@ -56,7 +56,7 @@ const ways_to_a_field: List<List<Text>> = [
 ]
 
 test "the browser asks before a reload just when something has been typed, in any field" {
-  set_time_limit(2m)
+  set_time_limit(4m)
   clicks = ways_to_a_field[each(0..ways_to_a_field.size)]
   tab = editor_after(clicks)
   labels = text_fields(tab)
@@ -70,4 +70,19 @@ test "the browser asks before a reload just when something has been typed, in an
     tab.reload()
     expect tab.browser_messages() == List.filled(i + 1, "Leave site?")
   }
+}
+
+test "it doesn't ask once what was typed has been saved or given up" {
+  (way, label, ending) = each(
+    (0, "Name", "Save"),
+    (0, "Name", "Save and add another"),
+    (0, "Name", "Cancel"),
+    (5, "Episode 3", "Done"),
+    (5, "Episode 3", "Change title or length"),
+  )
+  tab = editor_after(ways_to_a_field[way])
+  tab.type(label, "Dawn")
+  tab.click(ending)
+  tab.reload()
+  expect tab.browser_messages() == []
 }

@@ -3,6 +3,7 @@ import icons { Icon }
 import ../rules/drafts { tidy }
 import ../rules/entries { Episode }
 import ../rules/guide { Serial }
+import ../unsaved { AskBeforeClosing }
 import ./desk
 import ./serial_form { SerialForm }
 
@@ -20,21 +21,34 @@ pub view Episodes() {
     </button>
   </div>
   <div class="titles">
-    for i, title in desk.guide.episodes key i {
-      <label>
-        "Episode {i + 1}"
-        <input maxlength="80" value={title} on.change={rename(i + 1, value)}/>
-      </label>
-    }
+    for i, title in desk.guide.episodes key i { <TitleField episode={i + 1} title={title}/> }
   </div>
   if @describing is some(serial) {
     <SerialForm before={serial} on.close={@describing = none}/>
   }
 }
 
-fn rename(episode: Episode, title: Str) {
-  desk.apply_or_say_why(
-    :name_episode(episode, tidy(title)),
-    "Saved the title of episode {episode}.",
-  )
+// A title is saved when its field is left, so that it's one step to undo.
+view TitleField(episode: Episode, title: Str) {
+  var typed: Text? = none
+
+  fn save() {
+    finished = @typed.take() else return
+    desk.apply_or_say_why(
+      :name_episode(episode, tidy(finished)),
+      "Saved the title of episode {episode}.",
+    )
+  }
+
+  <label>
+    "Episode {episode}"
+    <input
+      maxlength="80"
+      value={@typed else title}
+      on.input={@typed = value}
+      on.keydown.enter={save()}
+      on.blur={save()}
+    />
+  </label>
+  if @typed is not none { <AskBeforeClosing/> }
 }

@@ -87,3 +87,14 @@ test "a title that's still being typed isn't lost to a reload without a word" {
   tab.reload()
   expect tab.browser_messages() == ["Leave site?"]
 }
+
+test "Enter saves a title, tidied, as one step to undo" {
+  tab = open_tab("/")
+  open_editor(tab)
+  tab.click("Episodes")
+  tab.type("Episode 10", " New  Dawn ")
+  tab.press("enter")
+  expect tab.value("Episode 10") == "New Dawn"
+  tab.click("Undo")
+  expect tab.value("Episode 10") == "First Light" and tab.is_disabled("Undo")
+}

@@ -8,6 +8,7 @@ import ./form { FormDialog }
 
 pub view FactForm(kind: Kind, before: Fact?, on.close) {
   var draft = if before is some(fact) { FactDraft.of(fact) } else { FactDraft { kind } }
+  var untouched = @draft
   var problem = ""
   var added = ""
 
@@ -19,11 +20,13 @@ pub view FactForm(kind: Kind, before: Fact?, on.close) {
 
     if not adds_another { return on.close() }
     (@draft, @problem, @added) = (FactDraft { kind, revealed: @draft.revealed }, "", desk.status)
+    @untouched = @draft
     Window.focus("fact-subject")
   }
 
   <FormDialog
     title={if before is none { "Add a {kind.name}" } else { "Edit a {kind.name}" }}
+    has_changes={@draft != @untouched}
     problem={@problem}
     added={@added}
     offers_another={before is none}

@@ -2,10 +2,12 @@
 // would lose what was typed.
 import icons { Icon }
 import widgets/dialog
+import ../unsaved { AskBeforeClosing }
 
 // `on.save` is told whether the author wants to add another.
 pub view FormDialog(
   title: Str,
+  has_changes: Bool,
   problem: Str,
   added: Str = "",
   offers_another: Bool = false,
@@ -31,6 +33,7 @@ pub view FormDialog(
       </footer>
     </form>
   </dialog.AlertDialog>
+  if has_changes { <AskBeforeClosing/> }
 }
 
 pub view RowButtons(name: Str, on.edit, on.remove) {

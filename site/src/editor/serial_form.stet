@@ -7,6 +7,7 @@ import ./form { FormDialog }
 
 pub view SerialForm(before: Serial?, on.start: Serial, on.close) {
   var draft = if before is some(serial) { SerialDraft.of(serial) } else { SerialDraft {} }
+  var untouched = @draft
   var problem = ""
 
   fn save() {
@@ -21,6 +22,7 @@ pub view SerialForm(before: Serial?, on.start: Serial, on.close) {
 
   <FormDialog
     title={if before is none { "Start a guide" } else { "About the serial" }}
+    has_changes={@draft != @untouched}
     problem={@problem}
     on.save={save() catch refused { @problem = refused.message }}
     on.close={on.close()}
