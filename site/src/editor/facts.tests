@@ -94,3 +94,13 @@ test "a fact that's entered again as false doesn't stand out before its correcti
   expect sentences(tab, "Also learned")
     == ["Wren Ashby: Wears half of a brass compass on a string."]
 }
+
+test "Enter on a whole name doesn't pick one that only differs in its accents" {
+  cast = ["Rene", "René"].map(name => Character { name, debut: 1 })
+  tab = open_guide(Guide("Owls", [""], cast), 1, "author")
+  open_editor(tab)
+  tab.click("Notes")
+  tab.click("Add a note")
+  choose(tab, "About", "René")
+  expect tab.value("About") == "René"
+}
