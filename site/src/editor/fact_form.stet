@@ -1,8 +1,7 @@
 // The form for a relationship, a disguise or a note.
-import text_search
 import widgets/combobox
 import ../rules/entries { Bond, Fact }
-import ../rules/fact_drafts { FactDraft, Kind }
+import ../rules/fact_drafts { FactDraft, Kind, names_to_offer }
 import ./desk
 import ./form { FormDialog }
 
@@ -86,11 +85,7 @@ view StatementFields(edit draft: FactDraft) {
 }
 
 view NameField(id: HtmlName, label: Str, edit name: Text) {
-  live names =
-    desk.guide.characters.map(it => it.name).filter(it => text_search.contains(it, @name.trim()))
-
-  // The shortest comes first, so that Enter on a whole name never picks a longer one.
-  live options = @names.sorted_by(it => if @name.is_blank() { 0 } else { it.size })
+  live options = names_to_offer(@name, desk.guide)
 
   <div class="name-field">
     <label for={id}>{label}</label>

@@ -1,4 +1,5 @@
 // The form for a relationship, a disguise or a note, which share most of their fields.
+import text_search
 import ./drafts { Problem, read_episode, required, spelling_of, tidy }
 import ./entries { Bond, Correction, Disguise, Fact, Note, Relationship, Statement }
 import ./guide { Guide }
@@ -92,4 +93,12 @@ fn read_name(typed: Str, guide: Guide) -> Text fails Problem {
   spelling_of(typed, guide) else spelling_of(name, guide) else fail Problem {
     message: "There’s no character called {name}. Add them under Characters first.",
   }
+}
+
+// What a name's field offers. Enter picks the first.
+pub fn names_to_offer(typed: Str, guide: Guide) -> List<Text> {
+  names = guide.characters.map(it => it.name).filter(it => text_search.contains(it, typed.trim()))
+
+  // The shortest comes first, so that Enter on a whole name never picks a longer one.
+  names.sorted_by(it => if typed.is_blank() { 0 } else { it.size })
 }

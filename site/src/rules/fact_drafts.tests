@@ -1,3 +1,4 @@
+import ./entries { Character }
 import ./sample { saltlight }
 
 fn problem_with(draft: FactDraft) -> Text {
@@ -34,4 +35,24 @@ test "each mistake has its own explanation" {
 test "a correction that was typed and then unticked is dropped" {
   draft = FactDraft { kind: :note, subject: "Nobody", words: "Hums.", revealed: 5, corrected: 2 }
   expect draft.read(saltlight).correction is none
+}
+
+// Names that are made of these often match each other, or hold one another.
+const name_parts: List<Text> = ["e", "é", "E", "É", "n", " e"]
+
+type NamePart = Int where 0 <= it < 6
+
+fn name_from(parts: [NamePart]) -> Text { "R{parts.map(it => name_parts[it]).join("")}" }
+
+test "Enter picks whoever Save would take the typed name to mean" (cast: List<List<NamePart>>) {
+  names = Set.of(cast.map(parts => name_from(parts))).into_list()
+  guide = Guide("Owls", [""], names.map(name => Character { name, debut: 1 }))
+  for name in names {
+    expect names_to_offer(name, guide).first() == name
+    for typed in [copy name, name.lower_ascii(), " {name} "] {
+      offered = names_to_offer(typed, guide)
+      expect offered.first() == read_name(typed, guide)
+      expect offered.sorted() == names.filter(it => text_search.contains(it, typed.trim())).sorted()
+    }
+  }
 }
