@@ -95,10 +95,11 @@ fn read_name(typed: Str, guide: Guide) -> Text fails Problem {
   }
 }
 
-// What a name's field offers. Enter picks the first.
+// What a name's field offers. Enter picks the first, so a whole name comes before any other.
 pub fn names_to_offer(typed: Str, guide: Guide) -> List<Text> {
   names = guide.characters.map(it => it.name).filter(it => text_search.contains(it, typed.trim()))
+  if typed.is_blank() { return names }
 
-  // The shortest comes first, so that Enter on a whole name never picks a longer one.
-  names.sorted_by(it => if typed.is_blank() { 0 } else { it.size })
+  whole_name = spelling_of(typed, guide) else spelling_of(tidy(typed), guide) else ""
+  names.sorted_by(it => (it != whole_name, it.size))
 }

@@ -1,5 +1,5 @@
 // Finds people by their names, their descriptions and what's believed about them.
-import text_search { contains, fold }
+import text_search { contains, equals_no_case, fold }
 import unicode
 import ./entries { Character, Note }
 import ./known { each_name_has_one_face }
@@ -8,7 +8,7 @@ import ./web { Person, Web }
 // `face` is the identity that matched, and `reason` is the text that did, unless its name did.
 pub data Match { face: Character, real_name: Text, reason: Text? }
 
-// Each person is listed once at most. Matches by name come first.
+// Each person is listed once at most. Matches by name come first, and a whole name before those.
 pub fn search(web: Web, typed: Str) -> List<Match> {
   claim every found in result {
     any person in web.people { is_match_for(found, person, web, unicode.trim(typed)) }
@@ -27,7 +27,9 @@ pub fn search(web: Web, typed: Str) -> List<Match> {
   query = unicode.trim(typed)
   web.people
     .filter_map(person => match_of(web, person, query))
-    .sorted_by(it => (it.reason is not none, fold(it.face.name)))
+    .sorted_by(
+      it => (it.reason is not none, not equals_no_case(it.face.name, query), fold(it.face.name))
+    )
 }
 
 // A face's description, and the notes about it that the visitor believes, are all that's searched
