@@ -1,5 +1,7 @@
 import test_tabs { BrowserTab, css }
 import ../helpers { open_guide, sample_at, watch }
+import ../rules/entries { Character }
+import ../rules/guide { Guide }
 import ../rules/model { Model }
 import ../rules/stories { Story }
 
@@ -52,4 +54,15 @@ test "the people who are offered are the model's" {
 
   tab.press("enter")
   expect tab.texts(css(".face :is(h2, h3)")).any(heading => heading.ends_with("R&to=Bo #1?"))
+}
+
+fn crew_of(count: Size) -> BrowserTab {
+  crew = List.filled_by(count, i => Character { name: "Hand {i + 100}", debut: 1, about: "Sails." })
+  open_guide(Guide("The Crew", [""], crew), 1, "fan")
+}
+
+test "a search doesn't stop at fifty people" {
+  tab = crew_of(51)
+  tab.type("Search the cast", "sails")
+  expect tab.texts(css(".found b")).last() == "Hand 150"
 }
