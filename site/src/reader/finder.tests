@@ -61,8 +61,14 @@ fn crew_of(count: Size) -> BrowserTab {
   open_guide(Guide("The Crew", [""], crew), 1, "fan")
 }
 
-test "a search doesn't stop at fifty people" {
-  tab = crew_of(51)
+test "both fields list everyone who matches, however large the cast" {
+  set_time_limit(2m)
+  count = each(2, 51, 260)
+  tab = crew_of(count)
+  everyone = List.filled_by(count, i => "Hand {i + 100}")
   tab.type("Search the cast", "sails")
-  expect tab.texts(css(".found b")).last() == "Hand 150"
+  expect tab.texts(css(".found b")) == everyone
+  tab.press("enter")
+  tab.type("Find a connection to", "hand")
+  expect tab.texts(css(".found b")) == everyone[1..]
 }
