@@ -4,8 +4,6 @@ import ../portrait { Portrait }
 import ../rules/search { search }
 import ./visit
 
-const most_offered = 50
-
 // `left_out` is the real name of someone who shouldn't be offered.
 pub view Finder(label: Str, left_out: Str = "", on.pick: Text) {
   var typed = ""
@@ -19,7 +17,7 @@ pub view Finder(label: Str, left_out: Str = "", on.pick: Text) {
     mode={:auto_highlight}
     no_options="Nobody you’ve met matches that."
     text={@typed}
-    options={@matches[..min(@matches.size, most_offered)]}
+    options={@matches}
     on.input={@typed = value}
     on.pick={
       @typed = ""
