@@ -1,6 +1,7 @@
 import json
 import test_tabs { BrowserTab, css, open_blank_tab, open_tab, wait }
 import ./rules/guide { Guide }
+import ./rules/sample { saltlight }
 import ./rules/shelf { Shelf }
 
 pub fn watch(tab: BrowserTab, episode: Int) {
@@ -22,7 +23,7 @@ pub fn sample_at(episode: Int) -> BrowserTab {
 // Saves a shelf that has just this guide, as another tab might.
 pub fn store_guide(tab: BrowserTab, guide: Guide, watched: Size) {
   var shelf = Shelf()
-  shelf.replace_guide(1, guide)
+  shelf.restore(1, saltlight, guide)
   shelf.set_watched(1, watched)
   tab.store(:local, "character-web", json.encode(shelf))
 }

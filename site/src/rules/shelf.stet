@@ -35,7 +35,7 @@ pub fn Shelf.book(self, id: Int) -> Book {
 }
 
 pub fn Shelf.open(edit self, id: Int) {
-  claim @books == old @books
+  claim @books == old @books and @last_opened == id
 
   @last_opened = id
 }
@@ -116,6 +116,8 @@ pub fn Shelf.remove(edit self, id: Int) -> Int {
       others
     }
 
+  claim any book in @books { book.id == result }
+
   if @books.all(it => it.id == id) { _ = @add(sample.saltlight, 1) }
   @books = @books.filter(it => it.id != id)
   @books[0].id
@@ -129,7 +131,7 @@ pub fn Shelf.set_watched(edit self, id: Int, watched: Size) {
   }
 }
 
-pub fn Shelf.replace_guide(edit self, id: Int, guide: Guide) {
+fn Shelf.replace_guide(edit self, id: Int, guide: Guide) {
   claim is_replaced(old @books, @books, id, guide)
   claim no_bookmark_moves_forward(old @books, @books)
 
