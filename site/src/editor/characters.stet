@@ -44,6 +44,7 @@ pub view Characters() {
         "debut" => "Episode {row.debut}"
         "about" => "{row.about}"
         else => <RowButtons
+          entry={character}
           name={row.name}
           on.edit={@form = :editing(character)}
           on.remove={remove(row.name)}

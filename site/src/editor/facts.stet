@@ -1,7 +1,6 @@
 // The editor's table of relationships, of disguises or of notes.
 import fields
 import icons { Icon }
-import json
 import extra/data_table { DataTable, column }
 import ../rules/entries { Fact }
 import ../rules/fact_drafts { Kind, kind_of }
@@ -9,9 +8,7 @@ import ./desk
 import ./fact_form { FactForm }
 import ./form { RowButtons }
 
-// A row's id is its whole fact. If it were its position, a removal would leave the same Remove
-// button under the pointer, with the next fact behind it.
-data Row { id: Text, position: Size, sentence: Text, revealed: Int, corrected: Int? }
+data Row { position: Size, sentence: Text, revealed: Int, corrected: Int? }
 Row is fields.Fields
 
 type Form = closed | adding | editing(Fact)
@@ -31,8 +28,7 @@ table when_empty(kind: Kind) -> Str {
 pub view Facts(kind: Kind) {
   var form = Form.closed
 
-  // A file that was written by hand may have a fact twice. Its copies share a row.
-  live facts = Set.of(desk.guide.facts.filter(it => kind_of(it.statement) == kind)).into_list()
+  live facts = desk.guide.facts.filter(fact => kind_of(fact.statement) == kind)
   live rows = List.filled_by(@facts.size, position => row_for(@facts[position], position))
   live columns = [
     column("sentence", heading(kind)),
@@ -40,7 +36,7 @@ pub view Facts(kind: Kind) {
     column("corrected", "Proved false", width: 150),
     data_table.actions_column("Actions", 96),
   ]
-  live table = data_table.table(@rows, row => row.id, @columns, default_sort: "revealed")
+  live table = data_table.table(@rows, row => "{row.position}", @columns, default_sort: "revealed")
 
   <DataTable table={@table} label="{heading(kind)}s" empty={when_empty(kind)}>
     view buttons() {
@@ -57,6 +53,7 @@ pub view Facts(kind: Kind) {
           <span class="badge danger">"Episode {episode}"</span>
         }
         else => <RowButtons
+          entry={fact}
           name={row.sentence}
           on.edit={@form = :editing(fact)}
           on.remove={desk.apply_or_say_why(:remove_fact(fact), "Removed “{row.sentence}”")}
@@ -73,7 +70,6 @@ pub view Facts(kind: Kind) {
 
 fn row_for(fact: Fact, position: Size) -> Row {
   Row {
-    id: json.encode(fact),
     position,
     sentence: fact.statement.sentence(),
     revealed: fact.revealed,

@@ -70,12 +70,12 @@ test "a double click on Remove doesn't take the next note too" {
   expect tab.is_visible("Edit Tobias Ashby: Drowned on the night the lamp went out.")
 }
 
-test "a note that a file has twice is listed once, and can be removed" {
+test "a note that a file has twice can be removed" {
   hums = note(1, "Ann", "Hums.")
   tab = open_guide(Guide("Owls", [""], [Character { name: "Ann", debut: 1 }], [hums, hums]), 1, "a")
   open_editor(tab)
   tab.click("Notes")
-  tab.click("Remove Ann: Hums.")
+  tab.click(css("tbody tr:first-child [aria-label='Remove Ann: Hums.']"))
   expect tab.has_text(css(".editor"), "No notes yet.")
 }
 
@@ -103,4 +103,12 @@ test "Enter on a whole name doesn't pick one that only differs in its accents" {
   tab.click("Add a note")
   choose(tab, "About", "René")
   expect tab.value("About") == "René"
+}
+
+test "the keyboard goes back to a fact's row once it's been edited" {
+  tab = editor_at("Notes")
+  tab.press_in("Edit Wren Ashby: Lights the lamp.", "enter")
+  tab.type("What we learn", "Lights the lamp again.")
+  tab.press_in("Save", "enter")
+  expect tab.is_focused("Edit Wren Ashby: Lights the lamp again.")
 }

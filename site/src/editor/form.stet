@@ -36,12 +36,14 @@ pub view FormDialog(
   if has_changes { <AskBeforeClosing/> }
 }
 
-pub view RowButtons(name: Str, on.edit, on.remove) {
+// Remove is a new button for each entry. Otherwise the next entry could slide in behind it, and the
+// second half of a double click would remove that too.
+pub view RowButtons<T: Key + Copy + Owned>(entry: T, name: Str, on.edit, on.remove) {
   <span class="row-buttons">
     <button class="ghost icon small" aria-label="Edit {name}" on.click={on.edit()}>
       <Icon name={icons.pencil}/>
     </button>
-    <button class="ghost icon small" aria-label="Remove {name}" on.click={on.remove()}>
+    <button key={entry} class="ghost icon small" aria-label="Remove {name}" on.click={on.remove()}>
       <Icon name={icons.trash_2}/>
     </button>
   </span>
