@@ -9,6 +9,27 @@ experimental, and this one has been tried only in Chromium.
     stet prove
     stet release        # writes the site to site/dist, which works in any folder
 
+## Open questions for the owner
+
+1. **Should one mask have two wearers?** If two disguises for one mask both stand, both wearers
+   become one person, and Bo's profile says "Also Ann". The form only hints that the first should be
+   marked false. For a mask that's handed on, use a relationship such as "takes over from". The
+   editor could refuse the second disguise, or the mask could pass to its latest wearer.
+2. **How large a cast has to open quickly?** With as many episodes as characters, all watched, 200
+   take about 1 second on our test machine, 500 take 3, and 1,000 take 27, on every load. The page
+   is frozen meanwhile. The layouts could be saved, or made in the background.
+3. **Should Undo outlast Done?** It doesn't, and removing a character takes their facts with no
+   question. Remove could ask first, or the history could be kept until the tab closes.
+4. **May a half-filled form be lost when the editor has to close?** It is, if another tab hides
+   episodes again or removes the guide, or if a guide's link is opened in the same tab. Keeping the
+   form would keep its spoilers in view. It could be put by until the next Edit.
+5. **Is the browser's plain storage enough?** A browser that's killed can lose its last minute of
+   saves. If one saved guide can't be read, none can: the page says so until the next save, which
+   moves the old text to the key `character-web.unread`, where the page doesn't offer it. A record
+   for each guide would mend both, but what people have saved would have to be moved.
+6. **Should Undo put a bookmark back?** If a serial is cut short of the bookmark, the bookmark comes
+   back to its end, and stays there if the serial grows again, even by Undo. That can't spoil.
+
 ## Using it
 
 It opens on *Saltlight*, a made-up serial that you can spoil freely.
@@ -18,7 +39,8 @@ It opens on *Saltlight*, a made-up serial that you can spoil freely.
   you could know of. The slider looks back at earlier episodes, and can't pass your bookmark.
 - **To write one,** choose **Guides**, then **Start my own guide**. Enter characters, relationships,
   disguises and notes, each with the episode that reveals it and any later one that proves it false.
-  A secret identity is a character of its own, which a disguise joins to its wearer.
+  A secret identity is a character of its own, which a disguise joins to its wearer. You set your
+  own bookmark as any reader does, so you can write about a serial that you haven't finished.
 - **To give it to a friend,** press **Share** for a link or a file. Friends start with everything
   hidden. Guides are saved only in the browser, so the file is also your backup.
 
@@ -30,7 +52,9 @@ It opens on *Saltlight*, a made-up serial that you can spoil freely.
 4. The order in which things were entered doesn't show to a reader.
 5. A bookmark moves forward only when the visitor asks.
 6. The editor shows someone else's episodes past the bookmark only after a warning.
-7. An edit keeps all the author's other entries, and their episodes.
+7. An edit keeps all the author's other entries, their episodes, and the episodes' titles.
+8. Undo never erases another tab's work, and a guide that comes in replaces only the one that the
+   visitor was asked about.
 
 The reader's views are never given a guide's entries. `Known` (site/src/rules/known.stet) cuts the
 guide down to one episode, and the web, the search and the connections are made from that. Each
@@ -56,20 +80,28 @@ These hold for every guide. The files are in site/src/rules.
 - A search lists, once each, exactly the people who match by a name, a description or a note that he
   believes, with matches by name first (search.stet).
 - Every step of a connection is one of those links (chain.stet).
-- The episode that's chosen to be shown is never past the bookmark. A friend's guide starts at 0,
-  and no edit, replacement or removal of a guide moves any bookmark forward (shelf.stet).
+- The episode that's chosen to be shown is never past the bookmark. Every guide but the sample
+  starts at 0, and no edit, replacement or removal of a guide moves any bookmark forward
+  (shelf.stet).
+- A guide that's taken in is kept. It replaces another only if that's the one that was asked about,
+  and no other has its title. Undo and Redo go through just when the saved guide is the one that
+  their tab last saw (shelf.stet).
 - A pass to the editor that came with no warning is good only while nothing is hidden, or for the
-  guide as its holder last edited it (pass.stet). The other kind is made only after a yes to
-  "Spoilers ahead" (../app.stet).
-- An edit does just what it asks, and keeps every other entry with its episodes. A character's facts
-  go with them, and a dropped episode's title with it. An edit is refused only if it would break a
-  guide's rules, repeat a fact, or overwrite an entry that has changed (guide.stet). A character or
-  a fact is read from its form with the episodes that were typed (drafts.stet, fact_drafts.stet).
+  guide as its holder started it or last edited it (pass.stet). The other kind is made only after a
+  yes to "Spoilers ahead" (../app.stet).
+- An edit does just what it asks, and keeps every other entry with its episodes, and every other
+  episode's title. A character's facts go with them. No edit makes a guide say one thing twice in an
+  episode, if it didn't already. An edit is refused just when it would break a guide's rules, repeat
+  a fact, cut off a titled episode, or overwrite a character, a fact, or a serial's title or length
+  that has changed since its form opened (guide.stet). The forms have checks of their own, which
+  are only tested. A character or a fact is read from its form with the episodes that were typed
+  (drafts.stet, fact_drafts.stet).
 
 **Where the proofs stop.** Most say nothing about a call that panics, which only tests look for, and
 the layout's assume that building a web and a layout returns. The search's takes Stet's own matching
 of text as given. The claim in app.stet relies on Stet's experimental model of a page. No proof says
-what a view draws, or which values the page hands to these rules.
+what a view draws, or which values the page hands to these rules. Small helpers that say which names
+a fact has, and whether those have been met, are shared by the code and its claims.
 
 ### What's checked
 
@@ -77,7 +109,7 @@ what a view draws, or which values the page hands to these rules.
   to reader/visit.stet, the editor and the Share dialog (package.stet). That doesn't cover what
   those three do with it, or the sample, which is a constant.
 - It checks that a bookmark is set only by the `submit` of "How far have you watched?" (app.stet,
-  reader/timeline.stet).
+  reader/timeline.stet). Where one starts, and how an edit can pull it back, is proved above.
 - That names are unique, and that no fact comes before its characters, is checked on every change
   and whenever a guide is read in. It's proved that those checks let through exactly the guides that
   keep to them.
@@ -93,6 +125,10 @@ what a view draws, or which values the page hands to these rules.
   slow, plain models on generated guides (rules/model.tests, rules/chain.tests).
 - That the editor is drawn only while its pass is good, and that the pass is for the right guide and
   follows only that tab's own edits (editor/desk.tests).
+- That a whole name comes first in the search and in the editor's lists, on generated casts, and
+  that the search's list shows every match.
+- That a double press on Remove takes one row, and that the browser asks before a reload would lose
+  what's been typed (editor/editor.tests). A phone may not ask.
 - That the layout is readable.
 - The editor's forms, Undo, saving, a full store, two tabs at once, sharing, and its 5 MB limit.
 
@@ -103,17 +139,17 @@ what a view draws, or which values the page hands to these rules.
 - It guards against accidents, and not against snooping. A link or a file holds the whole guide, and
   **Edit** shows everything after a warning.
 - It can't tell if the author's own words give something away, as in an early description.
-- Two disguises for one mask make both wearers one person, unless the first is marked false. For a
-  mask that's handed on, use a relationship such as "takes over from".
+- A fact can be entered again for another episode, and then has a line of its own. A guide that
+  already has one twice in an episode is still read, and shows both until its author removes one.
+- A guide that comes in can replace the one with its title, and keeps that one's bookmark. If several
+  have that title, it's added beside them.
 - A corrected belief leaves the web, and stays in the profile under "Turned out false".
-- If a serial is cut short of the bookmark, the bookmark comes back to its end, and stays there if
-  the serial grows again, even by Undo.
+- A serial can't be cut short of an entry or an episode's title. If two tabs give one episode a
+  title, the later one wins.
 - An editor that opened with no warning closes if a change in another tab leaves episodes hidden,
-  unless the guide is still just as this tab last edited it.
-- A link or a file can hold up to 5 MB. If the browser can't save, the page keeps the changes, and
-  shows a warning until a later change is saved.
-- A guide with 200 characters and 200 episodes takes under a second to open on our test machine.
-  The time grows with the episodes and with the square of the cast.
+  unless the guide is still just as this tab started it or last edited it.
+- A link or a file can hold up to 5 MB. If the browser can't save, the page keeps the changes, shows
+  a warning until a later change is saved, and has the browser ask before the tab is closed.
 
 ## The code
 
