@@ -141,8 +141,8 @@ a fact has, and whether those have been met, are shared by the code and its clai
 - It can't tell if the author's own words give something away, as in an early description.
 - A fact can be entered again for another episode, and then has a line of its own. A guide that
   already has one twice in an episode is still read, and shows both until its author removes one.
-- A guide that comes in can replace the one with its title, and keeps that one's bookmark. If several
-  have that title, it's added beside them.
+- A guide that comes in can replace the one with its title, and keeps that one's bookmark. If
+  several have that title, it's added beside them.
 - A corrected belief leaves the web, and stays in the profile under "Turned out false".
 - A serial can't be cut short of an entry or an episode's title. If two tabs give one episode a
   title, the later one wins.

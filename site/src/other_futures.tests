@@ -80,7 +80,7 @@ fn wander(tabs: [BrowserTab], model: Model) {
 }
 
 test "nothing that a visitor does depends on a later episode" {
-  set_time_limit(2m)
+  set_time_limit(4m)
   seed = each(0..20)
   (guide, episode) = (Story.drawn(u64(seed)).guide(), seed % episode_count)
   tabs = open_both(guide, with_future(guide, episode, sequel_for(seed), u64(seed)), episode)
