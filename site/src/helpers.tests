@@ -1,5 +1,6 @@
 import json
 import test_tabs { BrowserTab, css, open_blank_tab, open_tab, wait }
+import ./rules/entries { Character, Fact, relationship }
 import ./rules/guide { Guide }
 import ./rules/sample { saltlight }
 import ./rules/shelf { Shelf }
@@ -82,4 +83,16 @@ pub fn start_guide(tab: BrowserTab, title: Str, episode_count: Int) {
   tab.click("Start my own guide")
   fill(tab, [("Title", title), ("Number of episodes", "{episode_count}")])
   tab.click("Save")
+}
+
+// A guide of six episodes that has these facts too. Everyone is met in the first.
+pub fn owl_guide(facts: [Fact], others: [Text] = []) -> Guide {
+  names: List<Text> = ["Ann", "Bo", "Cy", "Owl"]
+  opening: List<Fact> = [
+    relationship(1, :family, "Ann", "is the mother of", "Bo"),
+    relationship(1, :rivalry, "Cy", "hunts", "Owl"),
+  ]
+
+  cast = (names + others).map(name => Character { name, debut: 1 })
+  Guide("The Owl", List.filled(6, ""), cast, opening + facts)
 }
