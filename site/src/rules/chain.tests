@@ -28,12 +28,26 @@ fn guide_of(ties: [Tie]) -> Guide {
   )
 }
 
-// The slow, plain answer, which shares nothing with the code: Floyd and Warshall's table.
+// The slow, plain answer, which shares nothing with the code. Every tie starts as one step, and a
+// disguise takes none once the wearers of its mask are no steps apart.
 fn distances(ties: [Tie], episode: Int) -> List<List<Int>> {
+  believed = ties.filter(it => it.revealed <= episode < it.revealed + (it.lasts else no_way))
+  var table = table_of(believed, _ => 1)
+  for _ in 0..7 {
+    table = table_of(believed, tie => {
+      wearings = believed.filter(it => it.is_disguise and it.a == tie.a)
+      if tie.is_disguise and wearings.all(it => table[it.b][tie.b] == 0) { 0 } else { 1 }
+    })
+  }
+
+  table
+}
+
+// Floyd and Warshall's table.
+fn table_of(ties: [Tie], steps: fn(Tie) -> Int) -> List<List<Int>> {
   var table = List.filled_by(7, a => List.filled_by(7, b => if a == b { 0 } else { no_way }))
   for tie in ties {
-    if not tie.revealed <= episode < tie.revealed + (tie.lasts else no_way) { continue }
-    table[tie.a][tie.b] = min(table[tie.a][tie.b], if tie.is_disguise { 0 } else { 1 })
+    table[tie.a][tie.b] = min(table[tie.a][tie.b], steps(tie))
     table[tie.b][tie.a] = table[tie.a][tie.b]
   }
 

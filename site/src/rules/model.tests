@@ -27,11 +27,28 @@ fn Model.disguises(self) -> List<(Text, Text)> {
   })
 }
 
+// A mask is joined if its wearers are all one person already, as a single wearer always is.
+fn Model.joined(self) -> List<(Text, Text)> {
+  disguises = @disguises()
+  var joined = List<(Text, Text)>()
+  loop {
+    next = disguises.filter(((mask, wearer)) => {
+      person = reached_from(wearer, joined)
+      disguises.all(((worn, by)) => worn != mask or person.has(by))
+    })
+
+    if next == joined { return next }
+    joined = next
+  }
+}
+
 // All the names of whoever goes by `name`, in order.
-pub fn Model.aliases(self, name: Str) -> List<Text> {
+pub fn Model.aliases(self, name: Str) -> List<Text> { reached_from(name, @joined()) }
+
+fn reached_from(name: Str, joined: [(Text, Text)]) -> List<Text> {
   var names: List<Text> = [name]
-  for _ in @met {
-    for (mask, wearer) in @disguises() {
+  for _ in joined {
+    for (mask, wearer) in joined {
       if names.has(mask) and not names.has(wearer) { names.push(wearer) }
       if names.has(wearer) and not names.has(mask) { names.push(mask) }
     }
@@ -98,15 +115,11 @@ test "the people and the counts are the model's" (story: Story, episode: Watched
 }
 
 test "someone's real name is the one under all of their masks" (story: Story, episode: Watched) {
-  disguises = Model(story.guide(), episode).disguises()
+  joined = Model(story.guide(), episode).joined()
   for person in Web(Known(story.guide(), episode)).people {
-    // With two wearers for one mask, or masks in a circle, the story doesn't say who's real.
-    names = person.faces.map(it => it.name)
-    bare = names.filter(name => disguises.all(((mask, _)) => mask != name))
-    if bare.size == 1
-        and Set.of(disguises.filter(((mask, _)) => names.has(mask))).size == names.size - 1 {
-      expect person.name == bare[0]
-    }
+    // With masks in a circle none is bare, and the story doesn't say who's real.
+    bare = person.faces.filter(face => joined.all(((mask, _)) => mask != face.name))
+    expect bare.all(face => face.name == person.name)
   }
 }
 

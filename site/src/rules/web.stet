@@ -54,6 +54,16 @@ pub fn Web.new(known: Known) -> Web {
   claim is_permutation(result.mistakes, known.mistakes)
   claim are_grouped(result.people, known.characters, disguises_in(result.beliefs))
 
+  // The harm that mustn't happen: two people are made one by a mask that both have worn. Whatever
+  // someone wears, they're nobody's other name unless they're said to be a mask themselves.
+  claim every person in result.people {
+    every face in person.faces {
+      face.name == person.name or any belief in known.beliefs {
+        belief.statement is :disguise(it) and it.mask == face.name
+      }
+    }
+  }
+
   // These are the three counts: of relationships, of people, and of the masks that they wear.
   claim result.links.size == known.beliefs.count(it => it.statement is :relationship(_))
   claim result.people.sum(person => person.faces.size) == known.characters.size
