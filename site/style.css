@@ -21,6 +21,7 @@
 [data-bond="rivalry"] { --bond: #f0594f; }
 [data-bond="work"] { --bond: #5fa4f5; }
 [data-bond="other"] { --bond: #9aa3b8; }
+.shared-mask { --bond: #b69cff; }
 
 h2 { font-family: var(--font-heading); }
 dialog h2 { font-size: 1.4rem; }

@@ -1,5 +1,5 @@
 import test_tabs { BrowserTab, css }
-import ./helpers { open_guide, owl_guide }
+import ./helpers { attributes, open_guide, owl_guide, watch }
 import ./rules/entries { disguise }
 
 with test_tabs
@@ -26,4 +26,23 @@ test "two wearers of one mask are two people" {
   expect connection(tab, "Ann", "Bo")
     == ["They’re 1 step apart, as of episode 4.", "Ann is the mother of Bo"]
   expect counts(tab) == "4 2 0"
+}
+
+test "a shared mask has a line to each wearer, which a connection can follow" {
+  tab = open_guide(owl_guide([disguise(4, "Owl", "Ann"), disguise(4, "Owl", "Bo")]), 3, "fan")
+  expect connection(tab, "Cy", "Bo") == ["Nothing that you know of connects them."]
+  expect tab.texts(css(".legend li")) == ["Family", "Enemies"]
+  watch(tab, 4)
+  expect connection(tab, "Cy", "Bo")
+    == ["They’re 2 steps apart, as of episode 4.", "Cy hunts Owl", "Owl is worn by Bo"]
+  expect tab.texts(css(".caption text")) == ["hunts", "is worn by"]
+  expect tab.texts(css(".legend li")) == ["Family", "Enemies", "Shared mask"]
+  expect attributes(tab, ".thread", "data-bond") == ["family", "rivalry", "", ""]
+  expect tab.count(css(".thread.shared-mask")) == 2
+
+  tab.visit("/?who=Owl")
+  expect attributes(tab, ".token.lit", "aria-label") == ["Ann", "Bo", "Cy", "Owl"]
+  tab.click("Everyone")
+  tab.click("Cast so far")
+  expect tab.texts(css(".entry small")) == List.filled(4, "1 relationship")
 }

@@ -10,4 +10,5 @@
   font-size: 0.875rem;
   overflow-wrap: anywhere;
 }
+.hop.shared-mask { border-inline-start-style: dotted; }
 .hop :global(b) { font-weight: inherit; }

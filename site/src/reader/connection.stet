@@ -39,7 +39,9 @@ view Stop(position: Size) {
 }
 
 view Hop(step: Step) {
-  <li class="hop" data-bond={step.link.relationship.bond}>
-    <Sentence statement={:relationship(step.link.relationship)}/>
+  tie = step.link.tie
+
+  <li class="hop" class.shared-mask={tie is :shared_mask(_)} data-bond={tie.bond()}>
+    <Sentence statement={tie.statement()} is_shared={tie is :shared_mask(_)}/>
   </li>
 }

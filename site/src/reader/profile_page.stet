@@ -38,7 +38,7 @@ pub view ProfilePage(position: Size) {
     <Beliefs title="Known so far" beliefs={@profile.notes}/>
     <Group title="Relationships">
       for i, link in @profile.links key i {
-        statement = Statement.relationship(link.relationship)
+        statement = link.tie.statement()
         <FactRow statement={statement} since={link.since} leads_to={other_name(statement)}/>
       }
       if @profile.links.is_empty() { <li class="none muted">"None that you know of."</li> }

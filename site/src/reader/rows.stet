@@ -58,12 +58,15 @@ pub view MistakeRow(mistake: Mistake, leads_to: Str) {
   </Row>
 }
 
-pub view Sentence(statement: Statement) {
+// `is_shared` says that it's a disguise whose mask has several wearers.
+pub view Sentence(statement: Statement, is_shared: Bool = false) {
   <span class="sentence">
     <b>{statement.subject()}</b>
     match statement {
       :relationship(it) => { " {it.phrase} " <b>{it.to}</b> }
-      :disguise(it) => { " is really " <b>{it.wearer}</b> }
+      :disguise(it) => {
+        if is_shared { " is worn by " } else { " is really " } <b>{it.wearer}</b>
+      }
       :note(it) => ": {it.text}"
     }
   </span>

@@ -11,6 +11,7 @@
 .web { display: block; width: 100%; height: 100%; user-select: none; }
 
 .thread { fill: none; stroke: var(--bond); stroke-width: 2.5; opacity: 0.75; transition: opacity 0.25s; }
+.thread.shared-mask { stroke-dasharray: 0.1 8; stroke-linecap: round; stroke-width: 4; }
 
 .spotlit .thread { opacity: 0.1; }
 .spotlit .thread.lit { stroke-width: 3; opacity: 1; }
@@ -31,6 +32,7 @@
 }
 .legend li { display: flex; align-items: center; gap: 0.4rem; margin: 0; }
 .legend li::before { content: ""; width: 1rem; border-top: 3px solid var(--bond); }
+.legend .shared-mask::before { border-top-style: dotted; }
 
 @media (prefers-reduced-motion: no-preference) {
   .thread { animation: appear 0.7s; }

@@ -39,7 +39,8 @@ pub view Stage() {
   }
 
   fn curve(thread: Thread) -> Curve {
-    Curve(spot(thread.link.relationship.from), spot(thread.link.relationship.to), thread.bend)
+    statement = thread.link.tie.statement()
+    Curve(spot(statement.subject()), spot(statement.object()), thread.bend)
   }
 
   fn lit_toward(position: Size) -> List<Point> {
@@ -80,7 +81,8 @@ view Line(thread: Thread, curve: Curve) {
   <path
     class="thread"
     class.lit={visit.lit_links.has(thread.link)}
-    data-bond={thread.link.relationship.bond}
+    class.shared-mask={thread.link.tie is :shared_mask(_)}
+    data-bond={thread.link.tie.bond()}
     d="M {start.x} {start.y} Q {control.x} {control.y} {end.x} {end.y}"
   />
 }
@@ -88,9 +90,15 @@ view Line(thread: Thread, curve: Curve) {
 // A link's words, with an arrow that says which way to read them.
 view Caption(thread: Thread, curve: Curve) {
   (tip, angle) = curve.arrow(38.0)
-  lines = label_lines(thread.link.relationship.phrase, 14)
+  tie = thread.link.tie
+  lines = label_lines(tie.phrase(), 14)
 
-  <g class="caption" data-bond={thread.link.relationship.bond} aria-hidden="true">
+  <g
+    class="caption"
+    class.shared-mask={tie is :shared_mask(_)}
+    data-bond={tie.bond()}
+    aria-hidden="true"
+  >
     <path d="M 2 0 L -11 -6 L -11 6 Z" transform="translate({tip.x} {tip.y}) rotate({angle})"/>
     <g transform="translate({curve.middle.x} {curve.middle.y}) rotate({curve.tilt})">
       for i, line in lines key i { <text y={-6 + 21 * i}>{line}</text> }
@@ -100,8 +108,9 @@ view Caption(thread: Thread, curve: Curve) {
 
 view Legend() {
   <ul class="legend" aria-label="Kinds of relationship">
-    for bond in Bond.all if visit.web.links.any(link => link.relationship.bond == bond) {
+    for bond in Bond.all if visit.web.links.any(link => link.tie.bond() == bond) {
       <li data-bond={bond}>{bond.label}</li>
     }
+    if not visit.web.mask_links.is_empty() { <li class="shared-mask">"Shared mask"</li> }
   </ul>
 }

@@ -76,8 +76,8 @@ test "a chain is unbroken, and as short as the visitor's beliefs allow" (
       var here = from
       for step in steps else continue {
         expect step.link.touches(here) and step.link.other_end(here) == step.arrives_at
-        expect web.find(step.link.relationship.from) == step.link.from
-        expect web.find(step.link.relationship.to) == step.link.to
+        expect web.find(step.link.tie.statement().subject()) == step.link.from
+        expect web.find(step.link.tie.statement().object()) == step.link.to
         here = step.arrives_at
       }
 

@@ -9,27 +9,33 @@ import ./search { search }
 import ./stories { Story, Watched }
 import ./web { Web }
 
-pub data Model { met: List<Character>, believed: List<Fact>, disproved: List<Fact> }
+pub data Model {
+  met: List<Character>,
+  believed: List<Fact>,
+  disproved: List<Fact>,
+  joined: List<(Text, Text)>,
+}
 
 pub fn Model.new(guide: Guide, episode: Int) -> Model {
   told = guide.facts.filter(fact => fact.revealed <= episode)
+  believed = told.filter(fact => (fact.correction?.episode else episode + 1) > episode)
   Model {
     met: guide.characters.filter(character => character.debut <= episode),
-    believed: told.filter(fact => (fact.correction?.episode else episode + 1) > episode),
+    believed,
     disproved: told.filter(fact => (fact.correction?.episode else episode + 1) <= episode),
+    joined: joined_among(disguises_among(believed)),
   }
 }
 
-fn Model.disguises(self) -> List<(Text, Text)> {
-  @believed.filter_map(fact => match fact.statement {
+fn disguises_among(facts: [Fact]) -> List<(Text, Text)> {
+  facts.filter_map(fact => match fact.statement {
     :disguise(it) => (it.mask, it.wearer)
     else => none
   })
 }
 
 // A mask is joined if its wearers are all one person already, as a single wearer always is.
-fn Model.joined(self) -> List<(Text, Text)> {
-  disguises = @disguises()
+fn joined_among(disguises: [(Text, Text)]) -> List<(Text, Text)> {
   var joined = List<(Text, Text)>()
   loop {
     next = disguises.filter(((mask, wearer)) => {
@@ -43,7 +49,7 @@ fn Model.joined(self) -> List<(Text, Text)> {
 }
 
 // All the names of whoever goes by `name`, in order.
-pub fn Model.aliases(self, name: Str) -> List<Text> { reached_from(name, @joined()) }
+pub fn Model.aliases(self, name: Str) -> List<Text> { reached_from(name, @joined) }
 
 fn reached_from(name: Str, joined: [(Text, Text)]) -> List<Text> {
   var names: List<Text> = [name]
@@ -69,6 +75,13 @@ pub fn Model.people(self) -> List<List<Text>> {
 pub fn Model.counts(self) -> List<Int> {
   relationships = @believed.count(fact => fact.statement is :relationship(_))
   [@people().size, relationships, @met.size - @people().size]
+}
+
+// Each shared mask, with the names of each other person who wears it.
+pub fn Model.wearings(self) -> List<(Text, List<Text>)> {
+  shared = disguises_among(@believed).filter(it => not @joined.has(it))
+  wearings = shared.map(((mask, wearer)) => (mask, @aliases(wearer)))
+  Set.of(wearings.filter(((mask, names)) => not names.has(mask))).map(it => it).sorted()
 }
 
 // The people who match by a name, and those who only match by something that's said of them.
@@ -115,12 +128,18 @@ test "the people and the counts are the model's" (story: Story, episode: Watched
 }
 
 test "someone's real name is the one under all of their masks" (story: Story, episode: Watched) {
-  joined = Model(story.guide(), episode).joined()
+  joined = Model(story.guide(), episode).joined
   for person in Web(Known(story.guide(), episode)).people {
     // With masks in a circle none is bare, and the story doesn't say who's real.
     bare = person.faces.filter(face => joined.all(((mask, _)) => mask != face.name))
     expect bare.all(face => face.name == person.name)
   }
+}
+
+test "a shared mask has one link to each other wearer" (story: Story, episode: Watched) {
+  web = Web(Known(story.guide(), episode))
+  ends = web.mask_links.map(it => (web.people[it.from].name, names_of(web, web.people[it.to].name)))
+  expect ends.sorted() == Model(story.guide(), episode).wearings()
 }
 
 test "a search finds the model's people, by name first and then A to Z" (
@@ -149,7 +168,7 @@ test "a profile has all that's known of a person under any name" (story: Story, 
   for names in model.people() {
     profile = Profile(web, web.find(names[0]) else panic("they've been met"))
     believed = model.believed.filter(fact => is_about(fact.statement, names))
-    expect profile.links.map(it => dated(:relationship(it.relationship), it.since)).sorted()
+    expect profile.links.map(it => dated(it.tie.statement(), it.since)).sorted()
       == listed(believed.filter(it => it.statement is :relationship(_)))
     expect profile.unmaskings.map(it => dated(it.statement, it.since)).sorted()
       == listed(believed.filter(it => it.statement is :disguise(_)))

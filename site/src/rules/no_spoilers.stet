@@ -97,7 +97,15 @@ pub proof fn the_web_is_what_he_could_know(guide: Guide, episode: Size) {
   claim if Web(Known(guide, episode)) returns web {
     every link in web.links {
       any fact in guide.facts {
-        fact.statement == :relationship(link.relationship) and stands_at(fact, episode)
+        fact.statement == link.tie.statement() and stands_at(fact, episode)
+      }
+    }
+  }
+
+  claim if Web(Known(guide, episode)) returns web {
+    every link in web.mask_links {
+      any fact in guide.facts {
+        fact.statement == link.tie.statement() and stands_at(fact, episode)
       }
     }
   }

@@ -1,15 +1,18 @@
 // The people and the links between them, as a visitor sees them at one episode.
-import ./entries { Character, Disguise, Relationship }
-import ./identities { Identities, are_chained }
+import ./entries { Bond, Character, Disguise, Relationship, Statement }
+import ./identities { Identities, are_chained, are_the_ones_that_join }
 import ./known { Belief, Known, Mistake, each_name_has_one_face }
 import ./order { beliefs_in_order, characters_in_order, mistakes_in_order }
 
 // Someone who goes by one or more identities, which are their faces. `name` is the real one.
 pub data Person { key name: Text, faces: List<Character> }
 
-// A relationship, and the positions in `Web.people` of the two people whom it joins. They're the
-// same position if its two names have turned out to be one person.
-pub data Link { from: Size, to: Size, relationship: Relationship, since: Int }
+// What a line in the web stands for.
+pub type Tie = relationship(Relationship) | shared_mask(Disguise)
+
+// A tie, and the positions in `Web.people` of the two people whom it joins. They're the same
+// position if a relationship's two names have turned out to be one person.
+pub data Link { from: Size, to: Size, tie: Tie, since: Int }
 
 // Everything is sorted by episode and then by its words, and never left in the order that it was
 // entered. An author tends to enter a mask right after its wearer, which would be a hint.
@@ -18,25 +21,49 @@ pub type Web {
   pub readonly titles: List<Text>,
   pub readonly people: List<Person>,
   pub readonly links: List<Link>,
+  // These run from each shared mask to its wearers, and aren't relationships.
+  pub readonly mask_links: List<Link>,
+  pub readonly joining: List<Disguise>,
   pub readonly beliefs: List<Belief>,
   pub readonly mistakes: List<Mistake>,
 }
   // There's one link for each relationship that's believed, and no other.
   claim @links.map(belief_of) == @beliefs.filter(it => it.statement is :relationship(_))
   claim every link in @links { joins_its_people(link, @people) }
+  claim are_the_mask_links(@mask_links, @people, @beliefs)
+  claim every link in @mask_links { link.tie is :shared_mask(it) and not @joining.has(it) }
   claim are_counted_once(@people)
   claim every person in @people { each_name_has_one_face(person.faces) }
 
 spec fn belief_of(link: Link) -> Belief {
-  Belief { statement: :relationship(link.relationship), since: link.since }
+  Belief { statement: link.tie.statement(), since: link.since }
+}
+
+// A mask has one link to each other person who wears it, and there are no others.
+spec fn are_the_mask_links(links: [Link], people: [Person], beliefs: [Belief]) -> Bool {
+  (every earlier, link in links {
+    link.tie is :shared_mask(_)
+      and beliefs.has(belief_of(link))
+      and joins_its_people(link, people)
+      and link.from != link.to
+      and every other in links[..earlier] { other.from != link.from or other.to != link.to }
+  })
+    and every belief in beliefs {
+      if belief.statement is :disguise(it) {
+        (any person in people { person.goes_by(it.mask) and person.goes_by(it.wearer) })
+          or any link in links {
+            people[link.from].goes_by(it.mask) and people[link.to].goes_by(it.wearer)
+          }
+      }
+    }
 }
 
 // A link runs from the person who has its first name to the person who has its second.
 pub spec fn joins_its_people(link: Link, people: [Person]) -> Bool {
   link.from < people.size
     and link.to < people.size
-    and people[link.from].goes_by(link.relationship.from)
-    and people[link.to].goes_by(link.relationship.to)
+    and people[link.from].goes_by(link.tie.statement().subject())
+    and people[link.to].goes_by(link.tie.statement().object())
 }
 
 // Each person's real name is one of their faces, and no two people share a name.
@@ -52,7 +79,8 @@ pub fn Web.new(known: Known) -> Web {
   claim result.episode == known.episode and result.titles == known.titles
   claim is_permutation(result.beliefs, known.beliefs)
   claim is_permutation(result.mistakes, known.mistakes)
-  claim are_grouped(result.people, known.characters, disguises_in(result.beliefs))
+  claim are_the_ones_that_join(result.joining, disguises_in(result.beliefs))
+  claim are_grouped(result.people, known.characters, result.joining)
 
   // The harm that mustn't happen: two people are made one by a mask that both have worn. Whatever
   // someone wears, they're nobody's other name unless they're said to be a mask themselves.
@@ -64,15 +92,35 @@ pub fn Web.new(known: Known) -> Web {
     }
   }
 
+  // Nor is a mask shared before he believes that it has a second wearer.
+  claim every it in disguises_in(result.beliefs) {
+    result.joining.has(it) or any other in disguises_in(result.beliefs) {
+      other.mask == it.mask and other.wearer != it.wearer
+    }
+  }
+
   // These are the three counts: of relationships, of people, and of the masks that they wear.
   claim result.links.size == known.beliefs.count(it => it.statement is :relationship(_))
   claim result.people.sum(person => person.faces.size) == known.characters.size
 
   beliefs = beliefs_in_order(known.beliefs)
   mistakes = mistakes_in_order(known.mistakes)
-  people = gather(characters_in_order(known.characters), disguises_in(beliefs))
-  links = links_between(people, beliefs)
-  Web { episode: known.episode, titles: known.titles, people, links, beliefs, mistakes }
+  identities = Identities(disguises_in(beliefs))
+  prove every it in identities.joining {
+    any belief in known.beliefs { belief.statement == :disguise(it) }
+  }
+
+  people = gather(characters_in_order(known.characters), identities)
+  Web {
+    episode: known.episode,
+    titles: known.titles,
+    people,
+    links: links_between(people, beliefs),
+    mask_links: mask_links_between(people, beliefs),
+    joining: identities.joining,
+    beliefs,
+    mistakes,
+  }
 }
 
 // Every character is some person's face, and shares that person with exactly those characters that
@@ -90,16 +138,27 @@ spec fn are_grouped(people: [Person], characters: [Character], disguises: [Disgu
     }
 }
 
-fn gather(characters: [Character], disguises: [Disguise]) -> List<Person> {
-  proved require every disguise in disguises {
+fn gather(characters: [Character], identities: Identities) -> List<Person> {
+  proved require every disguise in identities.joining {
     any character in characters { character.name == disguise.wearer }
   }
 
-  claim are_grouped(result, characters, disguises)
+  claim are_grouped(result, characters, identities.joining)
   claim are_counted_once(result)
+  claim every it in identities.joining {
+    every person in result {
+      if person.goes_by(it.mask) { person.goes_by(it.wearer) }
+    }
+  }
+
+  claim every person in result {
+    every face in person.faces {
+      face.name == person.name or any it in identities.joining { it.mask == face.name }
+    }
+  }
+
   claim result.sum(person => person.faces.size) == characters.size
 
-  identities = Identities(disguises)
   var faces_of = Map<Text, List<Character>>()
   for done, face in characters {
     invariant every placed in characters[..done] {
@@ -133,6 +192,33 @@ fn links_between(people: [Person], beliefs: [Belief]) -> List<Link> {
   claim result.map(belief_of) == beliefs.filter(it => it.statement is :relationship(_))
   claim every link in result { joins_its_people(link, people) }
 
+  positions = positions_of(people)
+  beliefs.filter_map(belief => {
+    :relationship(relationship) = belief.statement else return none
+    (from, to) = (positions[relationship.from], positions[relationship.to])
+    Link { from, to, tie: :relationship(relationship), since: belief.since }
+  })
+}
+
+// If someone is said to wear a mask twice, or under two names, the first of those is its link.
+fn mask_links_between(people: [Person], beliefs: [Belief]) -> List<Link> {
+  claim are_the_mask_links(result, people, beliefs)
+
+  positions = positions_of(people)
+  var links = List<Link>()
+  for belief in beliefs {
+    :disguise(disguise) = belief.statement else continue
+    (from, to) = (positions[disguise.mask], positions[disguise.wearer])
+    if from == to or links.any(it => it.from == from and it.to == to) { continue }
+    links.push(Link { from, to, tie: :shared_mask(disguise), since: belief.since })
+  }
+
+  links
+}
+
+fn positions_of(people: [Person]) -> Map<Text, Size> {
+  claim are_right(result, people)
+
   var positions = Map<Text, Size>()
   for position, person in people {
     invariant are_right(positions, people)
@@ -140,11 +226,7 @@ fn links_between(people: [Person], beliefs: [Belief]) -> List<Link> {
     for face in person.faces { positions[face.name] = position }
   }
 
-  beliefs.filter_map(belief => {
-    :relationship(relationship) = belief.statement else return none
-    (from, to) = (positions[relationship.from], positions[relationship.to])
-    Link { from, to, relationship, since: belief.since }
-  })
+  positions
 }
 
 spec fn are_right(positions: Map<Text, Size>, people: [Person]) -> Bool {
@@ -158,6 +240,22 @@ pub fn Person.real_face(self) -> Character {
 }
 
 pub fn Person.masks(self) -> List<Character> { @faces.filter(face => face.name != @name) }
+
+pub fn Tie.statement(self) -> Statement {
+  match self {
+    :relationship(it) => :relationship(it)
+    :shared_mask(it) => :disguise(it)
+  }
+}
+
+// The words that go between its two names.
+pub fn Tie.phrase(self) -> Str {
+  if self is :relationship(it) { it.phrase } else { "is worn by" }
+}
+
+pub fn Tie.bond(self) -> Bond? {
+  if self is :relationship(it) { it.bond } else { none }
+}
 
 pub fn Link.touches(self, position: Int) -> Bool { @from == position or @to == position }
 
@@ -180,10 +278,15 @@ pub fn Web.face(self, name: Str) -> Character? {
   @people[try @find(name)].faces.first_where(face => face.name == name)
 }
 
+// Every line that's drawn, and that a connection can follow.
+pub fn Web.all_links(self) -> List<Link> { @links + @mask_links }
+
+// Someone's relationships.
 pub fn Web.links_of(self, position: Int) -> List<Link> {
   claim if @people.get(position) is some(person) {
     result == @links.filter(
-      it => person.goes_by(it.relationship.from) or person.goes_by(it.relationship.to)
+      it => person.goes_by(it.tie.statement().subject())
+        or person.goes_by(it.tie.statement().object())
     )
   }
 
