@@ -47,7 +47,8 @@ It opens on *Saltlight*, a made-up serial that you can spoil freely.
 ## The rules that it keeps
 
 1. Nothing from a later episode affects the links, counts, search results or layout.
-2. Two identities stay separate until the reveal, and are one person after it.
+2. Two identities stay separate until the reveal, and are one person after it, unless the mask is
+   shared. Wearing the same mask never makes two people one.
 3. A false belief looks like any other fact until the episode that corrects it.
 4. The order in which things were entered doesn't show to a reader.
 5. A bookmark moves forward only when the visitor asks.
@@ -59,6 +60,21 @@ It opens on *Saltlight*, a made-up serial that you can spoil freely.
 The reader's views are never given a guide's entries. `Known` (site/src/rules/known.stet) cuts the
 guide down to one episode, and the web, the search and the connections are made from that. Each
 episode's layout is grown from the one before, so it has no gaps where someone will later stand.
+
+### Shared masks
+
+One rule applies to the disguises that the visitor believes at the episode shown, so nothing shows
+that a mask is shared before its second wearer is revealed.
+
+- A mask with one wearer is joined to that wearer. So is a mask whose wearers are all one person
+  already, by other disguises that join.
+- Any other mask is shared, and its disguises join nobody. It stands by itself in the web, with its
+  own relationships and notes, and counts as a person and not as unmasked.
+- A shared mask has one dotted line to each other person who wears it. That isn't counted as a
+  relationship, but can be a step in a connection. There, in both profiles and in the news, it reads
+  "Owl is worn by Ann".
+
+The page can't tell which wearer did what the mask did.
 
 ### What's proved
 
@@ -72,11 +88,14 @@ These hold for every guide. The files are in site/src/rules.
 - Two guides that tell the same story so far have the same web and the same layout, however they go
   on and in whatever order they were entered. That holds for a visitor who's looking back, too
   (same_story.stet).
-- Two names are one person exactly when a chain of disguises that he believes joins them
-  (identities.stet, web.stet).
+- The disguises that join are exactly those of the rule for shared masks, and two names are one
+  person exactly when a chain of them leads from one to the other. Someone who isn't said to be a
+  mask is never another person's other name, and a mask is shared only while he believes that it has
+  two wearers (identities.stet, web.stet).
 - His web has one link for each relationship that he believes, between the people who have its two
-  names, and no other. Nobody is in it twice, and the people and the masks add up to the characters
-  whom he has met (web.stet, no_spoilers.stet).
+  names, and one from each shared mask to each other person who wears it. It has no others. Nobody
+  is in it twice, and the people and the masks add up to the characters whom he has met (web.stet,
+  no_spoilers.stet).
 - A search lists, once each, exactly the people who match by a name, a description or a note that he
   believes, with matches by name first (search.stet).
 - Every step of a connection is one of those links (chain.stet).

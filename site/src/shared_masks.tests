@@ -1,6 +1,8 @@
-import test_tabs { BrowserTab, css }
-import ./helpers { attributes, open_guide, owl_guide, watch }
-import ./rules/entries { disguise }
+import test_tabs { BrowserTab, css, wait }
+import ./helpers {
+  attributes, choose, open_editor, open_guide, owl_guide, picture, sentences, watch,
+}
+import ./rules/entries { Fact, disguise }
 
 with test_tabs
 
@@ -45,4 +47,98 @@ test "a shared mask has a line to each wearer, which a connection can follow" {
   tab.click("Everyone")
   tab.click("Cast so far")
   expect tab.texts(css(".entry small")) == List.filled(4, "1 relationship")
+}
+
+test "a shared mask is worn, and not unmasked, in the news and in both profiles" {
+  tab = open_guide(owl_guide([disguise(4, "Owl", "Ann"), disguise(4, "Owl", "Bo")]), 4, "fan")
+  both: List<Text> = ["Owl is worn by Ann", "Owl is worn by Bo"]
+  expect tab.texts(css(".sentence")) == both and sentences(tab, "Shared masks") == both
+  tab.type("Search the cast", "owl")
+  expect tab.texts(css(".found")) == ["Owl"]
+  tab.press("enter")
+  expect tab.texts(css(".sentence")) == both + ["Cy hunts Owl"]
+  tab.click(css(".sentence", text: "Owl is worn by Bo"))
+  expect tab.texts(css(".face :is(h2, h3)")) == ["Bo"]
+  expect tab.texts(css(".sentence")) == ["Owl is worn by Bo", "Ann is the mother of Bo"]
+  tab.click(css(".sentence", text: "Owl is worn by Bo"))
+  expect tab.texts(css(".face :is(h2, h3)")) == ["Owl"]
+}
+
+// The picture and the words, for the news and then for each profile.
+fn tour(tab: BrowserTab) -> List<Text> {
+  var seen = picture(tab) + tab.texts(css("body"))
+  for name in ["Ann", "Bo", "Cy", "Owl"] {
+    tab.press_in(css(".token[aria-label='{name}']"), "enter")
+    seen += picture(tab) + tab.texts(css("body"))
+  }
+
+  seen
+}
+
+test "nothing shows that a mask is shared before its second wearer is revealed" {
+  watched = each(3, 6)
+  tabs = [
+    open_guide(owl_guide([disguise(2, "Owl", "Ann"), disguise(4, "Owl", "Bo")]), watched, "both"),
+    open_guide(owl_guide([disguise(2, "Owl", "Ann")]), watched, "one"),
+  ]
+
+  for tab in tabs {
+    tab.set_frame_rate(4)
+    tab.type("Look back at an episode", "3")
+  }
+
+  wait(2s)
+  expect tour(tabs[0]) == tour(tabs[1])
+}
+
+test "a mask leaves its wearer when a second is revealed, and joins whoever is left" {
+  first = disguise(2, "Owl", "Ann")
+  is_disproved = each(false, true)
+  facts = [if is_disproved { first.proved_false(5, "") } else { first }, disguise(4, "Owl", "Bo")]
+  tab = open_guide(owl_guide(facts), 3, "fan")
+  expect counts(tab) == "3 2 1" and names(tab, "Ann") == ["Ann", "Also Owl"]
+  expect connection(tab, "Cy", "Ann") == ["They’re 1 step apart, as of episode 3.", "Cy hunts Owl"]
+
+  watch(tab, 4)
+  expect counts(tab) == "4 2 0"
+  expect connection(tab, "Ann", "Bo")[1..] == ["Ann is the mother of Bo"]
+  expect connection(tab, "Cy", "Bo")[1..] == ["Cy hunts Owl", "Owl is worn by Bo"]
+  if not is_disproved { return }
+
+  watch(tab, 5)
+  expect counts(tab) == "3 2 1" and names(tab, "Bo") == ["Bo", "Also Owl"]
+  expect sentences(tab, "Unmasked") == ["Owl is really Bo"]
+  expect names(tab, "Ann") == ["Ann"]
+  expect sentences(tab, "Turned out false") == ["Owl is really Ann"]
+}
+
+test "a mask over a mask is shared once the one under it is" {
+  var facts: List<Fact> = [
+    disguise(2, "Fox", "Owl"),
+    disguise(2, "Fox", "Ann"),
+    disguise(2, "Owl", "Ann"),
+  ]
+
+  facts.swap(0, each(0, 1, 2))
+  facts.swap(1, each(1, 2))
+  tab = open_guide(owl_guide(facts + [disguise(4, "Owl", "Bo")], others: ["Fox"]), 2, "fan")
+  expect counts(tab) == "3 2 2" and names(tab, "Fox") == ["Ann", "Also Fox", "Also Owl"]
+  watch(tab, 4)
+  expect counts(tab) == "5 2 0" and names(tab, "Fox") == ["Fox"]
+  expect sentences(tab, "Shared masks") == ["Fox is worn by Ann", "Fox is worn by Owl"]
+}
+
+test "the editor takes a second wearer, and says what that means" {
+  tab = open_guide(owl_guide([disguise(1, "Owl", "Ann")]), 6, "author")
+  open_editor(tab)
+  tab.click("Disguises")
+  tab.click("Add a disguise")
+  expect tab.has_text(css(".hint"), "it’s shared")
+  expect tab.has_text(css(".hint"), "can’t tell which wearer did what the mask did")
+  choose(tab, "The secret identity", "Owl")
+  choose(tab, "Is really", "Bo")
+  tab.type("Revealed in episode", "4")
+  tab.click("Save")
+  tab.click("Done")
+  expect counts(tab) == "4 2 0"
 }

@@ -73,7 +73,10 @@ view StatementFields(edit draft: FactDraft) {
         <NameField id="fact-object" label="Is really" name={edit @draft.object}/>
       </div>
       <small class="hint">
-        "They’ll be two separate people until the reveal, and one after it. "
+        "They’ll be two separate people until the reveal, and one after it, "
+        "as long as the mask’s known wearers are all one person. "
+        "Otherwise it’s shared, and stands by itself with a line to each wearer. "
+        "The page can’t tell which wearer did what the mask did. "
         "If an earlier unmasking was wrong, mark that one as false."
       </small>
     }

@@ -2,7 +2,7 @@
 import text_search
 import widgets/tabs
 import ../rules/recap { Recap }
-import ./rows { Beliefs, Group, MistakeRow, Row }
+import ./rows { Beliefs, Group, MistakeRow, Row, SharedMasks }
 import ./visit
 
 type Section = news | cast
@@ -47,6 +47,7 @@ view News() {
     <p class="empty">"The guide has nothing new for this episode."</p>
   }
   <Beliefs title="Unmasked" beliefs={@recap.unmaskings}/>
+  <SharedMasks beliefs={@recap.shared_masks}/>
   if not @recap.mistakes.is_empty() {
     <Group title="Turned out false">
       for i, mistake in @recap.mistakes key i {

@@ -4,7 +4,7 @@ import ../portrait { Portrait }
 import ../rules/entries { Statement }
 import ../rules/profile { Profile }
 import ./finder { Finder }
-import ./rows { Beliefs, FactRow, Group, MistakeRow }
+import ./rows { Beliefs, FactRow, Group, MistakeRow, SharedMasks }
 import ./visit
 
 pub view ProfilePage(position: Size) {
@@ -35,6 +35,7 @@ pub view ProfilePage(position: Size) {
       />
     </div>
     <Beliefs title="Unmasked" beliefs={@profile.unmaskings}/>
+    <SharedMasks beliefs={@profile.shared_masks} page_of={position}/>
     <Beliefs title="Known so far" beliefs={@profile.notes}/>
     <Group title="Relationships">
       for i, link in @profile.links key i {

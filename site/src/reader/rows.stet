@@ -26,9 +26,9 @@ pub view Row(name: Str, children: view(), ...li) {
   </li>
 }
 
-pub view FactRow(statement: Statement, since: Int, leads_to: Str) {
+pub view FactRow(statement: Statement, since: Int, leads_to: Str, is_shared: Bool = false) {
   <Row name={leads_to}>
-    <Sentence statement={statement}/>
+    <Sentence statement={statement} is_shared={is_shared}/>
     <small>
       if statement is :relationship(relationship) {
         <span class="bond" data-bond={relationship.bond}>"{relationship.bond.label} · "</span>
@@ -43,6 +43,19 @@ pub view Beliefs(title: Str, beliefs: [Belief]) {
     <Group title={title}>
       for i, it in beliefs key i {
         <FactRow statement={it.statement} since={it.since} leads_to={it.statement.subject()}/>
+      }
+    </Group>
+  }
+}
+
+// Each row leads to the mask, or to its wearer if this is the page of whoever has the mask.
+pub view SharedMasks(beliefs: [Belief], page_of: Size? = none) {
+  if not beliefs.is_empty() {
+    <Group title="Shared masks">
+      for i, it in beliefs key i {
+        (mask, wearer) = (it.statement.subject(), it.statement.object())
+        leads_to = if visit.web.find(mask) == page_of { wearer } else { mask }
+        <FactRow statement={it.statement} since={it.since} leads_to={leads_to} is_shared={true}/>
       }
     </Group>
   }

@@ -77,6 +77,10 @@ pub fn Model.counts(self) -> List<Int> {
   [@people().size, relationships, @met.size - @people().size]
 }
 
+fn Model.is_shared(self, fact: Fact) -> Bool {
+  fact.statement is :disguise(it) and not @joined.has((it.mask, it.wearer))
+}
+
 // Each shared mask, with the names of each other person who wears it.
 pub fn Model.wearings(self) -> List<(Text, List<Text>)> {
   shared = disguises_among(@believed).filter(it => not @joined.has(it))
@@ -171,7 +175,9 @@ test "a profile has all that's known of a person under any name" (story: Story, 
     expect profile.links.map(it => dated(it.tie.statement(), it.since)).sorted()
       == listed(believed.filter(it => it.statement is :relationship(_)))
     expect profile.unmaskings.map(it => dated(it.statement, it.since)).sorted()
-      == listed(believed.filter(it => it.statement is :disguise(_)))
+      == listed(believed.filter(it => it.statement is :disguise(_) and not model.is_shared(it)))
+    expect profile.shared_masks.map(it => dated(it.statement, it.since)).sorted()
+      == listed(believed.filter(it => model.is_shared(it)))
     expect profile.notes.map(it => dated(it.statement, it.since)).sorted()
       == listed(believed.filter(it => it.statement is :note(_)))
     expect profile.mistakes.map(it => dated(it.statement, it.since)).sorted()
@@ -182,9 +188,13 @@ test "a profile has all that's known of a person under any name" (story: Story, 
 test "the news is what has changed since the episode before" (story: Story, episode: Watched) {
   (before, now) = (Model(story.guide(), episode - 1), Model(story.guide(), episode))
   recap = Recap(Web(Known(story.guide(), episode)))
-  news = recap.unmaskings + recap.relationships + recap.notes
-  expect news.map(it => dated(it.statement, it.since)).sorted()
-    == listed(now.believed.filter(fact => not before.believed.has(fact)))
+  (news, learned) = (
+    recap.unmaskings + recap.shared_masks + recap.relationships + recap.notes,
+    now.believed.filter(fact => not before.believed.has(fact)),
+  )
+  expect news.map(it => dated(it.statement, it.since)).sorted() == listed(learned)
+  expect recap.shared_masks.map(it => dated(it.statement, it.since)).sorted()
+    == listed(learned.filter(it => now.is_shared(it)))
   expect recap.mistakes.map(it => dated(it.statement, it.since)).sorted()
     == listed(now.disproved.filter(fact => not before.disproved.has(fact)))
   expect recap.newcomers.map(it => it.name).sorted()

@@ -6,6 +6,7 @@ import ./web { Link, Person, Web }
 pub data Profile {
   person: Person,
   unmaskings: List<Belief>,
+  shared_masks: List<Belief>,
   notes: List<Belief>,
   links: List<Link>,
   mistakes: List<Mistake>,
@@ -16,7 +17,8 @@ pub fn Profile.new(web: Web, position: Size) -> Profile {
   beliefs = web.beliefs.filter(it => is_about(it.statement, person))
   Profile {
     person,
-    unmaskings: beliefs.filter(it => it.statement is :disguise(_)),
+    unmaskings: web.unmaskings().filter(it => is_about(it.statement, person)),
+    shared_masks: web.shared_masks().filter(it => is_about(it.statement, person)),
     notes: beliefs.filter(it => it.statement is :note(_)),
     links: web.links_of(position),
     mistakes: web.mistakes.filter(it => is_about(it.statement, person)),

@@ -5,6 +5,7 @@ import ./web { Web }
 
 pub data Recap {
   unmaskings: List<Belief>,
+  shared_masks: List<Belief>,
   mistakes: List<Mistake>,
   newcomers: List<Character>,
   relationships: List<Belief>,
@@ -14,7 +15,8 @@ pub data Recap {
 pub fn Recap.new(web: Web) -> Recap {
   news = web.beliefs.filter(it => it.since == web.episode)
   Recap {
-    unmaskings: news.filter(it => it.statement is :disguise(_)),
+    unmaskings: web.unmaskings().filter(it => it.since == web.episode),
+    shared_masks: web.shared_masks().filter(it => it.since == web.episode),
     mistakes: web.mistakes.filter(it => it.correction.episode == web.episode),
     newcomers: web.people.flat_map(person => person.faces.filter(it => it.debut == web.episode)),
     relationships: news.filter(it => it.statement is :relationship(_)),
@@ -23,5 +25,5 @@ pub fn Recap.new(web: Web) -> Recap {
 }
 
 pub fn Recap.is_empty(self) -> Bool {
-  self == Recap { unmaskings: [], mistakes: [], newcomers: [], relationships: [], notes: [] }
+  self == Recap { unmaskings: [], shared_masks: [], mistakes: [], newcomers: [], relationships: [], notes: [] }
 }

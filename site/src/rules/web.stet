@@ -278,6 +278,15 @@ pub fn Web.face(self, name: Str) -> Character? {
   @people[try @find(name)].faces.first_where(face => face.name == name)
 }
 
+pub fn Web.unmaskings(self) -> List<Belief> {
+  @beliefs.filter(belief => belief.statement is :disguise(it) and @joining.has(it))
+}
+
+// The disguises that join nobody.
+pub fn Web.shared_masks(self) -> List<Belief> {
+  @beliefs.filter(belief => belief.statement is :disguise(it) and not @joining.has(it))
+}
+
 // Every line that's drawn, and that a connection can follow.
 pub fn Web.all_links(self) -> List<Link> { @links + @mask_links }
 
