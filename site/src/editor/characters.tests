@@ -1,5 +1,6 @@
 import test_tabs { BrowserTab, css, open_tab }
-import ../helpers { fill, open_editor, problem, sample_at, status, watch }
+import ../helpers { fill, open_editor, open_guide, owl_guide, problem, sample_at, status, watch }
+import ../rules/entries { disguise }
 
 with test_tabs
 
@@ -75,6 +76,16 @@ test "a removal takes the character's facts along, and Undo brings them all back
   expect tab.is_visible("Edit Felix Dray") and tab.is_disabled("Undo")
   tab.click("Done")
   expect tab.texts(css(".counts dd")) == before
+}
+
+test "removing a character who has entries asks first, and No changes nothing" {
+  tab = open_guide(owl_guide([disguise(4, "Owl", "Ann"), disguise(4, "Owl", "Bo")]), 6, "author")
+  open_editor(tab)
+  saved = tab.stored(:local, "character-web")
+  tab.click("Remove Ann")
+  expect tab.is_visible("Remove Ann?") and tab.is_visible("2 entries about them will go too.")
+  if each(true, false) { tab.click("Cancel") } else { tab.press("escape") }
+  expect tab.stored(:local, "character-web") == saved and tab.is_disabled("Undo")
 }
 
 test "two tabs don't erase each other's work" {
