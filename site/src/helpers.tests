@@ -29,6 +29,11 @@ pub fn store_guide(tab: BrowserTab, guide: Guide, watched: Size) {
   tab.store(:local, "character-web", json.encode(shelf))
 }
 
+// The first guide on the shelf that's saved.
+pub fn saved_guide(tab: BrowserTab) -> Guide {
+  json.decode<Shelf>(tab.stored(:local, "character-web") else "").books[0].guide
+}
+
 pub fn open_guide(guide: Guide, watched: Size, browser: Str) -> BrowserTab {
   tab = open_blank_tab(browser: browser)
   store_guide(tab, guide, watched)

@@ -62,7 +62,7 @@ pub view Characters() {
 fn remove(name: Str) {
   count = desk.guide.facts.count(fact => fact.statement.mentions(name))
   also = if count == 0 { "" } else { " and {count.with_noun("entry", "entries")} about them" }
-  desk.apply_or_say_why(:remove_character(name), "Removed {name}{also}.")
+  desk.apply_or_say_why(:remove_character(name, count), "Removed {name}{also}.")
 }
 
 view CharacterForm(before: Character?, on.close) {

@@ -1,5 +1,6 @@
 import test_tabs { BrowserTab, css, open_tab }
-import ../helpers { open_editor, open_guide }
+import ../helpers { open_editor, open_guide, saved_guide }
+import ../rules/entries { Character }
 import ../rules/stories { Story, episode_count }
 
 with test_tabs
@@ -28,6 +29,29 @@ test "in any table, two quick presses on a row's Remove take that row and no oth
         tab.click("Undo")
       }
     }
+  }
+}
+
+test "Remove asks just when other entries would go too, and counts them" {
+  set_time_limit(2m)
+  guide =
+    Story.drawn(u64(each(0..4))).guide().changed(:add_character(Character { name: "Di", debut: 1 }))
+  tab = open_guide(guide, episode_count, "author")
+  open_editor(tab)
+  for character in guide.characters {
+    name = character.name
+    count = guide.facts.count(it => name == it.statement.subject() or name == it.statement.object())
+    tab.click("Remove {name}")
+    expect tab.is_visible("Remove {name}?") == (count > 0)
+    if count > 0 {
+      expect tab.is_visible("{count.with_noun("entry", "entries")} about them will go too.")
+      expect saved_guide(tab) == guide
+      tab.click("Remove")
+    }
+
+    expect saved_guide(tab).characters == guide.characters.filter(it => it != character)
+    expect saved_guide(tab).facts.size == guide.facts.size - count
+    tab.click("Undo")
   }
 }
 

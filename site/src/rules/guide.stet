@@ -94,7 +94,8 @@ pub fn Guide.blank(title: Str, episode_count: Episode) -> Guide {
 pub type Change =
   | add_character(Character)
   | replace_character(before: Character, after: Character)
-  | remove_character(name: Text)
+  // `entry_count` is how many entries the author was told would go too.
+  | remove_character(name: Text, entry_count: Int)
   | add_fact(Fact)
   | replace_fact(before: Fact, after: Fact)
   | remove_fact(Fact)
@@ -137,13 +138,18 @@ pub fn Guide.changed(self, change: Change) -> Guide fails Refusal {
     change is :describe(seen, _) and seen.title == @title and seen.episode_count == @episodes.size
   }
 
+  // Nor does a character take along more entries than the author was told of.
+  claim if succeeds and change is :remove_character(_, entry_count) {
+    @facts.size - result.facts.size == entry_count
+  }
+
   // Nor does an edit make a reader hear anything twice, which would set it apart from the rest.
   claim if succeeds and says_nothing_twice(@facts) { says_nothing_twice(result.facts) }
 
   match change {
     :add_character(character) => Guide(@title, @episodes, @characters + [character], @facts)
     :replace_character(before, after) => @with_character_replaced(before, after)
-    :remove_character(name) => @without_character(name)
+    :remove_character(name, _) => @without_character(name)
     :add_fact(fact) => {
       if @facts.any(it => it.repeats(fact)) { fail Refusal.already_there }
       @with_facts(@facts + [fact])
@@ -176,7 +182,7 @@ spec fn says_nothing_twice(facts: [Fact]) -> Bool {
 spec fn is_aimed_at_character(change: Change, character: Character) -> Bool {
   match change {
     :replace_character(before, _) => character == before
-    :remove_character(name) => character.name == name
+    :remove_character(name, _) => character.name == name
     else => false
   }
 }
@@ -184,7 +190,7 @@ spec fn is_aimed_at_character(change: Change, character: Character) -> Bool {
 spec fn is_aimed_at_fact(change: Change, fact: Fact) -> Bool {
   match change {
     :replace_fact(target, _) | :remove_fact(target) => fact == target
-    :remove_character(name) => fact.statement.mentions(name)
+    :remove_character(name, _) => fact.statement.mentions(name)
     else => false
   }
 }
@@ -205,7 +211,7 @@ spec fn is_allowed(change: Change, guide: Guide) -> Bool {
     :replace_fact(before, after) => guide.facts.has(before)
       and fits(after, guide)
       and every other in guide.facts { other == before or not other.repeats(after) }
-    :remove_character(_) | :remove_fact(_) => true
+    :remove_character(_, _) | :remove_fact(_) => true
     :describe(before, after) => before == guide.serial()
       and (every i, title in guide.episodes { i < after.episode_count or title.is_empty() })
       and (every character in guide.characters { character.debut <= after.episode_count })
@@ -235,13 +241,13 @@ spec fn is_carried_out(change: Change, was: Guide, now: Guide) -> Bool {
       :add_character(character) => was.characters + [character]
       :replace_character(before, after) =>
         was.characters.map(it => if it == before { after } else { it })
-      :remove_character(name) => was.characters.filter(it => it.name != name)
+      :remove_character(name, _) => was.characters.filter(it => it.name != name)
       else => was.characters
     }
     and now.facts == match change {
       :replace_character(before, after) =>
         was.facts.map(it => Fact { ..it, statement: it.statement.renamed(before.name, after.name) })
-      :remove_character(name) => was.facts.filter(it => not it.statement.mentions(name))
+      :remove_character(name, _) => was.facts.filter(it => not it.statement.mentions(name))
       :add_fact(fact) => was.facts + [fact]
       :replace_fact(before, after) => was.facts.map(it => if it == before { after } else { it })
       :remove_fact(fact) => was.facts.filter(it => it != fact)

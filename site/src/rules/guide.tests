@@ -51,13 +51,13 @@ test "a new name goes into every fact" {
 }
 
 test "a character's facts go with them, and the others stay" {
-  guide = small().changed(:remove_character("Ann"))
+  guide = small().changed(:remove_character("Ann", 1))
   expect guide.characters == [bo, owl]
   expect sentences(guide) == ["Bo hunts The Owl", "The Owl: Flies."]
 }
 
 test "an entry that has changed meanwhile isn't overwritten" {
-  guide = small().changed(:remove_character("Bo"))
+  guide = small().changed(:remove_character("Bo", 1))
   expect guide.changed(:replace_character(bo, bo)) fails Refusal.gone
   expect guide.changed(:replace_fact(rivals, rivals)) fails Refusal.gone
 }
