@@ -53,7 +53,8 @@ It opens on *Saltlight*, a made-up serial that you can spoil freely.
 4. The order in which things were entered doesn't show to a reader.
 5. A bookmark moves forward only when the visitor asks.
 6. The editor shows someone else's episodes past the bookmark only after a warning.
-7. An edit keeps all the author's other entries, their episodes, and the episodes' titles.
+7. An edit keeps all the author's other entries, their episodes, and the episodes' titles. A
+   character's entries go with them only after a question that names them and counts the entries.
 8. Undo never erases another tab's work, and a guide that comes in replaces only the one that the
    visitor was asked about.
 
@@ -111,10 +112,11 @@ These hold for every guide. The files are in site/src/rules.
 - An edit does just what it asks, and keeps every other entry with its episodes, and every other
   episode's title. A character's facts go with them. No edit makes a guide say one thing twice in an
   episode, if it didn't already. An edit is refused just when it would break a guide's rules, repeat
-  a fact, cut off a titled episode, or overwrite a character, a fact, or a serial's title or length
-  that has changed since its form opened (guide.stet). The forms have checks of their own, which
-  are only tested. A character or a fact is read from its form with the episodes that were typed
-  (drafts.stet, fact_drafts.stet).
+  a fact, cut off a titled episode, remove a character with more or fewer entries than the editor
+  counted, or overwrite a character, a fact, or a serial's title or length that has changed since
+  its form opened (guide.stet). The forms have checks of their own, which are only tested. A
+  character or a fact is read from its form with the episodes that were typed (drafts.stet,
+  fact_drafts.stet).
 
 **Where the proofs stop.** Most say nothing about a call that panics, which only tests look for, and
 the layout's assume that building a web and a layout returns. The search's takes Stet's own matching
@@ -146,8 +148,9 @@ a fact has, and whether those have been met, are shared by the code and its clai
   follows only that tab's own edits (editor/desk.tests).
 - That a whole name comes first in the search and in the editor's lists, on generated casts, and
   that the search's list shows every match.
-- That a double press on Remove takes one row, and that the browser asks before a reload would lose
-  what's been typed (editor/editor.tests). A phone may not ask.
+- That Remove asks just when a character has entries, and gives their number. That a double press on
+  it takes one row, and that the browser asks before a reload would lose what's been typed
+  (editor/editor.tests). A phone may not ask.
 - That the layout is readable.
 - The editor's forms, Undo, saving, a full store, two tabs at once, sharing, and its 5 MB limit.
 

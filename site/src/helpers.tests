@@ -68,6 +68,12 @@ pub fn open_editor(tab: BrowserTab) {
   if tab.is_visible("Show me everything") { tab.click("Show me everything") }
 }
 
+// For a character who has entries.
+pub fn remove_character(tab: BrowserTab, name: Str) {
+  tab.click("Remove {name}")
+  tab.click("Remove")
+}
+
 // Types each text into the field that has that label.
 pub fn fill(tab: BrowserTab, answers: [(Str, Str)]) {
   for (label, text) in answers { tab.type(label, text) }

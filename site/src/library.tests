@@ -1,6 +1,6 @@
 import json
 import test_tabs { BrowserTab, css, open_tab, role, wait }
-import ./helpers { open_editor, pick, sample_at, start_guide, watch }
+import ./helpers { open_editor, pick, remove_character, sample_at, start_guide, watch }
 
 with test_tabs
 
@@ -11,10 +11,10 @@ fn is_told(tab: BrowserTab) -> Bool {
 fn editor_with_a_full_store() -> BrowserTab {
   tab = sample_at(10)
   open_editor(tab)
-  tab.click("Remove Lord Vane")
+  remove_character(tab, "Lord Vane")
   expect not is_told(tab)
   tab.set_storage_full(true)
-  tab.click("Remove Pip Marlow")
+  remove_character(tab, "Pip Marlow")
   tab
 }
 
@@ -22,7 +22,7 @@ test "an author is told for as long as the store is full, and what was saved bef
   tab = editor_with_a_full_store()
   expect is_told(tab)
   wait(10m)
-  tab.click("Remove Felix Dray")
+  remove_character(tab, "Felix Dray")
   expect is_told(tab)
   tab.reload()
   open_editor(tab)
@@ -40,7 +40,7 @@ test "work that couldn't be saved can be rescued as a file" {
 test "work that couldn't be saved goes in with the next change, once there's room" {
   tab = editor_with_a_full_store()
   tab.set_storage_full(false)
-  tab.click("Remove Felix Dray")
+  remove_character(tab, "Felix Dray")
   expect not is_told(tab)
   tab.reload()
   open_editor(tab)

@@ -2,6 +2,7 @@
 import fields
 import icons { Icon }
 import extra/data_table { DataTable, column }
+import widgets/dialog
 import ../portrait { Portrait }
 import ../rules/drafts { CharacterDraft }
 import ../rules/entries { Character }
@@ -15,6 +16,7 @@ type Form = closed | adding | editing(Character)
 
 pub view Characters() {
   var form = Form.closed
+  var removing: Text? = none
 
   live rows = desk.guide.characters.map(it => Row {
     name: it.name,
@@ -30,6 +32,14 @@ pub view Characters() {
     data_table.actions_column("Actions", 96),
   ]
   live table = data_table.table(@rows, row => row.name, @columns, default_sort: "debut")
+
+  // An action would outlast this view, and its question would stay if the editor had to close.
+  task ask_and_remove {
+    run while @removing is not none
+
+    await remove(copy (@removing else return))
+    @removing = none
+  }
 
   <DataTable table={@table} label="Characters" empty="No characters yet. Who do we meet first?">
     view buttons() {
@@ -47,7 +57,7 @@ pub view Characters() {
           entry={character}
           name={row.name}
           on.edit={@form = :editing(character)}
-          on.remove={remove(row.name)}
+          on.remove={@removing = row.name}
         />
       }
     }
@@ -60,9 +70,16 @@ pub view Characters() {
 }
 
 fn remove(name: Str) {
-  count = desk.guide.facts.count(fact => fact.statement.mentions(name))
-  also = if count == 0 { "" } else { " and {count.with_noun("entry", "entries")} about them" }
-  desk.apply_or_say_why(:remove_character(name, count), "Removed {name}{also}.")
+  count = desk.guide.entries_about(name)
+  if count == 0 {
+    return desk.apply_or_say_why(:remove_character(name, 0), "Removed {name}.")
+  }
+
+  entries = "{count.with_noun("entry", "entries")} about them"
+  detail = "{entries} will go too."
+  if await dialog.confirm("Remove {name}?", detail, accept: "Remove", is_destructive: true) {
+    desk.apply_or_say_why(:remove_character(name, count), "Removed {name} and {entries}.")
+  }
 }
 
 view CharacterForm(before: Character?, on.close) {

@@ -1,6 +1,11 @@
+import json
 import test_tabs { BrowserTab, css, open_tab }
-import ../helpers { fill, open_editor, open_guide, owl_guide, problem, sample_at, status, watch }
-import ../rules/entries { disguise }
+import ../helpers {
+  fill, open_editor, open_guide, owl_guide, problem, remove_character, sample_at, saved_guide,
+  status, store_guide, watch,
+}
+import ../rules/shelf { Shelf }
+import ../rules/entries { disguise, note }
 
 with test_tabs
 
@@ -68,6 +73,7 @@ test "a removal takes the character's facts along, and Undo brings them all back
   before = tab.texts(css(".counts dd"))
   open_editor(tab)
   tab.double_click("Remove Felix Dray")
+  tab.double_click("Remove")
   expect status(tab) == "Removed Felix Dray and 4 entries about them."
   tab.click("Undo")
   tab.click("Redo")
@@ -88,9 +94,32 @@ test "removing a character who has entries asks first, and No changes nothing" {
   expect tab.stored(:local, "character-web") == saved and tab.is_disabled("Undo")
 }
 
+test "a removal doesn't take an entry that another tab has added unseen" {
+  guide = owl_guide([], others: ["Di"])
+  tab = open_guide(guide, 6, "author")
+  open_editor(tab)
+  name = each("Ann", "Di")
+  var shelf = json.decode<Shelf>(tab.stored(:local, "character-web") else "")
+  _ = shelf.change(1, :add_fact(note(1, name, "Hums.")))
+  tab.store(:local, "character-web", json.encode(shelf), is_heard: false)
+  tab.click("Remove {name}")
+  if name == "Ann" { tab.click("Remove") }
+  expect status(tab) == "Their entries were changed in another tab, so nothing has been removed."
+  expect saved_guide(tab) == shelf.books[0].guide
+}
+
+test "the question goes if the editor has to close" {
+  tab = open_guide(owl_guide([]), 6, "author")
+  open_editor(tab)
+  tab.click("Remove Ann")
+  expect tab.is_visible("Remove Ann?")
+  store_guide(tab, owl_guide([]), 2)
+  expect not tab.is_visible("Remove Ann?") and saved_guide(tab) == owl_guide([])
+}
+
 test "two tabs don't erase each other's work" {
   (one, other) = (editor(), editor())
-  one.click("Remove Lord Vane")
+  remove_character(one, "Lord Vane")
   one.click("Edit Pip Marlow")
   other.click("Edit Pip Marlow")
   other.type("Name", "Pippa")

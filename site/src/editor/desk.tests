@@ -1,7 +1,9 @@
 import json
 import sim { always }
 import test_tabs { BrowserTab, css, open_tab, wait }
-import ../helpers { fill, open_editor, sample_at, start_guide, status, store_guide, watch }
+import ../helpers {
+  fill, open_editor, remove_character, sample_at, start_guide, status, store_guide, watch,
+}
 import ../rules/entries { Character }
 import ../rules/guide { Serial }
 import ../rules/sample { saltlight }
@@ -89,7 +91,7 @@ test "a warning about one guide doesn't open another" {
 test "Undo and Redo don't erase what another tab saved while this one was frozen" {
   tab = sample_at(10)
   tab.click("Edit")
-  tab.click("Remove Pip Marlow")
+  remove_character(tab, "Pip Marlow")
   button = each("Undo", "Redo")
   if button == "Redo" { tab.click("Undo") }
   var shelf = json.decode<Shelf>(tab.stored(:local, "character-web") else "")

@@ -1,11 +1,20 @@
 import test_tabs { BrowserTab, css, open_tab }
-import ../helpers { open_editor, open_guide, saved_guide }
+import ../helpers { open_editor, open_guide, owl_guide, saved_guide }
 import ../rules/entries { Character }
 import ../rules/stories { Story, episode_count }
 
 with test_tabs
 
 fn rows(tab: BrowserTab) -> List<Text> { tab.texts(css("tbody tr")) }
+
+fn press_twice(tab: BrowserTab, target: Str, is_by_keys: Bool) {
+  if is_by_keys {
+    tab.press_in(target, "enter")
+    tab.press("enter")
+  } else {
+    tab.double_click(target)
+  }
+}
 
 test "in any table, two quick presses on a row's Remove take that row and no other" {
   set_time_limit(2m)
@@ -18,11 +27,12 @@ test "in any table, two quick presses on a row's Remove take that row and no oth
     for i in 0..before.size {
       remove = css("tbody tr:nth-child({i + 1}) [aria-label^=Remove]")
       for is_by_keys in [false, true] {
-        if is_by_keys {
-          tab.press_in(remove, "enter")
-          tab.press("enter")
-        } else {
-          tab.double_click(remove)
+        press_twice(tab, remove, is_by_keys)
+        if section == "Characters" {
+          // Everyone here has entries, and a second press isn't a yes.
+          expect rows(tab) == before
+          if not tab.is_visible("Remove") { tab.click(remove) }
+          press_twice(tab, "Remove", is_by_keys)
         }
 
         expect rows(tab) == before[..i] + before[i + 1..]
@@ -30,6 +40,13 @@ test "in any table, two quick presses on a row's Remove take that row and no oth
       }
     }
   }
+}
+
+test "nor do they take two characters who have no entries" {
+  tab = open_guide(owl_guide([], others: ["Di", "Ed"]), 6, "author")
+  open_editor(tab)
+  press_twice(tab, "Remove Di", each(false, true))
+  expect saved_guide(tab) == owl_guide([], others: ["Ed"])
 }
 
 test "Remove asks just when other entries would go too, and counts them" {

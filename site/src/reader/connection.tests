@@ -1,5 +1,5 @@
 import test_tabs { BrowserTab, css }
-import ../helpers { attributes, open_editor, pick, sample_at, sentences, watch }
+import ../helpers { attributes, open_editor, pick, remove_character, sample_at, sentences, watch }
 
 with test_tabs
 
@@ -41,7 +41,7 @@ test "looking back to before someone appeared hides the connection" {
 test "people whom only a later episode connects are said to be unconnected" {
   tab = sample_at(1)
   open_editor(tab)
-  tab.click("Remove Governor Thorne")
+  remove_character(tab, "Governor Thorne")
   tab.click("Done")
   tab.visit("/?who=Isolde%20Thorne&to=Wren%20Ashby")
   expect verdict(tab) == "Nothing that you know of connects them."

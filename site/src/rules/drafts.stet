@@ -75,6 +75,7 @@ pub fn explain(refusal: Refusal) -> Problem {
       "The guide has an entry for episode {episode}, so it can’t end before that."
     :already_there => "That’s already in the guide. To change how it turns out, edit that entry."
     :gone => "This was changed in another tab. Close the form, and open it again."
+    :miscounted => "Their entries were changed in another tab, so nothing has been removed."
   }
 
   Problem { message }

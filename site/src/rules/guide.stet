@@ -30,6 +30,7 @@ pub type Refusal =
   | past_the_end(episode: Int)
   | already_there
   | gone
+  | miscounted
 
 fn has_unique_names(characters: [Character]) -> Bool {
   characters.all(one => characters.count(other => other.name == one.name) == 1)
@@ -149,7 +150,10 @@ pub fn Guide.changed(self, change: Change) -> Guide fails Refusal {
   match change {
     :add_character(character) => Guide(@title, @episodes, @characters + [character], @facts)
     :replace_character(before, after) => @with_character_replaced(before, after)
-    :remove_character(name, _) => @without_character(name)
+    :remove_character(name, entry_count) => {
+      if @entries_about(name) != entry_count { fail Refusal.miscounted }
+      @without_character(name)
+    }
     :add_fact(fact) => {
       if @facts.any(it => it.repeats(fact)) { fail Refusal.already_there }
       @with_facts(@facts + [fact])
@@ -195,8 +199,8 @@ spec fn is_aimed_at_fact(change: Change, fact: Fact) -> Bool {
   }
 }
 
-// A change is refused only if it would break a guide's rules, repeat a fact, or overwrite an entry
-// that has changed meanwhile.
+// A change is refused only if it would break a guide's rules, repeat a fact, or overwrite or
+// remove entries that have changed meanwhile.
 spec fn is_allowed(change: Change, guide: Guide) -> Bool {
   match change {
     :add_character(character) => character.debut <= guide.episodes.size
@@ -211,7 +215,9 @@ spec fn is_allowed(change: Change, guide: Guide) -> Bool {
     :replace_fact(before, after) => guide.facts.has(before)
       and fits(after, guide)
       and every other in guide.facts { other == before or not other.repeats(after) }
-    :remove_character(_, _) | :remove_fact(_) => true
+    :remove_character(name, entry_count) =>
+      entry_count == guide.facts.count(it => it.statement.mentions(name))
+    :remove_fact(_) => true
     :describe(before, after) => before == guide.serial()
       and (every i, title in guide.episodes { i < after.episode_count or title.is_empty() })
       and (every character in guide.characters { character.debut <= after.episode_count })
@@ -275,6 +281,10 @@ fn Guide.with_serial_replaced(self, before: Serial, after: Serial) -> Guide fail
 
   titles: Titles = List.filled_by(after.episode_count, i => @episodes.get(i) else "")
   Guide(after.title, titles, @characters, @facts)
+}
+
+pub fn Guide.entries_about(self, name: Str) -> Size {
+  @facts.count(it => it.statement.mentions(name))
 }
 
 fn Guide.without_character(self, name: Str) -> Guide fails Refusal {

@@ -1,7 +1,7 @@
 import codec
 import gzip
 import test_tabs { BrowserTab, becomes_true, css, open_tab }
-import ../helpers { open_editor, sample_at, start_guide, watch }
+import ../helpers { open_editor, remove_character, sample_at, start_guide, watch }
 import ../rules/entries { Character }
 import ../rules/shelf { Shelf }
 
@@ -64,7 +64,7 @@ test "a newer file can replace a friend's copy and keep his bookmark, or sit bes
   set_time_limit(2m)
   author = sample_at(10)
   open_editor(author)
-  author.click("Remove Pip Marlow")
+  remove_character(author, "Pip Marlow")
   author.click("Share")
   author.click("Save as a file")
   expect author.downloads()[0].name == "Saltlight.json"
