@@ -57,6 +57,8 @@ It opens on *Saltlight*, a made-up serial that you can spoil freely.
    character's entries go with them only after a question that names them and counts the entries.
 8. Undo never erases another tab's work, and a guide that comes in replaces only the one that the
    visitor was asked about.
+9. Undo and Redo are offered only in the editor. They outlast Done, until the tab is closed or
+   reloaded, another guide is opened, or the guide is changed from outside this tab's editor.
 
 The reader's views are never given a guide's entries. `Known` (site/src/rules/known.stet) cuts the
 guide down to one episode, and the web, the search and the connections are made from that. Each
@@ -151,8 +153,9 @@ a fact has, and whether those have been met, are shared by the code and its clai
 - That Remove asks just when a character has entries, and gives their number. That a double press on
   it takes one row, and that the browser asks before a reload would lose what's been typed
   (editor/editor.tests). A phone may not ask.
+- How long Undo and Redo last, against a plain model (editor/undo.tests).
 - That the layout is readable.
-- The editor's forms, Undo, saving, a full store, two tabs at once, sharing, and its 5 MB limit.
+- The editor's forms, saving, a full store, two tabs at once, sharing, and its 5 MB limit.
 
 ## Decisions, and limits
 

@@ -16,17 +16,18 @@ var pass: Pass? = none
 
 var history = undo.History<Guide>.new(max_steps: 100)
 
-// The guide as this tab last left it. If it's different now, another tab has changed it, and Undo
-// would erase that work.
-var last_written: Guide? = none
+// The book's id, and its guide as this editor last left it. If that's different now, it has been
+// changed from outside, and Undo would erase that work.
+var last_written: (Int, Guide)? = none
 
 // What was done last, in words.
 pub var status = ""
 
 pub live is_open = @pass is some(held) and held.admits(library.book)
 pub live guide = library.book.guide
-pub live can_undo = @history.can_undo() and @last_written == @guide
-pub live can_redo = @history.can_redo() and @last_written == @guide
+live is_as_left = @last_written is some((id, left)) and id == library.book.id and left == @guide
+pub live can_undo = @history.can_undo() and @is_as_left
+pub live can_redo = @history.can_redo() and @is_as_left
 
 // For a guide that has just been started with this title and length.
 pub fn open_new(title: Str, episode_count: Episode) {
@@ -35,7 +36,6 @@ pub fn open_new(title: Str, episode_count: Episode) {
 
 fn begin(take granted: Pass) {
   @pass = granted
-  @history.clear()
   @status = ""
 }
 
@@ -47,6 +47,15 @@ task close_if_outdated {
 
   toasts.show("The editor has closed, because of a change in another tab.")
   close()
+}
+
+// The history outlasts Done. It ends for good once another guide is opened, or this one is changed
+// from outside, even if that's changed back.
+task forget_if_outdated {
+  run while @last_written is not none and not @is_as_left
+
+  @history.clear()
+  @last_written = none
 }
 
 // Whether to warn depends on the bookmark alone. To skip the warning when the later episodes have
@@ -66,7 +75,7 @@ pub action warn_and_open() {
 
 pub fn apply(change: Change, description: Str) fails Problem {
   before = library.change(change) catch refusal { fail explain(refusal) }
-  if @last_written != before { @history.clear() }
+  if @last_written != (library.book.id, before) { @history.clear() }
   if before != @guide { @history.record(before) }
   note_written(before, description)
 }
@@ -99,6 +108,6 @@ fn restore(restored: Guide, description: Str) {
 
 fn note_written(before: Guide, description: Str) {
   if edit @pass is some(held) { held.follow(Book { ..library.book, guide: before }, @guide) }
-  @last_written = @guide
+  @last_written = (library.book.id, @guide)
   @status = description
 }
