@@ -1,0 +1,71 @@
+import json
+import test_tabs { BrowserTab, css, open_blank_tab }
+import ./helpers { watch }
+import ./rules/entries { Character }
+import ./rules/guide { Guide }
+
+with test_tabs
+
+fn record(id: Int, title: Str, watched: Size) -> Text {
+  guide = Guide(title, List.filled(6, ""), [Character { name: "Hero of {title}", debut: 1 }])
+  json.fill(`{"id":?,"guide":?,"watched":?}`, id, guide, watched)
+}
+
+fn save_of(records: [Text]) -> Text {
+  `{"books":[` + records.join(",") + `],"last_opened":1,"next_id":9}`
+}
+
+fn good() -> Text { record(1, "Good", 3) }
+
+fn bad() -> Text { record(2, "Bad", 5).replace(`"debut":1`, `"debut":0`) }
+
+fn open_on(save: Str) -> BrowserTab {
+  tab = open_blank_tab()
+  tab.store(:local, "character-web", save)
+  tab.visit("/")
+  tab
+}
+
+fn heading(tab: BrowserTab) -> List<Text> { tab.texts(css("h1, .now small")) }
+
+fn has_notice(tab: BrowserTab) -> Bool { tab.count(css(".unreadable")) == 1 }
+
+fn file_from_notice(tab: BrowserTab) -> Text {
+  tab.click("Save it as a file")
+  (tab.downloads().last() else panic("a file was saved")).body.utf8_lossy()
+}
+
+fn discard(tab: BrowserTab) {
+  tab.click("Discard it")
+  tab.click("Discard")
+}
+
+test "a good guide opens beside a damaged one, which is kept until it's discarded" {
+  tab = open_on(save_of([good(), bad()]))
+  expect heading(tab) == ["Good", "Episode 3 of 6"] and has_notice(tab)
+  expect not tab.has_text(css("body"), "Bad")
+  watch(tab, 4)
+  tab.reload()
+  expect heading(tab) == ["Good", "Episode 4 of 6"] and has_notice(tab)
+  expect file_from_notice(tab) == bad()
+
+  tab.click("Discard it")
+  tab.click("Cancel")
+  expect has_notice(tab)
+  discard(tab)
+  expect not has_notice(tab)
+  tab.reload()
+  expect heading(tab) == ["Good", "Episode 4 of 6"] and not has_notice(tab)
+  expect tab.stored_keys(:local) == ["character-web"]
+}
+
+test "a save that's damaged twice is kept both times" {
+  tab = open_on(`{"books":[1`)
+  expect heading(tab) == ["Saltlight", "Episode 1 of 10"] and has_notice(tab)
+  watch(tab, 2)
+  expect has_notice(tab)
+  tab.store(:local, "character-web", `{"books":[2`)
+  tab.reload()
+  watch(tab, 3)
+  expect file_from_notice(tab).lines() == [`{"books":[1`, `{"books":[2`]
+}
