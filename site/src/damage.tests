@@ -1,6 +1,6 @@
 import json
 import test_tabs { BrowserTab, css, open_blank_tab }
-import ./helpers { watch }
+import ./helpers { start_guide, watch }
 import ./rules/entries { Character }
 import ./rules/guide { Guide }
 
@@ -68,4 +68,50 @@ test "a save that's damaged twice is kept both times" {
   tab.reload()
   watch(tab, 3)
   expect file_from_notice(tab).lines() == [`{"books":[1`, `{"books":[2`]
+}
+
+// Some of these break a guide's rules, and some break the JSON of the whole save.
+const damages: List<(Text, Text)> = [
+  (`"debut":1`, `"debut":0`),
+  (`"debut":1`, `"debut":7`),
+  (`"facts":[]`, `"facts":[7]`),
+  (`"title":`, `"tile":`),
+  (`"episodes":[`, `"episodes":`),
+  (`"name":"`, `"name":`),
+  (`"facts":[]}`, `"fa`),
+]
+
+fn shelf(tab: BrowserTab) -> List<Text> {
+  tab.click("Guides")
+  spines = tab.texts(css(".spine"))
+  tab.press("escape")
+  spines
+}
+
+test "whichever guides are damaged, and however, the others open and nothing is lost" {
+  set_time_limit(4m)
+  (which, first_damage) = (each(1..8), each(0, 3))
+  var records = List<Text>(), damaged = List<Text>(), spines = List<Text>()
+  for i, title in ["Ash", "Birch", "Cedar"] {
+    whole = record(i + 1, title, i + 2)
+    if (which >> i) & 1 == 0 {
+      records.push(whole)
+      spines.push("{title} {i + 2} of 6 watched")
+    } else {
+      (before, after) = damages[(first_damage + which + i) % damages.size]
+      records.push(whole.replace(before, after))
+      damaged.push(whole.replace(before, after))
+    }
+  }
+
+  if spines.is_empty() { spines.push("Saltlight 1 of 10 watched") }
+  tab = open_on(save_of(records))
+  expect shelf(tab) == spines and damaged.all(it => file_from_notice(tab).contains(it))
+  start_guide(tab, "Moon Court", 3)
+  tab.reload()
+  spines.push("Moon Court 0 of 3 watched")
+  expect shelf(tab) == spines and damaged.all(it => file_from_notice(tab).contains(it))
+  discard(tab)
+  tab.reload()
+  expect shelf(tab) == spines and not has_notice(tab)
 }
