@@ -17,11 +17,43 @@ pub type Shelf { pub readonly books: Books, pub readonly last_opened: Int, next_
   claim every book in @books { book.id < @next_id }
 
 pub Shelf is Json
+pub Book is Json
 
 pub fn Shelf.new() -> Shelf {
   claim result.books == [Book { id: 1, guide: sample.saltlight, watched: 1 }]
 
   Shelf { books: [Book { id: 1, guide: sample.saltlight, watched: 1 }], last_opened: 1, next_id: 2 }
+}
+
+// A shelf of the books that could be read from a damaged one. Each keeps its id if it can, since
+// another tab may have it open.
+pub fn Shelf.of(found: [Book], last_opened: Int, next_id: u32) -> Shelf {
+  claim result.books.map(it => (it.guide, it.watched))
+    == if found.is_empty() { [(sample.saltlight, 1)] } else { found.map(it => (it.guide, it.watched)) }
+
+  // An id that's too large to count on from is damaged too.
+  first_unused = max(Int(next_id), Int(found.filter_map(it => u32.of(it.id)).max() else 0) + 1)
+  var books = List<Book>(), unused = first_unused
+  for done, book in found {
+    invariant first_unused <= unused and books.size == done
+    invariant every i, it in books {
+      it.id < unused and it.guide == found[i].guide and it.watched == found[i].watched
+    }
+
+    invariant every later in 0..books.size {
+      every earlier in 0..later { books[earlier].id != books[later].id }
+    }
+
+    if book.id < first_unused and books.all(it => it.id != book.id) {
+      books.push(book)
+    } else {
+      books.push(Book { ..book, id: unused })
+      unused += 1
+    }
+  }
+
+  if books.is_empty() { books.push(Book { id: unused, guide: sample.saltlight, watched: 1 }) }
+  Shelf { books, last_opened, next_id: unused + 1 }
 }
 
 // Another tab may have removed the book, and then the first one stands in for it.
