@@ -59,6 +59,8 @@ It opens on *Saltlight*, a made-up serial that you can spoil freely.
    visitor was asked about.
 9. Undo and Redo are offered only in the editor. They outlast Done, until the tab is closed or
    reloaded, another guide is opened, or the guide is changed from outside this tab's editor.
+10. Damage to one saved guide never erases another, and what couldn't be read is erased only when
+    the visitor asks.
 
 The reader's views are never given a guide's entries. `Known` (site/src/rules/known.stet) cuts the
 guide down to one episode, and the web, the search and the connections are made from that. Each
@@ -78,6 +80,17 @@ that a mask is shared before its second wearer is revealed.
   "Owl is worn by Ann".
 
 The page can't tell which wearer did what the mask did.
+
+### Damaged saves
+
+Every saved guide that can be read opens, with its bookmark. The rest is put aside, and a notice
+offers to save it as a file or, after asking, to discard it. The notice shows none of it, and stays
+until it's discarded. If the browser has no room to put it aside, the save isn't overwritten, and
+the page warns that it couldn't save.
+
+- The file has each damaged text just as it was saved, one after another. That's the damaged guide
+  alone, or the whole save if it's cut off or isn't JSON. Whole guides in such a save still open.
+- A guide whose bookmark can't be read opens with everything hidden.
 
 ### What's proved
 
@@ -119,10 +132,15 @@ These hold for every guide. The files are in site/src/rules.
   its form opened (guide.stet). The forms have checks of their own, which are only tested. A
   character or a fact is read from its form with the episodes that were typed (drafts.stet,
   fact_drafts.stet).
+- A save that can be read in full opens just as it is. In one that can't, but is still a list of
+  guides, each that can be read opens with its bookmark. Every part of a save is either opened or
+  handed on to be kept (save.stet). The page overwrites a save only after the step that puts those
+  parts aside has had no write refused (../saving.stet), and discards them only after a yes
+  (../app.stet).
 
 **Where the proofs stop.** Most say nothing about a call that panics, which only tests look for, and
 the layout's assume that building a web and a layout returns. The search's takes Stet's own matching
-of text as given. The claim in app.stet relies on Stet's experimental model of a page. No proof says
+of text as given. The claims in app.stet rely on Stet's experimental model of a page. No proof says
 what a view draws, or which values the page hands to these rules. Small helpers that say which names
 a fact has, and whether those have been met, are shared by the code and its claims.
 
@@ -154,6 +172,8 @@ a fact has, and whether those have been met, are shared by the code and its clai
   it takes one row, and that the browser asks before a reload would lose what's been typed
   (editor/editor.tests). A phone may not ask.
 - How long Undo and Redo last, against a plain model (editor/undo.tests).
+- Finding whole guides in a save that isn't JSON (rules/save.tests). That what's put aside is the
+  damaged text, that it lasts, and that a discard takes only what it asked about (damage.tests).
 - That the layout is readable.
 - The editor's forms, saving, a full store, two tabs at once, sharing, and its 5 MB limit.
 

@@ -31,6 +31,7 @@ dialog h2 { font-size: 1.4rem; }
 .app { display: flex; flex-direction: column; height: 100dvh; }
 .app > main { flex: 1; min-height: 0; }
 .unreadable, .unsaved { margin: 0; border-radius: 0; }
+.unreadable p { flex: 1 1 18rem; margin: 0; }
 
 .reader {
   display: grid;

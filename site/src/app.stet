@@ -13,7 +13,9 @@ import ./reader/visit
 import ./rules/pass { Pass }
 import ./rules/shelf { Shelf }
 import ./sharing/inbox { LinkWatcher }
+import ./saving
 import ./top_bar { TopBar }
+import ./unread_notice { UnreadNotice, discard_question }
 import ./unsaved { AskBeforeClosing }
 
 const config = site.Config { base: "./" }
@@ -24,15 +26,15 @@ claim never uses Shelf.set_watched except [BookmarkDialog]
 // With any other pass, the editor shows only episodes that the visitor has watched or written.
 claim before Pass.after_warning(_) { dialog.confirm(title: desk.warning) returned true }
 
+// What couldn't be read is erased only when the visitor asks.
+claim before saving.discard(_) { dialog.confirm(title: discard_question) returned true }
+claim never uses Storage.set except [saving.write, saving.put_aside, saving.discard]
+
 view Page() {
   <div class="app">
     <title>"{library.spine.title} · Character Web"</title>
     <TopBar/>
-    if library.is_unreadable {
-      <p class="unreadable alert warning" role="alert">
-        "The guides that were saved here couldn’t be read. If you have a link or a file, open it again."
-      </p>
-    }
+    <UnreadNotice/>
     if library.is_unsaved {
       <p class="unsaved alert warning" role="alert">
         "This browser couldn’t save your latest changes. To keep them, press Share and save a file."

@@ -1,5 +1,5 @@
 import json
-import test_tabs { BrowserTab, css, open_blank_tab }
+import test_tabs { BrowserTab, css, open_blank_tab, open_tab }
 import ./helpers { start_guide, watch }
 import ./rules/entries { Character }
 import ./rules/guide { Guide }
@@ -114,4 +114,59 @@ test "whichever guides are damaged, and however, the others open and nothing is 
   discard(tab)
   tab.reload()
   expect shelf(tab) == spines and not has_notice(tab)
+}
+
+test "with no room to put damage aside, the save isn't overwritten and the page says so" {
+  save = each(save_of([good(), bad()]), `{"books":[1`)
+  tab = open_blank_tab()
+  tab.store(:local, "character-web", save)
+  tab.set_storage_full(true)
+  tab.visit("/")
+  watch(tab, 4)
+  expect tab.count(css(".unsaved")) == 1 and has_notice(tab)
+  expect tab.stored(:local, "character-web") == save
+  kept = file_from_notice(tab)
+
+  tab.set_storage_full(false)
+  watch(tab, 5)
+  expect tab.count(css(".unsaved")) == 0
+  tab.reload()
+  expect heading(tab)[1].starts_with("Episode 5 ") and file_from_notice(tab) == kept
+}
+
+test "damage is kept once, however many tabs see it, and a discard reaches them all" {
+  one = open_on(save_of([good(), bad()]))
+  other = open_tab("/")
+  if each(true, false) { watch(other, 4) }
+  expect file_from_notice(one) == bad() and file_from_notice(other) == bad()
+  discard(one)
+  expect not has_notice(other) and heading(other) == heading(one)
+  watch(other, 5)
+  one.reload()
+  expect not has_notice(one) and heading(one) == ["Good", "Episode 5 of 6"]
+}
+
+test "a tab that was frozen while the save was damaged doesn't overwrite the damage" {
+  tab = open_on(save_of([good()]))
+  expect not has_notice(tab)
+  tab.store(:local, "character-web", save_of([good(), bad()]), is_heard: false)
+  watch(tab, 4)
+  tab.reload()
+  expect heading(tab) == ["Good", "Episode 4 of 6"] and file_from_notice(tab) == bad()
+}
+
+test "a discard doesn't erase damage that came after its question" {
+  tab = open_on(`{"books":[1`)
+  tab.click("Discard it")
+  tab.store(:local, "character-web", `{"books":[2`, is_heard: each(true, false))
+  tab.click("Discard")
+  tab.reload()
+  expect file_from_notice(tab) == `{"books":[2`
+}
+
+test "damage that has been seen outlasts more, with no save between" {
+  tab = open_on(`{"books":[1`)
+  tab.store(:local, "character-web", `{"books":[2`)
+  tab.reload()
+  expect file_from_notice(tab).lines() == [`{"books":[1`, `{"books":[2`]
 }

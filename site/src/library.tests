@@ -1,6 +1,8 @@
 import json
 import test_tabs { BrowserTab, css, open_tab, role, wait }
-import ./helpers { open_editor, pick, remove_character, sample_at, start_guide, watch }
+import ./helpers {
+  open_editor, pick, remove_character, sample_at, saved_guide, start_guide, store_guide, watch,
+}
 
 with test_tabs
 
@@ -84,4 +86,16 @@ test "Back still retraces a visitor's steps while the store is full, and asks no
   tab.forward()
   wait(1s)
   expect tab.texts(css(".profile h2")) == ["Wren Ashby"]
+}
+
+test "work that couldn't be saved and another tab's later save don't erase each other" {
+  tab = editor_with_a_full_store()
+  tab.set_storage_full(false)
+  theirs = Guide.blank("Moon Court", 3)
+  store_guide(tab, theirs, 0)
+  remove_character(tab, "Felix Dray")
+  expect is_told(tab)
+    and tab.is_visible("Edit Wren Ashby")
+    and not tab.is_visible("Edit Pip Marlow")
+  expect saved_guide(tab) == theirs
 }

@@ -25,5 +25,12 @@ pub fn Recap.new(web: Web) -> Recap {
 }
 
 pub fn Recap.is_empty(self) -> Bool {
-  self == Recap { unmaskings: [], shared_masks: [], mistakes: [], newcomers: [], relationships: [], notes: [] }
+  self == Recap {
+    unmaskings: [],
+    shared_masks: [],
+    mistakes: [],
+    newcomers: [],
+    relationships: [],
+    notes: [],
+  }
 }

@@ -16,7 +16,7 @@ pub type Shelf { pub readonly books: Books, pub readonly last_opened: Int, next_
   }
   claim every book in @books { book.id < @next_id }
 
-pub Shelf is Json
+pub Shelf is Json { is_saved = true }
 pub Book is Json
 
 pub fn Shelf.new() -> Shelf {
@@ -29,7 +29,11 @@ pub fn Shelf.new() -> Shelf {
 // another tab may have it open.
 pub fn Shelf.of(found: [Book], last_opened: Int, next_id: u32) -> Shelf {
   claim result.books.map(it => (it.guide, it.watched))
-    == if found.is_empty() { [(sample.saltlight, 1)] } else { found.map(it => (it.guide, it.watched)) }
+    == if found.is_empty() {
+      [(sample.saltlight, 1)]
+    } else {
+      found.map(it => (it.guide, it.watched))
+    }
 
   // An id that's too large to count on from is damaged too.
   first_unused = max(Int(next_id), Int(found.filter_map(it => u32.of(it.id)).max() else 0) + 1)
@@ -52,7 +56,10 @@ pub fn Shelf.of(found: [Book], last_opened: Int, next_id: u32) -> Shelf {
     }
   }
 
-  if books.is_empty() { books.push(Book { id: unused, guide: sample.saltlight, watched: 1 }) }
+  if books.is_empty() {
+    books.push(Book { id: unused, guide: sample.saltlight, watched: 1 })
+  }
+
   Shelf { books, last_opened, next_id: unused + 1 }
 }
 
