@@ -91,6 +91,8 @@ the page warns that it couldn't save.
 - The file has each damaged text just as it was saved, one after another. That's the damaged guide
   alone, or the whole save if it's cut off or isn't JSON. Whole guides in such a save still open.
 - A guide whose bookmark can't be read opens with everything hidden.
+- An earlier version of the page moved a damaged save out of sight, good guides and all. Those come
+  back under **Guides**, unless the very same guide is there already, and the rest is in the notice.
 
 ### What's proved
 

@@ -1,8 +1,9 @@
 import json
 import test_tabs { BrowserTab, css, open_blank_tab, open_tab }
-import ./helpers { start_guide, watch }
+import ./helpers { start_guide, store_guide, watch }
 import ./rules/entries { Character }
 import ./rules/guide { Guide }
+import ./rules/sample { saltlight }
 
 with test_tabs
 
@@ -169,4 +170,36 @@ test "damage that has been seen outlasts more, with no save between" {
   tab.store(:local, "character-web", `{"books":[2`)
   tab.reload()
   expect file_from_notice(tab).lines() == [`{"books":[1`, `{"books":[2`]
+}
+
+// An earlier version of the page left things like this, once the sample's bookmark had been moved.
+fn open_on_left_over(text: Str, is_full: Bool = false) -> BrowserTab {
+  tab = open_blank_tab()
+  store_guide(tab, saltlight, 2)
+  tab.store(:local, "character-web.unread", text)
+  tab.set_storage_full(is_full)
+  tab.visit("/")
+  tab
+}
+
+test "a good guide comes back from a save that the page had given up on, and only once" {
+  sample = json.fill(`{"id":3,"guide":?,"watched":9}`, saltlight)
+  tab = open_on_left_over(save_of([good(), bad(), sample]))
+  expect shelf(tab) == ["Saltlight 2 of 10 watched", "Good 3 of 6 watched"]
+  expect file_from_notice(tab) == bad()
+  tab.click("Guides")
+  tab.click(css(".spine small", text: "3 of 6 watched"))
+  tab.reload()
+  expect heading(tab) == ["Good", "Episode 3 of 6"] and shelf(tab).size == 2
+
+  for button in ["Guides", "Remove this guide", "Remove"] { tab.click(button) }
+  tab.reload()
+  expect shelf(tab) == ["Saltlight 2 of 10 watched"] and file_from_notice(tab) == bad()
+}
+
+test "to discard what's damaged there keeps the good guide, even if there's no room to save it" {
+  tab = open_on_left_over(save_of([good(), bad()]), is_full: each(false, true))
+  discard(tab)
+  tab.reload()
+  expect shelf(tab) == ["Saltlight 2 of 10 watched", "Good 3 of 6 watched"]
 }

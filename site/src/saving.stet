@@ -7,8 +7,14 @@ import ./rules/shelf { Shelf }
 
 const shelf_key = "character-web"
 
+// An earlier version of the page moved a damaged save here whole, with any good guides in it. They
+// go back on the shelf, and the key is cleared at the next save.
+const earlier_key = "character-web.unread"
+
 // Each text that couldn't be read has a key of its own, where later damage can't reach it.
 const aside_prefix = "character-web.aside."
+
+data Stored { shelf: Text?, earlier: Text? }
 
 // What was saved when this tab last read or wrote it.
 var seen = stored()
@@ -24,9 +30,15 @@ pub live unread = Set.of(@aside + @save.unread).map(text => text)
 
 live other_tabs = storage.watch(shelf_key, on.outside_change: read_again())
 
-fn stored() -> Text? { Storage.get(:local, shelf_key) }
+fn stored() -> Stored {
+  Stored { shelf: Storage.get(:local, shelf_key), earlier: Storage.get(:local, earlier_key) }
+}
 
-fn read(text: Text?) -> Save { Save(text else return Save { shelf: Shelf() }) }
+fn read(texts: Stored) -> Save {
+  var found = if texts.shelf is some(text) { Save(text) } else { Save { shelf: Shelf() } }
+  if texts.earlier is some(text) { found.take_in(text) }
+  found
+}
 
 fn keys_aside() -> List<Text> {
   Storage.keys(:local).filter(key => key.starts_with(aside_prefix))
@@ -59,7 +71,10 @@ fn write() {
 
   text = json.encode(@save.shelf)
   @has_failed = not (stored() == @seen and put_aside() and Storage.set(:local, shelf_key, text))
-  if not @has_failed { (@seen, @save.unread) = (text, []) }
+  if @has_failed { return }
+
+  if @seen.earlier is not none { _ = Storage.set(:local, earlier_key, none) }
+  (@seen, @save.unread) = (Stored { shelf: text, earlier: none }, [])
 }
 
 // Damage that has been seen once is safe from any more, even before there's a change to save.

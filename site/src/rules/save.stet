@@ -37,6 +37,15 @@ pub fn Save.new(text: Str) -> Save {
   }
 }
 
+// Adds what's in an earlier save. A guide that's here already keeps the bookmark that it has now.
+pub fn Save.take_in(edit self, earlier: Str) {
+  claim every book in old @shelf.books { @shelf.books.has(book) }
+
+  missing = books_in(earlier).filter(book => @shelf.books.all(it => it.guide != book.guide))
+  for book in missing { @shelf.put_back(book) }
+  @unread.append(unread_in(earlier))
+}
+
 spec fn is_on(shelf: Shelf, book: Book) -> Bool {
   any it in shelf.books { it.guide == book.guide and it.watched == book.watched }
 }

@@ -86,6 +86,14 @@ pub fn Shelf.receive(edit self, guide: Guide) -> Int {
   @add(guide, 0)
 }
 
+// Takes back a book that was saved in this browser before, with its own bookmark.
+pub fn Shelf.put_back(edit self, book: Book) {
+  claim @books == old @books + [Book { ..book, id: old @next_id }]
+
+  @books.push(Book { ..book, id: @next_id })
+  @next_id += 1
+}
+
 // The book that a guide with this title could replace.
 pub fn Shelf.namesake(self, title: Str) -> Int? {
   claim every book in @books { (result == book.id) == is_known_by(title, book, @books) }
