@@ -135,6 +135,19 @@ test "with no room to put damage aside, the save isn't overwritten and the page 
   expect heading(tab)[1].starts_with("Episode 5 ") and file_from_notice(tab) == kept
 }
 
+// A browser has room for about 5 MB, so the good guide would fit, and a second copy of this won't.
+test "nor is it if there's room for everything else, and a discard then saves the change" {
+  set_time_limit(2m)
+  save = save_of([good(), bad().replace("Hero", "x".repeat(3_000_000))])
+  tab = open_on(save)
+  watch(tab, 4)
+  expect tab.count(css(".unsaved")) == 1 and tab.stored(:local, "character-web") == save
+  discard(tab)
+  expect tab.count(css(".unsaved")) == 0
+  tab.reload()
+  expect heading(tab) == ["Good", "Episode 4 of 6"] and not has_notice(tab)
+}
+
 test "damage is kept once, however many tabs see it, and a discard reaches them all" {
   one = open_on(save_of([good(), bad()]))
   other = open_tab("/")
