@@ -9,27 +9,6 @@ experimental, and this one has been tried only in Chromium.
     stet prove
     stet release        # writes the site to site/dist, which works in any folder
 
-## Open questions for the owner
-
-1. **Should one mask have two wearers?** If two disguises for one mask both stand, both wearers
-   become one person, and Bo's profile says "Also Ann". The form only hints that the first should be
-   marked false. For a mask that's handed on, use a relationship such as "takes over from". The
-   editor could refuse the second disguise, or the mask could pass to its latest wearer.
-2. **How large a cast has to open quickly?** With as many episodes as characters, all watched, 200
-   take about 1 second on our test machine, 500 take 3, and 1,000 take 27, on every load. The page
-   is frozen meanwhile. The layouts could be saved, or made in the background.
-3. **Should Undo outlast Done?** It doesn't, and removing a character takes their facts with no
-   question. Remove could ask first, or the history could be kept until the tab closes.
-4. **May a half-filled form be lost when the editor has to close?** It is, if another tab hides
-   episodes again or removes the guide, or if a guide's link is opened in the same tab. Keeping the
-   form would keep its spoilers in view. It could be put by until the next Edit.
-5. **Is the browser's plain storage enough?** A browser that's killed can lose its last minute of
-   saves. If one saved guide can't be read, none can: the page says so until the next save, which
-   moves the old text to the key `character-web.unread`, where the page doesn't offer it. A record
-   for each guide would mend both, but what people have saved would have to be moved.
-6. **Should Undo put a bookmark back?** If a serial is cut short of the bookmark, the bookmark comes
-   back to its end, and stays there if the serial grows again, even by Undo. That can't spoil.
-
 ## Using it
 
 It opens on *Saltlight*, a made-up serial that you can spoil freely.
@@ -116,8 +95,8 @@ These hold for every guide. The files are in site/src/rules.
   no_spoilers.stet).
 - A search lists, once each, exactly the people who match by a name, a description or a note that he
   believes, with matches by name first (search.stet).
-- Every step of a connection is one of those links (chain.stet).
-- The episode that's chosen to be shown is never past the bookmark. Every guide but the sample
+- Every step of a connection is one of the web's links (chain.stet).
+- The episode that's chosen to be shown is never past the bookmark. Every new guide but the sample
   starts at 0, and no edit, replacement or removal of a guide moves any bookmark forward
   (shelf.stet).
 - A guide that's taken in is kept. It replaces another only if that's the one that was asked about,
@@ -148,9 +127,10 @@ a fact has, and whether those have been met, are shared by the code and its clai
 
 ### What's checked
 
-- The compiler checks that only the library touches storage, and that the open guide goes whole only
-  to reader/visit.stet, the editor and the Share dialog (package.stet). That doesn't cover what
-  those three do with it, or the sample, which is a constant.
+- The compiler checks that only saving.stet touches storage, that what couldn't be read goes only to
+  its notice, and that the open guide goes whole only to reader/visit.stet, the editor and the Share
+  dialog (package.stet). That doesn't cover what those do with it, or the sample, which is a
+  constant.
 - It checks that a bookmark is set only by the `submit` of "How far have you watched?" (app.stet,
   reader/timeline.stet). Where one starts, and how an edit can pull it back, is proved above.
 - That names are unique, and that no fact comes before its characters, is checked on every change
@@ -175,7 +155,8 @@ a fact has, and whether those have been met, are shared by the code and its clai
   (editor/editor.tests). A phone may not ask.
 - How long Undo and Redo last, against a plain model (editor/undo.tests).
 - Finding whole guides in a save that isn't JSON (rules/save.tests). That what's put aside is the
-  damaged text, that it lasts, and that a discard takes only what it asked about (damage.tests).
+  damaged text, that it lasts, that a discard takes only what it asked about, and that guides come
+  back from an earlier version's damaged save (damage.tests).
 - That the layout is readable.
 - The editor's forms, saving, a full store, two tabs at once, sharing, and its 5 MB limit.
 
@@ -197,14 +178,25 @@ a fact has, and whether those have been met, are shared by the code and its clai
   unless the guide is still just as this tab started it or last edited it.
 - A link or a file can hold up to 5 MB. If the browser can't save, the page keeps the changes, shows
   a warning until a later change is saved, and has the browser ask before the tab is closed.
+- Undo can bring back episodes that were cut from the serial, with no new warning. It only shows
+  what this tab's editor has shown before.
+- A cast of many hundreds opens slowly. With as many episodes as characters, all watched, 200 take
+  about 1 second on our test machine, 500 take 3, and 1,000 take 27, on every load.
+- A half-filled form is lost when the editor has to close: if another tab hides episodes again or
+  removes the guide, or if a guide's link is opened in the same tab.
+- A browser that's killed can lose its latest saves.
+- Undo doesn't move a bookmark forward again. If a serial is cut short of the bookmark, the bookmark
+  comes back to its end, and stays there if the serial grows.
 
 ## The code
 
 In site/src, rules/ has plain types and functions, reader/ is the visitor's side, editor/ is the
-author's, and sharing/ moves guides in and out. library.stet keeps them in the browser.
+author's, and sharing/ moves guides in and out. library.stet has the open guide, and saving.stet
+keeps them all in the browser.
 
 The page uses Stet's look, icons, dialogs, menus, tabs, toasts, combobox, uploads, data_table,
 zoomable and undo. It leaves out `avatar`, which can't show an emoji or be drawn in an SVG;
 `extra/panes`, since the panel goes under the web on a phone, and the web zooms to any room that it
 has; and `widgets/shortcuts` and `widgets/tooltips`, since there are few commands and each has its
-own button.
+own button. It leaves out `storage.slot` too, which can't be told to wait until a damaged save has
+been put aside.
