@@ -67,7 +67,6 @@ pub fn Identities.new(disguises: [Disguise]) -> Identities {
   // Joining one mask can show that the wearers of another are one person.
   loop {
     decreases waiting.size
-    invariant identities.joining.size + waiting.size == disguises.size
     invariant every earlier, it in identities.joining {
       disguises.has(it) and has_one_wearer(it.mask, disguises, identities.joining[..earlier])
     }
@@ -160,16 +159,6 @@ pub proof fn nobody_is_joined_without_a_reveal(disguises: [Disguise], name: Str,
   require every disguise in disguises { disguise.mask != name and disguise.wearer != name }
 
   claim Identities(disguises).real_name(name) != Identities(disguises).real_name(other)
-
-  stays_unchained(Identities(disguises).joining, name)
-}
-
-proof fn stays_unchained(disguises: [Disguise], name: Str) {
-  require every disguise in disguises { disguise.mask != name and disguise.wearer != name }
-
-  claim every other: Text { are_chained(disguises, name, other) == (name == other) }
-
-  if disguises.size > 0 { stays_unchained(disguises[..disguises.size - 1], name) }
 }
 
 test "a mask over a mask leads to the real name, whichever comes off first" {

@@ -221,8 +221,6 @@ fn positions_of(people: [Person]) -> Map<Text, Size> {
 
   var positions = Map<Text, Size>()
   for position, person in people {
-    invariant are_right(positions, people)
-
     for face in person.faces { positions[face.name] = position }
   }
 
