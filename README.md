@@ -113,17 +113,18 @@ These hold for every guide. The files are in site/src/rules.
   its form opened (guide.stet). The forms have checks of their own, which are only tested. A
   character or a fact is read from its form with the episodes that were typed (drafts.stet,
   fact_drafts.stet).
-- A save that can be read in full opens just as it is. In one that can't, but is still a list of
-  guides, each that can be read opens with its bookmark. Every part of a save is either opened or
-  handed on to be kept (save.stet). The page overwrites a save only after the step that puts those
-  parts aside has had no write refused (../saving.stet), and discards them only after a yes
-  (../app.stet).
+- A save that can be read in full opens just as it is. If the damage is inside its guides, and it's
+  still JSON, each that can be read opens with its bookmark. Whatever the damage, every guide is
+  either opened or handed on to be kept (save.stet). The page overwrites a save only once the step
+  that puts those aside has had no write refused (../saving.stet), and discards them only after a
+  yes (../app.stet).
 
 **Where the proofs stop.** Most say nothing about a call that panics, which only tests look for, and
 the layout's assume that building a web and a layout returns. The search's takes Stet's own matching
 of text as given. The claims in app.stet rely on Stet's experimental model of a page. No proof says
 what a view draws, or which values the page hands to these rules. Small helpers that say which names
-a fact has, and whether those have been met, are shared by the code and its claims.
+a fact has, whether those have been met, and whether a saved text can be read, are shared by the
+code and its claims.
 
 ### What's checked
 
