@@ -17,9 +17,10 @@ It opens on *Saltlight*, a made-up serial that you can spoil freely.
   search, and wander from profile to profile. **Find a connection to** traces the shortest chain that
   you could know of. The slider looks back at earlier episodes, and can't pass your bookmark.
 - **To write one,** choose **Guides**, then **Start my own guide**. Enter characters, relationships,
-  disguises and notes, each with the episode that reveals it and any later one that proves it false.
-  A secret identity is a character of its own, which a disguise joins to its wearer. You set your
-  own bookmark as any reader does, so you can write about a serial that you haven't finished.
+  disguises, notes and deaths, each with the episode that reveals it, and any later ones that end it
+  or prove it false. A secret identity is a character of its own, which a disguise joins to its
+  wearer. You set your own bookmark as any reader does, so you can write about a serial that you
+  haven't finished.
 - **To give it to a friend,** press **Share** for a link or a file. Friends start with everything
   hidden. Guides are saved only in the browser, so the file is also your backup.
 
@@ -40,6 +41,10 @@ It opens on *Saltlight*, a made-up serial that you can spoil freely.
    reloaded, another guide is opened, or the guide is changed from outside this tab's editor.
 10. Damage to one saved guide never erases another, and what couldn't be read is erased only when
     the visitor asks.
+11. Before its episode, nothing shows that something will end or that someone will die. A faked
+    death looks like a real one until it's corrected.
+12. An ending never changes who is the same person.
+13. A death marks only the person whom the visitor knows by that name.
 
 The reader's views are never given a guide's entries. `Known` (site/src/rules/known.stet) cuts the
 guide down to one episode, and the web, the search and the connections are made from that. Each
@@ -54,11 +59,47 @@ that a mask is shared before its second wearer is revealed.
   already, by other disguises that join.
 - Any other mask is shared, and its disguises join nobody. It stands by itself in the web, with its
   own relationships and notes, and counts as a person and not as unmasked.
-- A shared mask has one dotted line to each other person who wears it. That isn't counted as a
+- A shared mask has one dotted line to each other person who still wears it. That isn't counted as a
   relationship, but can be a step in a connection. There, in both profiles and in the news, it reads
   "Owl is worn by Ann".
 
 The page can't tell which wearer did what the mask did.
+
+### Endings
+
+Any relationship, disguise, note or death can end, after its reveal and before any episode that
+proves it false. What starts again is entered again. From the episode in which it ends:
+
+- It's under "No longer" in its people's profiles and in that episode's news, with the author's
+  words and "From episode 1 until 3". Once proved false, it's under "Turned out false" alone.
+- A relationship leaves the web and the counts, and a note is no longer searched.
+- A disguise reads "Owl was worn by Ann". It still counts in deciding who is joined and which masks
+  are shared, so a mask that's handed on stands by itself.
+
+A connection uses what still stands. Only if that finds nothing, it takes the shortest chain that
+may also use ended relationships and a shared mask's ended disguises, and of those, one with the
+fewest ended steps. It then says that it goes through the past, and marks each ended step, in the
+list and in the picture. Nothing proved false is ever a step.
+
+### Deaths
+
+A death reads "Ann is dead", under "Deaths" in the profile and in that episode's news, with any
+words on how, which aren't searched. It can be proved false, like a faked death, or end, like a
+return to life, and then reads "Ann was dead". A name can die only once in an episode, whatever the
+words.
+
+While a death stands, whoever goes by that name is marked as dead in the web, the cast list, search
+results and the profile. The dead keep their place and their relationships, and are counted, found
+and connected like anyone else.
+
+The mark covers all of a person's names, once they're joined. A shared mask's death marks none of
+its wearers, and theirs doesn't mark the mask. The page can't tell which wearer died, so enter that
+death too.
+
+### The picture
+
+The picked person's name is always drawn. The picture closes in on that person and those linked to
+them, or on a connection's trail, and **Everyone** shows the whole web again.
 
 ### Damaged saves
 
@@ -173,8 +214,8 @@ code and its claims.
 - A guide that comes in can replace the one with its title, and keeps that one's bookmark. If
   several have that title, it's added beside them.
 - A corrected belief leaves the web, and stays in the profile under "Turned out false".
-- A serial can't be cut short of an entry or an episode's title. If two tabs give one episode a
-  title, the later one wins.
+- A serial can't be cut short of an entry, an ending or an episode's title. If two tabs give one
+  episode a title, the later one wins.
 - An editor that opened with no warning closes if a change in another tab leaves episodes hidden,
   unless the guide is still just as this tab started it or last edited it.
 - A link or a file can hold up to 5 MB. If the browser can't save, the page keeps the changes, shows
