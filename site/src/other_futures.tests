@@ -12,8 +12,8 @@ import ./rules/stories { Story, episode_count }
 
 with test_tabs
 
-// `guide` as far as `episode`, and then the `sequel`. The beliefs that are still standing may turn
-// out another way, and it's all entered in another order.
+// `guide` as far as `episode`, and then the `sequel`. The beliefs that are still standing may end,
+// or turn out another way, and it's all entered in another order.
 fn with_future(guide: Guide, episode: Int, sequel: Guide, seed: u64) -> Guide {
   var rng = random.new(seed)
   (next, last) = (episode + 1, guide.episodes.size)
@@ -25,14 +25,26 @@ fn with_future(guide: Guide, episode: Int, sequel: Guide, seed: u64) -> Guide {
 
   var facts = guide.facts.filter(it => it.revealed <= episode).map(fact => {
     if fact.correction is some(made) and made.episode <= episode { return fact }
-    if rng.below(2) == 0 { return Fact { ..fact, correction: none } }
-    fact.proved_false(next + rng.below(last - episode), "It was all a dream.")
+    var told = Fact { ..fact, correction: none }
+    if (fact.ending?.episode else next) >= next {
+      ends = next + rng.below(last - episode)
+      told = if rng.below(2) == 0 {
+        Fact { ..told, ending: none }
+      } else {
+        told.ended(ends, "Over.")
+      }
+    }
+
+    first = max(told.last_episode() + 1, next)
+    if first > last or rng.below(2) == 0 { return told }
+    told.proved_false(first + rng.below(last - first + 1), "It was all a dream.")
   })
 
   for fact in sequel.facts {
     revealed = max(fact.revealed, next)
+    ending = if (fact.ending?.episode else 0) > revealed { fact.ending } else { none }
     correction = if fact.last_episode() > revealed { fact.correction } else { none }
-    facts.push(Fact { statement: fact.statement, revealed, correction })
+    facts.push(Fact { statement: fact.statement, revealed, ending, correction })
   }
 
   rng.shuffle(edit characters)

@@ -57,7 +57,7 @@ test "the counts and the lines that are drawn are the model's" {
   expect tab.count(css(".token")) == model.met.size
   expect tab.count(css(".mask")) == model.counts()[2]
   expect tab.count(css(".thread.shared-mask")) == model.wearings().size
-  expect tab.count(css(".thread:not(.shared-mask)")) == model.believed.count(fact => {
+  expect tab.count(css(".thread:not(.shared-mask)")) == model.standing.count(fact => {
     fact.statement is :relationship(it) and not model.aliases(it.from).has(it.to)
   })
 }

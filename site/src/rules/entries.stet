@@ -30,15 +30,24 @@ pub type Statement = relationship(Relationship) | disguise(Disguise) | note(Note
 // The episode that proves a statement false, and what the audience learns instead.
 pub data Correction { episode: Episode, truth: Text = "" }
 
-pub data Fact { statement: Statement, revealed: Episode, correction: Correction? = none }
-  where is_in_order(revealed, correction)
+// The episode in which something that was true stops being so, and what happens.
+pub data Ending { episode: Episode, outcome: Text = "" }
+
+pub data Fact {
+  statement: Statement,
+  revealed: Episode,
+  ending: Ending? = none,
+  correction: Correction? = none,
+}
+  where is_in_order(revealed, ending, correction)
 
 pub Character is Json
 pub Statement is Json { tag = :member("type") }
 pub Fact is Json
 
-pub fn is_in_order(revealed: Episode, correction: Correction?) -> Bool {
-  if correction is some(later) { later.episode > revealed } else { true }
+pub fn is_in_order(revealed: Episode, ending: Ending?, correction: Correction?) -> Bool {
+  if ending is some(end) and end.episode <= revealed { return false }
+  if correction is some(later) { later.episode > (ending?.episode else revealed) } else { true }
 }
 
 // The first name in the statement.
@@ -114,11 +123,17 @@ spec fn swapped(name: Str, before: Str, after: Str) -> Str {
 }
 
 // The last episode that has anything to say about the fact.
-pub fn Fact.last_episode(self) -> Episode { @correction?.episode else @revealed }
+pub fn Fact.last_episode(self) -> Episode {
+  @correction?.episode else @ending?.episode else @revealed
+}
 
-// Whether the two would look the same to a reader, until one of them is corrected.
+// Whether the two would look the same to a reader, until one of them ends or is corrected.
 pub fn Fact.repeats(self, other: Fact) -> Bool {
   @revealed == other.revealed and @statement == other.statement
+}
+
+pub fn Fact.ended(self, episode: Episode, outcome: Str) -> Fact {
+  Fact { ..self, ending: Ending { episode, outcome } }
 }
 
 pub fn Fact.proved_false(self, episode: Episode, truth: Str) -> Fact {

@@ -107,8 +107,8 @@ pub fn Guide.changed(self, change: Change) -> Guide fails Refusal {
   claim succeeds == is_allowed(change, self)
   claim if succeeds { is_carried_out(change, self, result) }
 
-  // The harm that mustn't happen: an entry that the author didn't touch is lost, or has its reveal
-  // or its correction moved.
+  // The harm that mustn't happen: an entry that the author didn't touch is lost, or has its reveal,
+  // its ending or its correction moved.
   claim if succeeds {
     every character in @characters {
       is_aimed_at_character(change, character) or result.characters.has(character)
@@ -119,6 +119,7 @@ pub fn Guide.changed(self, change: Change) -> Guide fails Refusal {
     every fact in @facts {
       is_aimed_at_fact(change, fact) or any kept in result.facts {
         kept.revealed == fact.revealed
+          and kept.ending == fact.ending
           and kept.correction == fact.correction
           and (kept.statement == fact.statement
             or (change is :replace_character(before, _) and fact.statement.mentions(before.name)))
@@ -131,6 +132,13 @@ pub fn Guide.changed(self, change: Change) -> Guide fails Refusal {
       title.is_empty()
         or result.episodes.get(i) == title
         or (change is :name_episode(episode, _) and episode == i + 1)
+    }
+  }
+
+  // Nor is a serial cut short of an ending.
+  claim if succeeds {
+    every fact in result.facts {
+      if fact.ending is some(end) { end.episode <= result.episodes.size }
     }
   }
 

@@ -31,9 +31,10 @@ test "a name is used once, and so is a fact" {
   expect small().changed(:replace_fact(rivals, rivals)) == small()
 }
 
-test "a fact can be marked false or told again later, but not copied with another ending" {
+test "a fact can be marked false or told again later, but not copied with another outcome" {
   doubted = rivals.proved_false(5, "")
   expect small().changed(:add_fact(doubted)) fails Refusal.already_there
+  expect small().changed(:add_fact(rivals.ended(5, ""))) fails Refusal.already_there
   expect small().changed(:replace_fact(small().facts[1], doubted)) fails Refusal.already_there
   expect small().changed(:replace_fact(rivals, doubted)).facts[0] == doubted
   expect small().changed(:add_fact(Fact { ..rivals, revealed: 4 })).facts.size == 4
@@ -74,6 +75,7 @@ test "the serial can grow, but can't shrink past what's entered" {
   expect resized(untitled, 3) fails Refusal.past_the_end(4)
   outlasting = note(1, "Ann", "Hums.").proved_false(6, "")
   expect small().changed(:add_fact(outlasting)) fails Refusal.past_the_end(6)
+  expect resized(untitled.with_facts([rivals.ended(5, "")]), 4) fails Refusal.past_the_end(5)
   expect small().changed(:name_episode(2, "Two")).episodes == ["One", "Two", "", "", "Five"]
 }
 
@@ -84,4 +86,12 @@ test "a file that breaks a rule isn't read" {
   expect json.try_decode<Guide>(text.replace(`"wearer":"Ann"`, `"wearer":"Cy"`)) is none
   backward = `"revealed":4,"correction":{"episode":4}`
   expect json.try_decode<Guide>(text.replace(`"revealed":4`, backward)) is none
+}
+
+test "a file is read only if each ending comes after its reveal, and before its correction" {
+  text = json.encode(small().with_facts([note(2, "Ann", "Hums.").ended(3, "").proved_false(5, "")]))
+  for ends in 1..=6 {
+    guide = json.try_decode<Guide>(text.replace(`"episode":3`, `"episode":` + "{ends}"))
+    expect (guide is not none) == (ends is 3 | 4)
+  }
 }

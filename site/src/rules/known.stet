@@ -1,10 +1,11 @@
 // What someone who has watched up to one episode could know. This is the only way from a guide to
 // a visitor's screen: the web, the counts, the search and the layout are all made from a Known.
-import ./entries { Character, Correction, Fact, Statement }
+import ./entries { Character, Correction, Ending, Fact, Statement }
 import ./guide { Guide, is_met }
 
 // A belief has nowhere to say whether it's true, so one that's false can't look any different.
-pub data Belief { statement: Statement, since: Int }
+// It has its `ending` only once that has come.
+pub data Belief { statement: Statement, since: Int, ending: Ending? = none }
 pub data Mistake { statement: Statement, since: Int, correction: Correction }
 
 pub type Known {
@@ -19,6 +20,9 @@ pub type Known {
   claim @titles.size <= @episode
   claim every character in @characters { character.debut <= @episode }
   claim every belief in @beliefs { belief.since <= @episode }
+  claim every belief in @beliefs {
+    if belief.ending is some(end) { belief.since < end.episode <= @episode }
+  }
   claim every mistake in @mistakes { mistake.since < mistake.correction.episode <= @episode }
   claim each_name_has_one_face(@characters)
   // No belief gives away the name of someone who's still to come.
@@ -49,8 +53,10 @@ pub fn Known.new(guide: Guide, episode: Size) -> Known {
   // The beliefs are exactly the facts that have been revealed and not yet proved false.
   claim every belief: Belief {
     result.beliefs.has(belief) == any fact in guide.facts {
-      belief == Belief { statement: fact.statement, since: fact.revealed }
-        and stands_at(fact, episode)
+      belief.statement == fact.statement
+        and belief.since == fact.revealed
+        and belief.ending == (if has_ended_by(fact, episode) { fact.ending } else { none })
+        and is_believed_at(fact, episode)
     }
   }
 
@@ -66,7 +72,7 @@ pub fn Known.new(guide: Guide, episode: Size) -> Known {
 
   // Nothing is there twice, so the counts are right too.
   claim result.characters.size == guide.characters.count(it => it.debut <= episode)
-  claim result.beliefs.size == guide.facts.count(it => stands_at(it, episode))
+  claim result.beliefs.size == guide.facts.count(it => is_believed_at(it, episode))
   claim result.mistakes.size
     == guide.facts.count(it => it.correction is some(later) and later.episode <= episode)
 
@@ -80,14 +86,23 @@ pub fn Known.new(guide: Guide, episode: Size) -> Known {
 }
 
 // Whether a fact has been revealed, and not yet proved false.
-pub spec fn stands_at(fact: Fact, episode: Int) -> Bool {
+pub spec fn is_believed_at(fact: Fact, episode: Int) -> Bool {
   fact.revealed <= episode
     and (if fact.correction is some(correction) { episode < correction.episode })
 }
 
+pub spec fn has_ended_by(fact: Fact, episode: Int) -> Bool {
+  fact.ending is some(end) and end.episode <= episode
+}
+
+pub spec fn stands_at(fact: Fact, episode: Int) -> Bool {
+  is_believed_at(fact, episode) and not has_ended_by(fact, episode)
+}
+
 internal fn belief_in(fact: Fact, episode: Int) -> Belief? {
   if fact.revealed > episode or mistake_in(fact, episode) is not none { return none }
-  Belief { statement: fact.statement, since: fact.revealed }
+  ending = if fact.ending is some(end) and end.episode <= episode { fact.ending } else { none }
+  Belief { statement: fact.statement, since: fact.revealed, ending }
 }
 
 internal fn mistake_in(fact: Fact, episode: Int) -> Mistake? {

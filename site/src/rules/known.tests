@@ -32,3 +32,12 @@ test "a false belief is held from its reveal until its correction" {
   expect Known(small(), 3).mistakes == []
   expect Known(small(), 4).mistakes.map(it => it.correction.truth) == ["She swam."]
 }
+
+test "an ending isn't known until its episode, and is forgotten with a correction" {
+  fact = note(1, "Ann", "Hums.").ended(3, "She stops.").proved_false(4, "")
+  guide = small().changed(:replace_fact(small().facts[0], fact))
+  for (episode, outcomes) in [(2, "none"), (3, "She stops. none"), (4, "none")] {
+    beliefs = Known(guide, episode).beliefs
+    expect beliefs.map(it => it.ending?.outcome else "none").join(" ") == outcomes
+  }
+}

@@ -1,6 +1,6 @@
 // A slow, plain account of what a visitor should be shown. It's worked out straight from the guide,
 // and mustn't share any code with the rules that it checks.
-import ./entries { Character, Fact, Statement }
+import ./entries { Character, Ending, Fact, Statement }
 import ./guide { Guide }
 import ./known { Known }
 import ./profile { Profile }
@@ -11,7 +11,8 @@ import ./web { Web }
 
 pub data Model {
   met: List<Character>,
-  believed: List<Fact>,
+  standing: List<Fact>,
+  ended: List<Fact>,
   disproved: List<Fact>,
   joined: List<(Text, Text)>,
 }
@@ -21,7 +22,8 @@ pub fn Model.new(guide: Guide, episode: Int) -> Model {
   believed = told.filter(fact => (fact.correction?.episode else episode + 1) > episode)
   Model {
     met: guide.characters.filter(character => character.debut <= episode),
-    believed,
+    standing: believed.filter(fact => (fact.ending?.episode else episode + 1) > episode),
+    ended: believed.filter(fact => (fact.ending?.episode else episode + 1) <= episode),
     disproved: told.filter(fact => (fact.correction?.episode else episode + 1) <= episode),
     joined: joined_among(disguises_among(believed)),
   }
@@ -73,7 +75,7 @@ pub fn Model.people(self) -> List<List<Text>> {
 
 // The people, the relationships and the masks that have come off.
 pub fn Model.counts(self) -> List<Int> {
-  relationships = @believed.count(fact => fact.statement is :relationship(_))
+  relationships = @standing.count(fact => fact.statement is :relationship(_))
   [@people().size, relationships, @met.size - @people().size]
 }
 
@@ -81,9 +83,9 @@ fn Model.is_shared(self, fact: Fact) -> Bool {
   fact.statement is :disguise(it) and not @joined.has((it.mask, it.wearer))
 }
 
-// Each shared mask, with the names of each other person who wears it.
+// Each shared mask, with the names of each other person who still wears it.
 pub fn Model.wearings(self) -> List<(Text, List<Text>)> {
-  shared = disguises_among(@believed).filter(it => not @joined.has(it))
+  shared = disguises_among(@standing).filter(it => not @joined.has(it))
   wearings = shared.map(((mask, wearer)) => (mask, @aliases(wearer)))
   Set.of(wearings.filter(((mask, names)) => not names.has(mask))).map(it => it).sorted()
 }
@@ -93,7 +95,7 @@ pub fn Model.search(self, typed: Str) -> (List<List<Text>>, List<List<Text>>) {
   by_name = @people().filter(names => names.any(name => has_words(name, typed)))
   by_words = @people().filter(names => {
     @met.any(it => names.has(it.name) and has_words(it.about, typed))
-      or @believed.any(
+      or @standing.any(
         it => it.statement is :note(note) and names.has(note.name) and has_words(note.text, typed)
       )
   })
@@ -117,11 +119,19 @@ fn names_of(web: Web, name: Str) -> List<Text> {
   web.people[web.find(name) else return []].faces.map(it => it.name).sorted()
 }
 
-// These two are for comparing lists of facts whose order doesn't matter.
+// These are for comparing lists of facts whose order doesn't matter.
 fn dated(statement: Statement, since: Int) -> Text { "{since} {statement}" }
 
 fn listed(facts: [Fact]) -> List<Text> {
   facts.map(it => dated(it.statement, it.revealed)).sorted()
+}
+
+fn spanned(statement: Statement, since: Int, ending: Ending?) -> Text {
+  "{dated(statement, since)} {ending?.episode else 0} {ending?.outcome else ""}"
+}
+
+fn with_endings(facts: [Fact]) -> List<Text> {
+  facts.map(it => spanned(it.statement, it.revealed, it.ending)).sorted()
 }
 
 test "the people and the counts are the model's" (story: Story, episode: Watched) {
@@ -171,7 +181,7 @@ test "a profile has all that's known of a person under any name" (story: Story, 
   (web, model) = (Web(Known(story.guide(), episode)), Model(story.guide(), episode))
   for names in model.people() {
     profile = Profile(web, web.find(names[0]) else panic("they've been met"))
-    believed = model.believed.filter(fact => is_about(fact.statement, names))
+    believed = model.standing.filter(fact => is_about(fact.statement, names))
     expect profile.links.map(it => dated(it.tie.statement(), it.since)).sorted()
       == listed(believed.filter(it => it.statement is :relationship(_)))
     expect profile.unmaskings.map(it => dated(it.statement, it.since)).sorted()
@@ -180,6 +190,8 @@ test "a profile has all that's known of a person under any name" (story: Story, 
       == listed(believed.filter(it => model.is_shared(it)))
     expect profile.notes.map(it => dated(it.statement, it.since)).sorted()
       == listed(believed.filter(it => it.statement is :note(_)))
+    expect profile.ended.map(it => spanned(it.statement, it.since, it.ending)).sorted()
+      == with_endings(model.ended.filter(fact => is_about(fact.statement, names)))
     expect profile.mistakes.map(it => dated(it.statement, it.since)).sorted()
       == listed(model.disproved.filter(fact => is_about(fact.statement, names)))
   }
@@ -190,11 +202,13 @@ test "the news is what has changed since the episode before" (story: Story, epis
   recap = Recap(Web(Known(story.guide(), episode)))
   (news, learned) = (
     recap.unmaskings + recap.shared_masks + recap.relationships + recap.notes,
-    now.believed.filter(fact => not before.believed.has(fact)),
+    now.standing.filter(fact => not before.standing.has(fact)),
   )
   expect news.map(it => dated(it.statement, it.since)).sorted() == listed(learned)
   expect recap.shared_masks.map(it => dated(it.statement, it.since)).sorted()
     == listed(learned.filter(it => now.is_shared(it)))
+  expect recap.ended.map(it => spanned(it.statement, it.since, it.ending)).sorted()
+    == with_endings(now.ended.filter(fact => not before.ended.has(fact)))
   expect recap.mistakes.map(it => dated(it.statement, it.since)).sorted()
     == listed(now.disproved.filter(fact => not before.disproved.has(fact)))
   expect recap.newcomers.map(it => it.name).sorted()

@@ -8,7 +8,15 @@ pub fn characters_in_order(characters: [Character]) -> List<Character> {
 }
 
 pub fn beliefs_in_order(beliefs: [Belief]) -> List<Belief> {
-  beliefs.sorted_by(it => (it.since, it.statement.sentence(), it.statement.sort_key()))
+  beliefs.sorted_by(
+    it => (
+      it.since,
+      it.statement.sentence(),
+      it.statement.sort_key(),
+      it.ending?.episode else 0,
+      it.ending?.outcome else "",
+    )
+  )
 }
 
 pub fn mistakes_in_order(mistakes: [Mistake]) -> List<Mistake> {

@@ -9,18 +9,20 @@ pub data Profile {
   shared_masks: List<Belief>,
   notes: List<Belief>,
   links: List<Link>,
+  ended: List<Belief>,
   mistakes: List<Mistake>,
 }
 
 pub fn Profile.new(web: Web, position: Size) -> Profile {
   person = web.people[position]
-  beliefs = web.beliefs.filter(it => is_about(it.statement, person))
+  beliefs = web.standing.filter(it => is_about(it.statement, person))
   Profile {
     person,
     unmaskings: web.unmaskings().filter(it => is_about(it.statement, person)),
     shared_masks: web.shared_masks().filter(it => is_about(it.statement, person)),
     notes: beliefs.filter(it => it.statement is :note(_)),
     links: web.links_of(position),
+    ended: web.ended.filter(it => is_about(it.statement, person)),
     mistakes: web.mistakes.filter(it => is_about(it.statement, person)),
   }
 }

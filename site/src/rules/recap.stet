@@ -6,6 +6,7 @@ import ./web { Web }
 pub data Recap {
   unmaskings: List<Belief>,
   shared_masks: List<Belief>,
+  ended: List<Belief>,
   mistakes: List<Mistake>,
   newcomers: List<Character>,
   relationships: List<Belief>,
@@ -13,10 +14,11 @@ pub data Recap {
 }
 
 pub fn Recap.new(web: Web) -> Recap {
-  news = web.beliefs.filter(it => it.since == web.episode)
+  news = web.standing.filter(it => it.since == web.episode)
   Recap {
     unmaskings: web.unmaskings().filter(it => it.since == web.episode),
     shared_masks: web.shared_masks().filter(it => it.since == web.episode),
+    ended: web.ended.filter(it => it.ending?.episode == web.episode),
     mistakes: web.mistakes.filter(it => it.correction.episode == web.episode),
     newcomers: web.people.flat_map(person => person.faces.filter(it => it.debut == web.episode)),
     relationships: news.filter(it => it.statement is :relationship(_)),
@@ -28,6 +30,7 @@ pub fn Recap.is_empty(self) -> Bool {
   self == Recap {
     unmaskings: [],
     shared_masks: [],
+    ended: [],
     mistakes: [],
     newcomers: [],
     relationships: [],

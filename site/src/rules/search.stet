@@ -32,11 +32,11 @@ pub fn search(web: Web, typed: Str) -> List<Match> {
     )
 }
 
-// A face's description, and the notes about it that the visitor believes, are all that's searched
-// besides its name.
+// A face's description, and the notes about it that still stand, are all that's searched besides
+// its name.
 spec fn is_said_of(face: Character, text: Text, web: Web) -> Bool {
   text == face.about
-    or any belief in web.beliefs { belief.statement == :note(Note { name: face.name, text }) }
+    or any belief in web.standing { belief.statement == :note(Note { name: face.name, text }) }
 }
 
 spec fn answers_to(person: Person, web: Web, query: Str) -> Bool {
@@ -75,7 +75,7 @@ fn match_of(web: Web, person: Person, query: Str) -> Match? {
 fn texts_about(web: Web, face: Character) -> List<Text> {
   claim every text: Text { result.has(text) == is_said_of(face, text, web) }
 
-  [face.about] + web.beliefs.filter_map(belief => match belief.statement {
+  [face.about] + web.standing.filter_map(belief => match belief.statement {
     :note(note) if note.name == face.name => note.text
     else => none
   })

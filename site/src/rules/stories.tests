@@ -17,7 +17,15 @@ pub type Early = Int where 1 <= it < episode_count
 pub type Watched = Int where 0 <= it <= episode_count
 
 pub type Saying = relationship(Name, Wording, Bond) | disguise(Name) | note(Wording)
-pub data Sketch { subject: Name, saying: Saying, revealed: Early, ending: (Early, Wording)? }
+
+// The ending and the correction each have how long after the reveal they come, and their words.
+pub data Sketch {
+  subject: Name,
+  saying: Saying,
+  revealed: Early,
+  ending: (Early, Wording)?,
+  correction: (Early, Wording)?,
+}
 
 // A character who has no entrance is there from the start, with no description.
 pub data Story { entrances: List<(Early, Wording)>, sketches: List<Sketch> }
@@ -36,16 +44,18 @@ pub fn Story.drawn(seed: u64) -> Story {
       else => :relationship(rng.below(6), rng.below(4), Bond.all[rng.below(6)])
     }
 
-    ending: (Early, Wording)? = if rng.below(3) == 0 {
-      (1 + rng.below(3), rng.below(4))
-    } else {
-      none
-    }
-
-    sketches.push(Sketch { subject: rng.below(6), saying, revealed: 1 + rng.below(4), ending })
+    correction = maybe_a_turn(edit rng)
+    (subject, revealed) = (rng.below(6), 1 + rng.below(4))
+    sketches.push(Sketch { subject, saying, revealed, ending: none, correction })
   }
 
+  for edit sketch in sketches { sketch.ending = maybe_a_turn(edit rng) }
+
   Story { entrances, sketches }
+}
+
+fn maybe_a_turn(edit rng: random.Rng) -> (Early, Wording)? {
+  if rng.below(3) == 0 { (1 + rng.below(3), rng.below(4)) } else { none }
 }
 
 pub fn Story.guide(self) -> Guide {
@@ -67,13 +77,18 @@ fn Sketch.fact(self, characters: [Character]) -> Fact {
   }
 
   revealed = max(@revealed, max(one.debut, other.debut))
-  fact = match @saying {
+  var fact = match @saying {
     :relationship(_, phrase, bond) =>
       relationship(revealed, bond, one.name, wordings[phrase], other.name)
     :disguise(_) => disguise(revealed, one.name, other.name)
     :note(text) => note(revealed, one.name, wordings[text])
   }
 
-  (lasts, truth) = @ending else return fact
-  fact.proved_false(min(revealed + lasts, episode_count), wordings[truth])
+  if @correction is some((lasts, truth)) {
+    fact = fact.proved_false(min(revealed + lasts, episode_count), wordings[truth])
+  }
+
+  (lasts, outcome) = @ending else return fact
+  ends = min(revealed + lasts, (fact.correction?.episode else episode_count + 1) - 1)
+  if ends > revealed { fact.ended(ends, wordings[outcome]) } else { fact }
 }

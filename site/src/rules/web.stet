@@ -1,5 +1,5 @@
 // The people and the links between them, as a visitor sees them at one episode.
-import ./entries { Bond, Character, Disguise, Relationship, Statement }
+import ./entries { Bond, Character, Disguise, Ending, Relationship, Statement }
 import ./identities { Identities, are_chained, are_the_ones_that_join }
 import ./known { Belief, Known, Mistake, each_name_has_one_face }
 import ./order { beliefs_in_order, characters_in_order, mistakes_in_order }
@@ -12,7 +12,7 @@ pub type Tie = relationship(Relationship) | shared_mask(Disguise)
 
 // A tie, and the positions in `Web.people` of the two people whom it joins. They're the same
 // position if a relationship's two names have turned out to be one person.
-pub data Link { from: Size, to: Size, tie: Tie, since: Int }
+pub data Link { from: Size, to: Size, tie: Tie, since: Int, ending: Ending? }
 
 // Everything is sorted by episode and then by its words, and never left in the order that it was
 // entered. An author tends to enter a mask right after its wearer, which would be a hint.
@@ -21,22 +21,26 @@ pub type Web {
   pub readonly titles: List<Text>,
   pub readonly people: List<Person>,
   pub readonly links: List<Link>,
-  // These run from each shared mask to its wearers, and aren't relationships.
+  // These run from each shared mask to those who still wear it, and aren't relationships.
   pub readonly mask_links: List<Link>,
   pub readonly joining: List<Disguise>,
-  pub readonly beliefs: List<Belief>,
+  // Each belief is in one of these two.
+  pub readonly standing: List<Belief>,
+  pub readonly ended: List<Belief>,
   pub readonly mistakes: List<Mistake>,
 }
-  // There's one link for each relationship that's believed, and no other.
-  claim @links.map(belief_of) == @beliefs.filter(it => it.statement is :relationship(_))
+  claim every belief in @standing { belief.ending is none }
+  claim every belief in @ended { belief.ending is not none }
+  // There's one link for each relationship that stands, and no other.
+  claim @links.map(belief_of) == @standing.filter(it => it.statement is :relationship(_))
   claim every link in @links { joins_its_people(link, @people) }
-  claim are_the_mask_links(@mask_links, @people, @beliefs)
+  claim are_the_mask_links(@mask_links, @people, @standing)
   claim every link in @mask_links { link.tie is :shared_mask(it) and not @joining.has(it) }
   claim are_counted_once(@people)
   claim every person in @people { each_name_has_one_face(person.faces) }
 
 spec fn belief_of(link: Link) -> Belief {
-  Belief { statement: link.tie.statement(), since: link.since }
+  Belief { statement: link.tie.statement(), since: link.since, ending: link.ending }
 }
 
 // A mask has one link to each other person who wears it, and there are no others.
@@ -77,9 +81,12 @@ spec fn are_counted_once(people: [Person]) -> Bool {
 
 pub fn Web.new(known: Known) -> Web {
   claim result.episode == known.episode and result.titles == known.titles
-  claim is_permutation(result.beliefs, known.beliefs)
+  claim is_permutation(result.standing, known.beliefs.filter(it => it.ending is none))
+  claim is_permutation(result.ended, known.beliefs.filter(it => it.ending is not none))
   claim is_permutation(result.mistakes, known.mistakes)
-  claim are_the_ones_that_join(result.joining, disguises_in(result.beliefs))
+
+  // A disguise that has ended counts here like any other.
+  claim are_the_ones_that_join(result.joining, disguises_in(known.beliefs))
   claim are_grouped(result.people, known.characters, result.joining)
 
   // The harm that mustn't happen: two people are made one by a mask that both have worn. Whatever
@@ -93,17 +100,19 @@ pub fn Web.new(known: Known) -> Web {
   }
 
   // Nor is a mask shared before he believes that it has a second wearer.
-  claim every it in disguises_in(result.beliefs) {
-    result.joining.has(it) or any other in disguises_in(result.beliefs) {
+  claim every it in disguises_in(known.beliefs) {
+    result.joining.has(it) or any other in disguises_in(known.beliefs) {
       other.mask == it.mask and other.wearer != it.wearer
     }
   }
 
   // These are the three counts: of relationships, of people, and of the masks that they wear.
-  claim result.links.size == known.beliefs.count(it => it.statement is :relationship(_))
+  claim result.links.size
+    == known.beliefs.count(it => it.statement is :relationship(_) and it.ending is none)
   claim result.people.sum(person => person.faces.size) == known.characters.size
 
   beliefs = beliefs_in_order(known.beliefs)
+  standing = beliefs.filter(it => it.ending is none)
   mistakes = mistakes_in_order(known.mistakes)
   identities = Identities(disguises_in(beliefs))
   prove every it in identities.joining {
@@ -115,10 +124,11 @@ pub fn Web.new(known: Known) -> Web {
     episode: known.episode,
     titles: known.titles,
     people,
-    links: links_between(people, beliefs),
-    mask_links: mask_links_between(people, beliefs),
+    links: links_between(people, standing),
+    mask_links: mask_links_between(people, standing),
     joining: identities.joining,
-    beliefs,
+    standing,
+    ended: beliefs.filter(it => it.ending is not none),
     mistakes,
   }
 }
@@ -196,7 +206,7 @@ fn links_between(people: [Person], beliefs: [Belief]) -> List<Link> {
   beliefs.filter_map(belief => {
     :relationship(relationship) = belief.statement else return none
     (from, to) = (positions[relationship.from], positions[relationship.to])
-    Link { from, to, tie: :relationship(relationship), since: belief.since }
+    Link { from, to, tie: :relationship(relationship), since: belief.since, ending: belief.ending }
   })
 }
 
@@ -210,7 +220,13 @@ fn mask_links_between(people: [Person], beliefs: [Belief]) -> List<Link> {
     :disguise(disguise) = belief.statement else continue
     (from, to) = (positions[disguise.mask], positions[disguise.wearer])
     if from == to or links.any(it => it.from == from and it.to == to) { continue }
-    links.push(Link { from, to, tie: :shared_mask(disguise), since: belief.since })
+    links.push(Link {
+      from,
+      to,
+      tie: :shared_mask(disguise),
+      since: belief.since,
+      ending: belief.ending,
+    })
   }
 
   links
@@ -277,12 +293,12 @@ pub fn Web.face(self, name: Str) -> Character? {
 }
 
 pub fn Web.unmaskings(self) -> List<Belief> {
-  @beliefs.filter(belief => belief.statement is :disguise(it) and @joining.has(it))
+  @standing.filter(belief => belief.statement is :disguise(it) and @joining.has(it))
 }
 
 // The disguises that join nobody.
 pub fn Web.shared_masks(self) -> List<Belief> {
-  @beliefs.filter(belief => belief.statement is :disguise(it) and not @joining.has(it))
+  @standing.filter(belief => belief.statement is :disguise(it) and not @joining.has(it))
 }
 
 // Every line that's drawn, and that a connection can follow.

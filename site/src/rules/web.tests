@@ -64,9 +64,18 @@ test "entries that read alike don't change places" {
     (disguise(1, "Ann", "Bo"), relationship(1, :other, "Ann", "is really", "Bo")),
     (drowned.proved_false(2, "She swam."), drowned.proved_false(3, "She swam.")),
     (drowned.proved_false(2, "She swam."), drowned.proved_false(2, "She flew.")),
+    (love.ended(2, "They part."), love.ended(3, "They part.")),
+    (love.ended(2, "They part."), love.ended(2, "They quarrel.")),
   )
 
   cast = ["Ann", "Ann Lee", "Bo"].map(name => Character { name, debut: 1 })
   expect Web(Known(Guide("Ties", ["", "", ""], cast, [one, other]), 3))
     == Web(Known(Guide("Ties", ["", "", ""], cast, [other, one]), 3))
+}
+
+test "an ending changes nobody's names, or which of them is real" (story: Story, episode: Watched) {
+  guide = story.guide()
+  facts = guide.facts.map(it => Fact { ..it, ending: none })
+  endless = Guide(guide.title, guide.episodes, guide.characters, facts)
+  expect Web(Known(guide, episode)).people == Web(Known(endless, episode)).people
 }
