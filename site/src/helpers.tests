@@ -107,3 +107,57 @@ pub fn owl_guide(facts: [Fact], others: [Text] = []) -> Guide {
   cast = (names + others).map(name => Character { name, debut: 1 })
   Guide("The Owl", List.filled(6, ""), cast, opening + facts)
 }
+
+pub fn counts(tab: BrowserTab) -> Text {
+  tab.visit("/")
+  tab.texts(css(".counts dd")).join(" ")
+}
+
+pub fn names(tab: BrowserTab, name: Str) -> List<Text> {
+  tab.visit("/?who={name}")
+  tab.texts(css(".face :is(h2, h3)"))
+}
+
+// The verdict, and then each step.
+pub fn connection(tab: BrowserTab, from: Str, to: Str) -> List<Text> {
+  tab.visit("/?who={from}&to={to}")
+  tab.texts(css(".verdict, .hop"))
+}
+
+// The picture and the words, for the news, the cast and each profile.
+fn tour(tab: BrowserTab) -> List<Text> {
+  var seen = picture(tab) + tab.texts(css("body"))
+  tab.click("Cast so far")
+  seen += tab.texts(css("body"))
+  for label in attributes(tab, ".token", "aria-label") {
+    tab.press_in(css(".token[aria-label='{label}']"), "enter")
+    seen += picture(tab) + tab.texts(css("body")) + [tab.screen()]
+  }
+
+  seen
+}
+
+// Expects two guides to look the same at `episode`, to a visitor who has got as far as `watched`.
+pub fn expect_alike(one: Guide, other: Guide, episode: Int, watched: Size) {
+  tabs = [open_guide(one, watched, "one"), open_guide(other, watched, "other")]
+  for tab in tabs {
+    tab.set_reduced_motion(true)
+    tab.type("Look back at an episode", "{episode}")
+  }
+
+  wait(1s)
+  expect tour(tabs[0]) == tour(tabs[1])
+}
+
+// Each line of each row, in one of the panel's lists.
+pub fn lines_under(tab: BrowserTab, title: Str) -> List<Text> {
+  tab.texts(css(".group[aria-label='{title}'] .words > *"))
+}
+
+// The lines of what a search offers.
+pub fn found(tab: BrowserTab, query: Str) -> List<Text> {
+  tab.type("Search the cast", query)
+  texts = tab.texts(css(".found > *"))
+  tab.press("escape")
+  texts
+}

@@ -1,26 +1,11 @@
-import test_tabs { BrowserTab, css, wait }
+import test_tabs { css }
 import ./helpers {
-  attributes, choose, open_editor, open_guide, owl_guide, picture, sentences, watch,
+  attributes, choose, connection, counts, expect_alike, names, open_editor, open_guide, owl_guide,
+  sentences, watch,
 }
 import ./rules/entries { Fact, disguise }
 
 with test_tabs
-
-fn counts(tab: BrowserTab) -> Text {
-  tab.visit("/")
-  tab.texts(css(".counts dd")).join(" ")
-}
-
-fn names(tab: BrowserTab, name: Str) -> List<Text> {
-  tab.visit("/?who={name}")
-  tab.texts(css(".face :is(h2, h3)"))
-}
-
-// The verdict, and then each step.
-fn connection(tab: BrowserTab, from: Str, to: Str) -> List<Text> {
-  tab.visit("/?who={from}&to={to}")
-  tab.texts(css(".verdict, .hop"))
-}
 
 test "two wearers of one mask are two people" {
   tab = open_guide(owl_guide([disguise(4, "Owl", "Ann"), disguise(4, "Owl", "Bo")]), 4, "fan")
@@ -64,31 +49,9 @@ test "a shared mask is worn, and not unmasked, in the news and in both profiles"
   expect tab.texts(css(".face :is(h2, h3)")) == ["Owl"]
 }
 
-// The picture and the words, for the news and then for each profile.
-fn tour(tab: BrowserTab) -> List<Text> {
-  var seen = picture(tab) + tab.texts(css("body"))
-  for name in ["Ann", "Bo", "Cy", "Owl"] {
-    tab.press_in(css(".token[aria-label='{name}']"), "enter")
-    seen += picture(tab) + tab.texts(css("body"))
-  }
-
-  seen
-}
-
 test "nothing shows that a mask is shared before its second wearer is revealed" {
-  watched = each(3, 6)
-  tabs = [
-    open_guide(owl_guide([disguise(2, "Owl", "Ann"), disguise(4, "Owl", "Bo")]), watched, "both"),
-    open_guide(owl_guide([disguise(2, "Owl", "Ann")]), watched, "one"),
-  ]
-
-  for tab in tabs {
-    tab.set_frame_rate(4)
-    tab.type("Look back at an episode", "3")
-  }
-
-  wait(2s)
-  expect tour(tabs[0]) == tour(tabs[1])
+  both = owl_guide([disguise(2, "Owl", "Ann"), disguise(4, "Owl", "Bo")])
+  expect_alike(both, owl_guide([disguise(2, "Owl", "Ann")]), 3, each(3, 6))
 }
 
 test "a mask leaves its wearer when a second is revealed, and joins whoever is left" {

@@ -1,18 +1,11 @@
 import test_tabs { BrowserTab, css }
-import ../helpers { open_guide, sample_at, watch }
+import ../helpers { found, open_guide, sample_at, watch }
 import ../rules/entries { Character }
 import ../rules/guide { Guide }
 import ../rules/model { Model }
 import ../rules/stories { Story }
 
 with test_tabs
-
-fn found(tab: BrowserTab, query: Str) -> List<Text> {
-  tab.type("Search the cast", query)
-  texts = tab.texts(css(".found > *"))
-  tab.press("escape")
-  texts
-}
 
 test "a search finds a mask's wearer only after the reveal" {
   tab = sample_at(6)

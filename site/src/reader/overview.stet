@@ -2,7 +2,7 @@
 import text_search
 import widgets/tabs
 import ../rules/recap { Recap }
-import ./rows { Beliefs, Group, MistakeRow, Row, SharedMasks }
+import ./rows { Beliefs, EndedRow, Group, MistakeRow, Row, SharedMasks }
 import ./visit
 
 type Section = news | cast
@@ -48,6 +48,13 @@ view News() {
   }
   <Beliefs title="Unmasked" beliefs={@recap.unmaskings}/>
   <SharedMasks beliefs={@recap.shared_masks}/>
+  if not @recap.ended.is_empty() {
+    <Group title="No longer">
+      for i, belief in @recap.ended key i {
+        <EndedRow belief={belief} leads_to={belief.statement.subject()}/>
+      }
+    </Group>
+  }
   if not @recap.mistakes.is_empty() {
     <Group title="Turned out false">
       for i, mistake in @recap.mistakes key i {

@@ -4,7 +4,7 @@ import ../portrait { Portrait }
 import ../rules/entries { Statement }
 import ../rules/profile { Profile }
 import ./finder { Finder }
-import ./rows { Beliefs, FactRow, Group, MistakeRow, SharedMasks }
+import ./rows { Beliefs, EndedRow, FactRow, Group, MistakeRow, SharedMasks }
 import ./visit
 
 pub view ProfilePage(position: Size) {
@@ -44,6 +44,13 @@ pub view ProfilePage(position: Size) {
       }
       if @profile.links.is_empty() { <li class="none muted">"None that you know of."</li> }
     </Group>
+    if not @profile.ended.is_empty() {
+      <Group title="No longer">
+        for i, belief in @profile.ended key i {
+          <EndedRow belief={belief} leads_to={other_name(belief.statement)}/>
+        }
+      </Group>
+    }
     if not @profile.mistakes.is_empty() {
       <Group title="Turned out false">
         for i, mistake in @profile.mistakes key i {

@@ -61,6 +61,16 @@ pub view SharedMasks(beliefs: [Belief], page_of: Size? = none) {
   }
 }
 
+pub view EndedRow(belief: Belief, leads_to: Str) {
+  ending = belief.ending else return
+
+  <Row name={leads_to}>
+    <Sentence statement={belief.statement} has_ended={true}/>
+    if not ending.outcome.is_empty() { <span class="outcome">{ending.outcome}</span> }
+    <small>"From episode {belief.since} until {ending.episode}"</small>
+  </Row>
+}
+
 pub view MistakeRow(mistake: Mistake, leads_to: Str) {
   <Row name={leads_to}>
     <del><Sentence statement={mistake.statement}/></del>
@@ -72,13 +82,14 @@ pub view MistakeRow(mistake: Mistake, leads_to: Str) {
 }
 
 // `is_shared` says that it's a disguise whose mask has several wearers.
-pub view Sentence(statement: Statement, is_shared: Bool = false) {
+pub view Sentence(statement: Statement, is_shared: Bool = false, has_ended: Bool = false) {
   <span class="sentence">
     <b>{statement.subject()}</b>
     match statement {
       :relationship(it) => { " {it.phrase} " <b>{it.to}</b> }
       :disguise(it) => {
-        if is_shared { " is worn by " } else { " is really " } <b>{it.wearer}</b>
+        if has_ended { " was worn by " } else if is_shared { " is worn by " } else { " is really " }
+        <b>{it.wearer}</b>
       }
       :note(it) => ": {it.text}"
     }
