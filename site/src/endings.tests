@@ -1,6 +1,7 @@
-import test_tabs { css }
+import test_tabs { BrowserTab, css }
 import ./helpers {
-  counts, expect_alike, found, lines_under, names, open_guide, owl_guide, sentences, watch,
+  attributes, connection, counts, expect_alike, found, lines_under, names, open_guide, owl_guide,
+  sentences, watch,
 }
 import ./rules/entries { Fact, disguise, note, relationship }
 import ./rules/guide { Guide }
@@ -76,4 +77,71 @@ test "a mask that's put away is still its wearer's, until it's handed on" {
   watch(tab, 6)
   expect counts(tab) == "5 2 0" and tab.count(css(".shared-mask")) == 0
   expect sentences(tab, "No longer") == ["Owl was worn by Bo"]
+}
+
+const through_the_past = "Nothing that still stands connects them, so this goes through the past."
+
+fn captions(tab: BrowserTab) -> List<Text> { tab.texts(css(".caption text")) }
+
+test "a connection goes through the past only if it has to, and never through a mistake" {
+  guide = guide_with([
+    relationship(1, :work, "Di", "works for", "Bo"),
+    dating.ended(3, "").proved_false(6, ""),
+    relationship(4, :other, "Bo", "owes", "Cy").proved_false(5, ""),
+  ])
+
+  tab = open_guide(guide, 3, "fan")
+  expect connection(tab, "Cy", "Ann") == [
+    "They’re 3 steps apart, as of episode 3. {through_the_past}",
+    "Cy is dating Di",
+    "Ended in episode 3",
+    "Di works for Bo",
+    "Ann is the mother of Bo",
+  ]
+  expect attributes(tab, ".thread.lit", "data-bond") == ["family", "work", "love"]
+  expect attributes(tab, ".thread.ended", "data-bond") == ["love"]
+  expect captions(tab) == ["is the", "mother of", "works for", "is dating", "(ended)"]
+  expect tab.texts(css(".legend li")).last() == "Ended"
+  tab.click("Everyone")
+  expect tab.count(css(".ended, [data-bond=love]")) == 0
+
+  watch(tab, 4)
+  expect connection(tab, "Cy", "Di")
+    == ["They’re 2 steps apart, as of episode 4.", "Bo owes Cy", "Di works for Bo"]
+  expect tab.count(css(".ended")) == 0
+
+  watch(tab, 5)
+  expect connection(tab, "Cy", "Di") == [
+    "They’re 1 step apart, as of episode 5. {through_the_past}",
+    "Cy is dating Di",
+    "Ended in episode 3",
+  ]
+
+  watch(tab, 6)
+  expect connection(tab, "Cy", "Di") == ["Nothing that you know of connects them."]
+}
+
+test "a mask that was put away is a step only once it's shared" {
+  episode = each(3, 4)
+  tab = open_guide(handed_on(), episode, "fan")
+  expect connection(tab, "Cy", "Ann")
+    == ["They’re 1 step apart, as of episode {episode}.", "Cy hunts Owl"]
+
+  watch(tab, 5)
+  expect connection(tab, "Cy", "Ann") == [
+    "They’re 3 steps apart, as of episode 5.",
+    "Cy hunts Owl",
+    "Owl is worn by Bo",
+    "Ann is the mother of Bo",
+  ]
+
+  watch(tab, 6)
+  expect connection(tab, "Cy", "Ann") == [
+    "They’re 2 steps apart, as of episode 6. {through_the_past}",
+    "Cy hunts Owl",
+    "Owl was worn by Ann",
+    "Ended in episode 3",
+  ]
+  expect captions(tab) == ["hunts", "was worn by", "(ended)"]
+  expect tab.count(css(".thread.ended")) == 1
 }

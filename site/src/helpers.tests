@@ -121,7 +121,7 @@ pub fn names(tab: BrowserTab, name: Str) -> List<Text> {
 // The verdict, and then each step.
 pub fn connection(tab: BrowserTab, from: Str, to: Str) -> List<Text> {
   tab.visit("/?who={from}&to={to}")
-  tab.texts(css(".verdict, .hop"))
+  tab.texts(css(".verdict, .hop > *"))
 }
 
 // The picture and the words, for the news, the cast and each profile.

@@ -11,4 +11,6 @@
   overflow-wrap: anywhere;
 }
 .hop.shared-mask { border-inline-start-style: dotted; }
+.hop.ended { border-inline-start-style: dashed; }
+.hop small { display: block; font-style: italic; }
 .hop :global(b) { font-weight: inherit; }

@@ -1,5 +1,6 @@
 // How two people are connected, as far as the visitor knows.
 import ../rules/chain { Step }
+import ../rules/web { Link }
 import ./rows { Group, Row, Sentence }
 import ./visit
 
@@ -13,6 +14,9 @@ pub view Connection(from: Size, to: Size) {
         some(
           steps
         ) => "They’re {steps.size.with_noun("step", "steps")} apart, as of episode {visit.episode}."
+      }
+      if not visit.past_steps.is_empty() {
+        " Nothing that still stands connects them, so this goes through the past."
       }
     </p>
     <Group title="The trail">
@@ -39,9 +43,19 @@ view Stop(position: Size) {
 }
 
 view Hop(step: Step) {
-  tie = step.link.tie
+  Link { tie, ending, .. } = step.link
 
-  <li class="hop" class.shared-mask={tie is :shared_mask(_)} data-bond={tie.bond()}>
-    <Sentence statement={tie.statement()} is_shared={tie is :shared_mask(_)}/>
+  <li
+    class="hop"
+    class.shared-mask={tie is :shared_mask(_)}
+    class.ended={ending is not none}
+    data-bond={tie.bond()}
+  >
+    <Sentence
+      statement={tie.statement()}
+      is_shared={tie is :shared_mask(_)}
+      has_ended={ending is not none}
+    />
+    if ending is some(end) { <small>"Ended in episode {end.episode}"</small> }
   </li>
 }

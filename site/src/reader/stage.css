@@ -12,6 +12,7 @@
 
 .thread { fill: none; stroke: var(--bond); stroke-width: 2.5; opacity: 0.75; transition: opacity 0.25s; }
 .thread.shared-mask { stroke-dasharray: 0.1 8; stroke-linecap: round; stroke-width: 4; }
+.thread.ended { stroke-dasharray: 14 10; stroke-linecap: butt; }
 
 .spotlit .thread { opacity: 0.1; }
 .spotlit .thread.lit { stroke-width: 3; opacity: 1; }
@@ -33,6 +34,7 @@
 .legend li { display: flex; align-items: center; gap: 0.4rem; margin: 0; }
 .legend li::before { content: ""; width: 1rem; border-top: 3px solid var(--bond); }
 .legend .shared-mask::before { border-top-style: dotted; }
+.legend .ended::before { border-top: 3px dashed var(--mist); }
 
 @media (prefers-reduced-motion: no-preference) {
   .thread { animation: appear 0.7s; }

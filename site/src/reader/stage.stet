@@ -13,7 +13,7 @@ pub view Stage() {
   var is_upright = Window.matches_media(narrow_screen)
   live goal = Placement(visit.web, visit.layout, @is_upright)
   var drawn = @goal
-  live threads = threads_of(visit.web)
+  live threads = threads_of(visit.web.all_links() + visit.past_steps)
 
   task follow_the_window {
     loop {
@@ -82,6 +82,7 @@ view Line(thread: Thread, curve: Curve) {
     class="thread"
     class.lit={visit.lit_links.has(thread.link)}
     class.shared-mask={thread.link.tie is :shared_mask(_)}
+    class.ended={thread.link.has_ended()}
     data-bond={thread.link.tie.bond()}
     d="M {start.x} {start.y} Q {control.x} {control.y} {end.x} {end.y}"
   />
@@ -91,7 +92,7 @@ view Line(thread: Thread, curve: Curve) {
 view Caption(thread: Thread, curve: Curve) {
   (tip, angle) = curve.arrow(38.0)
   tie = thread.link.tie
-  lines = label_lines(tie.phrase(), 14)
+  lines = label_lines(thread.link.phrase(), 14)
 
   <g
     class="caption"
@@ -102,6 +103,7 @@ view Caption(thread: Thread, curve: Curve) {
     <path d="M 2 0 L -11 -6 L -11 6 Z" transform="translate({tip.x} {tip.y}) rotate({angle})"/>
     <g transform="translate({curve.middle.x} {curve.middle.y}) rotate({curve.tilt})">
       for i, line in lines key i { <text y={-6 + 21 * i}>{line}</text> }
+      if thread.link.has_ended() { <text y={-6 + 21 * lines.size}>"(ended)"</text> }
     </g>
   </g>
 }
@@ -112,5 +114,6 @@ view Legend() {
       <li data-bond={bond}>{bond.label}</li>
     }
     if not visit.web.mask_links.is_empty() { <li class="shared-mask">"Shared mask"</li> }
+    if not visit.past_steps.is_empty() { <li class="ended">"Ended"</li> }
   </ul>
 }

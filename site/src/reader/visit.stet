@@ -42,6 +42,9 @@ pub live lit_links = match (@selected, @goal) {
   else => (@trail else []).map(step => step.link)
 }
 
+// The steps of the connection that have ended. They're drawn only while it's being traced.
+pub live past_steps = @lit_links.filter(link => link.has_ended())
+
 pub fn select(name: Str) {
   if name != @asked_name or not @asked_goal.is_empty() { router.step("?who={name}") }
 }

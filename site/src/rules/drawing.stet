@@ -48,8 +48,8 @@ pub data Thread { link: Link, bend: F64 }
 
 // Links between the same two people fan out, so that each can be seen. A link between two faces of
 // one person has no line.
-pub fn threads_of(web: Web) -> List<Thread> {
-  links = web.all_links().filter(link => link.from != link.to)
+pub fn threads_of(shown: [Link]) -> List<Thread> {
+  links = shown.filter(link => link.from != link.to)
   var totals = Map<(Size, Size), Int>(), drawn = Map<(Size, Size), Int>()
   for link in links { totals.get_or_insert(link.pair(), 0) += 1 }
 

@@ -39,7 +39,7 @@ pub type Web {
   claim are_counted_once(@people)
   claim every person in @people { each_name_has_one_face(person.faces) }
 
-spec fn belief_of(link: Link) -> Belief {
+pub spec fn belief_of(link: Link) -> Belief {
   Belief { statement: link.tie.statement(), since: link.since, ending: link.ending }
 }
 
@@ -262,13 +262,16 @@ pub fn Tie.statement(self) -> Statement {
   }
 }
 
-// The words that go between its two names.
-pub fn Tie.phrase(self) -> Str {
-  if self is :relationship(it) { it.phrase } else { "is worn by" }
-}
-
 pub fn Tie.bond(self) -> Bond? {
   if self is :relationship(it) { it.bond } else { none }
+}
+
+pub fn Link.has_ended(self) -> Bool { @ending is not none }
+
+// The words that go between its two names.
+pub fn Link.phrase(self) -> Str {
+  if @tie is :relationship(it) { return it.phrase }
+  if @has_ended() { "was worn by" } else { "is worn by" }
 }
 
 pub fn Link.touches(self, position: Int) -> Bool { @from == position or @to == position }
@@ -301,8 +304,15 @@ pub fn Web.shared_masks(self) -> List<Belief> {
   @standing.filter(belief => belief.statement is :disguise(it) and not @joining.has(it))
 }
 
-// Every line that's drawn, and that a connection can follow.
+// Every line that's in the web, and that a connection tries first.
 pub fn Web.all_links(self) -> List<Link> { @links + @mask_links }
+
+// The lines that ended relationships and a shared mask's ended disguises would have.
+pub fn Web.past_links(self) -> List<Link> {
+  claim every link in result { @ended.has(belief_of(link)) and joins_its_people(link, @people) }
+
+  links_between(@people, @ended) + mask_links_between(@people, @ended)
+}
 
 // Someone's relationships.
 pub fn Web.links_of(self, position: Int) -> List<Link> {
