@@ -1,5 +1,8 @@
 import test_tabs { css, open_tab }
-import ../helpers { fill, open_editor, problem, sample_at, start_guide, watch }
+import ../helpers {
+  fill, open_editor, open_guide, owl_guide, problem, sample_at, start_guide, watch,
+}
+import ../rules/entries { note }
 
 with test_tabs
 
@@ -33,6 +36,16 @@ test "the serial can't be cut short of its entries" {
     tab.click("Save")
     expect problem(tab) == expected
   }
+}
+
+test "nor of an ending" {
+  tab = open_guide(owl_guide([note(1, "Ann", "Hums.").ended(6, "")]), 6, "author")
+  open_editor(tab)
+  tab.click("Episodes")
+  tab.click("Change title or length")
+  tab.type("Number of episodes", "5")
+  tab.click("Save")
+  expect problem(tab) == "The guide has an entry for episode 6, so it can’t end before that."
 }
 
 test "a bookmark doesn't run ahead when a serial is cut short and then grows" {

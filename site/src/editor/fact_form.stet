@@ -44,6 +44,16 @@ pub view FactForm(kind: Kind, before: Fact?, on.close) {
         </label>
       }
     </div>
+    <label><input type="checkbox" checked={edit @draft.has_ending}/>"It comes to an end"</label>
+    if @draft.has_ending {
+      <div class="pair">
+        <label>"Ends in episode" <input inputmode="numeric" value={edit @draft.ends}/></label>
+        <label>"What happens, if you like" <input maxlength="300" value={edit @draft.outcome}/></label>
+      </div>
+      <small class="hint">
+        "Until then, nothing will show that it ends. If it starts again, enter it again."
+      </small>
+    }
     <label><input type="checkbox" checked={edit @draft.is_false}/>"It turns out to be false"</label>
     if @draft.is_false {
       <div class="pair">

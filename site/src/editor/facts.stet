@@ -8,7 +8,7 @@ import ./desk
 import ./fact_form { FactForm }
 import ./form { RowButtons }
 
-data Row { position: Size, sentence: Text, revealed: Int, corrected: Int? }
+data Row { position: Size, sentence: Text, revealed: Int, ends: Int?, corrected: Int? }
 Row is fields.Fields
 
 type Form = closed | adding | editing(Fact)
@@ -33,6 +33,7 @@ pub view Facts(kind: Kind) {
   live columns = [
     column("sentence", heading(kind)),
     column("revealed", "Revealed", width: 140),
+    column("ends", "Ends", width: 140),
     column("corrected", "Proved false", width: 150),
     data_table.actions_column("Actions", 96),
   ]
@@ -49,6 +50,7 @@ pub view Facts(kind: Kind) {
       match field {
         "sentence" => "{row.sentence}"
         "revealed" => "Episode {row.revealed}"
+        "ends" => if row.ends is some(episode) { <span class="badge">"Episode {episode}"</span> }
         "corrected" => if row.corrected is some(episode) {
           <span class="badge danger">"Episode {episode}"</span>
         }
@@ -73,6 +75,7 @@ fn row_for(fact: Fact, position: Size) -> Row {
     position,
     sentence: fact.statement.sentence(),
     revealed: fact.revealed,
+    ends: fact.ending?.episode,
     corrected: fact.correction?.episode,
   }
 }

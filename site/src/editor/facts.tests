@@ -1,5 +1,8 @@
 import test_tabs { BrowserTab, css, open_tab }
-import ../helpers { choose, fill, open_editor, open_guide, pick, problem, sentences, status, watch }
+import ../helpers {
+  choose, fill, open_editor, open_guide, owl_guide, pick, problem, saved_guide, sentences, status,
+  watch,
+}
 import ../rules/entries { Character, note }
 import ../rules/guide { Guide }
 
@@ -34,9 +37,9 @@ test "a false relationship is drawn from its reveal until its correction" {
 
 test "the table of disguises has their episodes, and one can be moved" {
   tab = editor_at("Disguises")
-  expect tab.texts(css("tbody td:not(:last-child)"))[..6] == [
-    "The Heron is really Felix Dray", "Episode 4", "Episode 6",
-    "The Heron is really Isolde Thorne", "Episode 7", "",
+  expect tab.texts(css("tbody td:not(:last-child)"))[..8] == [
+    "The Heron is really Felix Dray", "Episode 4", "", "Episode 6",
+    "The Heron is really Isolde Thorne", "Episode 7", "", "",
   ]
   tab.click("Edit The Tidemaster is really Granny Moss")
   tab.type("Revealed in episode", "3")
@@ -111,4 +114,35 @@ test "the keyboard goes back to a fact's row once it's been edited" {
   tab.type("What we learn", "Lights the lamp again.")
   tab.press_in("Save", "enter")
   expect tab.is_focused("Edit Wren Ashby: Lights the lamp again.")
+}
+
+test "an ending is taken only between the reveal and the correction, and the table shows it" {
+  hums = note(2, "Ann", "Hums.").proved_false(5, "")
+  tab = open_guide(owl_guide([hums]), 6, "author")
+  open_editor(tab)
+  for target in ["Notes", "Edit Ann: Hums.", "It comes to an end"] { tab.click(target) }
+  for (typed, expected) in [
+    ("", "Say which episode it ends in."),
+    ("2", "It can only end after episode 2."),
+    ("5", "It can only end before episode 5, which proves it false."),
+    ("6", "It can only end before episode 5, which proves it false."),
+    ("7", "The guide ends at episode 6. You can add more under Episodes."),
+  ] {
+    tab.type("Ends in episode", typed)
+    tab.click("Save")
+    expect problem(tab) == expected and saved_guide(tab) == owl_guide([hums])
+  }
+
+  ends = each(3, 4)
+  fill(tab, [("Ends in episode", "{ends}"), ("What happens, if you like", " She  stops. ")])
+  tab.click("Save")
+  expect saved_guide(tab) == owl_guide([hums.ended(ends, "She stops.")])
+  expect tab.texts(css("tbody td:not(:last-child)"))
+    == ["Ann: Hums.", "Episode 2", "Episode {ends}", "Episode 5"]
+
+  tab.click("Edit Ann: Hums.")
+  expect tab.value("Ends in episode") == "{ends}"
+  expect tab.value("What happens, if you like") == "She stops."
+  for target in ["It comes to an end", "Save"] { tab.click(target) }
+  expect saved_guide(tab) == owl_guide([hums])
 }

@@ -1,7 +1,9 @@
 // The form for a relationship, a disguise or a note, which share most of their fields.
 import text_search
 import ./drafts { Problem, read_episode, required, spelling_of, tidy }
-import ./entries { Bond, Correction, Disguise, Fact, Note, Relationship, Statement }
+import ./entries {
+  Bond, Correction, Disguise, Ending, Episode, Fact, Note, Relationship, Statement,
+}
 import ./guide { Guide }
 
 pub type Kind = relationship | disguise | note
@@ -21,6 +23,9 @@ pub data FactDraft {
   object: Text = "",
   bond: Bond = :friendship,
   revealed: Int? = none,
+  has_ending: Bool = false,
+  ends: Int? = none,
+  outcome: Text = "",
   is_false: Bool = false,
   corrected: Int? = none,
   truth: Text = "",
@@ -29,12 +34,16 @@ pub data FactDraft {
 pub fn FactDraft.of(fact: Fact) -> FactDraft {
   claim result.revealed == fact.revealed and result.corrected == fact.correction?.episode
   claim result.is_false == (fact.correction is not none)
+  claim result.ends == fact.ending?.episode and result.has_ending == (fact.ending is not none)
 
   draft = FactDraft {
     kind: kind_of(fact.statement),
     subject: fact.statement.subject(),
     object: fact.statement.object(),
     revealed: fact.revealed,
+    has_ending: fact.ending is not none,
+    ends: fact.ending?.episode,
+    outcome: fact.ending?.outcome else "",
     is_false: fact.correction is not none,
     corrected: fact.correction?.episode,
     truth: fact.correction?.truth else "",
@@ -58,9 +67,14 @@ pub fn FactDraft.read(self, guide: Guide) -> Fact fails Problem {
     }
   }
 
+  claim if succeeds {
+    if result.ending is some(end) { @has_ending and @ends == end.episode } else { not @has_ending }
+  }
+
   statement = @read_statement(guide)
   revealed = read_episode(@revealed, guide)
-  if not @is_false { return Fact { statement, revealed } }
+  ending = @read_ending(revealed, guide)
+  if not @is_false { return Fact { statement, revealed, ending } }
 
   if @corrected is none {
     fail Problem { message: "Say which episode proves it false." }
@@ -71,7 +85,24 @@ pub fn FactDraft.read(self, guide: Guide) -> Fact fails Problem {
     fail Problem { message: "It can only be proved false after episode {revealed}." }
   }
 
-  Fact { statement, revealed, correction: Correction { episode: corrected, truth: tidy(@truth) } }
+  if ending is some(end) and end.episode >= corrected {
+    fail Problem { message: "It can only end before episode {corrected}, which proves it false." }
+  }
+
+  correction = Correction { episode: corrected, truth: tidy(@truth) }
+  Fact { statement, revealed, ending, correction }
+}
+
+fn FactDraft.read_ending(self, revealed: Episode, guide: Guide) -> Ending? fails Problem {
+  if not @has_ending { return none }
+  if @ends is none { fail Problem { message: "Say which episode it ends in." } }
+
+  episode = read_episode(@ends, guide)
+  if episode <= revealed {
+    fail Problem { message: "It can only end after episode {revealed}." }
+  }
+
+  Ending { episode, outcome: tidy(@outcome) }
 }
 
 fn FactDraft.read_statement(self, guide: Guide) -> Statement fails Problem {

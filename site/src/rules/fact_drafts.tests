@@ -37,6 +37,11 @@ test "a correction that was typed and then unticked is dropped" {
   expect draft.read(saltlight).correction is none
 }
 
+test "so is an ending" {
+  draft = FactDraft { kind: :note, subject: "Nobody", words: "Hums.", revealed: 5, ends: 2 }
+  expect draft.read(saltlight).ending is none
+}
+
 // Names that are made of these often match each other, or hold one another.
 const name_parts: List<Text> = ["e", "é", "E", "É", "n", " e"]
 
