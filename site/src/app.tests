@@ -78,7 +78,7 @@ test "the reader and the editor fit a phone" {
   pick(tab, "Wren Ashby")
   expect tab.is_visible("First seen in episode 1") and not tab.overflows_horizontally(css("html"))
   open_editor(tab)
-  for section in ["Characters", "Relationships", "Disguises", "Notes", "Episodes"] {
+  for section in ["Characters", "Relationships", "Disguises", "Notes", "Deaths", "Episodes"] {
     tab.click(section)
     expect not tab.overflows_horizontally(css("html"))
   }

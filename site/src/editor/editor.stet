@@ -11,6 +11,7 @@ table Section   | label: Str {
   relationships | "Relationships"
   disguises     | "Disguises"
   notes         | "Notes"
+  deaths        | "Deaths"
   episodes      | "Episodes"
 }
 
@@ -54,6 +55,7 @@ pub view Editor() {
           :relationships => <Facts kind={:relationship}/>
           :disguises => <Facts kind={:disguise}/>
           :notes => <Facts kind={:note}/>
+          :deaths => <Facts kind={:death}/>
           :episodes => <Episodes/>
         }
       </tabs.Panel>

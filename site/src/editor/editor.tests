@@ -20,7 +20,7 @@ test "in any table, two quick presses on a row's Remove take that row and no oth
   set_time_limit(2m)
   tab = open_guide(Story.drawn(3).guide(), episode_count, "author")
   open_editor(tab)
-  for section in ["Characters", "Relationships", "Disguises", "Notes"] {
+  for section in ["Characters", "Relationships", "Disguises", "Notes", "Deaths"] {
     tab.click(section)
     before = rows(tab)
     expect before.size > 1
@@ -94,6 +94,7 @@ const ways_to_a_field: List<List<Text>> = [
   ["Episodes"],
   ["Episodes", "Change title or length"],
   ["Guides", "Start my own guide"],
+  ["Deaths", "Add a death"],
 ]
 
 test "the browser asks before a reload just when something has been typed, in any field" {

@@ -1,4 +1,4 @@
-// The form for a relationship, a disguise or a note.
+// The form for a relationship, a disguise, a note or a death.
 import widgets/combobox
 import ../rules/entries { Bond, Fact }
 import ../rules/fact_drafts { FactDraft, Kind, names_to_offer }
@@ -48,7 +48,9 @@ pub view FactForm(kind: Kind, before: Fact?, on.close) {
     if @draft.has_ending {
       <div class="pair">
         <label>"Ends in episode" <input inputmode="numeric" value={edit @draft.ends}/></label>
-        <label>"What happens, if you like" <input maxlength="300" value={edit @draft.outcome}/></label>
+        <label>
+          "What happens, if you like" <input maxlength="300" value={edit @draft.outcome}/>
+        </label>
       </div>
       <small class="hint">
         "Until then, nothing will show that it ends. If it starts again, enter it again."
@@ -93,6 +95,16 @@ view StatementFields(edit draft: FactDraft) {
     :note => {
       <NameField id="fact-subject" label="About" name={edit @draft.subject}/>
       <label>"What we learn" <textarea maxlength="300" value={edit @draft.words}></textarea></label>
+    }
+    :death => {
+      <NameField id="fact-subject" label="Who" name={edit @draft.subject}/>
+      <label>"How, if you like" <input maxlength="300" value={edit @draft.words}/></label>
+      <small class="hint">
+        "They’ll be marked as dead under all of their names, once those are joined. "
+        "A shared mask’s death marks none of its wearers, and theirs doesn’t mark the mask. "
+        "The page can’t tell which wearer died, so enter that death too. "
+        "A faked death turns out to be false, and a return to life is an ending."
+      </small>
     }
   }
 }

@@ -1,4 +1,4 @@
-// The editor's table of relationships, of disguises or of notes.
+// The editor's table of relationships, of disguises, of notes or of deaths.
 import fields
 import icons { Icon }
 import extra/data_table { DataTable, column }
@@ -17,12 +17,14 @@ table heading(kind: Kind) -> Str {
   :relationship => "Relationship"
   :disguise     => "Disguise"
   :note         => "Note"
+  :death        => "Death"
 }
 
 table when_empty(kind: Kind) -> Str {
   :relationship => "No relationships yet. Each one draws a line between two characters."
   :disguise     => "No disguises yet. Add both identities as characters, and then join them here."
   :note         => "No notes yet. Use them for whatever we learn about someone along the way."
+  :death        => "No deaths yet. Each one marks a character as dead, from the episode that reveals it."
 }
 
 pub view Facts(kind: Kind) {

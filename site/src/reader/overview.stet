@@ -48,6 +48,7 @@ view News() {
   }
   <Beliefs title="Unmasked" beliefs={@recap.unmaskings}/>
   <SharedMasks beliefs={@recap.shared_masks}/>
+  <Beliefs title="Deaths" beliefs={@recap.deaths}/>
   if not @recap.ended.is_empty() {
     <Group title="No longer">
       for i, belief in @recap.ended key i {

@@ -34,6 +34,7 @@ pub view ProfilePage(position: Size) {
         on.pick={visit.connect_to(value)}
       />
     </div>
+    <Beliefs title="Deaths" beliefs={@profile.deaths}/>
     <Beliefs title="Unmasked" beliefs={@profile.unmaskings}/>
     <SharedMasks beliefs={@profile.shared_masks} page_of={position}/>
     <Beliefs title="Known so far" beliefs={@profile.notes}/>

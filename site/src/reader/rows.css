@@ -14,6 +14,7 @@
 .words { display: grid; gap: 0.1rem; min-width: 0; font-size: 0.925rem; line-height: 1.35; overflow-wrap: anywhere; }
 .words :global(small), .words del { color: var(--muted-foreground); }
 .words :global(b) { font-weight: 600; }
+.how { display: block; font-style: italic; }
 .words del b { font-weight: inherit; }
 
 .bond::before { content: ""; display: inline-block; width: 0.55rem; height: 0.55rem; margin-inline-end: 0.35rem; border-radius: 50%; background: var(--bond); }

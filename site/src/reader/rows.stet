@@ -92,6 +92,8 @@ pub view Sentence(statement: Statement, is_shared: Bool = false, has_ended: Bool
         <b>{it.wearer}</b>
       }
       :note(it) => ": {it.text}"
+      :death(_) => if has_ended { " was dead" } else { " is dead" }
     }
   </span>
+  if statement is :death(it) and not it.how.is_empty() { <span class="how">{it.how}</span> }
 }

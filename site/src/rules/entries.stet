@@ -24,8 +24,9 @@ pub table Bond | label: Str {
 pub data Relationship { from: Text, phrase: Text, to: Text, bond: Bond }
 pub data Disguise { mask: Text, wearer: Text }
 pub data Note { name: Text, text: Text }
+pub data Death { name: Text, how: Text = "" }
 
-pub type Statement = relationship(Relationship) | disguise(Disguise) | note(Note)
+pub type Statement = relationship(Relationship) | disguise(Disguise) | note(Note) | death(Death)
 
 // The episode that proves a statement false, and what the audience learns instead.
 pub data Correction { episode: Episode, truth: Text = "" }
@@ -38,8 +39,7 @@ pub data Fact {
   revealed: Episode,
   ending: Ending? = none,
   correction: Correction? = none,
-}
-  where is_in_order(revealed, ending, correction)
+} where is_in_order(revealed, ending, correction)
 
 pub Character is Json
 pub Statement is Json { tag = :member("type") }
@@ -56,15 +56,17 @@ pub fn Statement.subject(self) -> Str {
     :relationship(it) => it.from
     :disguise(it) => it.mask
     :note(it) => it.name
+    :death(it) => it.name
   }
 }
 
-// The second name. A note has only one, which is both its subject and its object.
+// The second name. A note or a death has only one, which is both its subject and its object.
 pub fn Statement.object(self) -> Str {
   match self {
     :relationship(it) => it.to
     :disguise(it) => it.wearer
     :note(it) => it.name
+    :death(it) => it.name
   }
 }
 
@@ -73,6 +75,7 @@ pub fn Statement.mentions(self, name: Str) -> Bool {
     :relationship(it) => it.from == name or it.to == name
     :disguise(it) => it.mask == name or it.wearer == name
     :note(it) => it.name == name
+    :death(it) => it.name == name
   }
 
   @subject() == name or @object() == name
@@ -83,6 +86,7 @@ pub fn Statement.sentence(self) -> Text {
     :relationship(it) => "{it.from} {it.phrase} {it.to}"
     :disguise(it) => "{it.mask} is really {it.wearer}"
     :note(it) => "{it.name}: {it.text}"
+    :death(it) => "{it.name} is dead"
   }
 }
 
@@ -92,6 +96,7 @@ pub fn Statement.sort_key(self) -> (Int, Str, Str, Str, Int) {
     :relationship(it) => (0, it.from, it.phrase, it.to, Int(it.bond))
     :disguise(it) => (1, it.mask, "", it.wearer, 0)
     :note(it) => (2, it.name, it.text, "", 0)
+    :death(it) => (3, it.name, it.how, "", 0)
   }
 }
 
@@ -106,6 +111,8 @@ pub fn Statement.renamed(self, before: Str, after: Str) -> Statement {
       and now.wearer == swapped(was.wearer, before, after)
     (:note(was), :note(now)) =>
       now.name == swapped(was.name, before, after) and now.text == was.text
+    (:death(was), :death(now)) =>
+      now.name == swapped(was.name, before, after) and now.how == was.how
     else => false
   }
 
@@ -115,6 +122,7 @@ pub fn Statement.renamed(self, before: Str, after: Str) -> Statement {
     :relationship(it) => :relationship(Relationship { ..it, from: subject, to: object })
     :disguise(_) => :disguise(Disguise { mask: subject, wearer: object })
     :note(it) => :note(Note { ..it, name: subject })
+    :death(it) => :death(Death { ..it, name: subject })
   }
 }
 
@@ -127,9 +135,13 @@ pub fn Fact.last_episode(self) -> Episode {
   @correction?.episode else @ending?.episode else @revealed
 }
 
-// Whether the two would look the same to a reader, until one of them ends or is corrected.
+// Whether the two tell a reader the same thing in one episode. A death is the same whatever its
+// words.
 pub fn Fact.repeats(self, other: Fact) -> Bool {
-  @revealed == other.revealed and @statement == other.statement
+  @revealed == other.revealed and match (@statement, other.statement) {
+    (:death(one), :death(another)) => one.name == another.name
+    else => @statement == other.statement
+  }
 }
 
 pub fn Fact.ended(self, episode: Episode, outcome: Str) -> Fact {
@@ -150,4 +162,8 @@ pub fn disguise(revealed: Episode, mask: Str, wearer: Str) -> Fact {
 
 pub fn note(revealed: Episode, name: Str, text: Str) -> Fact {
   Fact { statement: :note(Note { name, text }), revealed }
+}
+
+pub fn death(revealed: Episode, name: Str, how: Str) -> Fact {
+  Fact { statement: :death(Death { name, how }), revealed }
 }

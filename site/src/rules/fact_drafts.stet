@@ -1,18 +1,19 @@
-// The form for a relationship, a disguise or a note, which share most of their fields.
+// The form for a relationship, a disguise, a note or a death, which share most of their fields.
 import text_search
 import ./drafts { Problem, read_episode, required, spelling_of, tidy }
 import ./entries {
-  Bond, Correction, Disguise, Ending, Episode, Fact, Note, Relationship, Statement,
+  Bond, Correction, Death, Disguise, Ending, Episode, Fact, Note, Relationship, Statement,
 }
 import ./guide { Guide }
 
-pub type Kind = relationship | disguise | note
+pub type Kind = relationship | disguise | note | death
 
 pub fn kind_of(statement: Statement) -> Kind {
   match statement {
     :relationship(_) => :relationship
     :disguise(_) => :disguise
     :note(_) => :note
+    :death(_) => :death
   }
 }
 
@@ -53,6 +54,7 @@ pub fn FactDraft.of(fact: Fact) -> FactDraft {
     :relationship(it) => FactDraft { ..draft, words: it.phrase, bond: it.bond }
     :disguise(_) => draft
     :note(it) => FactDraft { ..draft, words: it.text }
+    :death(it) => FactDraft { ..draft, words: it.how }
   }
 }
 
@@ -107,6 +109,7 @@ fn FactDraft.read_ending(self, revealed: Episode, guide: Guide) -> Ending? fails
 
 fn FactDraft.read_statement(self, guide: Guide) -> Statement fails Problem {
   subject = read_name(@subject, guide)
+  if @kind == :death { return :death(Death { name: subject, how: tidy(@words) }) }
   if @kind == :note {
     return :note(Note { name: subject, text: required(@words, "Write the note.") })
   }

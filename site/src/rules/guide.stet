@@ -154,6 +154,7 @@ pub fn Guide.changed(self, change: Change) -> Guide fails Refusal {
 
   // Nor does an edit make a reader hear anything twice, which would set it apart from the rest.
   claim if succeeds and says_nothing_twice(@facts) { says_nothing_twice(result.facts) }
+  claim if succeeds and nobody_dies_twice(@facts) { nobody_dies_twice(result.facts) }
 
   match change {
     :add_character(character) => Guide(@title, @episodes, @characters + [character], @facts)
@@ -187,6 +188,17 @@ spec fn says_nothing_twice(facts: [Fact]) -> Bool {
     every earlier in 0..later {
       facts[earlier].statement != facts[later].statement
         or facts[earlier].revealed != facts[later].revealed
+    }
+  }
+}
+
+// That's in one episode, whatever the words on how.
+spec fn nobody_dies_twice(facts: [Fact]) -> Bool {
+  every later in 0..facts.size {
+    every earlier in 0..later {
+      if facts[earlier].statement is :death(one) and facts[later].statement is :death(other) {
+        one.name != other.name or facts[earlier].revealed != facts[later].revealed
+      }
     }
   }
 }

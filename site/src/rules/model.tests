@@ -112,6 +112,7 @@ fn is_about(statement: Statement, names: [Text]) -> Bool {
     :relationship(it) => names.has(it.from) or names.has(it.to)
     :disguise(it) => names.has(it.mask) or names.has(it.wearer)
     :note(it) => names.has(it.name)
+    :death(it) => names.has(it.name)
   }
 }
 
@@ -190,6 +191,8 @@ test "a profile has all that's known of a person under any name" (story: Story, 
       == listed(believed.filter(it => model.is_shared(it)))
     expect profile.notes.map(it => dated(it.statement, it.since)).sorted()
       == listed(believed.filter(it => it.statement is :note(_)))
+    expect profile.deaths.map(it => dated(it.statement, it.since)).sorted()
+      == listed(believed.filter(it => it.statement is :death(_)))
     expect profile.ended.map(it => spanned(it.statement, it.since, it.ending)).sorted()
       == with_endings(model.ended.filter(fact => is_about(fact.statement, names)))
     expect profile.mistakes.map(it => dated(it.statement, it.since)).sorted()
@@ -201,7 +204,7 @@ test "the news is what has changed since the episode before" (story: Story, epis
   (before, now) = (Model(story.guide(), episode - 1), Model(story.guide(), episode))
   recap = Recap(Web(Known(story.guide(), episode)))
   (news, learned) = (
-    recap.unmaskings + recap.shared_masks + recap.relationships + recap.notes,
+    recap.unmaskings + recap.shared_masks + recap.relationships + recap.notes + recap.deaths,
     now.standing.filter(fact => not before.standing.has(fact)),
   )
   expect news.map(it => dated(it.statement, it.since)).sorted() == listed(learned)

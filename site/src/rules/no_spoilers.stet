@@ -22,7 +22,7 @@ pub proof fn a_later_character_changes_nothing(
   claim Known(including, episode) == Known(without, episode)
 }
 
-// This covers relationships, notes and disguises alike.
+// This covers relationships, notes, disguises and deaths alike.
 pub proof fn a_later_fact_changes_nothing(
   without: Guide,
   including: Guide,

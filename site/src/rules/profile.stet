@@ -7,6 +7,7 @@ pub data Profile {
   person: Person,
   unmaskings: List<Belief>,
   shared_masks: List<Belief>,
+  deaths: List<Belief>,
   notes: List<Belief>,
   links: List<Link>,
   ended: List<Belief>,
@@ -20,6 +21,7 @@ pub fn Profile.new(web: Web, position: Size) -> Profile {
     person,
     unmaskings: web.unmaskings().filter(it => is_about(it.statement, person)),
     shared_masks: web.shared_masks().filter(it => is_about(it.statement, person)),
+    deaths: beliefs.filter(it => it.statement is :death(_)),
     notes: beliefs.filter(it => it.statement is :note(_)),
     links: web.links_of(position),
     ended: web.ended.filter(it => is_about(it.statement, person)),

@@ -6,6 +6,7 @@ import ./web { Web }
 pub data Recap {
   unmaskings: List<Belief>,
   shared_masks: List<Belief>,
+  deaths: List<Belief>,
   ended: List<Belief>,
   mistakes: List<Mistake>,
   newcomers: List<Character>,
@@ -18,6 +19,7 @@ pub fn Recap.new(web: Web) -> Recap {
   Recap {
     unmaskings: web.unmaskings().filter(it => it.since == web.episode),
     shared_masks: web.shared_masks().filter(it => it.since == web.episode),
+    deaths: news.filter(it => it.statement is :death(_)),
     ended: web.ended.filter(it => it.ending?.episode == web.episode),
     mistakes: web.mistakes.filter(it => it.correction.episode == web.episode),
     newcomers: web.people.flat_map(person => person.faces.filter(it => it.debut == web.episode)),
@@ -30,6 +32,7 @@ pub fn Recap.is_empty(self) -> Bool {
   self == Recap {
     unmaskings: [],
     shared_masks: [],
+    deaths: [],
     ended: [],
     mistakes: [],
     newcomers: [],

@@ -1,7 +1,7 @@
 // Small guides for tests to generate. There are few names, words and episodes, so that entries
 // often tie, repeat, and name the same people.
 import random
-import ./entries { Bond, Character, Fact, disguise, note, relationship }
+import ./entries { Bond, Character, Fact, death, disguise, note, relationship }
 import ./guide { Guide }
 
 pub const episode_count = 5
@@ -16,7 +16,11 @@ pub type Wording = Int where 0 <= it < 4
 pub type Early = Int where 1 <= it < episode_count
 pub type Watched = Int where 0 <= it <= episode_count
 
-pub type Saying = relationship(Name, Wording, Bond) | disguise(Name) | note(Wording)
+pub type Saying =
+  | relationship(Name, Wording, Bond)
+  | disguise(Name)
+  | note(Wording)
+  | death(Wording)
 
 // The ending and the correction each have how long after the reveal they come, and their words.
 pub data Sketch {
@@ -49,6 +53,12 @@ pub fn Story.drawn(seed: u64) -> Story {
     sketches.push(Sketch { subject, saying, revealed, ending: none, correction })
   }
 
+  for _ in 0..2 {
+    (subject, revealed) = (rng.below(6), 1 + rng.below(4))
+    (saying, correction) = (Saying.death(rng.below(4)), maybe_a_turn(edit rng))
+    sketches.push(Sketch { subject, saying, revealed, ending: none, correction })
+  }
+
   for edit sketch in sketches { sketch.ending = maybe_a_turn(edit rng) }
 
   Story { entrances, sketches }
@@ -73,7 +83,7 @@ fn Sketch.fact(self, characters: [Character]) -> Fact {
   one = characters[@subject]
   other = match @saying {
     :relationship(object, _, _) | :disguise(object) => characters[object]
-    :note(_) => one
+    :note(_) | :death(_) => one
   }
 
   revealed = max(@revealed, max(one.debut, other.debut))
@@ -82,6 +92,7 @@ fn Sketch.fact(self, characters: [Character]) -> Fact {
       relationship(revealed, bond, one.name, wordings[phrase], other.name)
     :disguise(_) => disguise(revealed, one.name, other.name)
     :note(text) => note(revealed, one.name, wordings[text])
+    :death(how) => death(revealed, one.name, wordings[how])
   }
 
   if @correction is some((lasts, truth)) {

@@ -309,7 +309,9 @@ pub fn Web.all_links(self) -> List<Link> { @links + @mask_links }
 
 // The lines that ended relationships and a shared mask's ended disguises would have.
 pub fn Web.past_links(self) -> List<Link> {
-  claim every link in result { @ended.has(belief_of(link)) and joins_its_people(link, @people) }
+  claim every link in result {
+    @ended.has(belief_of(link)) and joins_its_people(link, @people)
+  }
 
   links_between(@people, @ended) + mask_links_between(@people, @ended)
 }
