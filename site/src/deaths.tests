@@ -1,7 +1,7 @@
 import test_tabs { BrowserTab, css }
 import ./helpers {
-  choose, counts, expect_alike, fill, found, lines_under, open_editor, open_guide, owl_guide,
-  problem, saved_guide, sentences, watch,
+  attributes, choose, connection, counts, expect_alike, fill, found, lines_under, open_editor,
+  open_guide, owl_guide, problem, saved_guide, sentences, watch,
 }
 import ./rules/entries { Character, Fact, death, disguise }
 import ./rules/guide { Guide }
@@ -22,6 +22,54 @@ fn shared() -> Guide {
     death(3, "Ann", "").ended(5, ""),
     death(4, "Owl", ""),
   ])
+}
+
+// Those whom the picture marks, both by sight and to a screen reader.
+fn marked(tab: BrowserTab) -> List<Text> {
+  labels = attributes(tab, ".token", "aria-label")
+    .filter_map(it => it.strip_suffix(", dead").map(name => Text(name)))
+  expect tab.count(css(".token .skull")) == labels.size
+  expect tab.texts(css(".legend li")).has("Dead") == not labels.is_empty()
+  labels
+}
+
+test "a death marks whoever goes by that name, until it's corrected" {
+  tab = open_guide(faked(), 1, "fan")
+  places = attributes(tab, ".token", "transform")
+  expect marked(tab) == []
+  for episode in [2, 3] {
+    watch(tab, episode)
+    expect marked(tab) == ["Owl"] and attributes(tab, ".token", "transform") == places
+    expect counts(tab) == "5 2 0"
+  }
+
+  watch(tab, 4)
+  expect marked(tab) == ["Ann", "Owl"] and counts(tab) == "4 2 1"
+  watch(tab, 5)
+  expect marked(tab) == []
+}
+
+test "the mark is in the cast list, the search and the profile too" {
+  (episode, mark): (Size, List<Text>) = each((4, ["Dead"]), (5, []))
+  tab = open_guide(faked(), episode, "fan")
+  tab.click("Cast so far")
+  expect lines_under(tab, "A to Z")[..3 + mark.size]
+    == ["Ann"] + mark + ["Also Owl · 2 relationships", "Bo"]
+  expect tab.texts(css(".dead-mark")) == mark
+  expect found(tab, "owl") == ["Owl"] + mark + ["Really Ann"] and found(tab, "bo") == ["Bo"]
+  tab.visit("/?who=Ann")
+  expect tab.texts(css(".face :is(h2, h3, .dead-mark)")) == ["Ann"] + mark + ["Also Owl"] + mark
+}
+
+test "a shared mask and its wearers die apart" {
+  tab = open_guide(shared(), 3, "fan")
+  expect marked(tab) == ["Ann"]
+  expect connection(tab, "Ann", "Bo")
+    == ["They’re 1 step apart, as of episode 3.", "Ann is the mother of Bo"]
+  watch(tab, 4)
+  expect marked(tab) == ["Ann", "Owl"]
+  watch(tab, 5)
+  expect marked(tab) == ["Owl"]
 }
 
 test "a death is in the news and the profile with its words, which aren't searched" {

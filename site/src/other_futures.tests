@@ -86,7 +86,7 @@ fn wander(tabs: [BrowserTab], model: Model) {
   }
 
   if people.size > 1 {
-    in_both(tabs, tab => tab.type("Find a connection to", people[0]))
+    in_both(tabs, tab => tab.type("Find a connection to", people[0].replace(", dead", "")))
     in_both(tabs, tab => tab.press("enter"))
   }
 }

@@ -2,6 +2,7 @@
 import widgets/combobox
 import ../portrait { Portrait }
 import ../rules/search { search }
+import ./rows { DeadMark }
 import ./visit
 
 // `left_out` is the real name of someone who shouldn't be offered.
@@ -28,6 +29,7 @@ pub view Finder(label: Str, left_out: Str = "", on.pick: Text) {
       <Portrait character={found.face}/>
       <span class="found">
         <b>{found.face.name}</b>
+        <DeadMark name={found.face.name}/>
         if found.face.name != found.real_name { <small>"Really {found.real_name}"</small> }
         if found.reason is some(reason) { <small>{reason}</small> }
       </span>

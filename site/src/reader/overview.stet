@@ -2,7 +2,7 @@
 import text_search
 import widgets/tabs
 import ../rules/recap { Recap }
-import ./rows { Beliefs, EndedRow, Group, MistakeRow, Row, SharedMasks }
+import ./rows { Beliefs, DeadMark, EndedRow, Group, MistakeRow, Row, SharedMasks }
 import ./visit
 
 type Section = news | cast
@@ -80,6 +80,7 @@ view Cast() {
       position = visit.web.find(person.name) else continue
       <Row name={person.name}>
         <b>{person.name}</b>
+        <DeadMark name={person.name}/>
         <small>
           for mask in person.masks() key mask.name { "Also {mask.name} · " }
           {visit.web.links_of(position).size.with_noun("relationship", "relationships")}

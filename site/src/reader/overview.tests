@@ -55,6 +55,7 @@ test "the counts and the lines that are drawn are the model's" {
   (tab, model) = (open_guide(guide, episode, "visitor"), Model(guide, episode))
   expect tab.texts(css(".counts dd")) == model.counts().map(count => "{count}")
   expect tab.count(css(".token")) == model.met.size
+  expect tab.count(css(".token.dead")) == model.dead().size
   expect tab.count(css(".mask")) == model.counts()[2]
   expect tab.count(css(".thread.shared-mask")) == model.wearings().size
   expect tab.count(css(".thread:not(.shared-mask)")) == model.standing.count(fact => {

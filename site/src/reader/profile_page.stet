@@ -4,7 +4,7 @@ import ../portrait { Portrait }
 import ../rules/entries { Statement }
 import ../rules/profile { Profile }
 import ./finder { Finder }
-import ./rows { Beliefs, EndedRow, FactRow, Group, MistakeRow, SharedMasks }
+import ./rows { Beliefs, DeadMark, EndedRow, FactRow, Group, MistakeRow, SharedMasks }
 import ./visit
 
 pub view ProfilePage(position: Size) {
@@ -22,6 +22,7 @@ pub view ProfilePage(position: Size) {
         <hgroup>
           if face.name == @person.name { <h2>{face.name}</h2> } else { <h3>"Also {face.name}"</h3> }
           <p>"First seen in episode {face.debut}"</p>
+          <DeadMark name={face.name}/>
         </hgroup>
         if not face.about.is_empty() { <p class="about">{face.about}</p> }
       </header>

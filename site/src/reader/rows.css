@@ -17,4 +17,6 @@
 .how { display: block; font-style: italic; }
 .words del b { font-weight: inherit; }
 
+.dead-mark { width: fit-content; }
+
 .bond::before { content: ""; display: inline-block; width: 0.55rem; height: 0.55rem; margin-inline-end: 0.35rem; border-radius: 50%; background: var(--bond); }

@@ -1,4 +1,5 @@
 // The rows that the panel's lists are made of.
+import icons { Icon }
 import ../portrait { Portrait }
 import ../rules/entries { Statement }
 import ../rules/known { Belief, Mistake }
@@ -24,6 +25,11 @@ pub view Row(name: Str, children: view(), ...li) {
       <span class="words">children()</span>
     </button>
   </li>
+}
+
+// This is drawn only if whoever goes by `name` is dead.
+pub view DeadMark(name: Str) {
+  if visit.dead.has(name) { <span class="badge dead-mark"><Icon name={icons.skull}/>"Dead"</span> }
 }
 
 pub view FactRow(statement: Statement, since: Int, leads_to: Str, is_shared: Bool = false) {

@@ -35,6 +35,7 @@
 .legend li::before { content: ""; width: 1rem; border-top: 3px solid var(--bond); }
 .legend .shared-mask::before { border-top-style: dotted; }
 .legend .ended::before { border-top: 3px dashed var(--mist); }
+.legend .dead::before { content: none; }
 
 @media (prefers-reduced-motion: no-preference) {
   .thread { animation: appear 0.7s; }

@@ -1,5 +1,6 @@
 // The picture of the web. When the episode changes, everyone glides to their new place.
 import extra/zoomable { Zoomable }
+import icons { Icon }
 import ../rules/drawing { Curve, Placement, Thread, label_lines, threads_of }
 import ../rules/entries { Bond }
 import ../rules/point { Point }
@@ -115,5 +116,6 @@ view Legend() {
     }
     if not visit.web.mask_links.is_empty() { <li class="shared-mask">"Shared mask"</li> }
     if not visit.past_steps.is_empty() { <li class="ended">"Ended"</li> }
+    if not visit.dead.is_empty() { <li class="dead"><Icon name={icons.skull}/>"Dead"</li> }
   </ul>
 }

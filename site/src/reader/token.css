@@ -5,6 +5,11 @@
 .disc circle { fill: hsl(var(--hue) 35% 26%); stroke: hsl(var(--hue) 55% 66%); stroke-width: 2; }
 .disc text { font-size: 28px; dominant-baseline: central; pointer-events: none; }
 
+.dead .disc circle { fill: hsl(var(--hue) 6% 22%); stroke: var(--mist); }
+.dead .disc text { filter: grayscale(1); opacity: 0.7; }
+.skull rect { fill: var(--moon); stroke: var(--halo); stroke-width: 2; }
+.skull :global(svg) { width: 20px; height: 20px; color: var(--halo); }
+
 .mask .disc {
   --turn: calc(-35deg + var(--mask-number) * 58deg);
   transform: rotate(var(--turn)) translateX(38px) rotate(calc(-1 * var(--turn))) scale(0.56);

@@ -1,5 +1,6 @@
 // One face in the picture. Every face keeps its own token, so when a mask comes off, its token can
 // shrink and glide over to its wearer's shoulder.
+import icons { Icon }
 import ../portrait { emblem_of, hue_of }
 import ../rules/drawing { Side, free_side, label_lines }
 import ../rules/entries { Character }
@@ -10,6 +11,7 @@ import ./visit
 pub view Token(position: Size, face: Character, at: Point, lit_toward: [Point], name_width: Size) {
   live mask_number = visit.web.people.get(position)?.masks().find(face)
   live is_selected = visit.selected == position or visit.goal == position
+  live is_dead = visit.dead.has(face.name)
 
   // If captions hem in the selected person, their name gives way, since the panel has it.
   live side = free_side(at, lit_toward) else if @is_selected { none } else { Side.below }
@@ -25,13 +27,14 @@ pub view Token(position: Size, face: Character, at: Point, lit_toward: [Point], 
   <g
     class="token"
     class.mask={@mask_number is not none}
+    class.dead={@is_dead}
     class.lit={@is_selected or not lit_toward.is_empty()}
     style.--hue="{hue_of(face.name)}"
     style.--mask-number="{@mask_number else 0}"
     transform="translate({at.x} {at.y})"
     role="button"
     tabindex="0"
-    aria-label={face.name}
+    aria-label={if @is_dead { "{face.name}, dead" } else { face.name }}
     aria-pressed={@is_selected}
     on.click={toggle()}
     on.keydown.enter={toggle()}
@@ -40,6 +43,12 @@ pub view Token(position: Size, face: Character, at: Point, lit_toward: [Point], 
     <g class="disc">
       <circle r="30"/>
       <text aria-hidden="true">{emblem_of(face)}</text>
+      if @is_dead {
+        <g class="skull" transform="translate(-37 -37)">
+          <rect width="28" height="28" rx="14"/>
+          <Icon name={icons.skull} x="4" y="4"/>
+        </g>
+      }
     </g>
     if @mask_number is none and @side is some(side) {
       lines = label_lines(face.name, name_width)

@@ -3,6 +3,7 @@
 import router
 import ../library
 import ../rules/chain { shortest_chain }
+import ../rules/deaths { names_of_the_dead }
 import ../rules/known { Known }
 import ../rules/layout { layouts_up_to }
 import ../rules/sample
@@ -17,6 +18,7 @@ pub live episode_count = @guide.episodes.size
 pub live watched = library.book.episode_shown(none)
 pub live episode = library.book.episode_shown(@rewound_to)
 pub live web = Web(Known(@guide, @episode))
+pub live dead = names_of_the_dead(@web)
 
 // These are kept, so that dragging the slider doesn't lay anything out again.
 live layouts = layouts_up_to(@guide, @watched)

@@ -1,4 +1,4 @@
-import ./entries { Character }
+import ./entries { Character, death }
 import ./long_serial { long_serial }
 import ./sample { saltlight }
 
@@ -33,6 +33,12 @@ test "a crowd of strangers is spread out" {
 test "going back shows the layout that was there at the time" {
   all = layouts_up_to(saltlight, 10)
   for episode in 0..10 { expect layouts_up_to(saltlight, episode) == all[..=episode] }
+}
+
+test "a death moves nobody" {
+  facts = saltlight.facts + [death(3, "Pip Marlow", ""), death(5, "The Heron", "").ended(9, "")]
+  bleaker = Guide(saltlight.title, saltlight.episodes, saltlight.characters, facts)
+  expect layouts_up_to(bleaker, 10) == layouts_up_to(saltlight, 10)
 }
 
 test "nobody overlaps in a long serial" {

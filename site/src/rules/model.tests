@@ -1,5 +1,6 @@
 // A slow, plain account of what a visitor should be shown. It's worked out straight from the guide,
 // and mustn't share any code with the rules that it checks.
+import ./deaths { names_of_the_dead }
 import ./entries { Character, Ending, Fact, Statement }
 import ./guide { Guide }
 import ./known { Known }
@@ -90,6 +91,13 @@ pub fn Model.wearings(self) -> List<(Text, List<Text>)> {
   Set.of(wearings.filter(((mask, names)) => not names.has(mask))).map(it => it).sorted()
 }
 
+// The names that are marked as dead, in order.
+pub fn Model.dead(self) -> List<Text> {
+  @met.map(it => it.name).sorted().filter(name => {
+    @standing.any(fact => fact.statement is :death(it) and @aliases(name).has(it.name))
+  })
+}
+
 // The people who match by a name, and those who only match by something that's said of them.
 pub fn Model.search(self, typed: Str) -> (List<List<Text>>, List<List<Text>>) {
   by_name = @people().filter(names => names.any(name => has_words(name, typed)))
@@ -155,6 +163,11 @@ test "a shared mask has one link to each other wearer" (story: Story, episode: W
   web = Web(Known(story.guide(), episode))
   ends = web.mask_links.map(it => (web.people[it.from].name, names_of(web, web.people[it.to].name)))
   expect ends.sorted() == Model(story.guide(), episode).wearings()
+}
+
+test "the dead are the model's" (story: Story, episode: Watched) {
+  dead = names_of_the_dead(Web(Known(story.guide(), episode)))
+  expect dead.map(name => name).sorted() == Model(story.guide(), episode).dead()
 }
 
 test "a search finds the model's people, by name first and then A to Z" (
