@@ -1,6 +1,6 @@
 import test_tabs { BrowserTab, css, wait }
-import ./helpers { attributes, open_editor, open_guide, pick, picture, sample_at }
-import ./rules/entries { Character, Fact, disguise, note, relationship }
+import ./helpers { attributes, open_editor, open_guide, pick, picture, sample_at, sentences, watch }
+import ./rules/entries { Character, Fact, death, disguise, note, relationship }
 import ./rules/guide { Guide }
 import ./rules/long_serial { long_serial }
 import ./rules/sample { saltlight }
@@ -12,16 +12,25 @@ with test_tabs
 fn with_another_ending(episode: Int) -> Guide {
   next = episode + 1
   met = saltlight.characters.filter(it => it.debut <= episode)
-  var facts = saltlight.facts.filter(it => it.revealed <= episode).map(it => match it.correction {
-    none => it.proved_false(next, "It was all a dream.")
-    some(correction) if correction.episode > episode => Fact { ..it, correction: none }
-    some(_) => it
+  var facts = saltlight.facts.filter(it => it.revealed <= episode).map(fact => {
+    so_far = if (fact.ending?.episode else 0) > episode {
+      Fact { ..fact, ending: none }
+    } else {
+      fact
+    }
+
+    match fact.correction {
+      none => so_far.proved_false(next, "It was all a dream.")
+      some(correction) if correction.episode > episode => Fact { ..so_far, correction: none }
+      some(_) => fact
+    }
   })
 
   for character in met {
     facts.push(relationship(next, :love, "Aardvark", "adores", character.name))
     facts.push(disguise(next, character.name, "Aardvark"))
     facts.push(note(next, character.name, "Dreams of a compass."))
+    facts.push(death(next, character.name, "Dies in a dream."))
   }
 
   titles: List<Text> = List.filled_by(10, i => if i < episode { saltlight.episodes[i] } else { "" })
@@ -69,6 +78,17 @@ test "looking back shows the picture that a newcomer to that episode gets" {
   tab.type("Look back at an episode", "5")
   wait(1s)
   expect picture(tab) == picture(open_guide(saltlight, 5, "newcomer"))
+}
+
+test "a newcomer to the sample soon sees an ending and a faked death" {
+  tab = sample_at(2)
+  expect sentences(tab, "Deaths") == ["Tobias Ashby is dead"]
+  watch(tab, 3)
+  expect sentences(tab, "No longer") == ["Felix Dray is courting Isolde Thorne"]
+  expect attributes(tab, ".token.dead", "aria-label") == ["Tobias Ashby, dead"]
+  watch(tab, 6)
+  expect sentences(tab, "Turned out false").has("Tobias Ashby is dead")
+  expect tab.count(css(".dead")) == 0
 }
 
 test "the reader and the editor fit a phone" {

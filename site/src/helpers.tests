@@ -56,7 +56,12 @@ pub fn picture(tab: BrowserTab) -> List<Text> {
   parts
 }
 
-pub fn pick(tab: BrowserTab, name: Str) { tab.click(css(".token[aria-label='{name}'] circle")) }
+// A selector for the token that has this name, dead or alive.
+pub fn token(name: Str) -> Text {
+  ".token:is([aria-label='{name}'], [aria-label='{name}, dead'])"
+}
+
+pub fn pick(tab: BrowserTab, name: Str) { tab.click(css("{token(name)} circle")) }
 
 // The sentences in one of the panel's lists.
 pub fn sentences(tab: BrowserTab, title: Str) -> List<Text> {

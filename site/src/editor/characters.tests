@@ -74,7 +74,7 @@ test "a removal takes the character's facts along, and Undo brings them all back
   open_editor(tab)
   tab.double_click("Remove Felix Dray")
   tab.double_click("Remove")
-  expect status(tab) == "Removed Felix Dray and 4 entries about them."
+  expect status(tab) == "Removed Felix Dray and 5 entries about them."
   tab.click("Undo")
   tab.click("Redo")
   expect not tab.is_visible("Edit Felix Dray")

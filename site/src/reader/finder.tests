@@ -18,7 +18,8 @@ test "later names and notes aren't searched, and nor are beliefs that were corre
   tab = sample_at(5)
   expect found(tab, "marina") == []
   expect found(tab, "compass") == ["Wren Ashby", "Wears half of a brass compass on a string."]
-  expect found(tab, "drowned") == ["Tobias Ashby", "Drowned on the night the lamp went out."]
+  expect found(tab, "drowned")
+    == ["Tobias Ashby", "Dead", "Drowned on the night the lamp went out."]
   expect found(tab, "crypt") == []
   watch(tab, 9)
   expect found(tab, "marina") == ["Marina Vale"] and found(tab, "drowned") == []

@@ -29,7 +29,9 @@ pub view Row(name: Str, children: view(), ...li) {
 
 // This is drawn only if whoever goes by `name` is dead.
 pub view DeadMark(name: Str) {
-  if visit.dead.has(name) { <span class="badge dead-mark"><Icon name={icons.skull}/>"Dead"</span> }
+  if visit.dead.has(name) {
+    <span class="badge dead-mark"><Icon name={icons.skull}/>"Dead"</span>
+  }
 }
 
 pub view FactRow(statement: Statement, since: Int, leads_to: Str, is_shared: Bool = false) {

@@ -1,6 +1,6 @@
 // The picture of the web. When the episode changes, everyone glides to their new place.
-import extra/zoomable { Zoomable }
 import icons { Icon }
+import extra/zoomable { Zoomable }
 import ../rules/drawing { Curve, Placement, Thread, label_lines, threads_of }
 import ../rules/entries { Bond }
 import ../rules/point { Point }

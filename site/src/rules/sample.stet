@@ -1,8 +1,13 @@
 // The guide that a first visit opens with. The serial is made up, so there's nothing to ruin.
-import ./entries { Character, Episode, Fact, disguise, note, relationship }
+import ./entries { Character, Episode, Fact, death, disguise, note, relationship }
 import ./guide { Guide }
 
-pub const saltlight: Guide = Guide("Saltlight", titles, cast, ties + secrets + notes) catch _ {
+pub const saltlight: Guide = Guide(
+  "Saltlight",
+  titles,
+  cast,
+  ties + secrets + notes + deaths,
+) catch _ {
   panic("the sample breaks a rule")
 }
 
@@ -75,6 +80,8 @@ const ties: List<Fact> = [
   relationship(2, :other, "Felix Dray", "lodges with", "Granny Moss"),
   relationship(2, :work, "Doctor Sable", "signed the death record of", "Tobias Ashby"),
   relationship(2, :rivalry, "The Heron", "stole a necklace from", "Isolde Thorne"),
+  relationship(2, :love, "Felix Dray", "is courting", "Isolde Thorne")
+    .ended(3, "Her father has promised her to Lord Vane."),
   relationship(3, :love, "Lord Vane", "is engaged to", "Isolde Thorne"),
   relationship(3, :other, "Governor Thorne", "is in debt to", "Lord Vane"),
   relationship(3, :family, "Juno Marlow", "is the big sister of", "Pip Marlow"),
@@ -118,4 +125,9 @@ const notes: List<Fact> = [
     .proved_false(10, "She reached the marsh, and has been rowing it ever since."),
   note(9, "The Ferryman", "Carries the other half of a brass compass."),
   note(10, "Wren Ashby", "Lights the lamp."),
+]
+
+const deaths: List<Fact> = [
+  death(2, "Tobias Ashby", "His coat washes up on the reef.")
+    .proved_false(6, "The death record was forged."),
 ]

@@ -1,8 +1,11 @@
 import codec
 import gzip
 import test_tabs { BrowserTab, becomes_true, css, open_tab }
-import ../helpers { open_editor, remove_character, sample_at, start_guide, watch }
-import ../rules/entries { Character }
+import ../helpers {
+  attributes, counts, lines_under, open_editor, open_guide, owl_guide, remove_character, sample_at,
+  start_guide, watch,
+}
+import ../rules/entries { Character, death, disguise, note }
 import ../rules/shelf { Shelf }
 
 with test_tabs
@@ -169,4 +172,54 @@ test "a guide that a friend fills in and sends back doesn't spoil its author" {
   expect tab.count(css(".token")) == 0
   watch(tab, 20)
   expect tab.count(css(".token")) == 1
+}
+
+test "deaths and endings travel by a link or a file, and start hidden" {
+  set_time_limit(2m)
+  masks = [disguise(2, "Owl", "Ann"), disguise(2, "Owl", "Bo")]
+  deaths = [death(3, "Ann", "Falls.").ended(5, "Wakes."), death(4, "Owl", "")]
+  guide = owl_guide(masks[..] + deaths, others: ["Di"])
+  author = open_guide(guide, 6, "author")
+  friend = open_tab("/", browser: "friend")
+  if each(true, false) {
+    friend.visit(link_from(author))
+  } else {
+    for button in ["Share", "Save as a file"] { author.click(button) }
+    drop_in(friend, author.downloads()[0].body)
+  }
+
+  expect becomes_true(5s, () => friend.is_visible("No spoilers here"))
+  expect saved_guides(friend)[1] == guide
+  for (episode, dead) in [(2, ""), (3, "Ann, dead"), (4, "Ann, dead Owl, dead"), (5, "Owl, dead")] {
+    watch(friend, episode)
+    expect attributes(friend, ".token.dead", "aria-label").join(" ") == dead
+  }
+
+  expect lines_under(friend, "No longer")
+    == ["Ann was dead", "Falls.", "Wakes.", "From episode 3 until 5"]
+}
+
+// The page made these before it had endings or deaths.
+const earlier_file = `{"title":"The Owl","episodes":["","","","","",""],"characters":[{"name":"Ann","debut":1,"about":"","emblem":""},{"name":"Bo","debut":1,"about":"","emblem":""},{"name":"Cy","debut":1,"about":"","emblem":""},{"name":"Owl","debut":1,"about":"","emblem":""}],"facts":[{"statement":{"type":"relationship","from":"Ann","phrase":"is the mother of","to":"Bo","bond":"family"},"revealed":1},{"statement":{"type":"relationship","from":"Cy","phrase":"hunts","to":"Owl","bond":"rivalry"},"revealed":1},{"statement":{"type":"disguise","mask":"Owl","wearer":"Ann"},"revealed":2,"correction":{"episode":5,"truth":"A trick."}},{"statement":{"type":"note","name":"Ann","text":"Dies."},"revealed":3}]}`
+const earlier_link = "/#guide=H4sIAAAAAAAAA5VSS2-DMAz-K8hnVKmbduG2x32X3aoeApglah7IMe0Q4r_PXhkSh2mtFCGHfP4eiSdgxx6hgg-LxfvFQwnYu5xazFAdQLabdSyhsYZMw0gKmCCaoO3PMcp5i_XAUO1LMHXSSpsw1B6D1nO54l_SXfDX8S74Nch_eAnTSZJrjsyGMWAU2AQ89kpD6A27FLN1vbR2lMIatbdksoJcLljuLiT5UpE6OeP0m7BOsZW6M8H5URwK5RmNR_m5V7-3q_7cwCpqhyi-F6Vr2kWK3Nl4ulWrdflzcEJZQjD5tJJd0BDSEnZD9SATkIiwUYvKtIwLVE9ihwa22lUwuea0g_kv4ZhYRTfTw_ilj_TmMO-2oo_zcf4GGnGouqsCAAA"
+
+test "an earlier version's save, link and file read as they did" {
+  set_time_limit(2m)
+  tab = open_tab("/")
+  way = each("save", "link", "file")
+  match way {
+    "link" => tab.visit(earlier_link)
+    "file" => drop_in(tab, earlier_file)
+    else => {
+      book = `{"id":1,"guide":` + earlier_file + `,"watched":0}`
+      tab.store(:local, "character-web", `{"books":[` + book + `],"last_opened":1,"next_id":2}`)
+      tab.reload()
+    }
+  }
+
+  expect becomes_true(5s, () => tab.is_visible("No spoilers here"))
+  watch(tab, 4)
+  expect counts(tab) == "3 2 1" and tab.count(css(".unreadable, .dead")) == 0
+  expect saved_guides(tab).last()
+    == owl_guide([disguise(2, "Owl", "Ann").proved_false(5, "A trick."), note(3, "Ann", "Dies.")])
 }
