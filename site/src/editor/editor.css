@@ -24,6 +24,6 @@
 @media (max-width: 600px) {
   .editor { padding-inline: 1rem; overflow: visible; }
   .sheet hgroup h2 { font-size: 1.35rem; }
-  .sheet :global([role="tablist"]) { gap: 0; justify-content: space-between; }
-  .sheet :global([role="tab"]) { margin: 0; padding-inline: 0; font-size: 0.8rem; }
+  .sheet :global([role="tablist"]) { display: grid; grid-template-columns: repeat(3, 1fr); gap: 0; }
+  .sheet :global([role="tab"]) { margin: 0; padding-inline: 0; justify-content: center; font-size: 0.875rem; }
 }

@@ -49,7 +49,7 @@ pub view FactForm(kind: Kind, before: Fact?, on.close) {
       <div class="pair">
         <label>"Ends in episode" <input inputmode="numeric" value={edit @draft.ends}/></label>
         <label>
-          "What happens, if you like" <input maxlength="300" value={edit @draft.outcome}/>
+          "What happens" <input maxlength="300" placeholder="Optional" value={edit @draft.outcome}/>
         </label>
       </div>
       <small class="hint">

@@ -134,7 +134,7 @@ test "an ending is taken only between the reveal and the correction, and the tab
   }
 
   ends = each(3, 4)
-  fill(tab, [("Ends in episode", "{ends}"), ("What happens, if you like", " She  stops. ")])
+  fill(tab, [("Ends in episode", "{ends}"), ("What happens", " She  stops. ")])
   tab.click("Save")
   expect saved_guide(tab) == owl_guide([hums.ended(ends, "She stops.")])
   expect tab.texts(css("tbody td:not(:last-child)"))
@@ -142,7 +142,7 @@ test "an ending is taken only between the reveal and the correction, and the tab
 
   tab.click("Edit Ann: Hums.")
   expect tab.value("Ends in episode") == "{ends}"
-  expect tab.value("What happens, if you like") == "She stops."
+  expect tab.value("What happens") == "She stops."
   for target in ["It comes to an end", "Save"] { tab.click(target) }
   expect saved_guide(tab) == owl_guide([hums])
 }

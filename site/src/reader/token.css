@@ -8,7 +8,7 @@
 .dead .disc circle { fill: hsl(var(--hue) 6% 22%); stroke: var(--mist); }
 .dead .disc text { filter: grayscale(1); opacity: 0.7; }
 .skull rect { fill: var(--moon); stroke: var(--halo); stroke-width: 2; }
-.skull :global(svg) { width: 20px; height: 20px; color: var(--halo); }
+.skull :global(svg) { color: var(--halo); }
 
 .mask .disc {
   --turn: calc(-35deg + var(--mask-number) * 58deg);

@@ -46,7 +46,7 @@ pub view Token(position: Size, face: Character, at: Point, lit_toward: [Point], 
       if @is_dead {
         <g class="skull" transform="translate(-37 -37)">
           <rect width="28" height="28" rx="14"/>
-          <Icon name={icons.skull} x="4" y="4"/>
+          <Icon name={icons.skull} x="4" y="4" width="20" height="20"/>
         </g>
       }
     </g>
