@@ -17,6 +17,8 @@
 .spotlit .thread { opacity: 0.1; }
 .spotlit .thread.lit { stroke-width: 3; opacity: 1; }
 
+.picked { pointer-events: none; }
+
 .caption { text-anchor: middle; fill: var(--bond); pointer-events: none; }
 .caption text { fill: color-mix(in srgb, var(--bond) 55%, white); font-size: 13px; paint-order: stroke; stroke: var(--halo); stroke-linejoin: round; stroke-width: 3; }
 

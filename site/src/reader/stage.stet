@@ -1,10 +1,11 @@
 // The picture of the web. When the episode changes, everyone glides to their new place.
 import icons { Icon }
 import extra/zoomable { Zoomable }
-import ../rules/drawing { Curve, Placement, Thread, label_lines, threads_of }
+import ../rules/drawing { Curve, Lettering, Placement, Thread, label_lines, threads_of }
 import ../rules/entries { Bond }
+import ../rules/name_tags { sides_for }
 import ../rules/point { Point }
-import ./token { Token }
+import ./token { Name, Token }
 import ./visit
 
 const glide_ms = 700.0
@@ -14,6 +15,8 @@ pub view Stage() {
   var is_upright = Window.matches_media(narrow_screen)
   live goal = Placement(visit.web, visit.layout, @is_upright)
   var drawn = @goal
+  live lettering = Lettering(@is_upright)
+  live sides = sides_for(visit.web, visit.lit_people, visit.lit_links, @goal, @lettering)
   live threads = threads_of(visit.web.all_links() + visit.past_steps)
 
   task follow_the_window {
@@ -44,11 +47,6 @@ pub view Stage() {
     Curve(spot(statement.subject()), spot(statement.object()), thread.bend)
   }
 
-  fn lit_toward(position: Size) -> List<Point> {
-    links = visit.lit_links.filter(link => link.touches(position) and link.from != link.to)
-    links.map(link => spot(visit.web.people[link.other_end(position)].name))
-  }
-
   <section class="stage dark" aria-label="The web">
     <Zoomable label="Web of characters" fills={true} wheel_zooms={true}>
       corner = @drawn.corner()
@@ -58,17 +56,24 @@ pub view Stage() {
         viewBox="{corner.x} {corner.y} {@drawn.size.x} {@drawn.size.y}"
       >
         for i, thread in @threads key i { <Line thread={thread} curve={curve(thread)}/> }
+        for i, thread in @threads if visit.lit_links.has(thread.link) key i {
+          <Caption thread={thread} curve={curve(thread)}/>
+        }
         for (position, face) in visit.web.faces() key face.name {
           <Token
             position={position}
             face={face}
             at={spot(face.name)}
-            lit_toward={lit_toward(position)}
-            name_width={if @is_upright { 10 } else { 16 }}
+            side={@sides.get(position)}
+            lettering={@lettering}
           />
         }
-        for i, thread in @threads if visit.lit_links.has(thread.link) key i {
-          <Caption thread={thread} curve={curve(thread)}/>
+        // A picked name is drawn again on top, so that no crowd can cover it.
+        for position in visit.picked key position {
+          name = visit.web.people[position].name
+          <g class="picked" transform="translate({spot(name).x} {spot(name).y})" aria-hidden="true">
+            <Name name={name} side={@sides[position]} lettering={@lettering}/>
+          </g>
         }
       </svg>
     </Zoomable>

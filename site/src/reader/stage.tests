@@ -1,5 +1,6 @@
 import test_tabs { BrowserTab, css, wait }
-import ../helpers { attributes, sample_at, watch }
+import ../helpers { attributes, open_guide, owl_guide, sample_at, token, watch }
+import ../rules/entries { disguise }
 
 with test_tabs
 
@@ -62,4 +63,16 @@ test "a glide that's interrupted ends where that episode was the first time" {
   tab.type("Look back at an episode", "3")
   wait(1s)
   expect attributes(tab, ".thread", "d") == before
+}
+
+test "a picked name is drawn, however many lines hem it in" {
+  shared = owl_guide([disguise(2, "Owl", "Ann"), disguise(2, "Owl", "Bo")], others: ["Di"])
+  tab = if each(true, false) { open_guide(shared, 2, "fan") } else { sample_at(10) }
+  tab.resize(each(390, 1280), 800)
+  tab.set_reduced_motion(true)
+  for name in attributes(tab, ".token:not(.mask)", "aria-label") {
+    tab.press_in(css(token(name)), "enter")
+    expect tab.texts(css("{token(name)} .name")).join(" ") == name
+    expect tab.texts(css(".picked .name")).join(" ") == name
+  }
 }

@@ -1,5 +1,5 @@
 .token { cursor: pointer; outline: none; transition: opacity 0.25s; }
-.token text { fill: var(--moon); text-anchor: middle; }
+.disc, .tag { fill: var(--moon); text-anchor: middle; }
 :global(.spotlit) .token:not(.lit, :hover, :focus-visible) { opacity: 0.3; }
 
 .disc circle { fill: hsl(var(--hue) 35% 26%); stroke: hsl(var(--hue) 55% 66%); stroke-width: 2; }
@@ -19,13 +19,11 @@
 .token:is(:hover, :focus-visible) .disc circle { stroke: #fff; stroke-width: 4; }
 .token[aria-pressed="true"] .disc circle { stroke: var(--gold); stroke-width: 4; filter: drop-shadow(0 0 10px var(--gold)); }
 
-.name { font: 18px var(--font-heading); paint-order: stroke; stroke: var(--halo); stroke-linejoin: round; stroke-width: 5; }
+.tag.right { text-anchor: start; }
+.tag.left { text-anchor: end; }
+.name { font-family: var(--font-heading); paint-order: stroke; stroke: var(--halo); stroke-linejoin: round; stroke-width: 5; }
 
 @media (prefers-reduced-motion: no-preference) {
   .token { animation: appear 0.7s; }
   .disc { transition: transform 0.7s; }
-}
-
-@media (max-width: 600px) {
-  .name { font-size: 25px; }
 }

@@ -2,19 +2,17 @@
 // shrink and glide over to its wearer's shoulder.
 import icons { Icon }
 import ../portrait { emblem_of, hue_of }
-import ../rules/drawing { Side, free_side, label_lines }
+import ../rules/drawing { Lettering, label_lines }
 import ../rules/entries { Character }
+import ../rules/name_tags { Side, token_radius }
 import ../rules/point { Point }
 import ./visit
 
-// `lit_toward` has the far end of each captioned line that meets this person.
-pub view Token(position: Size, face: Character, at: Point, lit_toward: [Point], name_width: Size) {
+// Someone who stands out has a `side` for their name. Anyone else has it below.
+pub view Token(position: Size, face: Character, at: Point, side: Side?, lettering: Lettering) {
   live mask_number = visit.web.people.get(position)?.masks().find(face)
   live is_selected = visit.selected == position or visit.goal == position
   live is_dead = visit.dead.has(face.name)
-
-  // If captions hem in the selected person, their name gives way, since the panel has it.
-  live side = free_side(at, lit_toward) else if @is_selected { none } else { Side.below }
 
   fn toggle() {
     if @is_selected and visit.goal is none {
@@ -28,7 +26,7 @@ pub view Token(position: Size, face: Character, at: Point, lit_toward: [Point], 
     class="token"
     class.mask={@mask_number is not none}
     class.dead={@is_dead}
-    class.lit={@is_selected or not lit_toward.is_empty()}
+    class.lit={@is_selected or side is not none}
     style.--hue="{hue_of(face.name)}"
     style.--mask-number="{@mask_number else 0}"
     transform="translate({at.x} {at.y})"
@@ -41,7 +39,7 @@ pub view Token(position: Size, face: Character, at: Point, lit_toward: [Point], 
     on.keydown.space.prevent={toggle()}
   >
     <g class="disc">
-      <circle r="30"/>
+      <circle r={token_radius}/>
       <text aria-hidden="true">{emblem_of(face)}</text>
       if @is_dead {
         <g class="skull" transform="translate(-37 -37)">
@@ -50,15 +48,25 @@ pub view Token(position: Size, face: Character, at: Point, lit_toward: [Point], 
         </g>
       }
     </g>
-    if @mask_number is none and @side is some(side) {
-      lines = label_lines(face.name, name_width)
-      for i, line in lines key i {
-        if side == :below {
-          <text class="name" y="33" dy="{i + 1}em">{line}</text>
-        } else {
-          <text class="name" y="-41" dy="{i + 1 - lines.size}em">{line}</text>
-        }
-      }
+    if @mask_number is none {
+      <Name name={face.name} side={side else :below} lettering={lettering}/>
     }
+  </g>
+}
+
+// A name, on one side of a token that's at the origin.
+pub view Name(name: Str, side: Side, lettering: Lettering) {
+  lines = label_lines(name, lettering.width)
+
+  // This is the middle of the first line, in ems from where the name meets its token.
+  first = (side.y * F64(lines.size) - F64(lines.size - 1)) / 2.0
+  reach = token_radius + 8.0
+
+  <g
+    class="tag {side.name}"
+    font-size={lettering.size}
+    transform="translate({side.x * reach} {side.y * reach})"
+  >
+    for i, line in lines key i { <text class="name" dy="{first + F64(i) + 0.3}em">{line}</text> }
   </g>
 }

@@ -10,6 +10,13 @@ const least_size = Point { x: 640.0, y: 520.0 }
 
 const gap_between_parallels = 44.0
 
+// How names are set: the size of their type, and how many characters go on a line.
+pub data Lettering { size: F64, width: Size }
+
+pub fn Lettering.new(is_upright: Bool) -> Lettering {
+  if is_upright { Lettering { size: 25.0, width: 10 } } else { Lettering { size: 18.0, width: 16 } }
+}
+
 // Where each face is drawn, and the part of the plane that's in view.
 pub data Placement { spots: Map<Text, Point>, middle: Point, size: Point }
 
@@ -81,15 +88,6 @@ pub fn Curve.arrow(self, gap: F64) -> (Point, F64) {
 
 fn degrees(direction: Point) -> F64 { direction.y.atan2(direction.x) * 180.0 / 3.141592653589793 }
 
-pub type Side = below | above
-
-// The side of `at` where a name is clear of the lines that run to `others`, if there is one.
-pub fn free_side(at: Point, others: [Point]) -> Side? {
-  slopes = others.map(other => other.minus(at).with_length(1.0).y)
-  if slopes.all(slope => slope < 0.3) { return :below }
-  if slopes.all(slope => slope > -0.3) { :above } else { none }
-}
-
 // SVG doesn't wrap text, so a label is broken into one or two lines of up to `width` characters.
 pub fn label_lines(text: Str, width: Size) -> List<Text> {
   if text.char_count() <= width { return [text] }
@@ -114,5 +112,3 @@ expect label_lines("is the big sister of", 12) == ["is the big", "sister of"]
 expect label_lines("Rumpelstiltskin", 8) == ["Rumpels…"]
 expect Curve(Point { x: 100.0 }, Point {}, 0.0).tilt == 0.0
 expect Curve(Point {}, Point { x: 100.0 }, 0.0).arrow(25.0) == (Point { x: 75.0 }, 0.0)
-expect free_side(Point {}, [Point { x: 90.0 }, Point { y: 90.0 }]) == Side.above
-expect free_side(Point {}, [Point { y: -90.0 }, Point { y: 90.0 }]) is none
