@@ -40,6 +40,7 @@ fn with_another_ending(episode: Int) -> Guide {
 
 // The picture, and the words of the news, the cast, each profile, a connection and some searches.
 fn tour(tab: BrowserTab) -> List<Text> {
+  tab.set_reduced_motion(true)  // Otherwise every pick starts a glide, which is slow.
   var seen = picture(tab) + tab.texts(css("body"))
   tab.click("Cast so far")
   seen += tab.texts(css("body"))

@@ -12,10 +12,11 @@
 
 .thread { fill: none; stroke: var(--bond); stroke-width: 2.5; opacity: 0.75; transition: opacity 0.25s; }
 .thread.shared-mask { stroke-dasharray: 0.1 8; stroke-linecap: round; stroke-width: 4; }
-.thread.ended { stroke-dasharray: 14 10; stroke-linecap: butt; }
+.thread.ended { stroke-dasharray: calc(14px * var(--bulk)) calc(10px * var(--bulk)); stroke-linecap: butt; }
 
 .spotlit .thread { opacity: 0.1; }
-.spotlit .thread.lit { stroke-width: 3; opacity: 1; }
+.thread.lit.shared-mask:not(.ended) { stroke-dasharray: 0.1px calc(8px * var(--bulk)); }
+.spotlit .thread.lit { stroke-width: calc(3px * var(--bulk)); opacity: 1; }
 
 .picked { pointer-events: none; }
 

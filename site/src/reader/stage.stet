@@ -1,7 +1,7 @@
 // The picture of the web. When the episode changes, everyone glides to their new place.
 import icons { Icon }
-import extra/zoomable { Zoomable }
-import ../rules/drawing { Curve, Lettering, Placement, Thread, label_lines, threads_of }
+import extra/zoomable { Zoom, Zoomable }
+import ../rules/drawing { Curve, Lettering, Placement, Thread, bulk_for, label_lines, threads_of }
 import ../rules/entries { Bond }
 import ../rules/name_tags { sides_for }
 import ../rules/point { Point }
@@ -13,9 +13,21 @@ const narrow_screen = "(max-width: 600px)"
 
 pub view Stage() {
   var is_upright = Window.matches_media(narrow_screen)
-  live goal = Placement(visit.web, visit.layout, @is_upright)
-  var drawn = @goal
+  var room = room_for_the_web()
+  var zoom = Zoom()
   live lettering = Lettering(@is_upright)
+  live whole = Placement(visit.web, visit.layout, @is_upright)
+  live lit_names = visit.lit_people.map(position => visit.web.people[position].name)
+  live goal = if @lit_names.is_empty() {
+    @whole
+  } else {
+    @whole.closed_in(@lit_names, @lettering, @room)
+  }
+
+  var drawn = @goal
+
+  // Zooming in uses up the boost first, so that names in a crowd move apart.
+  live boost = max(@drawn.boost / @zoom.scale, 1.0)
   live sides = sides_for(visit.web, visit.lit_people, visit.lit_links, @goal, @lettering)
   live threads = threads_of(visit.web.all_links() + visit.past_steps)
 
@@ -23,7 +35,15 @@ pub view Stage() {
     loop {
       await Window.wait_for(["resize"])
       @is_upright = Window.matches_media(narrow_screen)
+      @room = room_for_the_web()
     }
+  }
+
+  // The visitor's own zoom would hide part of a new close-up, or of the whole web.
+  task reset_zoom {
+    restart on visit.asked_name, visit.asked_goal
+
+    @zoom = Zoom()
   }
 
   task glide {
@@ -48,16 +68,17 @@ pub view Stage() {
   }
 
   <section class="stage dark" aria-label="The web">
-    <Zoomable label="Web of characters" fills={true} wheel_zooms={true}>
+    <Zoomable label="Web of characters" zoom={edit @zoom} fills={true} wheel_zooms={true}>
       corner = @drawn.corner()
       <svg
         class="web"
         class.spotlit={visit.selected is not none}
+        style.--bulk="{bulk_for(@boost)}"
         viewBox="{corner.x} {corner.y} {@drawn.size.x} {@drawn.size.y}"
       >
         for i, thread in @threads key i { <Line thread={thread} curve={curve(thread)}/> }
         for i, thread in @threads if visit.lit_links.has(thread.link) key i {
-          <Caption thread={thread} curve={curve(thread)}/>
+          <Caption thread={thread} curve={curve(thread)} bulk={bulk_for(@boost)}/>
         }
         for (position, face) in visit.web.faces() key face.name {
           <Token
@@ -66,19 +87,31 @@ pub view Stage() {
             at={spot(face.name)}
             side={@sides.get(position)}
             lettering={@lettering}
+            boost={if @sides.has(position) { @boost } else { 1.0 }}
           />
         }
         // A picked name is drawn again on top, so that no crowd can cover it.
         for position in visit.picked key position {
           name = visit.web.people[position].name
           <g class="picked" transform="translate({spot(name).x} {spot(name).y})" aria-hidden="true">
-            <Name name={name} side={@sides[position]} lettering={@lettering}/>
+            <Name name={name} side={@sides[position]} lettering={@lettering} boost={@boost}/>
           </g>
         }
       </svg>
     </Zoomable>
     <Legend/>
   </section>
+}
+
+// The pixels that style.css and stage.css leave for the picture, or a few less. Measuring it would
+// make every page test need a real browser.
+fn room_for_the_web() -> Point {
+  (width, height) = Window.size()
+  if Window.matches_media("(max-width: 860px)") {
+    Point { x: F64(width), y: F64(height) * 0.64 - 90.0 }
+  } else {
+    Point { x: F64(width) - 384.0, y: F64(height) - 170.0 }
+  }
 }
 
 view Line(thread: Thread, curve: Curve) {
@@ -95,8 +128,8 @@ view Line(thread: Thread, curve: Curve) {
 }
 
 // A link's words, with an arrow that says which way to read them.
-view Caption(thread: Thread, curve: Curve) {
-  (tip, angle) = curve.arrow(38.0)
+view Caption(thread: Thread, curve: Curve, bulk: F64) {
+  (tip, angle) = curve.arrow(38.0 * bulk)
   tie = thread.link.tie
   lines = label_lines(thread.link.phrase(), 14)
 
@@ -106,8 +139,11 @@ view Caption(thread: Thread, curve: Curve) {
     data-bond={tie.bond()}
     aria-hidden="true"
   >
-    <path d="M 2 0 L -11 -6 L -11 6 Z" transform="translate({tip.x} {tip.y}) rotate({angle})"/>
-    <g transform="translate({curve.middle.x} {curve.middle.y}) rotate({curve.tilt})">
+    <path
+      d="M 2 0 L -11 -6 L -11 6 Z"
+      transform="translate({tip.x} {tip.y}) rotate({angle}) scale({bulk})"
+    />
+    <g transform="translate({curve.middle.x} {curve.middle.y}) rotate({curve.tilt}) scale({bulk})">
       for i, line in lines key i { <text y={-6 + 21 * i}>{line}</text> }
       if thread.link.has_ended() { <text y={-6 + 21 * lines.size}>"(ended)"</text> }
     </g>

@@ -1,6 +1,8 @@
-import test_tabs { BrowserTab, css, wait }
-import ../helpers { attributes, open_guide, owl_guide, sample_at, token, watch }
-import ../rules/entries { disguise }
+import test_tabs { BoundingBox, BrowserTab, css, wait }
+import ../helpers { attributes, choose, open_guide, owl_guide, sample_at, token, watch }
+import ../rules/entries { Character, disguise, relationship }
+import ../rules/guide { Guide }
+import ../rules/long_serial { long_serial }
 
 with test_tabs
 
@@ -74,5 +76,67 @@ test "a picked name is drawn, however many lines hem it in" {
     tab.press_in(css(token(name)), "enter")
     expect tab.texts(css("{token(name)} .name")).join(" ") == name
     expect tab.texts(css(".picked .name")).join(" ") == name
+  }
+}
+
+// Each is linked only to the next.
+fn sixty() -> Guide {
+  cast = List.filled_by(60, i => Character { name: "Person {i + 1}", debut: 1 })
+  facts = List.filled_by(59, i => relationship(1, :other, cast[i].name, "knows", cast[i + 1].name))
+  Guide("Sixty", [""], cast, facts)
+}
+
+fn are_in_the_picture(tab: BrowserTab, selector: Str) -> Bool {
+  frame = tab.bounding_box(css(".zoomable-frame"))
+  tab.bounding_boxes(css(selector)).all(box => {
+    frame.x <= box.x <= frame.x + frame.width - box.width
+      and frame.y <= box.y <= frame.y + frame.height - box.height
+  })
+}
+
+// A line of type is about 1.15 times as tall as its size, and under 1.2.
+fn are_readable(boxes: [BoundingBox]) -> Bool { boxes.all(box => box.height >= 12.0 * 1.2) }
+
+fn are_apart(boxes: [BoundingBox]) -> Bool {
+  boxes.all(box => boxes.count(other => other.overlaps(box)) == 1)
+}
+
+test "the picture closes in on a picked person or a trail, and Everyone shows it all again" {
+  set_time_limit(2m)
+  (width, height) = each((390, 844), (390, 660), (740, 360), (1280, 800))
+  tab = open_guide(sixty(), 1, "fan")
+  tab.resize(width, height)
+  wait(1s)
+  whole = tab.attribute(css(".web"), "viewBox")
+  tab.click("Zoom in")
+  choose(tab, "Search the cast", "Person 30")
+  wait(1s)
+  expect tab.texts(css(".token.lit .name")) == ["Person 29", "Person 30", "Person 31"]
+  expect are_in_the_picture(tab, ".token.lit") and not are_in_the_picture(tab, ".token")
+  expect are_readable(tab.bounding_boxes(css(".token.lit .name")))
+
+  choose(tab, "Find a connection to", "Person 34")
+  wait(1s)
+  expect tab.count(css(".token.lit")) == 5 and are_in_the_picture(tab, ".token.lit")
+  expect are_readable(tab.bounding_boxes(css(".token.lit .name")))
+
+  tab.click("Zoom in")
+  tab.click("Everyone")
+  wait(1s)
+  expect tab.count(css(".token")) == 60 and are_in_the_picture(tab, ".token")
+  expect tab.attribute(css(".web"), "viewBox") == whole
+}
+
+test "on a phone, the names around anyone in a tangled cast can be read" {
+  set_time_limit(3m)
+  tab = open_guide(long_serial(59), 59, "fan")
+  tab.resize(390, 844)
+  tab.set_reduced_motion(true)
+  people = attributes(tab, ".token:not(.mask)", "aria-label")
+  expect people.size == 57
+  for name in people {
+    tab.press_in(css(token(name)), "enter")
+    names = tab.bounding_boxes(css(".token.lit .name"))
+    expect are_in_the_picture(tab, ".token.lit") and are_readable(names) and are_apart(names)
   }
 }

@@ -2,14 +2,21 @@
 // shrink and glide over to its wearer's shoulder.
 import icons { Icon }
 import ../portrait { emblem_of, hue_of }
-import ../rules/drawing { Lettering, label_lines }
+import ../rules/drawing { Lettering, bulk_for, label_lines }
 import ../rules/entries { Character }
 import ../rules/name_tags { Side, token_radius }
 import ../rules/point { Point }
 import ./visit
 
 // Someone who stands out has a `side` for their name. Anyone else has it below.
-pub view Token(position: Size, face: Character, at: Point, side: Side?, lettering: Lettering) {
+pub view Token(
+  position: Size,
+  face: Character,
+  at: Point,
+  side: Side?,
+  lettering: Lettering,
+  boost: F64,
+) {
   live mask_number = visit.web.people.get(position)?.masks().find(face)
   live is_selected = visit.selected == position or visit.goal == position
   live is_dead = visit.dead.has(face.name)
@@ -38,35 +45,39 @@ pub view Token(position: Size, face: Character, at: Point, side: Side?, letterin
     on.keydown.enter={toggle()}
     on.keydown.space.prevent={toggle()}
   >
-    <g class="disc">
-      <circle r={token_radius}/>
-      <text aria-hidden="true">{emblem_of(face)}</text>
-      if @is_dead {
-        <g class="skull" transform="translate(-37 -37)">
-          <rect width="28" height="28" rx="14"/>
-          <Icon name={icons.skull} x="4" y="4" width="20" height="20"/>
-        </g>
-      }
+    <g transform="scale({bulk_for(boost)})">
+      <g class="disc">
+        <circle r={token_radius}/>
+        <text aria-hidden="true">{emblem_of(face)}</text>
+        if @is_dead {
+          <g class="skull" transform="translate(-37 -37)">
+            <rect width="28" height="28" rx="14"/>
+            <Icon name={icons.skull} x="4" y="4" width="20" height="20"/>
+          </g>
+        }
+      </g>
     </g>
     if @mask_number is none {
-      <Name name={face.name} side={side else :below} lettering={lettering}/>
+      <Name name={face.name} side={side else :below} lettering={lettering} boost={boost}/>
     }
   </g>
 }
 
 // A name, on one side of a token that's at the origin.
-pub view Name(name: Str, side: Side, lettering: Lettering) {
+pub view Name(name: Str, side: Side, lettering: Lettering, boost: F64) {
   lines = label_lines(name, lettering.width)
 
   // This is the middle of the first line, in ems from where the name meets its token.
   first = (side.y * F64(lines.size) - F64(lines.size - 1)) / 2.0
-  reach = token_radius + 8.0
+  reach = token_radius * bulk_for(boost) + 8.0 * boost
 
   <g
     class="tag {side.name}"
     font-size={lettering.size}
-    transform="translate({side.x * reach} {side.y * reach})"
+    transform="translate({side.x * reach} {side.y * reach}) scale({boost})"
   >
-    for i, line in lines key i { <text class="name" dy="{first + F64(i) + 0.3}em">{line}</text> }
+    for i, line in lines key i {
+      <text class="name" dy="{first + F64(i) + 0.3}em">{line}</text>
+    }
   </g>
 }

@@ -45,7 +45,11 @@ pub live lit_links = match (@selected, @goal) {
 }
 
 // Whoever has been picked, and the person to whom a connection is being traced.
-pub live picked: List<Size> = if @selected is none { [] } else { Set.of([@selected, @goal].filter_map(it => it)).into_list() }
+pub live picked: List<Size> = if @selected is none {
+  []
+} else {
+  Set.of([@selected, @goal].filter_map(it => it)).into_list()
+}
 
 // The people who stand out in the picture, with those first.
 pub live lit_people = Set.of(@picked + @lit_links.flat_map(it => [it.from, it.to])).into_list()

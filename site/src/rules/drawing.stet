@@ -8,6 +8,9 @@ const margin = Point { x: 95.0, y: 85.0 }
 // A web of two or three people isn't blown up to fill the stage.
 const least_size = Point { x: 640.0, y: 520.0 }
 
+// In a close-up, the names that matter are at least this many pixels tall.
+const readable_pixels = 14.0
+
 const gap_between_parallels = 44.0
 
 // How names are set: the size of their type, and how many characters go on a line.
@@ -17,8 +20,9 @@ pub fn Lettering.new(is_upright: Bool) -> Lettering {
   if is_upright { Lettering { size: 25.0, width: 10 } } else { Lettering { size: 18.0, width: 16 } }
 }
 
-// Where each face is drawn, and the part of the plane that's in view.
-pub data Placement { spots: Map<Text, Point>, middle: Point, size: Point }
+// Where each face is drawn, and the part of the plane that's in view. `boost` is how many times
+// larger than the others the names that stand out are drawn.
+pub data Placement { spots: Map<Text, Point>, middle: Point, size: Point, boost: F64 = 1.0 }
 
 // An upright placement is turned on its side, for a phone.
 pub fn Placement.new(web: Web, layout: Layout, is_upright: Bool) -> Placement {
@@ -28,12 +32,46 @@ pub fn Placement.new(web: Web, layout: Layout, is_upright: Bool) -> Placement {
     for face in person.faces { spots[face.name] = points[position] }
   }
 
-  (xs, ys) = (points.map(it => it.x), points.map(it => it.y))
-  low = Point { x: xs.min() else 0.0, y: ys.min() else 0.0 }.minus(margin)
-  high = Point { x: xs.max() else 0.0, y: ys.max() else 0.0 }.plus(margin)
-  size = Point { x: max(high.x - low.x, least_size.x), y: max(high.y - low.y, least_size.y) }
-  Placement { spots, middle: low.toward(high, 0.5), size }
+  (middle, spread) = bounds_of(points)
+  Placement { spots, middle, size: spread.plus(margin.times(2.0)).at_least(least_size) }
 }
+
+// The middle and the size of the smallest box that holds the points.
+fn bounds_of(points: [Point]) -> (Point, Point) {
+  (xs, ys) = (points.map(it => it.x), points.map(it => it.y))
+  low = Point { x: xs.min() else 0.0, y: ys.min() else 0.0 }
+  high = Point { x: xs.max() else 0.0, y: ys.max() else 0.0 }
+  (low.toward(high, 0.5), high.minus(low))
+}
+
+// Frames just these people, on a stage of `room` pixels or more. If they're too far apart for their
+// names to be read at that scale, the names are boosted.
+pub fn Placement.closed_in(self, names: [Text], lettering: Lettering, room: Point) -> Placement {
+  (middle, spread) = bounds_of(names.map(name => @spots[name]))
+
+  // The borders hold a token, with the largest of the names above it or below it.
+  labels = names.map(name => label_lines(name, lettering.width))
+  widest = labels.flat_map(lines => lines.map(line => line.char_count())).max() else 0
+  tallest = labels.map(lines => lines.size).max() else 0
+  borders = Point { x: F64(max(widest, 7)), y: F64(5 + 2 * tallest) }.times(lettering.size)
+  readable_scale = readable_pixels / lettering.size
+  least_borders = borders.times(readable_scale)
+  stage = room.at_least(least_borders.times(1.2))
+  scale = min(
+    scale_to_fit(spread.plus(borders).at_least(least_size), stage),
+    scale_to_fit(spread, stage.minus(least_borders)),
+  )
+
+  boost = max(readable_scale / scale, 1.0)
+  Placement { spots: @spots, middle, size: stage.times(1.0 / scale), boost }
+}
+
+fn scale_to_fit(size: Point, room: Point) -> F64 {
+  min(room.x / max(size.x, 1.0), room.y / max(size.y, 1.0))
+}
+
+// Tokens and lines are boosted along with their names, but not so far that the tokens would touch.
+pub fn bulk_for(boost: F64) -> F64 { min(boost, 2.0) }
 
 // A frame of the glide from this placement to `goal`. Someone new appears where they'll stay.
 pub fn Placement.toward(self, goal: Placement, share: F64) -> Placement {
@@ -45,6 +83,7 @@ pub fn Placement.toward(self, goal: Placement, share: F64) -> Placement {
     spots,
     middle: @middle.toward(goal.middle, share),
     size: @size.toward(goal.size, share),
+    boost: @boost + (goal.boost - @boost) * share,
   }
 }
 

@@ -1,5 +1,5 @@
 // Finds room for the names of the people who stand out in the picture.
-import ./drawing { Lettering, Placement, label_lines }
+import ./drawing { Lettering, Placement, bulk_for, label_lines }
 import ./point { Point }
 import ./web { Link, Web }
 
@@ -25,7 +25,7 @@ fn shared_length(apart: F64, one: F64, other: F64) -> F64 {
 }
 
 // The side for each of the people at `positions`, who choose in that order. A name stays in the
-// frame, then keeps clear of their tokens and each other's names, and then of its own `links`.
+// frame, then keeps clear of their tokens and each other's names, and then of the `links`.
 pub fn sides_for(
   web: Web,
   positions: [Size],
@@ -35,11 +35,14 @@ pub fn sides_for(
 ) -> Map<Size, Side> {
   spots = web.people.map(person => placement.spots[person.name])
   frame = Area { middle: placement.middle, size: placement.size }
-  token = Point { x: 2.0 * token_radius, y: 2.0 * token_radius }
+  token = Point { x: 2.0 * token_radius, y: 2.0 * token_radius }.times(bulk_for(placement.boost))
+  captions =
+    links.map(link => Area { middle: spots[link.from].toward(spots[link.to], 0.5), size: token })
   var taken = positions.map(position => Area { middle: spots[position], size: token })
   var sides = Map<Size, Side>()
   for position in positions {
-    (at, size) = (spots[position], size_of(web.people[position].name, lettering))
+    at = spots[position]
+    size = size_of(web.people[position].name, lettering).times(placement.boost)
     ways = links
       .filter(link => link.touches(position) and link.from != link.to)
       .map(link => spots[link.other_end(position)].minus(at).with_length(1.0))
@@ -56,6 +59,7 @@ pub fn sides_for(
       (
         (size.x * size.y - area.overlap(frame)).round(),
         taken.sum(other => area.overlap(other)).round(),
+        captions.sum(caption => area.overlap(caption)).round(),
         max(facing, 0.5),
       )
     }) else panic("there are four sides")
@@ -70,6 +74,7 @@ pub fn sides_for(
 // The font isn't known, so this is a guess on the large side, with a little space all round.
 fn size_of(name: Str, lettering: Lettering) -> Point {
   lines = label_lines(name, lettering.width)
-  widths = lines.map(line => line.chars.list().sum(char => if char is ' '..='9' | 'a'..='z' { 0.6 } else { 1.0 }))
+  widths = lines.map(line => line.chars.list()
+    .sum(char => if char is ' '..='9' | 'a'..='z' { 0.6 } else { 1.0 }))
   Point { x: (widths.max() else 0.0) + 0.4, y: F64(lines.size) + 0.4 }.times(lettering.size)
 }

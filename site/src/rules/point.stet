@@ -11,6 +11,10 @@ pub fn Point.dot(self, other: Point) -> F64 { @x * other.x + @y * other.y }
 
 pub fn Point.length(self) -> F64 { @dot(self).sqrt() }
 
+pub fn Point.at_least(self, least: Point) -> Point {
+  Point { x: max(@x, least.x), y: max(@y, least.y) }
+}
+
 pub fn Point.quarter_turn(self) -> Point { Point { x: -@y, y: @x } }
 
 // A step of the given length in the same direction. One that has no direction goes right.
