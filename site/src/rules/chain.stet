@@ -12,7 +12,8 @@ pub fn shortest_chain(web: Web, from: Size, to: Size) -> List<Step>? {
   claim if result is some(steps) {
     every step in steps {
       if step.link.ending is none {
-        web.links.has(step.link) or web.mask_links.has(step.link)
+        (web.links.has(step.link) or web.mask_links.has(step.link))
+          and web.standing.has(belief_of(step.link))
       } else {
         web.ended.has(belief_of(step.link))
       }

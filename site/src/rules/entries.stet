@@ -132,6 +132,9 @@ spec fn swapped(name: Str, before: Str, after: Str) -> Str {
 
 // The last episode that has anything to say about the fact.
 pub fn Fact.last_episode(self) -> Episode {
+  // So a serial that reaches it isn't cut short of any of these.
+  claim result == max(@revealed, max(@ending?.episode else 1, @correction?.episode else 1))
+
   @correction?.episode else @ending?.episode else @revealed
 }
 

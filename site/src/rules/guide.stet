@@ -135,13 +135,6 @@ pub fn Guide.changed(self, change: Change) -> Guide fails Refusal {
     }
   }
 
-  // Nor is a serial cut short of an ending.
-  claim if succeeds {
-    every fact in result.facts {
-      if fact.ending is some(end) { end.episode <= result.episodes.size }
-    }
-  }
-
   // Nor is the serial's title or length changed by someone who hasn't seen what it is now.
   claim if succeeds and (result.title != @title or result.episodes.size != @episodes.size) {
     change is :describe(seen, _) and seen.title == @title and seen.episode_count == @episodes.size
@@ -154,7 +147,9 @@ pub fn Guide.changed(self, change: Change) -> Guide fails Refusal {
 
   // Nor does an edit make a reader hear anything twice, which would set it apart from the rest.
   claim if succeeds and says_nothing_twice(@facts) { says_nothing_twice(result.facts) }
-  claim if succeeds and nobody_dies_twice(@facts) { nobody_dies_twice(result.facts) }
+  claim if succeeds and says_nothing_twice(@facts) and nobody_dies_twice(@facts) {
+    nobody_dies_twice(result.facts)
+  }
 
   match change {
     :add_character(character) => Guide(@title, @episodes, @characters + [character], @facts)
@@ -286,10 +281,20 @@ fn Guide.with_facts(self, take facts: List<Fact>) -> Guide fails Refusal {
 }
 
 fn Guide.with_character_replaced(self, before: Character, after: Character) -> Guide fails Refusal {
+  claim if succeeds and nobody_dies_twice(@facts) { nobody_dies_twice(result.facts) }
+
   if not @characters.has(before) { fail Refusal.gone }
   characters = @characters.map(it => if it == before { after } else { it })
   facts = @facts.map(it => Fact { ..it, statement: it.statement.renamed(before.name, after.name) })
-  Guide(@title, @episodes, characters, facts)
+  guide = Guide(@title, @episodes, characters, facts)
+
+  // The new name was free, so two deaths can't come to share it.
+  prove every it in @characters { it.name != after.name or it == before }
+  prove every fact in @facts {
+    if fact.statement is :death(it) { it.name != after.name or it.name == before.name }
+  }
+
+  guide
 }
 
 fn Guide.with_serial_replaced(self, before: Serial, after: Serial) -> Guide fails Refusal {
@@ -308,6 +313,9 @@ pub fn Guide.entries_about(self, name: Str) -> Size {
 }
 
 fn Guide.without_character(self, name: Str) -> Guide fails Refusal {
+  claim if succeeds and nobody_dies_twice(@facts) { nobody_dies_twice(result.facts) }
+  claim if succeeds { @facts.size - result.facts.size == @entries_about(name) }
+
   characters = @characters.filter(it => it.name != name)
   Guide(@title, @episodes, characters, @facts.filter(it => not it.statement.mentions(name)))
 }

@@ -23,6 +23,13 @@ pub spec fn are_the_ones_that_join(joining: [Disguise], disguises: [Disguise]) -
     }
 }
 
+pub proof fn any_order_joins_alike(joining: [Disguise], one: [Disguise], other: [Disguise]) {
+  require are_the_ones_that_join(joining, one)
+  require every it: Disguise { one.has(it) == other.has(it) }
+
+  claim are_the_ones_that_join(joining, other)
+}
+
 spec fn has_one_wearer(mask: Str, disguises: [Disguise], joining: [Disguise]) -> Bool {
   every one in disguises {
     every other in disguises {

@@ -1,9 +1,10 @@
 // The promise that the page makes, in a visitor's terms. Each lemma takes two guides that differ
 // only in something later than the visitor's episode, and shows that he's given the very same
 // Known for both. So nothing that's worked out from it can tell him which guide he has.
+import ./chain { shortest_chain }
 import ./entries { Character, Fact }
 import ./guide { Guide }
-import ./known { Known, belief_in, stands_at }
+import ./known { Known, belief_in, has_ended_by, is_believed_at, stands_at }
 import ./layout { layouts_up_to }
 import ./web { Web }
 
@@ -57,6 +58,22 @@ pub proof fn a_false_belief_looks_like_a_true_one(
   require when_true.episodes == when_false.episodes
 
   claim Known(when_false, episode) == Known(when_true, episode)
+}
+
+pub proof fn a_later_ending_changes_nothing(
+  lasting: Guide,
+  ending: Guide,
+  place: Size,
+  fact: Fact,
+  episode: Size,
+) {
+  require fact.ending is some(end) and end.episode > episode
+  require ending.facts.get(place) == fact
+  require lasting.facts
+    == ending.facts[..place] + [Fact { ..fact, ending: none }] + ending.facts[place + 1..]
+  require lasting.characters == ending.characters and lasting.episodes == ending.episodes
+
+  claim Known(ending, episode) == Known(lasting, episode)
 }
 
 pub proof fn later_titles_change_nothing(one: Guide, other: Guide, episode: Size) {
@@ -126,10 +143,51 @@ pub proof fn the_web_is_what_he_could_know(guide: Guide, episode: Size) {
   }
 
   relationships_are_counted(guide.facts, episode)
+  each_belief_is_a_fact(guide, episode)
+}
+
+// Nor is a step of a connection ever something that's still to come, or that has been proved false.
+// It's marked as ended just when it has ended.
+pub proof fn a_step_is_what_he_could_know(guide: Guide, episode: Size, from: Size, to: Size) {
+  claim if Web(Known(guide, episode)) returns web {
+    if shortest_chain(web, from, to) returns some(steps) {
+      every step in steps {
+        any fact in guide.facts {
+          fact.statement == step.link.tie.statement()
+            and is_believed_at(fact, episode)
+            and step.link.has_ended() == has_ended_by(fact, episode)
+        }
+      }
+    }
+  }
+
+  each_belief_is_a_fact(guide, episode)
+}
+
+proof fn each_belief_is_a_fact(guide: Guide, episode: Size) {
+  claim if Web(Known(guide, episode)) returns web {
+    every belief in web.standing {
+      any fact in guide.facts {
+        fact.statement == belief.statement and stands_at(fact, episode)
+      }
+    }
+  }
+
+  claim if Web(Known(guide, episode)) returns web {
+    every belief in web.ended {
+      any fact in guide.facts {
+        fact.statement == belief.statement
+          and is_believed_at(fact, episode)
+          and has_ended_by(fact, episode)
+      }
+    }
+  }
 }
 
 proof fn relationships_are_counted(facts: [Fact], episode: Size) {
-  claim facts.filter_map(it => belief_in(it, episode)).count(it => it.statement is :relationship(_))
+  claim facts
+      .filter_map(it => belief_in(it, episode))
+      .count(it => it.statement is :relationship(_) and it.ending is none)
     == facts.count(it => it.statement is :relationship(_) and stands_at(it, episode))
 
   if facts.size > 0 { relationships_are_counted(facts[..facts.size - 1], episode) }

@@ -23,9 +23,11 @@ spec fn facts_so_far(facts: [Fact], episode: Int) -> [Fact] {
   facts.filter(it => it.revealed <= episode).map(it => as_of(it, episode))
 }
 
-// A correction that's still to come hasn't been made.
+// An ending or a correction that's still to come hasn't happened.
 spec fn as_of(fact: Fact, episode: Int) -> Fact {
-  if fact.correction is some(later) and later.episode > episode {
+  if fact.ending is some(end) and end.episode > episode {
+    Fact { ..fact, ending: none, correction: none }
+  } else if fact.correction is some(later) and later.episode > episode {
     Fact { ..fact, correction: none }
   } else {
     fact
@@ -91,7 +93,7 @@ proof fn cut_twice(characters: [Character], facts: [Fact], episode: Size) {
 spec fn beliefs_among(facts: [Fact]) -> [Belief] {
   facts
     .filter(it => it.correction is none)
-    .map(it => Belief { statement: it.statement, since: it.revealed })
+    .map(it => Belief { statement: it.statement, since: it.revealed, ending: it.ending })
 }
 
 spec fn mistakes_among(facts: [Fact]) -> [Mistake] {

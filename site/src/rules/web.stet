@@ -1,6 +1,6 @@
 // The people and the links between them, as a visitor sees them at one episode.
 import ./entries { Bond, Character, Disguise, Ending, Relationship, Statement }
-import ./identities { Identities, are_chained, are_the_ones_that_join }
+import ./identities { Identities, any_order_joins_alike, are_chained, are_the_ones_that_join }
 import ./known { Belief, Known, Mistake, each_name_has_one_face }
 import ./order { beliefs_in_order, characters_in_order, mistakes_in_order }
 
@@ -115,6 +115,11 @@ pub fn Web.new(known: Known) -> Web {
   standing = beliefs.filter(it => it.ending is none)
   mistakes = mistakes_in_order(known.mistakes)
   identities = Identities(disguises_in(beliefs))
+  proof any_order_joins_alike(
+    identities.joining,
+    disguises_in(beliefs),
+    disguises_in(known.beliefs),
+  )
   prove every it in identities.joining {
     any belief in known.beliefs { belief.statement == :disguise(it) }
   }
@@ -135,7 +140,7 @@ pub fn Web.new(known: Known) -> Web {
 
 // Every character is some person's face, and shares that person with exactly those characters that
 // the disguises chain it to.
-spec fn are_grouped(people: [Person], characters: [Character], disguises: [Disguise]) -> Bool {
+pub spec fn are_grouped(people: [Person], characters: [Character], disguises: [Disguise]) -> Bool {
   (every character in characters {
     any person in people { person.faces.has(character) }
   })
@@ -190,7 +195,7 @@ fn gather(characters: [Character], identities: Identities) -> List<Person> {
   faces_of.map((name, faces) => Person { name, faces })
 }
 
-fn disguises_in(beliefs: [Belief]) -> List<Disguise> {
+internal fn disguises_in(beliefs: [Belief]) -> List<Disguise> {
   claim every disguise: Disguise {
     result.has(disguise) == any belief in beliefs { belief.statement == :disguise(disguise) }
   }
