@@ -74,6 +74,8 @@ pub fn Identities.new(disguises: [Disguise]) -> Identities {
   // Joining one mask can show that the wearers of another are one person.
   loop {
     decreases waiting.size
+
+    // Each disguise that has joined had the right to, when it did.
     invariant every earlier, it in identities.joining {
       disguises.has(it) and has_one_wearer(it.mask, disguises, identities.joining[..earlier])
     }
