@@ -18,7 +18,7 @@
 .thread.lit.shared-mask:not(.ended) { stroke-dasharray: 0.1px calc(8px * var(--bulk)); }
 .spotlit .thread.lit { stroke-width: calc(3px * var(--bulk)); opacity: 1; }
 
-.picked { pointer-events: none; }
+.raised { pointer-events: none; }
 
 .caption { text-anchor: middle; fill: var(--bond); pointer-events: none; }
 .caption text { fill: color-mix(in srgb, var(--bond) 55%, white); font-size: 13px; paint-order: stroke; stroke: var(--halo); stroke-linejoin: round; stroke-width: 3; }

@@ -90,10 +90,10 @@ pub view Stage() {
             boost={if @sides.has(position) { @boost } else { 1.0 }}
           />
         }
-        // A picked name is drawn again on top, so that no crowd can cover it.
-        for position in visit.picked key position {
+        // These names are drawn again, so that no token covers one. The picked name is on top.
+        for position in visit.lit_people.reversed() key position {
           name = visit.web.people[position].name
-          <g class="picked" transform="translate({spot(name).x} {spot(name).y})" aria-hidden="true">
+          <g class="raised" transform="translate({spot(name).x} {spot(name).y})" aria-hidden="true">
             <Name name={name} side={@sides[position]} lettering={@lettering} boost={@boost}/>
           </g>
         }

@@ -75,7 +75,7 @@ test "a picked name is drawn, however many lines hem it in" {
   for name in attributes(tab, ".token:not(.mask)", "aria-label") {
     tab.press_in(css(token(name)), "enter")
     expect tab.texts(css("{token(name)} .name")).join(" ") == name
-    expect tab.texts(css(".picked .name")).join(" ") == name
+    expect tab.texts(css(".web > .raised:last-child .name")).join(" ") == name
   }
 }
 

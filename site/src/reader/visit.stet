@@ -45,7 +45,7 @@ pub live lit_links = match (@selected, @goal) {
 }
 
 // Whoever has been picked, and the person to whom a connection is being traced.
-pub live picked: List<Size> = if @selected is none {
+live picked: List<Size> = if @selected is none {
   []
 } else {
   Set.of([@selected, @goal].filter_map(it => it)).into_list()

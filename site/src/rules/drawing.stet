@@ -70,8 +70,8 @@ fn scale_to_fit(size: Point, room: Point) -> F64 {
   min(room.x / max(size.x, 1.0), room.y / max(size.y, 1.0))
 }
 
-// Tokens and lines are boosted along with their names, but not so far that the tokens would touch.
-pub fn bulk_for(boost: F64) -> F64 { min(boost, 2.0) }
+// Tokens and lines are boosted along with their names, but only so far, to leave the names room.
+pub fn bulk_for(boost: F64) -> F64 { min(boost, 1.3) }
 
 // A frame of the glide from this placement to `goal`. Someone new appears where they'll stay.
 pub fn Placement.toward(self, goal: Placement, share: F64) -> Placement {
