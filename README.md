@@ -99,7 +99,9 @@ death too.
 ### The picture
 
 The picked person's name is always drawn. The picture closes in on that person and those linked to
-them, or on a connection's trail, and **Everyone** shows the whole web again.
+them, or on a connection's trail, and **Everyone** shows the whole web again. If those people are
+far apart, their names are drawn larger, so that they can still be read. Picking anyone, or
+Everyone, also undoes the visitor's own zoom.
 
 ### Damaged saves
 
@@ -119,10 +121,11 @@ the page warns that it couldn't save.
 These hold for every guide. The files are in site/src/rules.
 
 - What a visitor knows is exactly the characters he has met, the facts that have been revealed and
-  not yet corrected, and the mistakes that have been corrected. It has no later title, and no belief
-  or mistake is about someone he hasn't met (known.stet).
-- It's the very same if the guide gains a later character or a later fact, if a later title changes,
-  or if one of his beliefs is going to turn out false (no_spoilers.stet).
+  not yet corrected, and the mistakes that have been corrected. It has no later title or ending, and
+  no belief or mistake is about someone he hasn't met (known.stet).
+- It's the very same if the guide gains a later character or a later fact, such as a death, if a
+  later title changes, or if one of his beliefs is going to end or turn out false
+  (no_spoilers.stet).
 - Two guides that tell the same story so far have the same web and the same layout, however they go
   on and in whatever order they were entered. That holds for a visitor who's looking back, too
   (same_story.stet).
@@ -130,13 +133,19 @@ These hold for every guide. The files are in site/src/rules.
   person exactly when a chain of them leads from one to the other. Someone who isn't said to be a
   mask is never another person's other name, and a mask is shared only while he believes that it has
   two wearers (identities.stet, web.stet).
-- His web has one link for each relationship that he believes, between the people who have its two
-  names, and one from each shared mask to each other person who wears it. It has no others. Nobody
-  is in it twice, and the people and the masks add up to the characters whom he has met (web.stet,
-  no_spoilers.stet).
+- A guide has the same people, with the same real names and the same disguises joined, as it would
+  with no endings at all (same_people.stet).
+- His web has one link for each relationship that he believes and that hasn't ended, between the
+  people who have its two names, and one from each shared mask to each other person who still wears
+  it. It has no others. Nobody is in it twice, and the people and the masks add up to the characters
+  whom he has met (web.stet, no_spoilers.stet).
+- A character counts as dead exactly when he has met them, and a death stands for their name or for
+  one that's joined to it (deaths.stet). Drawing the mark is only tested.
 - A search lists, once each, exactly the people who match by a name, a description or a note that he
-  believes, with matches by name first (search.stet).
-- Every step of a connection is one of the web's links (chain.stet).
+  believes and that hasn't ended, with matches by name first (search.stet).
+- Every step of a connection has been revealed and not proved false. It's one of the web's links, or
+  else it has ended and is flagged so (chain.stet, no_spoilers.stet). That the past is used only
+  when nothing else will do is only tested.
 - The episode that's chosen to be shown is never past the bookmark. Every new guide but the sample
   starts at 0, and no edit, replacement or removal of a guide moves any bookmark forward
   (shelf.stet).
@@ -148,12 +157,12 @@ These hold for every guide. The files are in site/src/rules.
   yes to "Spoilers ahead" (../app.stet).
 - An edit does just what it asks, and keeps every other entry with its episodes, and every other
   episode's title. A character's facts go with them. No edit makes a guide say one thing twice in an
-  episode, if it didn't already. An edit is refused just when it would break a guide's rules, repeat
-  a fact, cut off a titled episode, remove a character with more or fewer entries than the editor
-  counted, or overwrite a character, a fact, or a serial's title or length that has changed since
-  its form opened (guide.stet). The forms have checks of their own, which are only tested. A
-  character or a fact is read from its form with the episodes that were typed (drafts.stet,
-  fact_drafts.stet).
+  episode, or give a name two deaths in one, if it did neither already. An edit is refused just when
+  it would break a guide's rules, repeat a fact, cut off an entry, an ending or a titled episode,
+  remove a character with more or fewer entries than the editor counted, or overwrite a character, a
+  fact, or a serial's title or length that has changed since its form opened (guide.stet). The forms
+  have checks of their own, which are only tested. A character or a fact is read from its form with
+  the episodes that were typed (drafts.stet, fact_drafts.stet).
 - A save that can be read in full opens just as it is. If the damage is inside its guides, and it's
   still JSON, each that can be read opens with its bookmark. Whatever the damage, every guide is
   either opened or handed on to be kept (save.stet). The page overwrites a save only once the step
@@ -178,6 +187,8 @@ code and its claims.
 - That names are unique, and that no fact comes before its characters, is checked on every change
   and whenever a guide is read in. It's proved that those checks let through exactly the guides that
   keep to them.
+- That an ending comes after its reveal and before its correction is checked whenever a fact is made
+  or read in (rules/entries.stet).
 
 ### What's only tested
 
@@ -186,8 +197,11 @@ code and its claims.
   searches. That's done for the sample and for 28 guides drawn from seeds, from episode 0 on and
   looking back (app.tests, other_futures.tests).
 - The profiles, each episode's news, which name is the real one, the A to Z order of a search, and
-  that a connection is unbroken and shortest. These, the counts and the search are compared with
-  slow, plain models on generated guides (rules/model.tests, rules/chain.tests).
+  that a connection is unbroken and shortest. These, the counts, the dead and the search are
+  compared with slow, plain models on generated guides (rules/model.tests, rules/chain.tests).
+- The wording and the marks for endings and deaths, and that a death moves nobody (endings.tests,
+  deaths.tests, rules/layout.tests). That an earlier version's save, link and file still open
+  (sharing/inbox.tests).
 - That the editor is drawn only while its pass is good, and that the pass is for the right guide and
   follows only that tab's own edits (editor/desk.tests).
 - That a whole name comes first in the search and in the editor's lists, on generated casts, and
@@ -199,7 +213,8 @@ code and its claims.
 - Finding whole guides in a save that isn't JSON (rules/save.tests). That what's put aside is the
   damaged text, that it lasts, that a discard takes only what it asked about, and that guides come
   back from an earlier version's damaged save (damage.tests).
-- That the layout is readable.
+- That the layout is readable, and that a picked name is drawn. That a close-up has its names in
+  view at 12 pixels or more, on four sizes of screen (reader/stage.tests).
 - The editor's forms, saving, a full store, two tabs at once, sharing, and its 5 MB limit.
 
 ## Decisions, and limits
@@ -214,6 +229,12 @@ code and its claims.
 - A guide that comes in can replace the one with its title, and keeps that one's bookmark. If
   several have that title, it's added beside them.
 - A corrected belief leaves the web, and stays in the profile under "Turned out false".
+- A death keeps its words on how when it moves to "No longer" or "Turned out false".
+- Around someone with twenty links or more, or on a trail as long, some names can overlap on a
+  phone. Zooming in moves them apart. The close-up works out its room from the window's size, so a
+  change to the stage's size in the styles needs one in reader/stage.stet.
+- A browser that has saved Saltlight keeps its own copy, which may be from before it had an ending
+  and a death. Removing every guide brings back the newest.
 - A serial can't be cut short of an entry, an ending or an episode's title. If two tabs give one
   episode a title, the later one wins.
 - An editor that opened with no warning closes if a change in another tab leaves episodes hidden,
