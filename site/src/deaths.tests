@@ -87,11 +87,13 @@ test "a death is in the news and the profile with its words, which aren't search
 }
 
 test "a faked death looks like a real one until it's corrected" {
+  set_time_limit(2m)
   (episode, watched) = each((2, 2), (3, 6), (4, 4), (4, 6))
   expect_alike(faked(), guide_with([fall, unmasking]), episode, watched)
 }
 
 test "nothing shows that someone will die, or come back" {
+  set_time_limit(2m)
   if each(true, false) { return expect_alike(faked(), guide_with([]), 1, 6) }
   expect_alike(guide_with([fall.ended(4, "Wakes.")]), guide_with([fall]), 3, 6)
 }

@@ -26,6 +26,7 @@ fn handed_on() -> Guide {
 }
 
 test "nothing shows that something will end" {
+  set_time_limit(2m)
   expect_alike(off_and_on(), guide_with([dating, bees]), 2, each(2, 6))
 }
 

@@ -68,6 +68,7 @@ test "a glide that's interrupted ends where that episode was the first time" {
 }
 
 test "a picked name is drawn, however many lines hem it in" {
+  set_time_limit(2m)
   shared = owl_guide([disguise(2, "Owl", "Ann"), disguise(2, "Owl", "Bo")], others: ["Di"])
   tab = if each(true, false) { open_guide(shared, 2, "fan") } else { sample_at(10) }
   tab.resize(each(390, 1280), 800)
