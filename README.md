@@ -23,6 +23,8 @@ It opens on *Saltlight*, a made-up serial that you can spoil freely.
   haven't finished.
 - **To give it to a friend,** press **Share** for a link or a file. Friends start with everything
   hidden. Guides are saved only in the browser, so the file is also your backup.
+- **To send a friend straight to someone,** open that profile or connection, press **Share**, tick
+  **Open on Bo** (or **Open on Ann and Cy**), and press **Copy a link**.
 
 ## The rules that it keeps
 
@@ -45,6 +47,8 @@ It opens on *Saltlight*, a made-up serial that you can spoil freely.
     death looks like a real one until it's corrected.
 12. An ending never changes who is the same person.
 13. A death marks only the person whom the visitor knows by that name.
+14. A link brings the same guide, whether or not it opens on someone.
+15. Each opening of a link steers the friend once at most, and only in the guide that it brought.
 
 The reader's views are never given a guide's entries. `Known` (site/src/rules/known.stet) cuts the
 guide down to one episode, and the web, the search and the connections are made from that. Each
@@ -102,6 +106,23 @@ The picked person's name is always drawn. The picture closes in on that person a
 them, or on a connection's trail, and **Everyone** shows the whole web again. If those people are
 far apart, their names are drawn larger, so that they can still be read. Picking anyone, or
 Everyone, also undoes the visitor's own zoom.
+
+From a close-up, **Show all** shows the whole web with that person or trail still picked. So does
+**Zoom out**, once the visitor's own zoom is used up. The next pick closes in again.
+
+### Links that open on someone
+
+Share has the box while a profile or a connection is open, but not in the editor, and it starts
+unticked. The link brings the guide in as any other does, and then picks that person or connection
+for the friend, once. The sender may have watched more than he has, so rules 1 and 2 come first:
+
+- He lands only once he has met that person, or both ends of a connection. Until then the page and
+  its address are just as they'd be after an unticked link. No name can be read in the link, either.
+- The link has the name that the sender picked. If she picked Owl and knows that Owl is Ann, the box
+  says "Open on Ann", but a friend who doesn't know that yet lands on Owl. Share tells her so.
+
+A link that's still waiting is forgotten if he reloads, picks someone himself, opens another guide,
+link or file, or if the guide is changed or removed, in any tab.
 
 ### Damaged saves
 
