@@ -2,12 +2,14 @@
   grid-area: stage;
   position: relative;
   display: grid;
-  grid-template: minmax(0, 1fr) auto / minmax(0, 1fr);
+  grid-template: minmax(0, 1fr) 0 auto / minmax(0, 1fr);
   background: var(--spotlight);
   color: var(--moon);
 }
 
 .stage :global(.zoomable-frame) { border: 0; border-radius: 0; background: none; }
+.stage :global(.zoomable > .zoomable-buttons) { display: none; }
+.zoom-controls { position: relative; }
 .web { display: block; width: 100%; height: 100%; user-select: none; }
 
 .thread { fill: none; stroke: var(--bond); stroke-width: 2.5; opacity: 0.75; transition: opacity 0.25s; }

@@ -1,6 +1,9 @@
 // The picture of the web. When the episode changes, everyone glides to their new place.
 import icons { Icon }
+import extra/gestures { Motion }
 import extra/zoomable { Zoom, Zoomable }
+import extra/zoomable/buttons { Buttons }
+import extra/zoomable/zoom { Extent }
 import ../rules/drawing { Curve, Lettering, Placement, Thread, bulk_for, label_lines, threads_of }
 import ../rules/entries { Bond }
 import ../rules/name_tags { sides_for }
@@ -9,20 +12,19 @@ import ./token { Name, Token }
 import ./visit
 
 const glide_ms = 700.0
+const most_zoom = 8.0
 const narrow_screen = "(max-width: 600px)"
 
 pub view Stage() {
   var is_upright = Window.matches_media(narrow_screen)
   var room = room_for_the_web()
   var zoom = Zoom()
+  var wants_whole = false
   live lettering = Lettering(@is_upright)
   live whole = Placement(visit.web, visit.layout, @is_upright)
   live lit_names = visit.lit_people.map(position => visit.web.people[position].name)
-  live goal = if @lit_names.is_empty() {
-    @whole
-  } else {
-    @whole.closed_in(@lit_names, @lettering, @room)
-  }
+  live is_close_up = not @lit_names.is_empty() and not @wants_whole
+  live goal = if @is_close_up { @whole.closed_in(@lit_names, @lettering, @room) } else { @whole }
 
   var drawn = @goal
 
@@ -43,7 +45,7 @@ pub view Stage() {
   task reset_zoom {
     restart on visit.asked_name, visit.asked_goal
 
-    @zoom = Zoom()
+    (@zoom, @wants_whole) = (Zoom(), false)
   }
 
   task glide {
@@ -58,6 +60,17 @@ pub view Stage() {
     }
   }
 
+  // A factor of 0 means all the way out. One step out from a close-up is the whole web too.
+  fn zoom_by(factor: F64) {
+    if factor == 0.0 or (factor < 1.0 and @zoom.scale == 1.0) {
+      (@zoom, @wants_whole) = (Zoom(), true)
+    } else {
+      // The picture is just the size of its frame, so any unit will do.
+      side = Extent(1.0, 1.0)
+      @zoom.follow(Motion { x: 0.5, y: 0.5, scale: factor }, side, side, most_zoom)
+    }
+  }
+
   fn spot(name: Str) -> Point {
     @drawn.spots.get(name) else @goal.spots.get(name) else Point {}
   }
@@ -68,7 +81,13 @@ pub view Stage() {
   }
 
   <section class="stage dark" aria-label="The web">
-    <Zoomable label="Web of characters" zoom={edit @zoom} fills={true} wheel_zooms={true}>
+    <Zoomable
+      label="Web of characters"
+      zoom={edit @zoom}
+      most={most_zoom}
+      fills={true}
+      wheel_zooms={true}
+    >
       corner = @drawn.corner()
       <svg
         class="web"
@@ -99,6 +118,14 @@ pub view Stage() {
         }
       </svg>
     </Zoomable>
+    // These stand in for Zoomable's own, which take a close-up for the whole picture.
+    <div class="zoom-controls">
+      <Buttons
+        can_zoom_in={@zoom.scale < most_zoom}
+        can_zoom_out={@zoom.scale > 1.0 or @is_close_up}
+        on.zoom={zoom_by(value)}
+      />
+    </div>
     <Legend/>
   </section>
 }

@@ -128,6 +128,56 @@ test "the picture closes in on a picked person or a trail, and Everyone shows it
   expect tab.attribute(css(".web"), "viewBox") == whole
 }
 
+test "Show all and Zoom out leave a close-up for the whole web, and keep the pick" {
+  set_time_limit(2m)
+  (width, height) = each((390, 844), (1280, 800))
+  tab = open_guide(sixty(), 1, "fan")
+  tab.resize(width, height)
+  wait(1s)
+  expect tab.is_disabled("Show all") and tab.is_disabled("Zoom out")
+  choose(tab, "Search the cast", "Person 30")
+  tab.click("Zoom in")
+  if each(true, false) {
+    tab.click("Show all")
+  } else {
+    tab.click("Zoom out")
+    wait(1s)
+    expect are_in_the_picture(tab, ".token.lit") and not are_in_the_picture(tab, ".token")
+    tab.click("Zoom out")
+  }
+
+  wait(1s)
+  expect tab.count(css(".token")) == 60 and are_in_the_picture(tab, ".token")
+  expect tab.texts(css(".token[aria-pressed=true] .name, .profile h2"))
+    == ["Person 30", "Person 30"]
+  expect tab.is_disabled("Show all") and tab.is_disabled("Zoom out")
+
+  choose(tab, "Search the cast", "Person 10")
+  wait(1s)
+  expect are_in_the_picture(tab, ".token.lit") and not are_in_the_picture(tab, ".token")
+
+  choose(tab, "Find a connection to", "Person 14")
+  tab.click("Show all")
+  wait(1s)
+  expect tab.count(css(".token.lit")) == 5 and are_in_the_picture(tab, ".token")
+  expect tab.is_visible("They’re 4 steps apart, as of episode 1.")
+}
+
+test "the buttons zoom in eight times at most, and zooming out from a corner leaves no gap" {
+  set_time_limit(2m)
+  tab = open_guide(sixty(), 1, "fan")
+  frame = tab.bounding_box(css(".zoomable-frame"))
+  for _ in 0..3 { tab.click("Zoom in") }
+  wait(1s)
+  expect tab.is_disabled("Zoom in") and tab.bounding_box(css(".web")).width == 8.0 * frame.width
+
+  for _ in 0..60 { tab.press_in(css(".zoomable-frame"), "left") }
+  tab.click("Zoom out")
+  wait(1s)
+  web = tab.bounding_box(css(".web"))
+  expect web.width == 4.0 * frame.width and web.x == frame.x
+}
+
 test "on a phone, the names around anyone in a tangled cast can be read" {
   set_time_limit(3m)
   tab = open_guide(long_serial(59), 59, "fan")
