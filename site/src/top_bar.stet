@@ -3,6 +3,7 @@ import icons { Icon }
 import ./editor/desk
 import ./guide_menu { GuideMenu }
 import ./library
+import ./reader/visit
 import ./sharing/share_dialog { ShareDialog }
 
 pub view TopBar() {
@@ -26,5 +27,10 @@ pub view TopBar() {
       }
     </div>
   </header>
-  if @is_sharing { <ShareDialog on.close={@is_sharing = false}/> }
+  if @is_sharing {
+    <ShareDialog
+      pick={if desk.is_open { none } else { visit.pick }}
+      on.close={@is_sharing = false}
+    />
+  }
 }

@@ -5,11 +5,15 @@ import ../library
 import ../rules/chain { shortest_chain }
 import ../rules/deaths { names_of_the_dead }
 import ../rules/known { Known }
+import ../rules/landing { Landing, Pick }
 import ../rules/layout { layouts_up_to }
 import ../rules/sample
 import ../rules/web { Web }
 
 var rewound_to: Size? = none
+
+// This isn't in the address, where the name of someone who's still to come could be read.
+var landing: Landing? = none
 
 live guide = library.book.guide
 
@@ -31,6 +35,13 @@ pub live selected = @web.find(@asked_name)
 // The person to whom a connection is being traced.
 pub live asked_goal = router.query("to") else ""
 pub live goal = @web.find(@asked_goal)
+
+// The profile or the connection that's open. It leaves out a name that hasn't been met.
+pub live pick: Pick? = if @selected is not none {
+  Pick { who: @asked_name, to: if @goal is not none { @asked_goal } else { none } }
+} else {
+  none
+}
 
 pub live trail = if (@selected, @goal) is (some(from), some(to)) {
   shortest_chain(@web, from, to)
@@ -56,6 +67,20 @@ pub live lit_people = Set.of(@picked + @lit_links.flat_map(it => [it.from, it.to
 
 // The steps of the connection that have ended. They're drawn only while it's being traced.
 pub live past_steps = @lit_links.filter(link => link.has_ended())
+
+// Takes the place of any link that's still waiting.
+pub fn land_when_ready(take next: Landing) { @landing = next }
+
+task land {
+  run while @landing?.awaited is not none
+  restart on @landing, library.book, @rewound_to, @asked_name
+
+  // Once he has picked someone himself, a new bookmark mustn't pull him away.
+  if not @asked_name.is_empty() { @landing = none }
+  if edit @landing is some(waiting) and waiting.arrive(library.book, @rewound_to) is some(due) {
+    if due.to is some(name) { router.step("?who={due.who}&to={name}") } else { select(due.who) }
+  }
+}
 
 pub fn select(name: Str) {
   if name != @asked_name or not @asked_goal.is_empty() { router.step("?who={name}") }

@@ -4,10 +4,12 @@ import router
 import widgets/dialog
 import widgets/toasts
 import ../library
+import ../reader/visit
 import ../rules/guide { Guide }
+import ../rules/landing { Landing }
 import ../rules/shelf { Spine }
 import ../switching { switch_to }
-import ./packing
+import ./packing { Parcel }
 
 pub const link_prefix = "guide="
 
@@ -25,7 +27,7 @@ action open_link(code: Text) {
   // Otherwise a reload would bring the same guide in again.
   router.replace("?")
   await receive(
-    await packing.unpack(code),
+    await packing.unpack_link(code),
     "That link is damaged, or was cut short. Ask for the file instead.",
   )
 }
@@ -40,20 +42,27 @@ pub action open_file(file: File) {
   }
 
   await receive(
-    json.try_decode<Guide>(text else ""),
+    json.try_decode<Guide>(text else "").map(guide => Parcel { guide }),
     "That file isn’t a guide that this page can read.",
   )
 }
 
 // A complaint never says what was wrong with a guide, since that could name someone still to come.
-fn receive(received: Guide?, complaint: Str) {
-  guide = received else return toasts.show(complaint, kind: :error, duration: 0s)
-  if library.find_copy(guide) is some(id) { return switch_to(id) }
+fn receive(received: Parcel?, complaint: Str) {
+  Parcel { guide, pick } = received else return toasts.show(complaint, kind: :error, duration: 0s)
+  id = await shelve(guide)
+  switch_to(id)
+  visit.land_when_ready(Landing(id, guide, pick))
+}
+
+// Returns the id of the book that has the guide.
+fn shelve(guide: Guide) -> Int {
+  if library.find_copy(guide) is some(id) { return id }
 
   if library.find_namesake(guide) is some(namesake) and await wants_update(namesake) {
-    switch_to(library.receive_instead_of(namesake.id, guide))
+    library.receive_instead_of(namesake.id, guide)
   } else {
-    switch_to(library.receive(guide))
+    library.receive(guide)
   }
 }
 

@@ -7,33 +7,9 @@ import ../helpers {
 }
 import ../rules/entries { Character, death, disguise, note }
 import ../rules/shelf { Shelf }
+import ./steps { damaged_link, drop_in, link_from, saved_guides, bookmarks }
 
 with test_tabs
-
-const damaged_link = "That link is damaged, or was cut short. Ask for the file instead."
-
-fn link_from(tab: BrowserTab) -> Text {
-  tab.click("Share")
-  expect becomes_true(5s, () => tab.is_enabled("Copy a link"))
-  tab.click("Copy a link")
-  expect becomes_true(5s, () => tab.is_visible("Copied."))
-  tab.click("Close")
-  "/#{(tab.copied() else "").cut('#').1 else ""}"
-}
-
-fn shelf(tab: BrowserTab) -> List<Text> {
-  tab.click("Guides")
-  spines = tab.texts(css(".spine small"))
-  tab.press("escape")
-  spines
-}
-
-fn drop_in(tab: BrowserTab, contents: [u8]) {
-  tab.add_file("guide.json", "application/json", contents)
-  tab.click("Guides")
-  tab.click("Open a file")
-  tab.drop_files(css(".drop-zone"), ["guide.json"])
-}
 
 test "a friend who follows a link starts with everything hidden" {
   set_time_limit(2m)
@@ -52,7 +28,7 @@ test "a friend who follows a link starts with everything hidden" {
 
   friend.visit(link)
   expect becomes_true(5s, () => not friend.address().contains("#"))
-  expect shelf(friend) == ["1 of 10 watched", "1 of 3 watched"]
+  expect bookmarks(friend) == ["1 of 10 watched", "1 of 3 watched"]
 }
 
 test "a link that was cut short is refused" {
@@ -60,7 +36,7 @@ test "a link that was cut short is refused" {
   link = link_from(open_tab("/"))
   friend = open_tab(link[..link.size - each(1, 40, 41)], browser: "friend")
   expect becomes_true(5s, () => friend.is_visible(damaged_link))
-  expect shelf(friend) == ["1 of 10 watched"]
+  expect bookmarks(friend) == ["1 of 10 watched"]
 }
 
 test "a newer file can replace a friend's copy and keep his bookmark, or sit beside it" {
@@ -79,10 +55,10 @@ test "a newer file can replace a friend's copy and keep his bookmark, or sit bes
   expect friend.has_text(css("dialog"), "keeps your bookmark at episode 3,")
   if each(true, false) {
     friend.click("Replace mine")
-    expect shelf(friend) == ["3 of 10 watched"] and friend.texts(css(".counts dd"))[0] == "11"
+    expect bookmarks(friend) == ["3 of 10 watched"] and friend.texts(css(".counts dd"))[0] == "11"
   } else {
     friend.click("Keep both")
-    expect shelf(friend) == ["3 of 10 watched", "0 of 10 watched"]
+    expect bookmarks(friend) == ["3 of 10 watched", "0 of 10 watched"]
   }
 }
 
@@ -90,7 +66,7 @@ test "a file that isn't a guide is refused" {
   tab = open_tab("/")
   drop_in(tab, `{"title":"Half a guide"}`)
   expect becomes_true(5s, () => tab.is_visible("That file isn’t a guide that this page can read."))
-  expect shelf(tab) == ["1 of 10 watched"]
+  expect bookmarks(tab) == ["1 of 10 watched"]
 }
 
 // A good guide, padded with spaces to just this size.
@@ -104,7 +80,7 @@ test "a file of 5 MB is taken, and one that's a byte larger isn't" {
   tab = open_tab("/")
   drop_in(tab, guide_of_size(5_000_001))
   expect becomes_true(20s, () => tab.is_visible("That file isn’t a guide that this page can read."))
-  expect shelf(tab) == ["1 of 10 watched"]
+  expect bookmarks(tab) == ["1 of 10 watched"]
   drop_in(tab, guide_of_size(5_000_000))
   expect becomes_true(20s, () => tab.is_visible("No spoilers here"))
 }
@@ -118,7 +94,7 @@ test "a short link can unpack to 5 MB, and no more" {
     20s,
     () => tab.is_visible(if is_taken { "No spoilers here" } else { damaged_link }),
   )
-  expect shelf(tab).size == if is_taken { 2 } else { 1 }
+  expect bookmarks(tab).size == if is_taken { 2 } else { 1 }
 }
 
 test "a guide isn't lost if the one that it replaces is removed meanwhile" {
@@ -132,11 +108,7 @@ test "a guide isn't lost if the one that it replaces is removed meanwhile" {
   other.click("Remove")
   expect becomes_true(5s, () => tab.texts(css("h1")) == ["Saltlight"])
   tab.click("Replace mine")
-  expect shelf(tab) == ["1 of 10 watched", "0 of 3 watched"]
-}
-
-fn saved_guides(tab: BrowserTab) -> List<Guide> {
-  json.decode<Shelf>(tab.stored(:local, "character-web") else "").books.map(it => it.guide)
+  expect bookmarks(tab) == ["1 of 10 watched", "0 of 3 watched"]
 }
 
 test "nor if it was removed while this tab was frozen" {

@@ -5,26 +5,43 @@ import icons { Icon }
 import json
 import widgets/dialog
 import ../library
+import ../reader/visit
+import ../rules/landing { Pick }
 import ./inbox { link_prefix }
 import ./packing
 
-pub view ShareDialog(on.close) {
-  var link: Text? = none
+// `pick` is what the link can open on.
+pub view ShareDialog(pick: Pick?, on.close) {
+  var is_ticked = false
+  var guide_code: Text? = none
+  var pick_code: Text? = none
   var notice = ""
 
-  // The link is made ahead, because some browsers only copy straight after a click.
-  task make_link {
+  live code = match (@guide_code, @pick_code) {
+    (some(guide), some(picked)) if @is_ticked => packing.with_pick(guide, picked)
+    else => if @is_ticked and pick is not none { none } else { @guide_code }
+  }
+
+  // The codes are made ahead, because some browsers only copy straight after a click.
+  task pack_guide {
     restart on library.book.guide
 
-    @link = none
-    code = await packing.pack(copy library.book.guide)
-    @link = "{Window.address().cut('#').0.cut('?').0}#{link_prefix}{code}"
+    @guide_code = none
+    @guide_code = await packing.pack(copy library.book.guide)
+  }
+
+  task pack_pick {
+    restart on pick
+
+    @pick_code = none
+    @pick_code = await packing.pack(copy (pick else return))
   }
 
   action copy_link() {
     skip if running
 
-    was_copied = await Clipboard.write(copy (@link else return))
+    link = "{Window.address().cut('#').0.cut('?').0}#{link_prefix}{@code else return}"
+    was_copied = await Clipboard.write(link)
     @notice = if was_copied {
       "Copied."
     } else {
@@ -39,8 +56,12 @@ pub view ShareDialog(on.close) {
         "Your friends start with everything hidden, and each sets their own bookmark. "
         "They get the guide as it is now, so send it again when you’ve added to it."
       </p>
+      if pick is some(it) {
+        // What was copied before the tick isn't this link.
+        <PickBox pick={it} is_ticked={edit @is_ticked} on.change={@notice = ""}/>
+      }
       <div class="row">
-        <button class="primary" disabled={@link is none} on.click={copy_link()}>
+        <button class="primary" disabled={@code is none} on.click={copy_link()}>
           <Icon name={icons.link}/>"Copy a link"
         </button>
         <button on.click={download()}><Icon name={icons.download}/>"Save as a file"</button>
@@ -53,6 +74,22 @@ pub view ShareDialog(on.close) {
       <p role="status">{@notice}</p>
     </div>
   </dialog.Dialog>
+}
+
+// The link has the name that was picked, even if the profile is headed by its wearer's. Otherwise
+// the answer to "Who's Owl?" would unmask Owl for a friend who's further behind.
+view PickBox(pick: Pick, edit is_ticked: Bool, ...label) {
+  real_name = visit.web.people[visit.web.find(pick.who) else return].name
+
+  <label ...>
+    <input type="checkbox" checked={edit @is_ticked}/>
+    if pick.to is some(goal) { "Open on {pick.who} and {goal}" } else { "Open on {real_name}" }
+  </label>
+  if pick.to is none and pick.who != real_name {
+    <small class="muted">
+      "You picked {pick.who}, so a friend who hasn’t seen the unmasking lands on {pick.who}."
+    </small>
+  }
 }
 
 fn download() {

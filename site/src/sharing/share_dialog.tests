@@ -1,0 +1,160 @@
+// Links that open on someone, from the sender's box to where the friend lands.
+import test_tabs { BrowserTab, becomes_true, css, open_tab, wait }
+import ../helpers { attributes, choose, open_editor, open_guide, sentences, watch }
+import ../rules/entries { Character, relationship }
+import ../rules/guide { Guide }
+import ./steps { damaged_link, link_from, saved_guides, bookmarks }
+
+with test_tabs
+
+fn family(bo: Str = "Bo") -> Guide {
+  names: List<Text> = ["Ann", bo, "Cy"]
+  Guide("Family", List.filled(6, ""), names.map(name => Character { name, debut: 1 }), [
+    relationship(1, :family, "Ann", "is the mother of", bo),
+    relationship(1, :other, bo, "owes", "Cy"),
+  ])
+}
+
+fn sender_on(name: Str, guide: Guide = family()) -> BrowserTab {
+  tab = open_guide(guide, 4, "sender")
+  choose(tab, "Search the cast", name)
+  tab
+}
+
+fn link_to_bo() -> Text { link_from(sender_on("Bo"), ticking: "Open on Bo") }
+
+// A friend to whom the link's guide is new, before he has set his bookmark.
+fn newcomer(link: Str, browser: Str = "friend") -> BrowserTab {
+  tab = open_tab(link, browser: browser)
+  expect becomes_true(5s, () => tab.is_visible("No spoilers here"))
+  tab
+}
+
+fn is_on(tab: BrowserTab, name: Str) -> Bool { tab.texts(css(".profile h2")) == [name] }
+
+fn is_on_the_news(tab: BrowserTab) -> Bool {
+  tab.is_visible("Cast so far") and not tab.address().contains("who")
+}
+
+test "a friend lands on the profile once he has set his bookmark, whatever the name" {
+  set_time_limit(2m)
+  bo = each("Bo", "Zoë & Co #2?", "B+1=2 %41. &to=Cy")
+  friend = newcomer(link_from(sender_on(bo, family(bo)), ticking: "Open on {bo}"))
+  watch(friend, 4)
+  expect is_on(friend, bo) and saved_guides(friend)[1] == family(bo)
+  expect sentences(friend, "Relationships") == ["Ann is the mother of {bo}", "{bo} owes Cy"]
+  expect attributes(friend, ".token[aria-pressed=true]", "aria-label") == [bo]
+  friend.back()
+  expect is_on_the_news(friend)
+}
+
+test "a link takes him there once for each time that he opens it" {
+  set_time_limit(2m)
+  link = link_to_bo()
+  friend = newcomer(link)
+  watch(friend, 4)
+  friend.click("Everyone")
+  expect is_on_the_news(friend)
+  watch(friend, 5)
+  expect is_on_the_news(friend)
+  friend.reload()
+  wait(1s)
+  expect is_on_the_news(friend)
+
+  friend.visit(link)
+  expect becomes_true(5s, () => is_on(friend, "Bo"))
+  expect bookmarks(friend) == ["1 of 10 watched", "5 of 6 watched"]
+}
+
+test "a friend who has the guide goes straight to a connection, from another guide's profile" {
+  set_time_limit(2m)
+  sender = sender_on("Ann")
+  choose(sender, "Find a connection to", "Cy")
+  friend = newcomer(link_from(sender))
+  watch(friend, 4)
+  friend.click("Guides")
+  friend.click(css(".spine", showing: "Saltlight"))
+  choose(friend, "Search the cast", "Wren Ashby")
+  friend.visit(
+    each("/", "/?who=Wren%20Ashby") + link_from(sender, ticking: "Open on Ann and Cy")[1..]
+  )
+  expect becomes_true(5s, () => friend.is_visible("They’re 2 steps apart, as of episode 4."))
+  expect friend.texts(css(".connection h2")) == ["Ann and Cy"] and friend.count(css("dialog")) == 0
+}
+
+test "a friend with an older copy lands in the new one, whether or not he keeps both" {
+  set_time_limit(2m)
+  friend = open_guide(
+    Guide("Family", family().episodes, family().characters, family().facts[..1]),
+    4,
+    "friend",
+  )
+  friend.visit(link_to_bo())
+  expect becomes_true(5s, () => friend.is_visible("Keep both"))
+  expect not friend.address().contains("who")
+  keeps_both = each(true, false)
+  friend.click(if keeps_both { "Keep both" } else { "Replace mine" })
+  if keeps_both { watch(friend, 4) }
+  expect is_on(friend, "Bo")
+  expect sentences(friend, "Relationships") == ["Ann is the mother of Bo", "Bo owes Cy"]
+  if not keeps_both { return }
+
+  friend.click("Guides")
+  friend.click(css("[aria-checked=false] .spine"))
+  expect is_on_the_news(friend) and friend.texts(css(".counts dd"))[1] == "1"
+}
+
+test "the box starts unticked each time, and changes neither the plain link nor the file" {
+  set_time_limit(2m)
+  plain = link_from(open_guide(family(), 4, "plain"))
+  sender = sender_on("Bo")
+  expect link_from(sender, ticking: "Open on Bo") != plain and link_from(sender) == plain
+
+  for button in ["Share", "Save as a file", "Open on Bo", "Save as a file"] { sender.click(button) }
+  expect sender.downloads().size == 2 and sender.downloads()[0] == sender.downloads()[1]
+  sender.click("Copy a link")
+  expect becomes_true(5s, () => sender.is_visible("Copied."))
+  sender.click("Open on Bo")
+  expect not sender.is_visible("Copied.")
+  sender.click("Copy a link")
+  expect becomes_true(5s, () => (sender.copied() else "").ends_with(plain))
+
+  friend = newcomer(plain)
+  watch(friend, 4)
+  expect is_on_the_news(friend)
+}
+
+fn boxes(tab: BrowserTab) -> List<Text> {
+  tab.click("Share")
+  labels = tab.texts(css("dialog label:has([type=checkbox])"))
+  tab.click("Close")
+  labels
+}
+
+test "there's a box only for a profile or a connection that's showing" {
+  set_time_limit(2m)
+  tab = open_guide(family(), 4, "sender")
+  expect boxes(tab).is_empty()
+  tab.visit("/?who=Nobody&to=Bo")
+  expect boxes(tab).is_empty()
+  tab.visit("/?who=Bo&to=Nobody")
+  expect boxes(tab) == ["Open on Bo"]
+  open_editor(tab)
+  expect boxes(tab).is_empty()
+}
+
+test "a ticked link that's cut short anywhere, or damaged in its pick, is refused" {
+  set_time_limit(3m)
+  bo = "Zoë & Co #2?"
+  link = link_from(sender_on(bo, family(bo)), ticking: "Open on {bo}")
+  dot = link.find('.') else panic("a ticked link has two parts")
+  cuts = [link.size / 2, 20, dot, dot + 1, link.size - 1].map(size => Text(link[..size]))
+  friend = open_tab("/", browser: "friend")
+  for damaged in cuts + [link[..20] + link[24..]] {
+    friend.reload()
+    expect not friend.is_visible(damaged_link)
+    friend.visit(damaged)
+    expect becomes_true(5s, () => friend.is_visible(damaged_link))
+    expect bookmarks(friend) == ["1 of 10 watched"] and is_on_the_news(friend)
+  }
+}

@@ -1,0 +1,40 @@
+// The steps that the tests of sharing have in common.
+import json
+import test_tabs { BrowserTab, becomes_true, css }
+import ../rules/guide { Guide }
+import ../rules/shelf { Shelf }
+
+pub const damaged_link = "That link is damaged, or was cut short. Ask for the file instead."
+
+// `ticking` is the label of a box to tick first.
+pub fn link_from(tab: BrowserTab, ticking: Str? = none) -> Text {
+  tab.click("Share")
+  if ticking is some(label) {
+    expect not tab.is_checked(label)
+    tab.click(label)
+  }
+
+  expect becomes_true(5s, () => tab.is_enabled("Copy a link"))
+  tab.click("Copy a link")
+  expect becomes_true(5s, () => tab.is_visible("Copied."))
+  tab.click("Close")
+  "/#{(tab.copied() else "").cut('#').1 else ""}"
+}
+
+pub fn bookmarks(tab: BrowserTab) -> List<Text> {
+  tab.click("Guides")
+  spines = tab.texts(css(".spine small"))
+  tab.press("escape")
+  spines
+}
+
+pub fn drop_in(tab: BrowserTab, contents: [u8]) {
+  tab.add_file("guide.json", "application/json", contents)
+  tab.click("Guides")
+  tab.click("Open a file")
+  tab.drop_files(css(".drop-zone"), ["guide.json"])
+}
+
+pub fn saved_guides(tab: BrowserTab) -> List<Guide> {
+  json.decode<Shelf>(tab.stored(:local, "character-web") else "").books.map(it => it.guide)
+}
