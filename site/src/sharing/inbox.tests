@@ -85,10 +85,11 @@ test "a file of 5 MB is taken, and one that's a byte larger isn't" {
   expect becomes_true(20s, () => tab.is_visible("No spoilers here"))
 }
 
-test "a short link can unpack to 5 MB, and no more" {
+test "a short link can unpack to 5 MB, and no more, whether or not it opens on someone" {
   set_time_limit(2m)
   size = each(5_000_000, 5_000_001)
-  tab = open_tab("/#guide={codec.base64_url(gzip.compress(guide_of_size(size)))}")
+  pick = each("", codec.base64_url(gzip.compress(`{"who":"Io"}`)) + ".")
+  tab = open_tab("/#guide={pick}{codec.base64_url(gzip.compress(guide_of_size(size)))}")
   is_taken = size == 5_000_000
   expect becomes_true(
     20s,

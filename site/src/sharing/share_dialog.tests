@@ -1,9 +1,13 @@
 // Links that open on someone, from the sender's box to where the friend lands.
+import json
 import test_tabs { BrowserTab, becomes_true, css, open_tab, wait }
-import ../helpers { attributes, choose, open_editor, open_guide, sentences, watch }
-import ../rules/entries { Character, relationship }
+import ../helpers {
+  attributes, choose, open_editor, open_guide, owl_guide, picture, sentences, store_guide, watch,
+}
+import ../rules/entries { Character, disguise, relationship }
 import ../rules/guide { Guide }
-import ./steps { damaged_link, link_from, saved_guides, bookmarks }
+import ../rules/shelf { Shelf }
+import ./steps { damaged_link, drop_in, link_from, saved_guides, bookmarks }
 
 with test_tabs
 
@@ -157,4 +161,98 @@ test "a ticked link that's cut short anywhere, or damaged in its pick, is refuse
     expect becomes_true(5s, () => friend.is_visible(damaged_link))
     expect bookmarks(friend) == ["1 of 10 watched"] and is_on_the_news(friend)
   }
+}
+
+fn with_latecomer() -> Guide {
+  family().changed(:add_character(Character { name: "Delphine", debut: 3 }))
+}
+
+fn all_that_shows(tab: BrowserTab) -> List<Text> {
+  picture(tab) + tab.texts(css("body")) + [tab.address(), tab.title()]
+}
+
+test "until he has met someone, a link to them is just like a plain one" {
+  set_time_limit(3m)
+  (who, to) = each(("Delphine", ""), ("Ann", "Delphine"), ("Delphine", "Ann"))
+  sender = sender_on(who, with_latecomer())
+  if to != "" { choose(sender, "Find a connection to", to) }
+  heading = sender.texts(css(".panel h2"))
+  link = link_from(sender, ticking: "Open on {heading[0]}")
+  expect not link.contains("Delphine")
+
+  (friend, plain) = (newcomer(link), newcomer(link_from(sender), "plain"))
+  expect all_that_shows(friend) == all_that_shows(plain)
+  for tab in [friend, plain] { watch(tab, 2) }
+  expect all_that_shows(friend) == all_that_shows(plain)
+  watch(friend, 3)
+  expect friend.texts(css(".panel h2")) == heading
+}
+
+test "a link to a mask doesn't lead to its wearer before the reveal, nor the other way round" {
+  set_time_limit(2m)
+  picked = each("Owl", "Ann")
+  sender = sender_on(picked, owl_guide([disguise(3, "Owl", "Ann")]))
+  sender.click("Share")
+  expect sender.has_text(css("dialog"), "unmasking lands on") == (picked == "Owl")
+  sender.click("Close")
+  link = link_from(sender, ticking: "Open on Ann")
+
+  for (episode, names) in [(2, picked), (3, "Ann, Also Owl")] {
+    friend = newcomer(link, "at {episode}")
+    watch(friend, episode)
+    expect friend.texts(css(".face :is(h2, h3)")).join(", ") == names
+    expect friend.address() == "/?who={picked}"
+  }
+}
+
+test "a link that's still waiting is forgotten when he goes his own way" {
+  set_time_limit(3m)
+  guide = with_latecomer()
+  sender = sender_on("Delphine", guide)
+  friend = newcomer(link_from(sender, ticking: "Open on Delphine"))
+  match each("guide", "link", "file", "pick") {
+    "guide" => for title in ["Saltlight", "Family"] {
+      friend.click("Guides")
+      friend.click(css(".spine", showing: title))
+    }
+    "link" => friend.visit(link_from(sender))
+    "file" => drop_in(friend, json.encode(guide))
+    else => {
+      watch(friend, 1)
+      choose(friend, "Search the cast", "Ann")
+      friend.click("Everyone")
+    }
+  }
+
+  wait(1s)
+  watch(friend, 4)
+  expect is_on_the_news(friend) and friend.count(css(".token")) == 4
+}
+
+test "it doesn't steer in a guide that another tab leaves in its place" {
+  set_time_limit(2m)
+  friend = open_guide(owl_guide([]), 4, "friend")
+  friend.visit(link_to_bo())
+  expect becomes_true(5s, () => friend.is_visible("No spoilers here"))
+  if each(true, false) {
+    store_guide(friend, owl_guide([]), 4)
+  } else {
+    var shelf = json.decode<Shelf>(friend.stored(:local, "character-web") else "")
+    shelf.restore(2, family(), with_latecomer())
+    shelf.set_watched(2, 4)
+    friend.store(:local, "character-web", json.encode(shelf))
+  }
+
+  expect becomes_true(5s, () => friend.count(css(".token")) == 4)
+  wait(1s)
+  expect is_on_the_news(friend)
+}
+
+test "it steers only the tab that opened it, even if the bookmark is set in another" {
+  set_time_limit(2m)
+  friend = newcomer(link_to_bo())
+  other = open_tab("/", browser: "friend")
+  watch(other, 4)
+  expect becomes_true(5s, () => is_on(friend, "Bo"))
+  expect is_on_the_news(other)
 }
