@@ -81,7 +81,7 @@ pub view ShareDialog(pick: Pick?, on.close) {
 view PickBox(pick: Pick, edit is_ticked: Bool, ...label) {
   real_name = visit.web.people[visit.web.find(pick.who) else return].name
 
-  <label ...>
+  <label style.overflow-wrap="anywhere" ...>
     <input type="checkbox" checked={edit @is_ticked}/>
     if pick.to is some(goal) { "Open on {pick.who} and {goal}" } else { "Open on {real_name}" }
   </label>

@@ -256,3 +256,24 @@ test "it steers only the tab that opened it, even if the bookmark is set in anot
   expect becomes_true(5s, () => is_on(friend, "Bo"))
   expect is_on_the_news(other)
 }
+
+test "Back at the question keeps both, and the profile that it goes back to doesn't stop him landing" {
+  set_time_limit(2m)
+  friend = open_guide(with_latecomer(), 4, "friend")
+  choose(friend, "Search the cast", "Ann")
+  friend.visit("/?who=Ann" + link_to_bo()[1..])
+  expect becomes_true(5s, () => friend.is_visible("Keep both"))
+  friend.back()
+  expect becomes_true(5s, () => friend.is_visible("No spoilers here"))
+  watch(friend, 4)
+  expect is_on(friend, "Bo")
+}
+
+test "a long name in the box fits a phone" {
+  set_time_limit(2m)
+  name = "Rumpelstiltskin".repeat(5)
+  tab = sender_on(name, family(name))
+  tab.resize(360, 740)
+  tab.click("Share")
+  expect tab.is_visible("Open on {name}") and not tab.overflows_horizontally(css("dialog"))
+}
