@@ -173,6 +173,10 @@ These hold for every guide. The files are in site/src/rules.
 - A guide that's taken in is kept. It replaces another only if that's the one that was asked about,
   and no other has its title. Undo and Redo go through just when the saved guide is the one that
   their tab last saw (shelf.stet).
+- One opening of a link gives up its pick once at most, and only in the book and the guide that it
+  brought. It does so just when each name in it has been met by the episode shown, and never once
+  it has been asked about another guide (landing.stet). Packing the pick, asking for it at the right
+  times and going there are only tested.
 - A pass to the editor that came with no warning is good only while nothing is hidden, or for the
   guide as its holder started it or last edited it (pass.stet). The other kind is made only after a
   yes to "Spoilers ahead" (../app.stet).
@@ -235,7 +239,11 @@ code and its claims.
   damaged text, that it lasts, that a discard takes only what it asked about, and that guides come
   back from an earlier version's damaged save (damage.tests).
 - That the layout is readable, and that a picked name is drawn. That a close-up has its names in
-  view at 12 pixels or more, on four sizes of screen (reader/stage.tests).
+  view at 12 pixels or more, on four sizes of screen, and that Show all and Zoom out leave it with
+  the pick kept (reader/stage.tests).
+- That a link brings the same guide with the box ticked, is refused if it's cut short, looks like a
+  plain one while it waits, and doesn't lead from a mask to its wearer early
+  (sharing/share_dialog.tests).
 - The editor's forms, saving, a full store, two tabs at once, sharing, and its 5 MB limit.
 
 ## Decisions, and limits
@@ -254,6 +262,10 @@ code and its claims.
 - Around someone with twenty links or more, or on a trail as long, some names can overlap on a
   phone. Zooming in moves them apart. The close-up works out its room from the window's size, so a
   change to the stage's size in the styles needs one in reader/stage.stet.
+- Only the buttons leave a close-up for the whole web. The wheel, a pinch and the keys stop at the
+  close-up.
+- A tab that's still running a page from before links could open on someone calls such a link
+  damaged, until it's reloaded.
 - A browser that has saved Saltlight keeps its own copy, which may be from before it had an ending
   and a death. Removing every guide brings back the newest.
 - A serial can't be cut short of an entry, an ending or an episode's title. If two tabs give one
@@ -279,8 +291,8 @@ author's, and sharing/ moves guides in and out. library.stet has the open guide,
 keeps them all in the browser.
 
 The page uses Stet's look, icons, dialogs, menus, tabs, toasts, combobox, uploads, data_table,
-zoomable and undo. It leaves out `avatar`, which can't show an emoji or be drawn in an SVG;
-`extra/panes`, since the panel goes under the web on a phone, and the web zooms to any room that it
-has; and `widgets/shortcuts` and `widgets/tooltips`, since there are few commands and each has its
-own button. It leaves out `storage.slot` too, which can't be told to wait until a damaged save has
-been put aside.
+zoomable and undo. Zoomable's buttons are drawn by the stage, so that they can leave a close-up. It
+leaves out `avatar`, which can't show an emoji or be drawn in an SVG; `extra/panes`, since the panel
+goes under the web on a phone, and the web zooms to any room that it has; and `widgets/shortcuts`
+and `widgets/tooltips`, since there are few commands and each has its own button. It leaves out
+`storage.slot` too, which can't be told to wait until a damaged save has been put aside.
