@@ -139,67 +139,84 @@ the page warns that it couldn't save.
 
 ### What's proved
 
-These hold for every guide. The files are in site/src/rules.
+These hold for every guide, within the limits given after the lists. The files are in
+site/src/rules.
 
-- What a visitor knows is exactly the characters he has met, the facts that have been revealed and
-  not yet corrected, and the mistakes that have been corrected. It has no later title or ending, and
-  no belief or mistake is about someone he hasn't met (known.stet).
-- It's the very same if the guide gains a later character or a later fact, such as a death, if a
-  later title changes, or if one of his beliefs is going to end or turn out false
+**What a visitor is shown**
+
+- He knows exactly the characters he has met, the facts that have been revealed and not yet
+  corrected, and the mistakes that have been corrected. He knows no later title or ending, and no
+  fact or mistake about someone he hasn't met (known.stet).
+- What he knows stays the same if the guide gains a later character or fact, such as a death, if a
+  later title changes, or if something he believes is going to end or turn out false
   (no_spoilers.stet).
 - Two guides that tell the same story so far have the same web and the same layout, however they go
-  on and in whatever order they were entered. That holds for a visitor who's looking back, too
+  on and in whatever order they were entered. That holds when he's looking back, too
   (same_story.stet).
-- The disguises that join are exactly those of the rule for shared masks, and two names are one
-  person exactly when a chain of them leads from one to the other. Someone who isn't said to be a
-  mask is never another person's other name, and a mask is shared only while he believes that it has
-  two wearers (identities.stet, web.stet).
-- A guide has the same people, with the same real names and the same disguises joined, as it would
-  with no endings at all (same_people.stet).
-- His web has one link for each relationship that he believes and that hasn't ended, between the
-  people who have its two names, and one from each shared mask to each other person who still wears
-  it. It has no others. Nobody is in it twice, and the people and the masks add up to the characters
-  whom he has met (web.stet, no_spoilers.stet).
-- A character counts as dead exactly when he has met them, and a death stands for their name or for
-  one that's joined to it (deaths.stet). Drawing the mark is only tested.
-- A search lists, once each, exactly the people who match by a name, a description or a note that he
-  believes and that hasn't ended, with matches by name first (search.stet).
-- Every step of a connection has been revealed and not proved false. It's one of the web's links, or
-  else it has ended and is flagged so (chain.stet, no_spoilers.stet). That the past is used only
-  when nothing else will do is only tested.
-- The episode that's chosen to be shown is never past the bookmark. Every new guide but the sample
-  starts at 0, and no edit, replacement or removal of a guide moves any bookmark forward
-  (shelf.stet).
-- A guide that's taken in is kept. It replaces another only if that's the one that was asked about,
-  and no other has its title. Undo and Redo go through just when the saved guide is the one that
-  their tab last saw (shelf.stet).
-- One opening of a link gives up its pick once at most, and only in the book and the guide that it
-  brought. It does so just when each name in it has been met by the episode shown, and never once
-  it has been asked about another guide (landing.stet). Packing the pick, asking for it at the right
-  times and going there are only tested.
-- A pass to the editor that came with no warning is good only while nothing is hidden, or for the
-  guide as its holder started it or last edited it (pass.stet). The other kind is made only after a
-  yes to "Spoilers ahead" (../app.stet).
-- An edit does just what it asks, and keeps every other entry with its episodes, and every other
-  episode's title. A character's facts go with them. No edit makes a guide say one thing twice in an
-  episode, or give a name two deaths in one, if it did neither already. An edit is refused just when
-  it would break a guide's rules, repeat a fact, cut off an entry, an ending or a titled episode,
-  remove a character with more or fewer entries than the editor counted, or overwrite a character, a
-  fact, or a serial's title or length that has changed since its form opened (guide.stet). The forms
-  have checks of their own, which are only tested. A character or a fact is read from its form with
-  the episodes that were typed (drafts.stet, fact_drafts.stet).
-- A save that can be read in full opens just as it is. If the damage is inside its guides, and it's
-  still JSON, each that can be read opens with its bookmark. Whatever the damage, every guide is
-  either opened or handed on to be kept (save.stet). The page overwrites a save only once the step
-  that puts those aside has had no write refused (../saving.stet), and discards them only after a
-  yes (../app.stet).
+- Two names are one person exactly when disguises join them, directly or through other names, by the
+  rule under "Shared masks". Someone who isn't said to be a mask never becomes another person's
+  other name. A mask is shared only while he believes that it has had two wearers (identities.stet,
+  web.stet).
+- An ending never changes who is the same person, or which name is the real one (same_people.stet).
+- His web has one line for each relationship that he believes and that hasn't ended, between the
+  right two people, and one from each shared mask to each other person who still wears it. It has no
+  others. Every character he has met is in it once, as a person or as someone's mask (web.stet,
+  no_spoilers.stet).
+- A character he has met counts as dead exactly when a death stands for their name, or for one
+  that's joined to it. Nobody else does (deaths.stet).
+- A search lists, once each, exactly the people who match by a name, a description, or a note that
+  he believes and that hasn't ended (search.stet). Their order is only tested.
+- Every step of a connection has been revealed and not proved false, and counts as ended exactly
+  when it has ended (chain.stet, no_spoilers.stet). The rest is only tested: that a connection is
+  found when there is one, joins the two people, is shortest, and uses the past only if it must.
 
-**Where the proofs stop.** Most say nothing about a call that panics, which only tests look for, and
-the layout's assume that building a web and a layout returns. The search's takes Stet's own matching
-of text as given. The claims in app.stet rely on Stet's experimental model of a page. No proof says
-what a view draws, or which values the page hands to these rules. Small helpers that say which names
-a fact has, whether those have been met, and whether a saved text can be read, are shared by the
-code and its claims.
+**Bookmarks, links and the warning**
+
+- The episode to show is never past the bookmark. A new guide starts with nothing watched, unless
+  it's the sample. Editing, replacing or removing a guide never moves a bookmark forward
+  (shelf.stet).
+- A new guide that comes in is added to the others, or replaces the only one that has its title
+  (shelf.stet). That the visitor is asked first is only tested.
+- A link that opens on someone may steer the friend once at most each time he opens it, only in the
+  guide that it brought, and only once he has met the people it names (landing.stet). That the page
+  follows this rule, and that the link carries the right guide and names, is only tested.
+- Without a yes to "Spoilers ahead", the editor may show a guide only while no episode is hidden, or
+  while it's just as this tab started it or last edited it (pass.stet, ../app.stet). That the editor
+  closes otherwise is only tested.
+
+**The author's work**
+
+- An edit does just what it asks. It keeps every other entry with its episodes, and every other
+  episode's title. Removing a character removes the facts about them (guide.stet).
+- If a guide has no fact twice in an episode, and no name that dies twice in one, no edit changes
+  that (guide.stet).
+- An edit is refused exactly when it would do one of these (guide.stet). The forms refuse more, such
+  as a blank name, and that's only tested.
+  - Use a name twice, repeat a fact, or put a fact before its characters.
+  - Leave an entry, an ending, a correction or an episode's title past the serial's last episode.
+  - Remove a character with more or fewer entries than the editor counted.
+  - Overwrite a character, a fact, or the serial's title or length that has changed since its form
+    opened.
+- A form that's accepted gives a character or a fact the episodes that were typed (drafts.stet,
+  fact_drafts.stet).
+- Undo and Redo change a guide only if it's still just as their tab last saw it (shelf.stet). That
+  they bring back the right version is only tested.
+- An undamaged save opens just as it is. If some guides in it are damaged, and it's still JSON, the
+  others open with their bookmarks. Whatever the damage, each guide is either opened or listed as
+  unreadable (save.stet).
+- The page doesn't overwrite a save if the browser refused to put the unreadable part aside
+  (../saving.stet), and discards that part only after a yes (../app.stet). That the right text is
+  put aside is only tested.
+
+**Where the proofs stop**
+
+- They're about the rules, and not the screen. None says what a view draws, or that the page hands
+  a rule the right values.
+- None says that a change reaches the browser's storage, or that a link or a file reaches a friend.
+- Most say nothing about a call that panics, which only tests look for.
+- They trust Stet's matching of text, and its experimental model of a page.
+- The code and its claims share small helpers that say which names a fact has, whether those have
+  been met, and whether a saved text can be read. A slip in one of those could go unnoticed.
 
 ### What's checked
 
@@ -244,7 +261,8 @@ code and its claims.
 - That a link brings the same guide with the box ticked, is refused if it's cut short, looks like a
   plain one while it waits, and doesn't lead from a mask to its wearer early
   (sharing/share_dialog.tests).
-- The editor's forms, saving, a full store, two tabs at once, sharing, and its 5 MB limit.
+- The editor's forms, saving, a full store, two tabs at once, sharing, and its 5 MB limit. No test
+  checks that a copied link begins with the site's address, and today it doesn't (REVIEWS.md).
 
 ## Decisions, and limits
 
