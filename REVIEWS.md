@@ -56,3 +56,77 @@ In four small ways, the page does less than README.md says:
 - If a file has the very same fact twice, Remove on either row takes both, and not one.
 - After **Show all**, picking the same person again from the search doesn't close in.
 - Opening a damaged link doesn't make the page forget a link that's still waiting.
+
+## 2027-01-09, a second look, of commit 1b55b2a
+
+Two more bugs were found. Neither spoils a story or loses work. The copied link above still has no
+site in it, and is still the worst.
+
+### What was tried
+
+The site from `stet release` was driven in headless Chromium, where the first review hadn't looked.
+Apart from what's listed below, these all went right:
+
+- 3,000 random presses, links, reloads and Backs, in two tabs on 15 random shelves. Outside the
+  editor, no later name, relationship or note showed. No bookmark moved forward, and no guide went,
+  unless that was asked for.
+- Storage that's blocked, a frozen tab, Back to a page that another tab had changed meanwhile, and
+  addresses with `index.html` or a tracker's query.
+- A three-guide save with each character of the middle guide dropped in turn. The other two always
+  opened with their bookmarks.
+- Files that are empty, cut short or doubled, one with a byte order mark, and four dropped at once.
+- Saving 57 of Saltlight's entries unchanged, Remove in a sorted, searched or paged table, a title
+  typed through an input method, and searches with accents and curly apostrophes.
+- Nine sizes of screen, long words, 16 guides in the menu, and casts of 150, 500 and 1,000.
+
+### Bugs
+
+**1. After an unmasking, typing the mask's whole name can pick someone else.**
+
+- **Input:** Alfred, Winifred, Red and Bo are met in episode 1, which reveals "Bo hunts Red". Episode
+  3 reveals "Red is really Winifred". At episode 3, pick Bo, type `Red` in **Find a connection to**,
+  and press Enter.
+- **Right answer:** Red comes first, and they're 1 step apart, as at episode 2. README.md says that
+  a whole name comes first in the search.
+- **What it did:** it traced "Bo and Alfred", and said "Nothing that you know of connects them."
+  **Search the cast** does the same: it lists Alfred and then Winifred, has no row that says Red, and
+  opens Alfred on Enter. In this input, the mask's name is part of its wearer's.
+
+**2. On a phone held sideways, picking someone shrinks the picture instead of closing in.**
+
+- **Input:** Saltlight at episode 10, in a window of 667 by 331 pixels. Pick Wren Ashby, who is
+  linked to five people.
+- **Right answer:** the picture closes in on those six, with names that can be read. README.md says
+  so, and allows names to overlap only at twenty links or more.
+- **What it did:** the web shrank to about a quarter of its size, with Wren's token 5 pixels wide
+  and most of the stage empty. "Governor Thorne" was printed over "Marina Vale" and "Isolde Thorne",
+  and the lines couldn't be made out. At episodes 1 and 10, every pick made the web smaller than
+  **Everyone** does, also at 740 by 360, 844 by 340 and 844 by 390. At 390 by 664, none did.
+
+### For the owner to decide
+
+Each of these was seen. They may be as you want them, but could hurt someone.
+
+1. **Posing as a real character merges the two for good.** Enter "Ann is the sister of Bo", "Bo is
+   really Ann" from episode 2 until 3, and Bo's death in 5. At 6 there's one person, "Ann, Dead, Also
+   Bo". That follows the rules, and a separate "False Bo" would avoid it, but the disguise's form
+   doesn't say so.
+2. **Pasted text is cut with no warning.** A note that's pasted in keeps its first 300 characters,
+   so "She is the killer, or so everyone wrongly thinks" was saved as "She is the killer,". Neither
+   the form nor README.md gives the limit.
+3. **A very large cast is slow on more than loading.** With 1,000 characters and episodes, the page
+   also stops for about 30 seconds on moving the bookmark by one, and on Done after one edit.
+4. **Escape at "You already have a guide to…" keeps both.** There's no way to turn the guide down,
+   and the two rows under **Guides** can then read exactly alike.
+5. **A misspelled field in a hand-edited file is let through.** A fact with `corection` for
+   `correction` came in with no complaint.
+
+Four small things:
+
+- Scroll down a profile, and pick someone else in the picture. The panel stays scrolled, so the new
+  profile opens partway down, with its heading out of view.
+- Rename the person whose profile is open, and press Done. The panel says "You haven’t met anyone by
+  that name."
+- If a save loses a quote or the colon of one `"watched":`, that guide doesn't open, though it's
+  whole and README.md says that it will. The notice of damage does show.
+- With ten masks on one person, the masks cover each other and the wearer's name.
