@@ -40,6 +40,17 @@ fn is_on_the_news(tab: BrowserTab) -> Bool {
   tab.is_visible("Cast so far") and not tab.address().contains("who")
 }
 
+test "a link is the page's whole address without its query, ticked or not" {
+  set_time_limit(2m)
+  (path, box) = (each("/", "/index.html"), each(none, some("Open on Bo")))
+  sender = open_guide(family(), 4, "sender")
+  sender.visit("{path}?who=Bo#top")
+  link = link_from(sender, ticking: box)
+  expect link.starts_with("{path}#guide=")
+  friend = newcomer(link)
+  expect saved_guides(friend)[1] == family() and friend.count(css(".token")) == 0
+}
+
 test "a friend lands on the profile once he has set his bookmark, whatever the name" {
   set_time_limit(2m)
   bo = each("Bo", "Zoë & Co #2?", "B+1=2 %41. &to=Cy")

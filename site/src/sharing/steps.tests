@@ -6,6 +6,10 @@ import ../rules/shelf { Shelf }
 
 pub const damaged_link = "That link is damaged, or was cut short. Ask for the file instead."
 
+// Where a page test's site is kept.
+const site = "https://page.test"
+
+// Copies a link, which has to begin with the site, and returns the rest for a tab to open.
 // `ticking` is the label of a box to tick first.
 pub fn link_from(tab: BrowserTab, ticking: Str? = none) -> Text {
   tab.click("Share")
@@ -18,7 +22,9 @@ pub fn link_from(tab: BrowserTab, ticking: Str? = none) -> Text {
   tab.click("Copy a link")
   expect becomes_true(5s, () => tab.is_visible("Copied."))
   tab.click("Close")
-  "/#{(tab.copied() else "").cut('#').1 else ""}"
+  link = tab.copied() else ""
+  expect link.starts_with("{site}/")
+  link[site.size..]
 }
 
 pub fn bookmarks(tab: BrowserTab) -> List<Text> {
