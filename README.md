@@ -5,7 +5,7 @@ episode you've reached. It's a web page with no server, written in Stet. Stet's 
 experimental, and this one has been tried only in Chromium.
 
     stet run --watch    # serves it at http://127.0.0.1:8080 (needs Node 22.15 or later)
-    stet test           # some page tests need Chromium
+    stet test --scripts # some page tests and the script need Chromium
     stet prove
     stet release        # writes the site to site/dist, which works in any folder
 
@@ -21,8 +21,9 @@ It opens on *Saltlight*, a made-up serial that you can spoil freely.
   or prove it false. A secret identity is a character of its own, which a disguise joins to its
   wearer. You set your own bookmark as any reader does, so you can write about a serial that you
   haven't finished.
-- **To give it to a friend,** press **Share** for a link or a file. Friends start with everything
-  hidden. Guides are saved only in the browser, so the file is also your backup.
+- **To give it to a friend,** press **Share** for a link or a file. The link begins with the page's
+  whole address, wherever the site is kept. Friends start with everything hidden. Guides are saved
+  only in the browser, so the file is also your backup.
 - **To send a friend straight to someone,** open that profile or connection, press **Share**, tick
   **Open on Bo** (or **Open on Ann and Cy**), and press **Copy a link**.
 
@@ -261,8 +262,9 @@ site/src/rules.
 - That a link brings the same guide with the box ticked, is refused if it's cut short, looks like a
   plain one while it waits, and doesn't lead from a mask to its wearer early
   (sharing/share_dialog.tests).
-- The editor's forms, saving, a full store, two tabs at once, sharing, and its 5 MB limit. No test
-  checks that a copied link begins with the site's address, and today it doesn't (REVIEWS.md).
+- That a copied link is the page's whole address, and opens in a fresh browser just as it's pasted,
+  from the top of a site or from a folder (test/link_from_a_folder.mjs).
+- The editor's forms, saving, a full store, two tabs at once, sharing, and its 5 MB limit.
 
 ## Decisions, and limits
 

@@ -40,7 +40,7 @@ pub view ShareDialog(pick: Pick?, on.close) {
   action copy_link() {
     skip if running
 
-    link = "{Window.address().cut('#').0.cut('?').0}#{link_prefix}{@code else return}"
+    link = "{window.location.origin}{window.location.pathname}#{link_prefix}{@code else return}"
     was_copied = await Clipboard.write(link)
     @notice = if was_copied {
       "Copied."
