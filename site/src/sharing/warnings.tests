@@ -1,0 +1,68 @@
+// What Share says when a link can open on someone who has several names.
+import test_tabs { BrowserTab, becomes_true, css, open_tab, wait }
+import ../helpers { choose, sample_at, watch }
+import ./steps { link_from }
+
+with test_tabs
+
+// They have to be the same before and after the box is ticked.
+fn warnings(tab: BrowserTab) -> List<Text> {
+  tab.click("Share")
+  unticked = tab.texts(css("dialog .warning"))
+  tab.click(css("dialog [type=checkbox]"))
+  expect tab.texts(css("dialog .warning")) == unticked
+  tab.click("Close")
+  unticked
+}
+
+fn lands_on(name: Str, other: Str) -> Text {
+  "With this ticked, a friend will land on {name}, who is also {other}. "
+    + "If they asked about {other}, that gives away the secret. To send that name instead, "
+}
+
+const by_a_search = "close this, type it in “Search the cast”, and share again."
+
+fn by_a_connection(field: Str) -> Text {
+  "close this, and find the connection again with it typed in “{field}”."
+}
+
+test "Share warns of someone's mask, on a profile and at either end of a connection" {
+  set_time_limit(2m)
+  tab = sample_at(8)
+  tab.click("Cast so far")
+  tab.click(css(".entry", showing: "The Heron"))
+  warning = lands_on("Isolde Thorne", "The Heron")
+  expect warnings(tab) == [warning + by_a_search]
+  choose(tab, "Find a connection to", "Pip Marlow")
+  expect warnings(tab) == [warning + by_a_connection("Search the cast")]
+  choose(tab, "Search the cast", "Pip Marlow")
+  expect warnings(tab) == []
+  choose(tab, "Find a connection to", "Isolde Thorne")
+  expect warnings(tab) == [warning + by_a_connection("Find a connection to")]
+}
+
+test "doing as it says sends the mask, with no sign of who wears it" {
+  set_time_limit(2m)
+  sender = sample_at(8)
+  for name in ["Isolde Thorne", "The Heron"] { choose(sender, "Search the cast", name) }
+  expect warnings(sender) == [lands_on("The Heron", "Isolde Thorne") + by_a_search]
+
+  friend = open_tab("/", browser: "friend")
+  watch(friend, 3)
+  friend.visit(link_from(sender, ticking: "Open on Isolde Thorne"))
+  expect becomes_true(5s, () => friend.texts(css(".face :is(h2, h3)")) == ["The Heron"])
+  expect friend.address() == "/?who=The%20Heron" and friend.count(css(".token.mask")) == 0
+}
+
+test "the warning goes by what's believed at the episode shown" {
+  set_time_limit(2m)
+  (watched, shown) = each((5, 5), (8, 5), (6, 6), (8, 6))
+  tab = sample_at(watched)
+  tab.type("Look back at an episode", "{shown}")
+  wait(1s)
+  choose(tab, "Search the cast", "Isolde Thorne")
+  expect warnings(tab) == []
+  choose(tab, "Search the cast", "Felix Dray")
+  expect warnings(tab)
+    == if shown == 5 { [lands_on("Felix Dray", "The Heron") + by_a_search] } else { [] }
+}
