@@ -1,6 +1,8 @@
 // What Share says when a link can open on someone who has several names.
 import test_tabs { BrowserTab, becomes_true, css, open_tab, wait }
-import ../helpers { choose, sample_at, watch }
+import ../helpers { choose, open_guide, sample_at, watch }
+import ../rules/model { Model }
+import ../rules/stories { Story, episode_count }
 import ./steps { link_from }
 
 with test_tabs
@@ -65,4 +67,33 @@ test "the warning goes by what's believed at the episode shown" {
   choose(tab, "Search the cast", "Felix Dray")
   expect warnings(tab)
     == if shown == 5 { [lands_on("Felix Dray", "The Heron") + by_a_search] } else { [] }
+}
+
+fn escaped(name: Str) -> Text { name.replace("&", "%26").replace("#", "%23") }
+
+// The names in each warning: the one that a friend lands on, and then the rest from A to Z.
+fn names_warned_of(tab: BrowserTab) -> List<List<Text>> {
+  tab.click("Share")
+  List.filled_by(tab.count(css("dialog .warning")), i => {
+    names = tab.texts(css("dialog :nth-child({i + 1} of .warning) b"))
+    [names[0]] + names[1..].sorted()
+  })
+}
+
+test "whichever names are picked, Share gives all the others that the model knows them by" {
+  set_time_limit(4m)
+  (seed, episode) = each((4, 2), (8, 3), (10, 3), (29, 4))
+  guide = Story.drawn(u64(seed)).guide()
+  (tab, model) = (open_guide(guide, episode_count, "sender"), Model(guide, episode))
+  names = model.met.map(it => it.name)
+  expect model.people().size < names.size
+  for i, who in names {
+    picks: List<List<Text>> = [[who], [who, names[(i + 1) % names.size]]]
+    for ends in picks {
+      tab.visit("/?who={ends.map(name => escaped(name)).join("&to=")}")
+      tab.type("Look back at an episode", "{episode}")
+      expected = ends.map(name => [name] + model.aliases(name).filter(other => other != name))
+      expect names_warned_of(tab) == expected.filter(it => it.size > 1)
+    }
+  }
 }
