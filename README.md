@@ -120,7 +120,11 @@ for the friend, once. The sender may have watched more than he has, so rules 1 a
 - He lands only once he has met that person, or both ends of a connection. Until then the page and
   its address are just as they'd be after an unticked link. No name can be read in the link, either.
 - The link has the name that the sender picked. If she picked Owl and knows that Owl is Ann, the box
-  says "Open on Ann", but a friend who doesn't know that yet lands on Owl. Share tells her so.
+  says "Open on Ann", but a friend who doesn't know that yet lands on Owl.
+- If the link can open on someone who has several names at the episode shown, Share says which name
+  he'll land on. It names the others, warns that this gives away the secret if he asked about one of
+  those, and says how to send that name instead. That goes for whichever name she picked, and for
+  each end of a connection, ticked or not. Someone with one name gets no warning.
 
 A link that's still waiting is forgotten if he reloads, picks someone himself, opens another guide,
 link or file, or if the guide is changed or removed, in any tab.
@@ -181,6 +185,9 @@ site/src/rules.
 - A link that opens on someone may steer the friend once at most each time he opens it, only in the
   guide that it brought, and only once he has met the people it names (landing.stet). That the page
   follows this rule, and that the link carries the right guide and names, is only tested.
+- The other names that Share is given to warn of are exactly the rest of that person's names in the
+  sender's web (web.stet). That it shows them, for each end of the link, is only tested
+  (../sharing/warnings.tests).
 - Without a yes to "Spoilers ahead", the editor may show a guide only while no episode is hidden, or
   while it's just as this tab started it or last edited it (pass.stet, ../app.stet). That the editor
   closes otherwise is only tested.
@@ -273,6 +280,10 @@ site/src/rules.
 - It guards against accidents, and not against snooping. A link or a file holds the whole guide, and
   **Edit** shows everything after a warning.
 - It can't tell if the author's own words give something away, as in an early description.
+- A link can unmask someone, since the page can't know what the friend asked. If he asks who the
+  Heron is, and the link opens on Isolde Thorne, the secret is out. Share warns of this, but doesn't
+  stop it. It goes only by the episode shown, so it says nothing of a later unmasking, even to a
+  sender who's looking back from past it. Nor does it warn of a shared mask, which stands by itself.
 - A fact can be entered again for another episode, and then has a line of its own. A guide that
   already has one twice in an episode is still read, and shows both until its author removes one.
 - A guide that comes in can replace the one with its title, and keeps that one's bookmark. If

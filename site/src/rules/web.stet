@@ -300,6 +300,17 @@ pub fn Web.face(self, name: Str) -> Character? {
   @people[try @find(name)].faces.first_where(face => face.name == name)
 }
 
+// The rest of the names of whoever goes by `name`.
+pub fn Web.other_names(self, name: Str) -> List<Text> {
+  claim every other: Text {
+    result.has(other)
+      == (other != name
+        and any person in @people { person.goes_by(name) and person.goes_by(other) })
+  }
+
+  @people[@find(name) else return []].faces.map(face => face.name).filter(other => other != name)
+}
+
 pub fn Web.unmaskings(self) -> List<Belief> {
   @standing.filter(belief => belief.statement is :disguise(it) and @joining.has(it))
 }

@@ -85,11 +85,37 @@ view PickBox(pick: Pick, edit is_ticked: Bool, ...label) {
     <input type="checkbox" checked={edit @is_ticked}/>
     if pick.to is some(goal) { "Open on {pick.who} and {goal}" } else { "Open on {real_name}" }
   </label>
-  if pick.to is none and pick.who != real_name {
-    <small class="muted">
-      "You picked {pick.who}, so a friend who hasn’t seen the unmasking lands on {pick.who}."
-    </small>
+  if pick.to is some(goal) {
+    again = "close this, and find the connection again with it typed in"
+    <NameWarning name={pick.who} remedy="{again} “Search the cast”"/>
+    <NameWarning name={goal} remedy="{again} “Find a connection to”"/>
+  } else {
+    <NameWarning
+      name={pick.who}
+      remedy="close this, type it in “Search the cast”, and share again"
+    />
   }
+}
+
+// The page can't know which name the friend asked about, so any other name calls for a warning.
+view NameWarning(name: Str, remedy: Str) {
+  others = visit.web.other_names(name)
+
+  if others.is_empty() { return }
+
+  <div class="alert warning" style.overflow-wrap="anywhere">
+    <p>
+      "With this ticked, a friend will land on " <b>{name}</b> ", who is also "
+      for i, other in others key i {
+        if i > 0 {
+          if i + 1 == others.size { " and " } else { ", " }
+        }
+        <b>{other}</b>
+      }
+      ". If they asked about {if others.size == 1 { others[0][..] } else { "one of those" }}, "
+      "that gives away the secret. To send that name instead, {remedy}."
+    </p>
+  </div>
 }
 
 fn download() {

@@ -204,7 +204,7 @@ test "a link to a mask doesn't lead to its wearer before the reveal, nor the oth
   picked = each("Owl", "Ann")
   sender = sender_on(picked, owl_guide([disguise(3, "Owl", "Ann")]))
   sender.click("Share")
-  expect sender.has_text(css("dialog"), "unmasking lands on") == (picked == "Owl")
+  expect sender.has_text(css("dialog"), "a friend will land on {picked},")
   sender.click("Close")
   link = link_from(sender, ticking: "Open on Ann")
 

@@ -1,7 +1,8 @@
 // What Share says when a link can open on someone who has several names.
-import test_tabs { BrowserTab, becomes_true, css, open_tab, wait }
+import test_tabs { BrowserTab, becomes_true, css, open_tab }
 import ../helpers { choose, open_guide, sample_at, watch }
 import ../rules/model { Model }
+import ../rules/sample { saltlight }
 import ../rules/stories { Story, episode_count }
 import ./steps { link_from }
 
@@ -59,9 +60,9 @@ test "doing as it says sends the mask, with no sign of who wears it" {
 test "the warning goes by what's believed at the episode shown" {
   set_time_limit(2m)
   (watched, shown) = each((5, 5), (8, 5), (6, 6), (8, 6))
-  tab = sample_at(watched)
+  tab = open_guide(saltlight, watched, "sender")
+  tab.set_reduced_motion(true)
   tab.type("Look back at an episode", "{shown}")
-  wait(1s)
   choose(tab, "Search the cast", "Isolde Thorne")
   expect warnings(tab) == []
   choose(tab, "Search the cast", "Felix Dray")
