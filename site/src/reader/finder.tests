@@ -1,6 +1,6 @@
 import test_tabs { BrowserTab, css }
-import ../helpers { found, open_guide, sample_at, watch }
-import ../rules/entries { Character }
+import ../helpers { choose, found, open_guide, sample_at, watch }
+import ../rules/entries { Character, disguise, relationship }
 import ../rules/guide { Guide }
 import ../rules/model { Model }
 import ../rules/stories { Story }
@@ -34,6 +34,23 @@ test "names come before descriptions, and Enter opens the first" {
   tab.type("Search the cast", "to")
   tab.press("enter")
   expect tab.texts(css(".face h2")) == ["Tobias Ashby"] and tab.value("Search the cast") == ""
+}
+
+test "a mask's whole name comes first after the reveal, even if it's part of its wearer's" {
+  names: List<Text> = ["Alfred", "Winifred", "Red", "Bo"]
+  guide = Guide("Red", ["", "", ""], names.map(name => Character { name, debut: 1 }), [
+    relationship(1, :rivalry, "Bo", "hunts", "Red"),
+    disguise(3, "Red", "Winifred"),
+  ])
+
+  (tab, typed) = (open_guide(guide, 2, "fan"), each("Red", "red"))
+  expect found(tab, typed) == ["Red", "Alfred", "Winifred"]
+  watch(tab, 3)
+  expect found(tab, typed) == ["Red", "Really Winifred", "Alfred"]
+  choose(tab, "Search the cast", "Bo")
+  choose(tab, "Find a connection to", typed)
+  expect tab.texts(css(".connection h2, .verdict"))
+    == ["Bo and Red", "They’re 1 step apart, as of episode 3."]
 }
 
 test "the people who are offered are the model's" {

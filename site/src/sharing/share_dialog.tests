@@ -216,6 +216,19 @@ test "a link to a mask doesn't lead to its wearer before the reveal, nor the oth
   }
 }
 
+test "nor does it when the mask's name is part of its wearer's" {
+  set_time_limit(2m)
+  (typed, picked) = each(("Anna", "Anna"), ("Joanna", "Joanna Reed"))
+  names: List<Text> = ["Joanna Reed", "Anna", "Bo"]
+  cast = names.map(name => Character { name, debut: 1 })
+  guide = Guide("Anna", List.filled(6, ""), cast, [disguise(4, "Anna", "Joanna Reed")])
+  sender = open_guide(guide, 5, "sender")
+  choose(sender, "Search the cast", typed)
+  friend = newcomer(link_from(sender, ticking: "Open on Joanna Reed"))
+  watch(friend, 2)
+  expect friend.texts(css(".face :is(h2, h3)")) == [picked]
+}
+
 test "a link that's still waiting is forgotten when he goes his own way" {
   set_time_limit(3m)
   guide = with_latecomer()
