@@ -24,12 +24,29 @@ pub fn search(web: Web, typed: Str) -> List<Match> {
   claim result.size == web.people.count(person => answers_to(person, web, unicode.trim(typed)))
   claim every i in 1..result.size { result[i - 1].reason is none or result[i].reason is not none }
 
+  // The harm that mustn't happen: he types the whole of a name, and Enter picks another.
+  claim every person in web.people {
+    every face in person.faces {
+      if contains(face.name, unicode.trim(typed)) {
+        result.first() is some(first) and is_as_whole(first.face, face, unicode.trim(typed))
+      }
+    }
+  }
+
   query = unicode.trim(typed)
   web.people
     .filter_map(person => match_of(web, person, query))
     .sorted_by(
       it => (it.reason is not none, not equals_no_case(it.face.name, query), fold(it.face.name))
     )
+}
+
+// If the query is all of the other's name, it's all of the chosen one's, and to the letter if it's
+// the other's to the letter.
+spec fn is_as_whole(chosen: Character, other: Character, query: Str) -> Bool {
+  chosen.name == query
+    or (other.name != query
+      and if equals_no_case(other.name, query) { equals_no_case(chosen.name, query) })
 }
 
 // A face's description, and the notes about it that still stand, are all that's searched besides

@@ -1,4 +1,4 @@
-import ./entries { Character }
+import ./entries { Character, disguise }
 import ./guide { Guide }
 import ./known { Known }
 
@@ -16,6 +16,25 @@ test "a whole name finds its owner first, in any capitals" (
   for name in names {
     for typed in [copy name, " {name.lower_ascii()} "] {
       expect search(web, typed).first()?.real_name == name
+    }
+  }
+}
+
+test "so does any of a person's names, whoever wears whom" (
+  cast: List<(NamePart, List<NamePart>)>,
+  masks: List<(u8, u8)>,
+) {
+  spellings = cast.map(((first, rest)) => ([first] + rest).map(it => name_parts[it]).join(""))
+  names = Set.of(spellings + ["AN", "ANN", "NAN"]).into_list()
+  facts = masks.map(
+    ((mask, wearer)) => disguise(1, names[Int(mask) % names.size], names[Int(wearer) % names.size])
+  )
+  web = Web(Known(Guide("Owls", [""], names.map(name => Character { name, debut: 1 }), facts), 1))
+  for name in names {
+    for typed in [copy name, " {unicode.lower(name)} "] {
+      matches = search(web, typed)
+      expect matches.first()?.face.name == name
+      expect Set.of(matches.map(it => it.real_name)).size == matches.size
     }
   }
 }
