@@ -101,6 +101,14 @@ The mark covers all of a person's names, once they're joined. A shared mask's de
 its wearers, and theirs doesn't mark the mask. The page can't tell which wearer died, so enter that
 death too.
 
+### The search
+
+Each person is listed once, under the name that's nearest to what was typed. The whole of any of a
+person's names comes first, in any capitals, and is the name that Enter picks. So once Red is known
+to be Winifred, `red` gives "Red, Really Winifred" before Alfred. A whole name with other accents
+comes next, then parts of names, and then descriptions and notes, each from A to Z. **Find a
+connection to** leaves out the person whose profile it's in, under all of their names.
+
 ### The picture
 
 The picked person's name is always drawn. The picture closes in on that person and those linked to
@@ -170,7 +178,9 @@ site/src/rules.
 - A character he has met counts as dead exactly when a death stands for their name, or for one
   that's joined to it. Nobody else does (deaths.stet).
 - A search lists, once each, exactly the people who match by a name, a description, or a note that
-  he believes and that hasn't ended (search.stet). Their order is only tested.
+  he believes and that hasn't ended (search.stet). If what's typed matches a name and is the
+  whole of it, in any capitals, the first match is by such a name, whoever wears it. The rest of
+  their order is only tested.
 - Every step of a connection has been revealed and not proved false, and counts as ended exactly
   when it has ended (chain.stet, no_spoilers.stet). The rest is only tested: that a connection is
   found when there is one, joins the two people, is shortest, and uses the past only if it must.
@@ -254,8 +264,8 @@ site/src/rules.
   (sharing/inbox.tests).
 - That the editor is drawn only while its pass is good, and that the pass is for the right guide and
   follows only that tab's own edits (editor/desk.tests).
-- That a whole name comes first in the search and in the editor's lists, on generated casts, and
-  that the search's list shows every match.
+- That a whole name is always a match, and comes first in the search and in the editor's lists, on
+  generated casts. That the search's list shows every match, and that Enter picks the first.
 - That Remove asks just when a character has entries, and gives their number. That a double press on
   it takes one row, and that the browser asks before a reload would lose what's been typed
   (editor/editor.tests). A phone may not ask.

@@ -38,3 +38,10 @@ test "so does any of a person's names, whoever wears whom" (
     }
   }
 }
+
+test "a whole name comes first without its accents too, and after one that's closer" {
+  names: List<Text> = ["Chloe Zoey", "Zoë", "ZOE", "zoe"]
+  cast = names.map(name => Character { name, debut: 1 })
+  web = Web(Known(Guide("Owls", [""], cast, [disguise(1, "Zoë", "Chloe Zoey")]), 1))
+  expect search(web, "zoe").map(it => it.face.name) == ["zoe", "ZOE", "Zoë"]
+}
