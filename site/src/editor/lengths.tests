@@ -1,4 +1,5 @@
 // What the editor does with a text that's too long.
+import json
 import test_tabs { BrowserTab, css }
 import ../helpers { fill, open_editor, open_guide, owl_guide, problem, saved_guide }
 import ../rules/entries { Character, note }
@@ -53,4 +54,97 @@ test "a long title stays in its field with the reason, and the saved one is as i
   tab.type("Episode 2", "t".repeat(80))
   tab.press("enter")
   expect saved_guide(tab).episodes[1] == "t".repeat(80) and tab.count(css(".titles small")) == 0
+}
+
+// The limits that README.md gives. Any other field takes a number or a character's name.
+table limit_of(label: Str) -> Size? {
+  "Emoji, if you like"                       => 16
+  "Name" or "How they’re related"            => 60
+  "Title"                                    => 80
+  "As we first know them" or "What we learn" => 300
+  "How, if you like"                         => 300
+  "What happens" or "What we learn instead"  => 300
+  else                                       => none
+}
+
+table good_answer(label: Str) -> Str {
+  "Who" or "About" or "The secret identity" => "Owl"
+  "To whom" or "Is really"                  => "Bo"
+  "Ends in episode"                         => "3"
+  "Proved false in episode"                 => "4"
+  "Number of episodes"                      => "7"
+  "First seen in episode"                   => "1"
+  else                                      => "2"
+}
+
+const forms: List<List<Text>> = [
+  ["Add a character"],
+  ["Edit Ann"],
+  ["Relationships", "Add a relationship"],
+  ["Relationships", "Edit Cy hunts Owl"],
+  ["Disguises", "Add a disguise"],
+  ["Notes", "Add a note"],
+  ["Deaths", "Add a death"],
+  ["Episodes", "Change title or length"],
+  ["Guides", "Start my own guide"],
+]
+
+fn all_that_is_saved(tab: BrowserTab) -> Text { tab.stored(:local, "character-web") else "" }
+
+test "every field of every form holds all that's pasted, and Save keeps it all or says why not" {
+  set_time_limit(4m)
+  tab = editor_after(forms[each(0..forms.size)])
+  for box in tab.texts(css("dialog[open] label:has([type=checkbox])")) { tab.click(box) }
+  labels = tab.texts(css("dialog[open] label:not(:has(select, [type=checkbox]))"))
+  expect labels.size > 1
+  for label in labels { tab.type(label, good_answer(label)) }
+
+  before = all_that_is_saved(tab)
+  var kept = List<Text>()
+  for i, label in labels {
+    limit = limit_of(label)
+    for size in [5000, (limit else 300) + 1] {
+      text = "é".repeat(size - 2) + "🦉!"
+      replace_text(tab, label, text)
+      tab.click("Save")
+      expect tab.value(label) == text and all_that_is_saved(tab) == before and problem(tab) != ""
+      if limit is some(most) {
+        expect problem(tab) == "The limit for “{label}” is {most} characters, and yours has {size}."
+      }
+    }
+
+    answer: Text = if limit is some(most) {
+      "é".repeat(most - 2) + "🦉{i}"
+    } else {
+      good_answer(label)
+    }
+
+    if limit is not none { kept.push(answer) }
+    replace_text(tab, label, answer)
+  }
+
+  tab.click("Save")
+  expect problem(tab) == "" and kept.all(text => all_that_is_saved(tab).contains(json.encode(text)))
+}
+
+fn replace_text(tab: BrowserTab, label: Str, text: Str) {
+  tab.type(label, "")
+  tab.paste(label, text)
+  expect tab.value(label) == text
+}
+
+test "however the author leaves a long title, she's told, and it's there when she comes back" {
+  way = each("Done", "Notes", "Change title or length")
+  tab = editor_after(["Episodes"])
+  tab.paste("Episode 2", "t".repeat(81))
+  tab.click(way)
+  expect tab.is_visible("The title of episode 2 wasn’t saved. {title_reason}")
+  expect saved_guide(tab) == owl_guide([])
+
+  if way == "Done" { open_editor(tab) }
+  tab.click(if way == "Change title or length" { "Cancel" } else { "Episodes" })
+  expect tab.value("Episode 2") == "t".repeat(81) and tab.is_visible(title_reason)
+  tab.click("Notes")
+  tab.reload()
+  expect tab.browser_messages() == ["Leave site?"]
 }
