@@ -50,6 +50,7 @@ It opens on *Saltlight*, a made-up serial that you can spoil freely.
 13. A death marks only the person whom the visitor knows by that name.
 14. A link brings the same guide, whether or not it opens on someone.
 15. Each opening of a link steers the friend once at most, and only in the guide that it brought.
+16. The editor saves all of what was entered, or says why it didn't.
 
 The reader's views are never given a guide's entries. `Known` (site/src/rules/known.stet) cuts the
 guide down to one episode, and the web, the search and the connections are made from that. Each
@@ -137,6 +138,24 @@ for the friend, once. The sender may have watched more than he has, so rules 1 a
 A link that's still waiting is forgotten if he reloads, picks someone himself, opens another guide,
 link or file, or if the guide is changed or removed, in any tab.
 
+### Long texts
+
+No field cuts what's typed or pasted. If it's too long, the field keeps it, nothing is saved, and
+the editor gives the limit and the text's length.
+
+| Text | Most characters |
+|-|-:|
+| A character's emoji | 16 |
+| A name, or how two people are related | 60 |
+| The serial's title, or an episode's | 80 |
+| A description, a note, how someone died, what happens at an ending, or what we learn instead | 300 |
+
+- A character is a Unicode code point, so most emoji count as one, and a flag or a family as more.
+- Extra spaces and line breaks are dropped on saving, and never put a text over its limit.
+- An episode's title shows the reason under its field. It stays there, even after Done, until it's
+  changed, another guide is opened, or the tab is closed or reloaded.
+- A guide that has longer texts, as a file might, still opens. Each can stay until it's changed.
+
 ### Damaged saves
 
 Every saved guide that can be read opens, with its bookmark. The rest is put aside, and a notice
@@ -215,8 +234,10 @@ site/src/rules.
   - Remove a character with more or fewer entries than the editor counted.
   - Overwrite a character, a fact, or the serial's title or length that has changed since its form
     opened.
-- A form that's accepted gives a character or a fact the episodes that were typed (drafts.stet,
-  fact_drafts.stet).
+- A form that's accepted gives a character or a fact the episodes that were typed. It gives a
+  character, a fact or the serial all the words that were typed, as `tidy` leaves them. A field
+  refuses a text for its length exactly when it has been changed and is over that field's limit
+  (drafts.stet, fact_drafts.stet). That `tidy` drops only spaces is only tested.
 - Undo and Redo change a guide only if it's still just as their tab last saw it (shelf.stet). That
   they bring back the right version is only tested.
 - An undamaged save opens just as it is. If some guides in it are damaged, and it's still JSON, the
@@ -269,6 +290,8 @@ site/src/rules.
 - That Remove asks just when a character has entries, and gives their number. That a double press on
   it takes one row, and that the browser asks before a reload would lose what's been typed
   (editor/editor.tests). A phone may not ask.
+- That every field holds all that's pasted and has the limit given above, and what becomes of an
+  episode's title that's too long (editor/lengths.tests).
 - How long Undo and Redo last, against a plain model (editor/undo.tests).
 - Finding whole guides in a save that isn't JSON (rules/save.tests). That what's put aside is the
   damaged text, that it lasts, that a discard takes only what it asked about, and that guides come

@@ -119,7 +119,6 @@ view CharacterForm(before: Character?, on.close) {
       <input
         id="character-name"
         aria-describedby="name-hint"
-        maxlength="60"
         autocomplete="off"
         value={edit @draft.name}
         autofocus
@@ -130,11 +129,11 @@ view CharacterForm(before: Character?, on.close) {
     </small>
     <div class="pair">
       <label>"First seen in episode" <input inputmode="numeric" value={edit @draft.debut}/></label>
-      <label>"Emoji, if you like" <input maxlength="16" value={edit @draft.emblem}/></label>
+      <label>"Emoji, if you like" <input value={edit @draft.emblem}/></label>
     </div>
     <label>
       "As we first know them"
-      <textarea aria-describedby="about-hint" maxlength="300" value={edit @draft.about}></textarea>
+      <textarea aria-describedby="about-hint" value={edit @draft.about}></textarea>
     </label>
     <small class="hint" id="about-hint">
       "This shows from their first episode on. Put anything we learn later under Notes."

@@ -3,7 +3,7 @@ import extra/undo
 import widgets/dialog
 import widgets/toasts
 import ../library
-import ../rules/drafts { Problem, explain }
+import ../rules/drafts { Field, Problem, explain }
 import ../rules/entries { Episode }
 import ../rules/guide { Change, Guide }
 import ../rules/pass { Pass }
@@ -22,6 +22,9 @@ var last_written: (Int, Guide)? = none
 
 // What was done last, in words.
 pub var status = ""
+
+// The titles that were too long to save. They outlast their fields, so that none is lost by Done.
+pub var long_titles = Map<Episode, Text>()
 
 pub live is_open = @pass is some(held) and held.admits(library.book)
 pub live guide = library.book.guide
@@ -58,6 +61,12 @@ task forget_if_outdated {
   @last_written = none
 }
 
+task forget_long_titles {
+  restart on library.book.id
+
+  @long_titles.clear()
+}
+
 // Whether to warn depends on the bookmark alone. To skip the warning when the later episodes have
 // no entries would itself give something away.
 pub action warn_and_open() {
@@ -83,6 +92,24 @@ pub fn apply(change: Change, description: Str) fails Problem {
 // For a change that has no form in which to show a problem.
 pub fn apply_or_say_why(change: Change, description: Str) {
   apply(change, description) catch problem { @status = problem.message }
+}
+
+pub fn name_episode(episode: Episode, typed: Str, saved: Str) {
+  title = Field.episode_title.read(typed, saved) catch problem {
+    @long_titles[episode] = typed
+
+    // This press may also take the field, and the reason that's under it, off the screen.
+    toasts.show(
+      "The title of episode {episode} wasn’t saved. {problem.message}",
+      kind: :error,
+      duration: 10s,
+    )
+    @status = "The title of episode {episode} isn’t saved."
+    return
+  }
+
+  _ = @long_titles.swap_remove(episode)
+  apply_or_say_why(:name_episode(episode, title), "Saved the title of episode {episode}.")
 }
 
 pub fn undo() {

@@ -1,6 +1,7 @@
 // The author's side of the page, where every episode shows at once.
 import icons { Icon }
 import widgets/tabs
+import ../unsaved { AskBeforeClosing }
 import ./characters { Characters }
 import ./desk
 import ./episodes { Episodes }
@@ -61,4 +62,7 @@ pub view Editor() {
       </tabs.Panel>
     </div>
   </main>
+  if desk.long_titles.any((episode, _) => episode <= desk.guide.episodes.size) {
+    <AskBeforeClosing/>
+  }
 }

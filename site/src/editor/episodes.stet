@@ -1,6 +1,6 @@
 // The editor's list of episodes, whose titles stay hidden until they've been watched.
 import icons { Icon }
-import ../rules/drafts { tidy }
+import ../rules/drafts { Field }
 import ../rules/entries { Episode }
 import ../rules/guide { Serial }
 import ../unsaved { AskBeforeClosing }
@@ -32,23 +32,23 @@ pub view Episodes() {
 view TitleField(episode: Episode, title: Str) {
   var typed: Text? = none
 
-  fn save() {
-    finished = @typed.take() else return
-    desk.apply_or_say_why(
-      :name_episode(episode, tidy(finished)),
-      "Saved the title of episode {episode}.",
-    )
-  }
+  live text = @typed else desk.long_titles.get(episode) else title
+  live problem = Field.episode_title.problem_with(@text, title)
 
-  <label>
-    "Episode {episode}"
-    <input
-      maxlength="80"
-      value={@typed else title}
-      on.input={@typed = value}
-      on.keydown.enter={save()}
-      on.blur={save()}
-    />
-  </label>
+  fn save() { desk.name_episode(episode, @typed.take() else return, title) }
+
+  <div>
+    <label>
+      "Episode {episode}"
+      <input
+        aria-invalid={@problem is not none}
+        value={@text}
+        on.input={@typed = value}
+        on.keydown.enter={save()}
+        on.blur={save()}
+      />
+    </label>
+    if @problem is some(it) { <small class="danger">{it.message}</small> }
+  </div>
   if @typed is not none { <AskBeforeClosing/> }
 }

@@ -49,7 +49,7 @@ pub view FactForm(kind: Kind, before: Fact?, on.close) {
       <div class="pair">
         <label>"Ends in episode" <input inputmode="numeric" value={edit @draft.ends}/></label>
         <label>
-          "What happens" <input maxlength="300" placeholder="Optional" value={edit @draft.outcome}/>
+          "What happens" <input placeholder="Optional" value={edit @draft.outcome}/>
         </label>
       </div>
       <small class="hint">
@@ -62,7 +62,7 @@ pub view FactForm(kind: Kind, before: Fact?, on.close) {
         <label>
           "Proved false in episode" <input inputmode="numeric" value={edit @draft.corrected}/>
         </label>
-        <label>"What we learn instead" <input maxlength="300" value={edit @draft.truth}/></label>
+        <label>"What we learn instead" <input value={edit @draft.truth}/></label>
       </div>
       <small class="hint">"Until then, it will look like any other fact."</small>
     }
@@ -75,7 +75,7 @@ view StatementFields(edit draft: FactDraft) {
       <NameField id="fact-subject" label="Who" name={edit @draft.subject}/>
       <label>
         "How they’re related"
-        <input maxlength="60" placeholder="is the sister of" value={edit @draft.words}/>
+        <input placeholder="is the sister of" value={edit @draft.words}/>
       </label>
       <NameField id="fact-object" label="To whom" name={edit @draft.object}/>
     }
@@ -94,11 +94,11 @@ view StatementFields(edit draft: FactDraft) {
     }
     :note => {
       <NameField id="fact-subject" label="About" name={edit @draft.subject}/>
-      <label>"What we learn" <textarea maxlength="300" value={edit @draft.words}></textarea></label>
+      <label>"What we learn" <textarea value={edit @draft.words}></textarea></label>
     }
     :death => {
       <NameField id="fact-subject" label="Who" name={edit @draft.subject}/>
-      <label>"How, if you like" <input maxlength="300" value={edit @draft.words}/></label>
+      <label>"How, if you like" <input value={edit @draft.words}/></label>
       <small class="hint">
         "They’ll be marked as dead under all of their names, once those are joined. "
         "A shared mask’s death marks none of its wearers, and theirs doesn’t mark the mask. "
@@ -128,7 +128,7 @@ view NameField(id: HtmlName, label: Str, edit name: Text) {
 }
 
 fn save_fact(draft: FactDraft, before: Fact?) {
-  fact = draft.read(desk.guide)
+  fact = draft.read(desk.guide, before)
   match before {
     none => desk.apply(:add_fact(fact), "Added “{fact.statement.sentence()}”")
     some(earlier) => desk.apply(:replace_fact(earlier, fact), "Saved “{fact.statement.sentence()}”")

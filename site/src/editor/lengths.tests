@@ -1,8 +1,9 @@
 // What the editor does with a text that's too long.
 import json
 import test_tabs { BrowserTab, css }
-import ../helpers { fill, open_editor, open_guide, owl_guide, problem, saved_guide }
-import ../rules/entries { Character, note }
+import ../helpers { fill, open_editor, open_guide, owl_guide, problem, saved_guide, start_guide }
+import ../rules/entries { Character, death, note, relationship }
+import ../rules/guide { Guide }
 
 with test_tabs
 
@@ -147,4 +148,53 @@ test "however the author leaves a long title, she's told, and it's there when sh
   tab.click("Notes")
   tab.reload()
   expect tab.browser_messages() == ["Leave site?"]
+}
+
+test "a long title doesn't follow the author into another guide" {
+  tab = editor_after(["Episodes"])
+  tab.paste("Episode 2", "t".repeat(81))
+  start_guide(tab, "Moon Court", 3)
+  tab.click("Episodes")
+  expect tab.value("Episode 2") == "" and tab.count(css(".titles small")) == 0
+}
+
+test "extra spaces never put a text over its limit" {
+  tab = editor_after(["Add a character"])
+  tab.paste("Name", " {"n".repeat(30)}  {"n".repeat(29)} ")
+  tab.click("Save")
+  expect saved_guide(tab).characters.last()?.name == "{"n".repeat(30)} {"n".repeat(29)}"
+}
+
+test "a guide that has longer texts still opens, and its entries can be saved with them" {
+  long = "x".repeat(400)
+  guide = Guide(
+    long,
+    [long, "", ""],
+    [
+      Character { name: long, debut: 1, about: long, emblem: long },
+      Character { name: "Bo", debut: 1 },
+    ],
+    [
+      relationship(1, :other, "Bo", long, long).ended(2, long).proved_false(3, long),
+      note(1, "Bo", long),
+      death(1, "Bo", long),
+    ],
+  )
+
+  tab = open_guide(guide, 3, "author")
+  open_editor(tab)
+  for section in ["Characters", "Relationships", "Notes", "Deaths", "Episodes"] {
+    tab.click(section)
+    tab.click(
+      if section == "Episodes" {
+        "Change title or length"
+      } else {
+        css("tbody tr:first-child [aria-label^=Edit]")
+      }
+    )
+    tab.click("Save")
+    expect tab.count(css("dialog[open]")) == 0 and saved_guide(tab) == guide
+  }
+
+  expect tab.value("Episode 1") == long and tab.count(css(".titles small")) == 0
 }

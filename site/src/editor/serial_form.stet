@@ -11,7 +11,7 @@ pub view SerialForm(before: Serial?, on.start: Serial, on.close) {
   var problem = ""
 
   fn save() {
-    serial = @draft.read()
+    serial = @draft.read(before)
     match before {
       none => on.start(serial)
       some(earlier) => desk.apply(:describe(earlier, serial), "Saved {serial.title}.")
@@ -28,7 +28,7 @@ pub view SerialForm(before: Serial?, on.start: Serial, on.close) {
     on.close={on.close()}
   >
     <label>
-      "Title" <input maxlength="80" autocomplete="off" value={edit @draft.title} autofocus/>
+      "Title" <input autocomplete="off" value={edit @draft.title} autofocus/>
     </label>
     <label>
       "Number of episodes"

@@ -7,6 +7,37 @@ import ./guide { Guide, Refusal, Serial }
 // Why a form can't be saved, as a sentence for its author.
 pub data Problem { message: Text }
 
+// The texts that an author writes, with the most characters that each can have. The limits aren't
+// on the entries' types, since a guide from a file can have longer texts.
+pub table Field  | title: Str                | limit: Size {
+  character_name | "“Name”"                  | 60
+  emblem         | "“Emoji, if you like”"    | 16
+  about          | "“As we first know them”" | 300
+  phrase         | "“How they’re related”"   | 60
+  note           | "“What we learn”"         | 300
+  how            | "“How, if you like”"      | 300
+  outcome        | "“What happens”"          | 300
+  truth          | "“What we learn instead”" | 300
+  serial_title   | "“Title”"                 | 80
+  episode_title  | "an episode’s title"      | 80
+}
+
+// `saved` is what the field began with, which can stay however long it is.
+pub fn Field.problem_with(self, typed: Str, saved: Str) -> Problem? {
+  if typed == saved or tidy(typed).char_count() <= @limit { return none }
+  Problem {
+    message: "The limit for {@title} is {@limit} characters, and yours has {typed.char_count()}.",
+  }
+}
+
+pub fn Field.read(self, typed: Str, saved: Str) -> Text fails Problem {
+  claim fails == (typed != saved and tidy(typed).char_count() > @limit)
+  claim if succeeds { result == tidy(typed) }
+
+  if @problem_with(typed, saved) is some(problem) { fail problem }
+  tidy(typed)
+}
+
 pub data CharacterDraft { name: Text = "", debut: Int? = 1, about: Text = "", emblem: Text = "" }
 
 pub fn CharacterDraft.of(character: Character) -> CharacterDraft {
@@ -18,12 +49,23 @@ pub fn CharacterDraft.of(character: Character) -> CharacterDraft {
 pub fn CharacterDraft.read(self, guide: Guide, before: Character?) -> Character fails Problem {
   claim if succeeds { @debut == result.debut }
 
-  name = required(@name, "Give the character a name.")
+  // The harm that mustn't happen: only some of what was typed is saved.
+  claim if succeeds {
+    result.name == tidy(@name) and result.about == tidy(@about) and result.emblem == tidy(@emblem)
+  }
+
+  require_text(@name, "Give the character a name.")
+  name = Field.character_name.read(@name, before?.name else "")
   if name != before?.name and spelling_of(name, guide) is some(taken) and taken != before?.name {
     fail explain(:name_taken(taken))
   }
 
-  Character { name, debut: read_episode(@debut, guide), about: tidy(@about), emblem: tidy(@emblem) }
+  Character {
+    name,
+    debut: read_episode(@debut, guide),
+    emblem: Field.emblem.read(@emblem, before?.emblem else ""),
+    about: Field.about.read(@about, before?.about else ""),
+  }
 }
 
 pub data SerialDraft { title: Text = "", episode_count: Int? = none }
@@ -32,8 +74,11 @@ pub fn SerialDraft.of(serial: Serial) -> SerialDraft {
   SerialDraft { title: serial.title, episode_count: serial.episode_count }
 }
 
-pub fn SerialDraft.read(self) -> Serial fails Problem {
-  title = required(@title, "Give the serial a title.")
+pub fn SerialDraft.read(self, before: Serial?) -> Serial fails Problem {
+  claim if succeeds { result.title == tidy(@title) }
+
+  require_text(@title, "Give the serial a title.")
+  title = Field.serial_title.read(@title, before?.title else "")
   episode_count = Episode.of(@episode_count else 0)
     else fail Problem { message: "Enter a number of episodes from 1 to {max_episodes}." }
   Serial { title, episode_count }
@@ -41,9 +86,12 @@ pub fn SerialDraft.read(self) -> Serial fails Problem {
 
 pub fn tidy(text: Str) -> Text { unicode.trim(text).words().list().join(" ") }
 
-pub fn required(text: Str, message: Str) -> Text fails Problem {
+test "tidy drops nothing but spaces" (text: Text) {
+  expect unicode.words(tidy(text)) == unicode.words(text)
+}
+
+pub fn require_text(text: Str, message: Str) fails Problem {
   if tidy(text).is_empty() { fail Problem { message } }
-  tidy(text)
 }
 
 // The name as the guide has it, whatever capitals were typed.

@@ -1,6 +1,6 @@
 // The form for a relationship, a disguise, a note or a death, which share most of their fields.
 import text_search
-import ./drafts { Problem, read_episode, required, spelling_of, tidy }
+import ./drafts { Field, Problem, read_episode, require_text, spelling_of, tidy }
 import ./entries {
   Bond, Correction, Death, Disguise, Ending, Episode, Fact, Note, Relationship, Statement,
 }
@@ -58,7 +58,8 @@ pub fn FactDraft.of(fact: Fact) -> FactDraft {
   }
 }
 
-pub fn FactDraft.read(self, guide: Guide) -> Fact fails Problem {
+// `before` is the fact that's being edited.
+pub fn FactDraft.read(self, guide: Guide, before: Fact? = none) -> Fact fails Problem {
   // A fact is saved with the episodes that were typed.
   claim if succeeds { @revealed == result.revealed }
   claim if succeeds {
@@ -73,9 +74,15 @@ pub fn FactDraft.read(self, guide: Guide) -> Fact fails Problem {
     if result.ending is some(end) { @has_ending and @ends == end.episode } else { not @has_ending }
   }
 
-  statement = @read_statement(guide)
+  // The harm that mustn't happen: only some of what was typed is saved.
+  claim if succeeds { has_all_of(result.statement, @words) }
+  claim if succeeds and result.ending is some(end) { end.outcome == tidy(@outcome) }
+  claim if succeeds and result.correction is some(later) { later.truth == tidy(@truth) }
+
+  saved = if before is some(fact) { FactDraft.of(fact) } else { FactDraft { kind: @kind } }
+  statement = @read_statement(guide, saved.words)
   revealed = read_episode(@revealed, guide)
-  ending = @read_ending(revealed, guide)
+  ending = @read_ending(revealed, guide, saved.outcome)
   if not @is_false { return Fact { statement, revealed, ending } }
 
   if @corrected is none {
@@ -91,11 +98,21 @@ pub fn FactDraft.read(self, guide: Guide) -> Fact fails Problem {
     fail Problem { message: "It can only end before episode {corrected}, which proves it false." }
   }
 
-  correction = Correction { episode: corrected, truth: tidy(@truth) }
+  correction = Correction { episode: corrected, truth: Field.truth.read(@truth, saved.truth) }
   Fact { statement, revealed, ending, correction }
 }
 
-fn FactDraft.read_ending(self, revealed: Episode, guide: Guide) -> Ending? fails Problem {
+spec fn has_all_of(statement: Statement, words: Str) -> Bool {
+  match statement {
+    :relationship(it) => it.phrase == tidy(words)
+    :disguise(_) => true
+    :note(it) => it.text == tidy(words)
+    :death(it) => it.how == tidy(words)
+  }
+}
+
+fn FactDraft.read_ending(self, revealed: Episode, guide: Guide, saved: Str) -> Ending?
+    fails Problem {
   if not @has_ending { return none }
   if @ends is none { fail Problem { message: "Say which episode it ends in." } }
 
@@ -104,26 +121,32 @@ fn FactDraft.read_ending(self, revealed: Episode, guide: Guide) -> Ending? fails
     fail Problem { message: "It can only end after episode {revealed}." }
   }
 
-  Ending { episode, outcome: tidy(@outcome) }
+  Ending { episode, outcome: Field.outcome.read(@outcome, saved) }
 }
 
-fn FactDraft.read_statement(self, guide: Guide) -> Statement fails Problem {
+fn FactDraft.read_statement(self, guide: Guide, saved: Str) -> Statement fails Problem {
   subject = read_name(@subject, guide)
-  if @kind == :death { return :death(Death { name: subject, how: tidy(@words) }) }
+  if @kind == :death {
+    return :death(Death { name: subject, how: Field.how.read(@words, saved) })
+  }
+
   if @kind == :note {
-    return :note(Note { name: subject, text: required(@words, "Write the note.") })
+    require_text(@words, "Write the note.")
+    return :note(Note { name: subject, text: Field.note.read(@words, saved) })
   }
 
   object = read_name(@object, guide)
   if subject == object { fail Problem { message: "Choose two different characters." } }
   if @kind == :disguise { return :disguise(Disguise { mask: subject, wearer: object }) }
 
-  phrase = required(@words, "Say how they’re related, as in “is the sister of”.")
+  require_text(@words, "Say how they’re related, as in “is the sister of”.")
+  phrase = Field.phrase.read(@words, saved)
   :relationship(Relationship { from: subject, phrase, to: object, bond: @bond })
 }
 
 fn read_name(typed: Str, guide: Guide) -> Text fails Problem {
-  name = required(typed, "Choose a character for each name.")
+  require_text(typed, "Choose a character for each name.")
+  name = tidy(typed)
   spelling_of(typed, guide) else spelling_of(name, guide) else fail Problem {
     message: "There’s no character called {name}. Add them under Characters first.",
   }
