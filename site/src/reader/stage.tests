@@ -3,6 +3,8 @@ import ../helpers { attributes, choose, open_guide, owl_guide, sample_at, token,
 import ../rules/entries { Character, disguise, relationship }
 import ../rules/guide { Guide }
 import ../rules/long_serial { long_serial }
+import ../rules/point { Point }
+import ../rules/sample { saltlight }
 
 with test_tabs
 
@@ -190,4 +192,36 @@ test "on a phone, the names around anyone in a tangled cast can be read" {
     names = tab.bounding_boxes(css(".token.lit .name"))
     expect are_in_the_picture(tab, ".token.lit") and are_readable(names) and are_apart(names)
   }
+}
+
+// How far apart each two people stand, in pixels.
+fn gaps(tab: BrowserTab) -> List<F64> {
+  middles = tab.bounding_boxes(css(".token:not(.mask) circle"))
+    .map(box => Point { x: box.x + box.width / 2.0, y: box.y + box.height / 2.0 })
+  middles.flat_map(one => middles.map(other => one.minus(other).length()))
+}
+
+// `before` has the gaps under Everyone.
+fn expect_a_close_up(tab: BrowserTab, before: [F64]) {
+  for i, gap in gaps(tab) { expect gap > before[i] - 0.1 }
+  expect are_in_the_picture(tab, ".token.lit")
+  expect are_readable(tab.bounding_boxes(css(".token.lit .name")))
+  expect are_apart(tab.bounding_boxes(css(".token.lit .tag, .zoom-controls > *")))
+}
+
+fn sized(guide: Guide, watched: Size, size: (Int, Int)) -> BrowserTab {
+  tab = open_guide(guide, watched, "fan")
+  tab.set_reduced_motion(true)
+  tab.resize(size.0, size.1)
+  wait(100ms)
+  tab
+}
+
+test "on a phone held sideways, the picture closes in on Wren and the five who are linked to her" {
+  set_time_limit(2m)
+  tab = sized(saltlight, 10, each((667, 331), (844, 390)))
+  before = gaps(tab)
+  choose(tab, "Search the cast", "Wren Ashby")
+  expect tab.count(css(".token.lit .name")) == 6
+  expect_a_close_up(tab, before)
 }
