@@ -225,3 +225,21 @@ test "on a phone held sideways, the picture closes in on Wren and the five who a
   expect tab.count(css(".token.lit .name")) == 6
   expect_a_close_up(tab, before)
 }
+
+test "sideways, whoever is picked, nobody moves closer and the names can be read" {
+  set_time_limit(4m)
+  size = each((568, 320), (667, 331), (844, 390), (932, 430))
+  tab = sized(saltlight, each(1, 5, 10), size)
+  before = gaps(tab)
+  people = attributes(tab, ".token:not(.mask)", "aria-label")
+  for name in people {
+    tab.press_in(css(".token[aria-label='{name}']"), "enter")
+    expect_a_close_up(tab, before)
+  }
+
+  for name in ["Pip Marlow", "Isolde Thorne", "Tobias Ashby"] {
+    choose(tab, "Search the cast", "Captain Rook")
+    choose(tab, "Find a connection to", name)
+    expect_a_close_up(tab, before)
+  }
+}
