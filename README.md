@@ -117,6 +117,10 @@ them, or on a connection's trail, and **Everyone** shows the whole web again. If
 far apart, their names are drawn larger, so that they can still be read. Picking anyone, or
 Everyone, also undoes the visitor's own zoom.
 
+On a phone held sideways, a close-up is stretched to use the width, and no two people stand closer
+than under Everyone. A window counts as sideways if it's at most 500 pixels tall, and at least half
+again as wide.
+
 From a close-up, **Show all** shows the whole web with that person or trail still picked. So does
 **Zoom out**, once the visitor's own zoom is used up. The next pick closes in again.
 
@@ -298,7 +302,8 @@ site/src/rules.
   back from an earlier version's damaged save (damage.tests).
 - That the layout is readable, and that a picked name is drawn. That a close-up has its names in
   view at 12 pixels or more, on four sizes of screen, and that Show all and Zoom out leave it with
-  the pick kept (reader/stage.tests).
+  the pick kept. That on four sizes of phone held sideways, a pick moves nobody closer, and its
+  names don't overlap (reader/stage.tests).
 - That a link brings the same guide with the box ticked, is refused if it's cut short, looks like a
   plain one while it waits, and doesn't lead from a mask to its wearer early
   (sharing/share_dialog.tests).
@@ -324,8 +329,9 @@ site/src/rules.
 - A corrected belief leaves the web, and stays in the profile under "Turned out false".
 - A death keeps its words on how when it moves to "No longer" or "Turned out false".
 - Around someone with twenty links or more, or on a trail as long, some names can overlap on a
-  phone. Zooming in moves them apart. The close-up works out its room from the window's size, so a
-  change to the stage's size in the styles needs one in reader/stage.stet.
+  phone. Sideways, that can begin at about seven. Zooming in moves them apart, and makes the words
+  on the lines large enough to read. The close-up works out its room from the window's size, so a
+  change to the stage's size or its buttons in the styles needs one in reader/stage.stet.
 - Only the buttons leave a close-up for the whole web. The wheel, a pinch and the keys stop at the
   close-up.
 - A tab that's still running a page from before links could open on someone calls such a link

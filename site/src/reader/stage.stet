@@ -6,38 +6,55 @@ import extra/zoomable/buttons { Buttons }
 import extra/zoomable/zoom { Extent }
 import ../rules/drawing { Curve, Lettering, Placement, Thread, bulk_for, label_lines, threads_of }
 import ../rules/entries { Bond }
-import ../rules/name_tags { sides_for }
+import ../rules/name_tags { Area, hidden_parts, sides_for }
 import ../rules/point { Point }
 import ./token { Name, Token }
 import ./visit
 
 const glide_ms = 700.0
 const most_zoom = 8.0
-const narrow_screen = "(max-width: 600px)"
+const panel_is_below = "(max-width: 860px)"
+
+// A phone is held upright or sideways, and anything larger is roomy.
+type Screen = roomy | upright | sideways
 
 pub view Stage() {
-  var is_upright = Window.matches_media(narrow_screen)
-  var room = room_for_the_web()
+  var screen = screen_now()
+  var room = room_for_the_web(@screen)
+  var buttons = corner_under_the_buttons()
   var zoom = Zoom()
   var wants_whole = false
-  live lettering = Lettering(@is_upright)
-  live whole = Placement(visit.web, visit.layout, @is_upright)
+  live lettering = Lettering(@screen == :upright)
+  live whole = Placement(visit.web, visit.layout, @screen == :upright)
   live lit_names = visit.lit_people.map(position => visit.web.people[position].name)
   live is_close_up = not @lit_names.is_empty() and not @wants_whole
-  live goal = if @is_close_up { @whole.closed_in(@lit_names, @lettering, @room) } else { @whole }
+  live goal = if not @is_close_up {
+    @whole
+  } else if @screen == :sideways {
+    @whole.closed_in_sideways(@lit_names, @lettering, @room)
+  } else {
+    @whole.closed_in(@lit_names, @lettering, @room)
+  }
 
   var drawn = @goal
 
   // Zooming in uses up the boost first, so that names in a crowd move apart.
   live boost = max(@drawn.boost / @zoom.scale, 1.0)
-  live sides = sides_for(visit.web, visit.lit_people, visit.lit_links, @goal, @lettering)
+  live hidden: List<Area> = if @is_close_up and @screen == :sideways {
+    hidden_parts(@goal, @room, @buttons)
+  } else {
+    []
+  }
+
+  live sides = sides_for(visit.web, visit.lit_people, visit.lit_links, @goal, @lettering, @hidden)
   live threads = threads_of(visit.web.all_links() + visit.past_steps)
 
   task follow_the_window {
     loop {
       await Window.wait_for(["resize"])
-      @is_upright = Window.matches_media(narrow_screen)
-      @room = room_for_the_web()
+      @screen = screen_now()
+      @room = room_for_the_web(@screen)
+      @buttons = corner_under_the_buttons()
     }
   }
 
@@ -130,15 +147,30 @@ pub view Stage() {
   </section>
 }
 
-// The pixels that style.css and stage.css leave for the picture, or a few less. Measuring it would
-// make every page test need a real browser.
-fn room_for_the_web() -> Point {
+fn screen_now() -> Screen {
   (width, height) = Window.size()
-  if Window.matches_media("(max-width: 860px)") {
-    Point { x: F64(width), y: F64(height) * 0.64 - 90.0 }
+  if height <= 500 and 2 * width >= 3 * height { return :sideways }
+  if Window.matches_media("(max-width: 600px)") { :upright } else { :roomy }
+}
+
+// The pixels that style.css and stage.css leave for the picture, or a few less. A phone held
+// sideways has none to spare for a second line of the legend. Measuring it would make every page
+// test need a real browser.
+fn room_for_the_web(screen: Screen) -> Point {
+  (width, height) = Window.size()
+  room = if Window.matches_media(panel_is_below) {
+    Point { x: F64(width), y: F64(height) * 0.64 - (if screen == :sideways { 64.0 } else { 90.0 }) }
   } else {
     Point { x: F64(width) - 384.0, y: F64(height) - 170.0 }
   }
+
+  // A keyboard can take all the height that there was.
+  room.at_least(Point { x: 50.0, y: 50.0 })
+}
+
+// How many pixels of the picture's bottom corner the zoom buttons cover.
+fn corner_under_the_buttons() -> Point {
+  Point { x: 116.0, y: if Window.matches_media(panel_is_below) { 8.0 } else { 40.0 } }
 }
 
 view Line(thread: Thread, curve: Curve) {

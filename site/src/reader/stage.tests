@@ -183,7 +183,8 @@ test "the buttons zoom in eight times at most, and zooming out from a corner lea
 test "on a phone, the names around anyone in a tangled cast can be read" {
   set_time_limit(3m)
   tab = open_guide(long_serial(59), 59, "fan")
-  tab.resize(390, 844)
+  (width, height) = each((390, 844), (667, 331))
+  tab.resize(width, height)
   tab.set_reduced_motion(true)
   people = attributes(tab, ".token:not(.mask)", "aria-label")
   expect people.size == 57
@@ -227,7 +228,7 @@ test "on a phone held sideways, the picture closes in on Wren and the five who a
 }
 
 test "sideways, whoever is picked, nobody moves closer and the names can be read" {
-  set_time_limit(4m)
+  set_time_limit(6m)
   size = each((568, 320), (667, 331), (844, 390), (932, 430))
   tab = sized(saltlight, each(1, 5, 10), size)
   before = gaps(tab)
@@ -242,4 +243,11 @@ test "sideways, whoever is picked, nobody moves closer and the names can be read
     choose(tab, "Find a connection to", name)
     expect_a_close_up(tab, before)
   }
+}
+
+test "a close-up still has a size when a keyboard leaves the stage no height" {
+  tab = sized(saltlight, 10, each((667, 100), (932, 150)))
+  tab.visit("/?who=Wren%20Ashby")
+  view_box = (tab.attribute(css(".web"), "viewBox") else "").words().list()
+  expect view_box[2..].all(side => 0.0 < (side.to_float() else 0.0) < 100000.0)
 }

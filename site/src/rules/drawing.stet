@@ -11,6 +11,9 @@ const least_size = Point { x: 640.0, y: 520.0 }
 // In a close-up, the names that matter are at least this many pixels tall.
 const readable_pixels = 14.0
 
+// Sideways, a close-up is drawn at most this many times wider than its true shape.
+const most_stretch = 3.0
+
 const gap_between_parallels = 44.0
 
 // How names are set: the size of their type, and how many characters go on a line.
@@ -50,9 +53,7 @@ pub fn Placement.closed_in(self, names: [Text], lettering: Lettering, room: Poin
   (middle, spread) = bounds_of(names.map(name => @spots[name]))
 
   // The borders hold a token, with the largest of the names above it or below it.
-  labels = names.map(name => label_lines(name, lettering.width))
-  widest = labels.flat_map(lines => lines.map(line => line.char_count())).max() else 0
-  tallest = labels.map(lines => lines.size).max() else 0
+  (widest, tallest) = largest_label(names, lettering)
   borders = Point { x: F64(max(widest, 7)), y: F64(5 + 2 * tallest) }.times(lettering.size)
   readable_scale = readable_pixels / lettering.size
   least_borders = borders.times(readable_scale)
@@ -64,6 +65,41 @@ pub fn Placement.closed_in(self, names: [Text], lettering: Lettering, room: Poin
 
   boost = max(readable_scale / scale, 1.0)
   Placement { spots: @spots, middle, size: stage.times(1.0 / scale), boost }
+}
+
+// The same for a phone held sideways, where borders for names above and below would take up most
+// of the stage. So the names get room at the sides, and the web is stretched to use the width.
+// Neither way is its scale less than the whole web's.
+pub fn Placement.closed_in_sideways(
+  self,
+  names: [Text],
+  lettering: Lettering,
+  room: Point,
+) -> Placement {
+  (middle, spread) = bounds_of(names.map(name => @spots[name]))
+  (widest, _) = largest_label(names, lettering)
+  readable_scale = readable_pixels / lettering.size
+  whole_scale = scale_to_fit(@size, room)
+  beside = F64(widest + 5) * readable_pixels
+  across = max(min((room.x - beside) / max(spread.x, 1.0), readable_scale), whole_scale)
+  scale = max(min(room.y / (spread.y + 130.0), across), whole_scale)
+  stretch = min(across / scale, most_stretch)
+
+  var spots = @spots
+  for _, edit spot in spots { spot.x = middle.x + (spot.x - middle.x) * stretch }
+  Placement {
+    spots,
+    middle,
+    size: room.times(1.0 / scale),
+    boost: max(readable_scale / scale, 1.0),
+  }
+}
+
+// The most characters on a line of any of these names, and the most lines.
+fn largest_label(names: [Text], lettering: Lettering) -> (Size, Size) {
+  labels = names.map(name => label_lines(name, lettering.width))
+  widest = labels.flat_map(lines => lines.map(line => line.char_count())).max() else 0
+  (widest, labels.map(lines => lines.size).max() else 0)
 }
 
 fn scale_to_fit(size: Point, room: Point) -> F64 {

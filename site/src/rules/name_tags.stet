@@ -13,7 +13,7 @@ pub table Side | x: F64 | y: F64 {
   left         | -1.0   | 0.0
 }
 
-data Area { middle: Point, size: Point }
+pub data Area { middle: Point, size: Point }
 
 fn Area.overlap(self, other: Area) -> F64 {
   apart = @middle.minus(other.middle)
@@ -24,21 +24,36 @@ fn shared_length(apart: F64, one: F64, other: F64) -> F64 {
   ((one + other) / 2.0 - apart.abs()).clamp(0.0, min(one, other))
 }
 
+// Where a name would be clipped or covered in a close-up that fills its `room`: the very top and
+// bottom, and the corner that the zoom `buttons` take. Those two sizes are in pixels.
+pub fn hidden_parts(placement: Placement, room: Point, buttons: Point) -> List<Area> {
+  pixel = placement.size.y / room.y
+  half = placement.size.times(0.5)
+  edge = Point { x: placement.size.x, y: 6.0 * pixel }
+  [
+    Area { middle: placement.middle.minus(Point { y: half.y }), size: edge },
+    Area { middle: placement.middle.plus(Point { y: half.y }), size: edge },
+    Area { middle: placement.middle.plus(half), size: buttons.times(2.0 * pixel) },
+  ]
+}
+
 // The side for each of the people at `positions`, who choose in that order. A name stays in the
-// frame, then keeps clear of their tokens and each other's names, and then of the `links`.
+// frame, then keeps clear of their tokens, each other's names and what's `hidden`, and then of the
+// `links`.
 pub fn sides_for(
   web: Web,
   positions: [Size],
   links: [Link],
   placement: Placement,
   lettering: Lettering,
+  hidden: [Area],
 ) -> Map<Size, Side> {
   spots = web.people.map(person => placement.spots[person.name])
   frame = Area { middle: placement.middle, size: placement.size }
   token = Point { x: 2.0 * token_radius, y: 2.0 * token_radius }.times(bulk_for(placement.boost))
   captions =
     links.map(link => Area { middle: spots[link.from].toward(spots[link.to], 0.5), size: token })
-  var taken = positions.map(position => Area { middle: spots[position], size: token })
+  var taken = positions.map(position => Area { middle: spots[position], size: token }) + hidden
   var sides = Map<Size, Side>()
   for position in positions {
     at = spots[position]
