@@ -46,7 +46,7 @@ test "a link is the page's whole address without its query, ticked or not" {
   sender = open_guide(family(), 4, "sender")
   sender.visit("{path}?who=Bo#top")
   link = link_from(sender, ticking: box)
-  expect link.starts_with("{path}#guide=")
+  expect (sender.copied() else "").starts_with("https://page.test{path}#guide=")
   friend = newcomer(link)
   expect saved_guides(friend)[1] == family() and friend.count(css(".token")) == 0
 }

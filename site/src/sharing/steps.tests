@@ -6,8 +6,8 @@ import ../rules/shelf { Shelf }
 
 pub const damaged_link = "That link is damaged, or was cut short. Ask for the file instead."
 
-// Where a page test's site is kept.
-const site = "https://page.test"
+// Where a page test's site is kept. Each browser after a test's first has a host of its own.
+const sites: List<Text> = ["https://page.test", "https://browser-2.page.test"]
 
 // Copies a link, which has to begin with the site, and returns the rest for a tab to open.
 // `ticking` is the label of a box to tick first.
@@ -23,7 +23,7 @@ pub fn link_from(tab: BrowserTab, ticking: Str? = none) -> Text {
   expect becomes_true(5s, () => tab.is_visible("Copied."))
   tab.click("Close")
   link = tab.copied() else ""
-  expect link.starts_with("{site}/")
+  site = sites.first_where(it => link.starts_with("{it}/")) else panic("the link has no site in it")
   link[site.size..]
 }
 
