@@ -10,7 +10,7 @@ import { tmpdir } from "node:os";
 import { extname, join } from "node:path";
 import { setTimeout as sleep } from "node:timers/promises";
 
-const { SITE, PORT, CHROME, CHROME_PATH } = process.env;
+const { SITE, CHROME, CHROME_PATH } = process.env;
 const types = { ".html": "text/html", ".js": "text/javascript", ".css": "text/css" };
 let folder;
 
@@ -20,7 +20,8 @@ const server = createServer(async (request, response) => {
   const body = path.startsWith(folder) && (await readFile(join(SITE, name)).catch(() => null));
   response.writeHead(body ? 200 : 404, { "content-type": types[extname(name)] ?? "text/plain" });
   response.end(body || "");
-}).listen(PORT, "127.0.0.1");
+}).listen(0, "127.0.0.1");
+await once(server, "listening");
 
 const profile = await mkdtemp(join(tmpdir(), "character-web-"));
 const chromium = spawn(
@@ -77,7 +78,7 @@ const shelf = { books: [{ id: 1, guide, watched: 1 }], last_opened: 1, next_id: 
 try {
   for (folder of ["/", "/fan/"]) {
     for (const isTicked of [false, true]) {
-      const page = `http://127.0.0.1:${PORT}${folder}`;
+      const page = `http://127.0.0.1:${server.address().port}${folder}`;
       const sender = await freshBrowser(page);
       await sender(shows("Saltlight"));
       await sender(`localStorage["character-web"] = '${JSON.stringify(shelf)}'`);
