@@ -40,8 +40,8 @@ It opens on *Saltlight*, a made-up serial that you can spoil freely.
    character's entries go with them only after a question that names them and counts the entries.
 8. Undo never erases another tab's work, and a guide that comes in replaces only the one that the
    visitor was asked about.
-9. Undo and Redo are offered only in the editor. They outlast Done, until the tab is closed or
-   reloaded, another guide is opened, or the guide is changed from outside this tab's editor.
+9. Undo and Redo are offered only in the editor, for 100 steps. They outlast Done, until the tab is
+   closed or reloaded, another guide is opened, or the guide is changed from outside this tab's editor.
 10. Damage to one saved guide never erases another, and what couldn't be read is erased only when
     the visitor asks.
 11. Before its episode, nothing shows that something will end or that someone will die. A faked
@@ -114,7 +114,7 @@ connection to** leaves out the person whose profile it's in, under all of their 
 
 The picked person's name is always drawn. The picture closes in on that person and those linked to
 them, or on a connection's trail, and **Everyone** shows the whole web again. If those people are
-far apart, their names are drawn larger, so that they can still be read. Picking anyone, or
+far apart, their names are drawn larger, so that they can still be read. Picking someone else, or
 Everyone, also undoes the visitor's own zoom.
 
 On a phone held sideways, a close-up is stretched to use the width, and no two people stand closer
@@ -122,7 +122,7 @@ than under Everyone. A window counts as sideways if it's at most 500 pixels tall
 again as wide.
 
 From a close-up, **Show all** shows the whole web with that person or trail still picked. So does
-**Zoom out**, once the visitor's own zoom is used up. The next pick closes in again.
+**Zoom out**, once the visitor's own zoom is used up. Picking someone else closes in again.
 
 ### Links that open on someone
 
@@ -140,7 +140,7 @@ for the friend, once. The sender may have watched more than he has, so rules 1 a
   each end of a connection, ticked or not. Someone with one name gets no warning.
 
 A link that's still waiting is forgotten if he reloads, picks someone himself, opens another guide,
-link or file, or if the guide is changed or removed, in any tab.
+link or file that can be read, or if the guide is changed or removed, in any tab.
 
 ### Long texts
 
@@ -168,8 +168,9 @@ until it's discarded. If the browser has no room to put it aside, the save isn't
 the page warns that it couldn't save.
 
 - The file has each damaged text just as it was saved, one after another. That's the damaged guide
-  alone, or the whole save if it's cut off or isn't JSON. Whole guides in such a save still open.
-- A guide whose bookmark can't be read opens with everything hidden.
+  alone, or the whole save if it's cut off or isn't JSON. Whole guides in such a save still open,
+  except as the limits say.
+- A guide whose bookmark has a damaged number opens with everything hidden.
 - An earlier version of the page moved a damaged save out of sight, good guides and all. Those come
   back under **Guides**, unless the very same guide is there already, and the rest is in the notice.
 
@@ -292,7 +293,7 @@ site/src/rules.
 - That a whole name is always a match, and comes first in the search and in the editor's lists, on
   generated casts. That the search's list shows every match, and that Enter picks the first.
 - That Remove asks just when a character has entries, and gives their number. That a double press on
-  it takes one row, and that the browser asks before a reload would lose what's been typed
+  it takes one entry, and that the browser asks before a reload would lose what's been typed
   (editor/editor.tests). A phone may not ask.
 - That every field holds all that's pasted and has the limit given above, and what becomes of an
   episode's title that's too long (editor/lengths.tests).
@@ -313,8 +314,9 @@ site/src/rules.
 
 ## Decisions, and limits
 
+**Spoilers**
+
 - The number of episodes is public. The author sets it, and it isn't worked out from the entries.
-- Episodes are numbered straight through the seasons, up to 2,000.
 - It guards against accidents, and not against snooping. A link or a file holds the whole guide, and
   **Edit** shows everything after a warning.
 - It can't tell if the author's own words give something away, as in an early description.
@@ -322,37 +324,60 @@ site/src/rules.
   Heron is, and the link opens on Isolde Thorne, the secret is out. Share warns of this, but doesn't
   stop it. It goes only by the episode shown, so it says nothing of a later unmasking, even to a
   sender who's looking back from past it. Nor does it warn of a shared mask, which stands by itself.
+
+**Writing**
+
+- Episodes are numbered straight through the seasons, up to 2,000.
+- Posing as a real character merges the two for good, so enter a separate "False Bo".
 - A fact can be entered again for another episode, and then has a line of its own. A guide that
-  already has one twice in an episode is still read, and shows both until its author removes one.
-- A guide that comes in can replace the one with its title, and keeps that one's bookmark. If
-  several have that title, it's added beside them.
+  already has one twice in an episode is still read, and shows both. If the two are exactly alike,
+  Remove takes both rows.
+- A serial can't be cut short of an entry, an ending or an episode's title. If two tabs give one
+  episode a title, the later one wins.
+- An editor that opened with no warning closes if a change in another tab leaves episodes hidden,
+  unless the guide is still just as this tab started it or last edited it.
+- Escape in a form loses what was typed. So does an editor that has to close: if another tab hides
+  episodes again or removes the guide, or if a guide's link is opened in the same tab.
+- Undo goes back 100 steps.
+- Undo can bring back episodes that were cut from the serial, with no new warning. It only shows
+  what this tab's editor has shown before.
+- Undo doesn't move a bookmark forward again. If a serial is cut short of the bookmark, the bookmark
+  comes back to its end, and stays there if the serial grows.
+- After renaming the person whose profile is open, the panel says "You haven’t met anyone by that
+  name."
+
+**Reading**
+
 - A corrected belief leaves the web, and stays in the profile under "Turned out false".
 - A death keeps its words on how when it moves to "No longer" or "Turned out false".
 - Around someone with twenty links or more, or on a trail as long, some names can overlap on a
   phone. Sideways, that can begin at about seven. Zooming in moves them apart, and makes the words
   on the lines large enough to read. The close-up works out its room from the window's size, so a
   change to the stage's size or its buttons in the styles needs one in reader/stage.stet.
+- Ten masks cover their wearer's name.
 - Only the buttons leave a close-up for the whole web. The wheel, a pinch and the keys stop at the
-  close-up.
+  close-up. After Show all, picking the same person doesn't close in.
+- A pick in the picture leaves the panel scrolled.
+- A cast of many hundreds is slow on every load, and on moving the bookmark too. With as many
+  episodes as characters, all watched, 200 take about 1 second on our test machine, 500 take 3, and
+  1,000 take 27.
+
+**Saving and sharing**
+
+- A guide that comes in can replace the one with its title, and keeps that one's bookmark. If
+  several have that title, it's added beside them. Escape at "You already have a guide to…" keeps
+  both.
+- A link or a file can hold up to 5 MB. A misspelled optional field in a file is ignored.
+- If the browser can't save, the page keeps the changes, shows a warning until a later change is
+  saved, and has the browser ask before the tab is closed. That tab never saves again once another
+  tab has saved, so save a file.
+- A browser that's killed can lose its latest saves.
+- A reload opens the guide that any tab opened last.
+- A guide whose saved `"watched":` loses its colon doesn't open.
 - A tab that's still running a page from before links could open on someone calls such a link
   damaged, until it's reloaded.
 - A browser that has saved Saltlight keeps its own copy, which may be from before it had an ending
   and a death. Removing every guide brings back the newest.
-- A serial can't be cut short of an entry, an ending or an episode's title. If two tabs give one
-  episode a title, the later one wins.
-- An editor that opened with no warning closes if a change in another tab leaves episodes hidden,
-  unless the guide is still just as this tab started it or last edited it.
-- A link or a file can hold up to 5 MB. If the browser can't save, the page keeps the changes, shows
-  a warning until a later change is saved, and has the browser ask before the tab is closed.
-- Undo can bring back episodes that were cut from the serial, with no new warning. It only shows
-  what this tab's editor has shown before.
-- A cast of many hundreds opens slowly. With as many episodes as characters, all watched, 200 take
-  about 1 second on our test machine, 500 take 3, and 1,000 take 27, on every load.
-- A half-filled form is lost when the editor has to close: if another tab hides episodes again or
-  removes the guide, or if a guide's link is opened in the same tab.
-- A browser that's killed can lose its latest saves.
-- Undo doesn't move a bookmark forward again. If a serial is cut short of the bookmark, the bookmark
-  comes back to its end, and stays there if the serial grows.
 
 ## The code
 
