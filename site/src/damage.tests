@@ -1,6 +1,6 @@
 import json
 import test_tabs { BrowserTab, css, open_blank_tab, open_tab }
-import ./helpers { start_guide, store_guide, watch }
+import ./helpers { saved_text, shelf_key, start_guide, store_guide, store_text, watch }
 import ./rules/entries { Character }
 import ./rules/guide { Guide }
 import ./rules/sample { saltlight }
@@ -22,7 +22,7 @@ fn bad() -> Text { record(2, "Bad", 5).replace(`"debut":1`, `"debut":0`) }
 
 fn open_on(save: Str) -> BrowserTab {
   tab = open_blank_tab()
-  tab.store(:local, "character-web", save)
+  store_text(tab, save)
   tab.visit("/")
   tab
 }
@@ -57,7 +57,7 @@ test "a good guide opens beside a damaged one, which is kept until it's discarde
   expect not has_notice(tab)
   tab.reload()
   expect heading(tab) == ["Good", "Episode 4 of 6"] and not has_notice(tab)
-  expect tab.stored_keys(:local) == ["character-web"]
+  expect tab.stored_keys(:local) == [shelf_key]
 }
 
 test "a save that's damaged twice is kept both times" {
@@ -65,7 +65,7 @@ test "a save that's damaged twice is kept both times" {
   expect heading(tab) == ["Saltlight", "Episode 1 of 10"] and has_notice(tab)
   watch(tab, 2)
   expect has_notice(tab)
-  tab.store(:local, "character-web", `{"books":[2`)
+  store_text(tab, `{"books":[2`)
   tab.reload()
   watch(tab, 3)
   expect file_from_notice(tab).lines() == [`{"books":[1`, `{"books":[2`]
@@ -120,12 +120,12 @@ test "whichever guides are damaged, and however, the others open and nothing is 
 test "with no room to put damage aside, the save isn't overwritten and the page says so" {
   save = each(save_of([good(), bad()]), `{"books":[1`)
   tab = open_blank_tab()
-  tab.store(:local, "character-web", save)
+  store_text(tab, save)
   tab.set_storage_full(true)
   tab.visit("/")
   watch(tab, 4)
   expect tab.count(css(".unsaved")) == 1 and has_notice(tab)
-  expect tab.stored(:local, "character-web") == save
+  expect saved_text(tab) == save
   kept = file_from_notice(tab)
 
   tab.set_storage_full(false)
@@ -141,7 +141,7 @@ test "nor is it if there's room for everything else, and a discard then saves th
   save = save_of([good(), bad().replace("Hero", "x".repeat(3_000_000))])
   tab = open_on(save)
   watch(tab, 4)
-  expect tab.count(css(".unsaved")) == 1 and tab.stored(:local, "character-web") == save
+  expect tab.count(css(".unsaved")) == 1 and saved_text(tab) == save
   discard(tab)
   expect tab.count(css(".unsaved")) == 0
   tab.reload()
@@ -163,7 +163,7 @@ test "damage is kept once, however many tabs see it, and a discard reaches them 
 test "a tab that was frozen while the save was damaged doesn't overwrite the damage" {
   tab = open_on(save_of([good()]))
   expect not has_notice(tab)
-  tab.store(:local, "character-web", save_of([good(), bad()]), is_heard: false)
+  store_text(tab, save_of([good(), bad()]), is_heard: false)
   watch(tab, 4)
   tab.reload()
   expect heading(tab) == ["Good", "Episode 4 of 6"] and file_from_notice(tab) == bad()
@@ -172,7 +172,7 @@ test "a tab that was frozen while the save was damaged doesn't overwrite the dam
 test "a discard doesn't erase damage that came after its question" {
   tab = open_on(`{"books":[1`)
   tab.click("Discard it")
-  tab.store(:local, "character-web", `{"books":[2`, is_heard: each(true, false))
+  store_text(tab, `{"books":[2`, is_heard: each(true, false))
   tab.click("Discard")
   tab.reload()
   expect file_from_notice(tab) == `{"books":[2`
@@ -180,7 +180,7 @@ test "a discard doesn't erase damage that came after its question" {
 
 test "damage that has been seen outlasts more, with no save between" {
   tab = open_on(`{"books":[1`)
-  tab.store(:local, "character-web", `{"books":[2`)
+  store_text(tab, `{"books":[2`)
   tab.reload()
   expect file_from_notice(tab).lines() == [`{"books":[1`, `{"books":[2`]
 }
@@ -189,7 +189,7 @@ test "damage that has been seen outlasts more, with no save between" {
 fn open_on_left_over(text: Str, is_full: Bool = false) -> BrowserTab {
   tab = open_blank_tab()
   store_guide(tab, saltlight, 2)
-  tab.store(:local, "character-web.unread", text)
+  tab.store(:local, "{shelf_key}.unread", text)
   tab.set_storage_full(is_full)
   tab.visit("/")
   tab

@@ -1,5 +1,5 @@
 import test_tabs { BrowserTab, css, open_tab }
-import ./helpers { fill, open_editor, problem, sample_at, start_guide, watch }
+import ./helpers { fill, open_editor, problem, sample_at, start_guide, store_text, watch }
 
 with test_tabs
 
@@ -60,7 +60,7 @@ test "removing the last guide brings back the sample" {
 test "saved guides that can't be read are reported" {
   tab = open_tab("/")
   expect tab.count(css(".unreadable")) == 0
-  tab.store(:local, "character-web", "\{broken")
+  store_text(tab, "\{broken")
   tab.reload()
   expect tab.count(css(".unreadable")) == 1 and heading(tab)[0] == "Saltlight"
 }

@@ -21,17 +21,33 @@ pub fn sample_at(episode: Int) -> BrowserTab {
   tab
 }
 
-// Saves a shelf that has just this guide, as another tab might.
+// This is spelled out apart from saving.stet, so that a change of key can't go unnoticed.
+pub const shelf_key = "character-web"
+
+pub fn saved_text(tab: BrowserTab) -> Text { tab.stored(:local, shelf_key) else "" }
+
+pub fn saved_shelf(tab: BrowserTab) -> Shelf { json.decode<Shelf>(saved_text(tab)) }
+
+pub fn saved_guides(tab: BrowserTab) -> List<Guide> { saved_shelf(tab).books.map(it => it.guide) }
+
+// The first guide on the shelf that's saved.
+pub fn saved_guide(tab: BrowserTab) -> Guide { saved_guides(tab)[0] }
+
+// These save as another tab might. A tab that's frozen doesn't hear of it.
+pub fn store_text(tab: BrowserTab, text: Str, is_heard: Bool = true) {
+  tab.store(:local, shelf_key, text, is_heard: is_heard)
+}
+
+pub fn store_shelf(tab: BrowserTab, shelf: Shelf, is_heard: Bool = true) {
+  store_text(tab, json.encode(shelf), is_heard: is_heard)
+}
+
+// Saves a shelf that has just this guide.
 pub fn store_guide(tab: BrowserTab, guide: Guide, watched: Size) {
   var shelf = Shelf()
   shelf.restore(1, saltlight, guide)
   shelf.set_watched(1, watched)
-  tab.store(:local, "character-web", json.encode(shelf))
-}
-
-// The first guide on the shelf that's saved.
-pub fn saved_guide(tab: BrowserTab) -> Guide {
-  json.decode<Shelf>(tab.stored(:local, "character-web") else "").books[0].guide
+  store_shelf(tab, shelf)
 }
 
 pub fn open_guide(guide: Guide, watched: Size, browser: Str) -> BrowserTab {

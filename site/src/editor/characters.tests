@@ -1,10 +1,8 @@
-import json
 import test_tabs { BrowserTab, css, open_tab }
 import ../helpers {
   fill, open_editor, open_guide, owl_guide, problem, remove_character, sample_at, saved_guide,
-  status, store_guide, watch,
+  saved_shelf, saved_text, status, store_guide, store_shelf, watch,
 }
-import ../rules/shelf { Shelf }
 import ../rules/entries { disguise, note }
 
 with test_tabs
@@ -87,11 +85,11 @@ test "a removal takes the character's facts along, and Undo brings them all back
 test "removing a character who has entries asks first, and No changes nothing" {
   tab = open_guide(owl_guide([disguise(4, "Owl", "Ann"), disguise(4, "Owl", "Bo")]), 6, "author")
   open_editor(tab)
-  saved = tab.stored(:local, "character-web")
+  saved = saved_text(tab)
   tab.click("Remove Ann")
   expect tab.is_visible("Remove Ann?") and tab.is_visible("2 entries about them will go too.")
   if each(true, false) { tab.click("Cancel") } else { tab.press("escape") }
-  expect tab.stored(:local, "character-web") == saved and tab.is_disabled("Undo")
+  expect saved_text(tab) == saved and tab.is_disabled("Undo")
 }
 
 test "a removal doesn't take an entry that another tab has added unseen" {
@@ -99,9 +97,9 @@ test "a removal doesn't take an entry that another tab has added unseen" {
   tab = open_guide(guide, 6, "author")
   open_editor(tab)
   name = each("Ann", "Di")
-  var shelf = json.decode<Shelf>(tab.stored(:local, "character-web") else "")
+  var shelf = saved_shelf(tab)
   _ = shelf.change(1, :add_fact(note(1, name, "Hums.")))
-  tab.store(:local, "character-web", json.encode(shelf), is_heard: false)
+  store_shelf(tab, shelf, is_heard: false)
   tab.click("Remove {name}")
   if name == "Ann" { tab.click("Remove") }
   expect status(tab) == "Their entries were changed in another tab, so nothing has been removed."

@@ -1,13 +1,12 @@
-import json
 import sim { always }
 import test_tabs { BrowserTab, css, open_tab, wait }
 import ../helpers {
-  fill, open_editor, remove_character, sample_at, start_guide, status, store_guide, watch,
+  fill, open_editor, remove_character, sample_at, saved_shelf, start_guide, status, store_guide,
+  store_shelf, watch,
 }
 import ../rules/entries { Character }
 import ../rules/guide { Serial }
 import ../rules/sample { saltlight }
-import ../rules/shelf { Shelf }
 
 with test_tabs
 
@@ -94,11 +93,11 @@ test "Undo and Redo don't erase what another tab saved while this one was frozen
   remove_character(tab, "Pip Marlow")
   button = each("Undo", "Redo")
   if button == "Redo" { tab.click("Undo") }
-  var shelf = json.decode<Shelf>(tab.stored(:local, "character-web") else "")
+  var shelf = saved_shelf(tab)
   _ = shelf.change(1, :add_character(Character { name: "Aardvark", debut: 1 }))
-  tab.store(:local, "character-web", json.encode(shelf), is_heard: false)
+  store_shelf(tab, shelf, is_heard: false)
   tab.click(button)
-  expect json.decode<Shelf>(tab.stored(:local, "character-web") else "") == shelf
+  expect saved_shelf(tab) == shelf
   expect status(tab) == "The guide was changed in another tab, so it’s been left as it is."
   expect tab.is_visible("Edit Aardvark") and tab.is_disabled("Undo") and tab.is_disabled("Redo")
 }

@@ -1,7 +1,9 @@
 // What the editor does with a text that's too long.
 import json
 import test_tabs { BrowserTab, css }
-import ../helpers { fill, open_editor, open_guide, owl_guide, problem, saved_guide, start_guide }
+import ../helpers {
+  fill, open_editor, open_guide, owl_guide, problem, saved_guide, saved_text, start_guide,
+}
 import ../rules/entries { Character, death, note, relationship }
 import ../rules/guide { Guide }
 
@@ -90,8 +92,6 @@ const forms: List<List<Text>> = [
   ["Guides", "Start my own guide"],
 ]
 
-fn all_that_is_saved(tab: BrowserTab) -> Text { tab.stored(:local, "character-web") else "" }
-
 test "every field of every form holds all that's pasted, and Save keeps it all or says why not" {
   set_time_limit(4m)
   tab = editor_after(forms[each(0..forms.size)])
@@ -100,7 +100,7 @@ test "every field of every form holds all that's pasted, and Save keeps it all o
   expect labels.size > 1
   for label in labels { tab.type(label, good_answer(label)) }
 
-  before = all_that_is_saved(tab)
+  before = saved_text(tab)
   var kept = List<Text>()
   for i, label in labels {
     limit = limit_of(label)
@@ -108,7 +108,7 @@ test "every field of every form holds all that's pasted, and Save keeps it all o
       text = "é".repeat(size - 2) + "🦉!"
       replace_text(tab, label, text)
       tab.click("Save")
-      expect tab.value(label) == text and all_that_is_saved(tab) == before and problem(tab) != ""
+      expect tab.value(label) == text and saved_text(tab) == before and problem(tab) != ""
       if limit is some(most) {
         expect problem(tab) == "The limit for “{label}” is {most} characters, and yours has {size}."
       }
@@ -125,7 +125,7 @@ test "every field of every form holds all that's pasted, and Save keeps it all o
   }
 
   tab.click("Save")
-  expect problem(tab) == "" and kept.all(text => all_that_is_saved(tab).contains(json.encode(text)))
+  expect problem(tab) == "" and kept.all(text => saved_text(tab).contains(json.encode(text)))
 }
 
 fn replace_text(tab: BrowserTab, label: Str, text: Str) {

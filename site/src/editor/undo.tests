@@ -1,7 +1,10 @@
 import json
 import random
 import test_tabs { BrowserTab, css, open_blank_tab, open_tab }
-import ../helpers { open_editor, open_guide, owl_guide, remove_character, saved_guide, watch }
+import ../helpers {
+  open_editor, open_guide, owl_guide, remove_character, saved_guide, saved_shelf, store_shelf,
+  watch,
+}
 import ../rules/entries { disguise }
 import ../rules/guide { Guide }
 import ../rules/shelf { Shelf }
@@ -62,9 +65,9 @@ fn Interlude.keeps_history(self) -> Bool {
 
 // Gives the last episode of a book this title, as another tab would.
 fn retitle(tab: BrowserTab, id: Int, title: Str) {
-  var shelf = json.decode<Shelf>(tab.stored(:local, "character-web") else "")
+  var shelf = saved_shelf(tab)
   _ = shelf.change(id, :name_episode(6, title))
-  tab.store(:local, "character-web", json.encode(shelf))
+  store_shelf(tab, shelf)
 }
 
 fn pick_guide(tab: BrowserTab, place: Int) {
@@ -94,7 +97,7 @@ test "Undo and Redo retrace every edit since the guide was opened or changed fro
   shelf.restore(1, shelf.books[0].guide, owl_guide([]))
   _ = shelf.receive(owl_guide([]))
   tab = open_blank_tab()
-  tab.store(:local, "character-web", json.encode(shelf))
+  store_shelf(tab, shelf)
   tab.visit("/")
   open_editor(tab)
 

@@ -3,11 +3,11 @@ import gzip
 import test_tabs { BrowserTab, becomes_true, css, open_tab }
 import ../helpers {
   attributes, counts, lines_under, open_editor, open_guide, owl_guide, remove_character, sample_at,
-  start_guide, watch,
+  saved_guides, start_guide, store_shelf, store_text, watch,
 }
 import ../rules/entries { Character, death, disguise, note }
 import ../rules/shelf { Shelf }
-import ./steps { damaged_link, drop_in, link_from, saved_guides, bookmarks }
+import ./steps { bookmarks, damaged_link, drop_in, link_from }
 
 with test_tabs
 
@@ -117,7 +117,7 @@ test "nor if it was removed while this tab was frozen" {
   start_guide(tab, "Moon Court", 2)
   drop_in(tab, json.encode(Guide.blank("Moon Court", 3)))
   expect becomes_true(5s, () => tab.is_visible("Replace mine"))
-  tab.store(:local, "character-web", json.encode(Shelf()), is_heard: false)
+  store_shelf(tab, Shelf(), is_heard: false)
   tab.click("Replace mine")
   expect saved_guides(tab)[1..] == [Guide.blank("Moon Court", 3)]
 }
@@ -185,7 +185,7 @@ test "an earlier version's save, link and file read as they did" {
     "file" => drop_in(tab, earlier_file)
     else => {
       book = `{"id":1,"guide":` + earlier_file + `,"watched":0}`
-      tab.store(:local, "character-web", `{"books":[` + book + `],"last_opened":1,"next_id":2}`)
+      store_text(tab, `{"books":[` + book + `],"last_opened":1,"next_id":2}`)
       tab.reload()
     }
   }

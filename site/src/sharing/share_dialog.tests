@@ -2,12 +2,12 @@
 import json
 import test_tabs { BrowserTab, becomes_true, css, open_tab, wait }
 import ../helpers {
-  attributes, choose, open_editor, open_guide, owl_guide, picture, sentences, store_guide, watch,
+  attributes, choose, open_editor, open_guide, owl_guide, picture, saved_guides, saved_shelf,
+  sentences, store_guide, store_shelf, watch,
 }
 import ../rules/entries { Character, disguise, relationship }
 import ../rules/guide { Guide }
-import ../rules/shelf { Shelf }
-import ./steps { damaged_link, drop_in, link_from, saved_guides, bookmarks }
+import ./steps { bookmarks, damaged_link, drop_in, link_from }
 
 with test_tabs
 
@@ -261,10 +261,10 @@ test "it doesn't steer in a guide that another tab leaves in its place" {
   if each(true, false) {
     store_guide(friend, owl_guide([]), 4)
   } else {
-    var shelf = json.decode<Shelf>(friend.stored(:local, "character-web") else "")
+    var shelf = saved_shelf(friend)
     shelf.restore(2, family(), with_latecomer())
     shelf.set_watched(2, 4)
-    friend.store(:local, "character-web", json.encode(shelf))
+    store_shelf(friend, shelf)
   }
 
   expect becomes_true(5s, () => friend.count(css(".token")) == 4)

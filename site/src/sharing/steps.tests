@@ -1,8 +1,5 @@
 // The steps that the tests of sharing have in common.
-import json
 import test_tabs { BrowserTab, becomes_true, css }
-import ../rules/guide { Guide }
-import ../rules/shelf { Shelf }
 
 pub const damaged_link = "That link is damaged, or was cut short. Ask for the file instead."
 
@@ -39,8 +36,4 @@ pub fn drop_in(tab: BrowserTab, contents: [u8]) {
   tab.click("Guides")
   tab.click("Open a file")
   tab.drop_files(css(".drop-zone"), ["guide.json"])
-}
-
-pub fn saved_guides(tab: BrowserTab) -> List<Guide> {
-  json.decode<Shelf>(tab.stored(:local, "character-web") else "").books.map(it => it.guide)
 }
