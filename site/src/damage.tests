@@ -1,6 +1,8 @@
 import json
 import test_tabs { BrowserTab, css, open_blank_tab, open_tab }
-import ./helpers { saved_text, shelf_key, start_guide, store_guide, store_text, watch }
+import ./helpers {
+  guides_listed, heading, saved_text, shelf_key, start_guide, store_guide, store_text, watch,
+}
 import ./rules/entries { Character }
 import ./rules/guide { Guide }
 import ./rules/sample { saltlight }
@@ -26,8 +28,6 @@ fn open_on(save: Str) -> BrowserTab {
   tab.visit("/")
   tab
 }
-
-fn heading(tab: BrowserTab) -> List<Text> { tab.texts(css("h1, .now small")) }
 
 fn has_notice(tab: BrowserTab) -> Bool { tab.count(css(".unreadable")) == 1 }
 
@@ -82,13 +82,6 @@ const damages: List<(Text, Text)> = [
   (`"facts":[]}`, `"fa`),
 ]
 
-fn shelf(tab: BrowserTab) -> List<Text> {
-  tab.click("Guides")
-  spines = tab.texts(css(".spine"))
-  tab.press("escape")
-  spines
-}
-
 test "whichever guides are damaged, and however, the others open and nothing is lost" {
   set_time_limit(4m)
   (which, first_damage) = (each(1..8), each(0, 3))
@@ -107,14 +100,14 @@ test "whichever guides are damaged, and however, the others open and nothing is 
 
   if spines.is_empty() { spines.push("Saltlight 1 of 10 watched") }
   tab = open_on(save_of(records))
-  expect shelf(tab) == spines and damaged.all(it => file_from_notice(tab).contains(it))
+  expect guides_listed(tab) == spines and damaged.all(it => file_from_notice(tab).contains(it))
   start_guide(tab, "Moon Court", 3)
   tab.reload()
   spines.push("Moon Court 0 of 3 watched")
-  expect shelf(tab) == spines and damaged.all(it => file_from_notice(tab).contains(it))
+  expect guides_listed(tab) == spines and damaged.all(it => file_from_notice(tab).contains(it))
   discard(tab)
   tab.reload()
-  expect shelf(tab) == spines and not has_notice(tab)
+  expect guides_listed(tab) == spines and not has_notice(tab)
 }
 
 test "with no room to put damage aside, the save isn't overwritten and the page says so" {
@@ -198,21 +191,21 @@ fn open_on_left_over(text: Str, is_full: Bool = false) -> BrowserTab {
 test "a good guide comes back from a save that the page had given up on, and only once" {
   sample = json.fill(`{"id":3,"guide":?,"watched":9}`, saltlight)
   tab = open_on_left_over(save_of([good(), bad(), sample]))
-  expect shelf(tab) == ["Saltlight 2 of 10 watched", "Good 3 of 6 watched"]
+  expect guides_listed(tab) == ["Saltlight 2 of 10 watched", "Good 3 of 6 watched"]
   expect file_from_notice(tab) == bad()
   tab.click("Guides")
   tab.click(css(".spine small", text: "3 of 6 watched"))
   tab.reload()
-  expect heading(tab) == ["Good", "Episode 3 of 6"] and shelf(tab).size == 2
+  expect heading(tab) == ["Good", "Episode 3 of 6"] and guides_listed(tab).size == 2
 
   for button in ["Guides", "Remove this guide", "Remove"] { tab.click(button) }
   tab.reload()
-  expect shelf(tab) == ["Saltlight 2 of 10 watched"] and file_from_notice(tab) == bad()
+  expect guides_listed(tab) == ["Saltlight 2 of 10 watched"] and file_from_notice(tab) == bad()
 }
 
 test "to discard what's damaged there keeps the good guide, even if there's no room to save it" {
   tab = open_on_left_over(save_of([good(), bad()]), is_full: each(false, true))
   discard(tab)
   tab.reload()
-  expect shelf(tab) == ["Saltlight 2 of 10 watched", "Good 3 of 6 watched"]
+  expect guides_listed(tab) == ["Saltlight 2 of 10 watched", "Good 3 of 6 watched"]
 }

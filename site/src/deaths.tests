@@ -1,7 +1,7 @@
 import test_tabs { BrowserTab, css }
 import ./helpers {
-  attributes, choose, connection, counts, expect_alike, fill, found, lines_under, open_editor,
-  open_guide, owl_guide, problem, saved_guide, sentences, watch,
+  attributes, choose, counts, expect_alike, fill, found, lines_under, open_editor, open_guide,
+  owl_guide, problem, saved_guide, sentences, visit_connection, watch,
 }
 import ./rules/entries { Character, Fact, death, disguise }
 import ./rules/guide { Guide }
@@ -40,11 +40,14 @@ test "a death marks whoever goes by that name, until it's corrected" {
   for episode in [2, 3] {
     watch(tab, episode)
     expect marked(tab) == ["Owl"] and attributes(tab, ".token", "transform") == places
+    tab.visit("/")
     expect counts(tab) == "5 2 0"
   }
 
   watch(tab, 4)
-  expect marked(tab) == ["Ann", "Owl"] and counts(tab) == "4 2 1"
+  expect marked(tab) == ["Ann", "Owl"]
+  tab.visit("/")
+  expect counts(tab) == "4 2 1"
   watch(tab, 5)
   expect marked(tab) == []
 }
@@ -64,7 +67,7 @@ test "the mark is in the cast list, the search and the profile too" {
 test "a shared mask and its wearers die apart" {
   tab = open_guide(shared(), 3, "fan")
   expect marked(tab) == ["Ann"]
-  expect connection(tab, "Ann", "Bo")
+  expect visit_connection(tab, "Ann", "Bo")
     == ["They’re 1 step apart, as of episode 3.", "Ann is the mother of Bo"]
   watch(tab, 4)
   expect marked(tab) == ["Ann", "Owl"]
@@ -79,6 +82,7 @@ test "a death is in the news and the profile with its words, which aren't search
     and found(tab, "tower") == []
     and found(tab, "dead") == []
   watch(tab, 3)
+  tab.visit("/")
   expect counts(tab) == "5 2 0" and lines_under(tab, "Deaths") == []
   tab.visit("/?who=Owl")
   expect lines_under(tab, "Deaths") == told

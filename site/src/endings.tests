@@ -1,7 +1,7 @@
 import test_tabs { BrowserTab, css }
 import ./helpers {
-  attributes, connection, counts, expect_alike, found, lines_under, names, open_guide, owl_guide,
-  sentences, watch,
+  attributes, counts, expect_alike, found, lines_under, open_guide, owl_guide, profile_names,
+  sentences, visit_connection, watch,
 }
 import ./rules/entries { Fact, disguise, note, relationship }
 import ./rules/guide { Guide }
@@ -32,11 +32,14 @@ test "nothing shows that something will end" {
 
 test "what has ended leaves the web, the counts and the search, and can start again" {
   tab = open_guide(off_and_on(), 2, "fan")
+  tab.visit("/")
   expect counts(tab) == "5 3 0" and found(tab, "bees") == ["Di", "keeps bees"]
   watch(tab, 3)
+  tab.visit("/")
   expect counts(tab) == "5 2 0" and found(tab, "bees") == [] and found(tab, "leaves") == []
   expect tab.count(css(".thread[data-bond=love]")) == 0
   watch(tab, 5)
+  tab.visit("/")
   expect counts(tab) == "5 3 0" and tab.count(css(".thread[data-bond=love]")) == 1
   expect sentences(tab, "No longer") == []
   tab.visit("/?who=Di")
@@ -66,16 +69,22 @@ test "once it's proved false, it's only under Turned out false" {
 
 test "a mask that's put away is still its wearer's, until it's handed on" {
   tab = open_guide(handed_on(), each(3, 4), "fan")
-  expect counts(tab) == "4 2 1" and names(tab, "Ann") == ["Ann", "Also Owl"]
+  tab.visit("/")
+  expect counts(tab) == "4 2 1"
+  tab.visit("/?who=Ann")
+  expect profile_names(tab) == ["Ann", "Also Owl"]
   expect lines_under(tab, "No longer") == ["Owl was worn by Ann", "From episode 2 until 3"]
   expect sentences(tab, "Unmasked") == []
 
   watch(tab, 5)
+  tab.visit("/")
   expect counts(tab) == "5 2 0" and tab.count(css(".thread.shared-mask")) == 1
-  expect names(tab, "Owl") == ["Owl"] and sentences(tab, "Shared masks") == ["Owl is worn by Bo"]
+  tab.visit("/?who=Owl")
+  expect profile_names(tab) == ["Owl"] and sentences(tab, "Shared masks") == ["Owl is worn by Bo"]
   expect tab.texts(css(".token.lit .name")) == ["Bo", "Cy", "Owl"]
 
   watch(tab, 6)
+  tab.visit("/")
   expect counts(tab) == "5 2 0" and tab.count(css(".shared-mask")) == 0
   expect sentences(tab, "No longer") == ["Owl was worn by Bo"]
 }
@@ -92,7 +101,7 @@ test "a connection goes through the past only if it has to, and never through a 
   ])
 
   tab = open_guide(guide, 3, "fan")
-  expect connection(tab, "Cy", "Ann") == [
+  expect visit_connection(tab, "Cy", "Ann") == [
     "They’re 3 steps apart, as of episode 3. {through_the_past}",
     "Cy is dating Di",
     "Ended in episode 3",
@@ -107,29 +116,29 @@ test "a connection goes through the past only if it has to, and never through a 
   expect tab.count(css(".ended, [data-bond=love]")) == 0
 
   watch(tab, 4)
-  expect connection(tab, "Cy", "Di")
+  expect visit_connection(tab, "Cy", "Di")
     == ["They’re 2 steps apart, as of episode 4.", "Bo owes Cy", "Di works for Bo"]
   expect tab.count(css(".ended")) == 0
 
   watch(tab, 5)
-  expect connection(tab, "Cy", "Di") == [
+  expect visit_connection(tab, "Cy", "Di") == [
     "They’re 1 step apart, as of episode 5. {through_the_past}",
     "Cy is dating Di",
     "Ended in episode 3",
   ]
 
   watch(tab, 6)
-  expect connection(tab, "Cy", "Di") == ["Nothing that you know of connects them."]
+  expect visit_connection(tab, "Cy", "Di") == ["Nothing that you know of connects them."]
 }
 
 test "a mask that was put away is a step only once it's shared" {
   episode = each(3, 4)
   tab = open_guide(handed_on(), episode, "fan")
-  expect connection(tab, "Cy", "Ann")
+  expect visit_connection(tab, "Cy", "Ann")
     == ["They’re 1 step apart, as of episode {episode}.", "Cy hunts Owl"]
 
   watch(tab, 5)
-  expect connection(tab, "Cy", "Ann") == [
+  expect visit_connection(tab, "Cy", "Ann") == [
     "They’re 3 steps apart, as of episode 5.",
     "Cy hunts Owl",
     "Owl is worn by Bo",
@@ -137,7 +146,7 @@ test "a mask that was put away is a step only once it's shared" {
   ]
 
   watch(tab, 6)
-  expect connection(tab, "Cy", "Ann") == [
+  expect visit_connection(tab, "Cy", "Ann") == [
     "They’re 2 steps apart, as of episode 6. {through_the_past}",
     "Cy hunts Owl",
     "Owl was worn by Ann",

@@ -1,9 +1,7 @@
 import test_tabs { BrowserTab, css, open_tab }
-import ./helpers { fill, open_editor, problem, sample_at, start_guide, store_text, watch }
+import ./helpers { fill, heading, open_editor, problem, sample_at, start_guide, store_text, watch }
 
 with test_tabs
-
-fn heading(tab: BrowserTab) -> List<Text> { tab.texts(css("h1, .now small")) }
 
 fn remove_guide(tab: BrowserTab, answer: Str) {
   tab.click("Guides")

@@ -129,18 +129,25 @@ pub fn owl_guide(facts: [Fact], others: [Text] = []) -> Guide {
   Guide("The Owl", List.filled(6, ""), cast, opening + facts)
 }
 
-pub fn counts(tab: BrowserTab) -> Text {
-  tab.visit("/")
-  tab.texts(css(".counts dd")).join(" ")
+// The guide's title, and the episode that's shown.
+pub fn heading(tab: BrowserTab) -> List<Text> { tab.texts(css("h1, .now small")) }
+
+// Opens the Guides menu for each guide's title and bookmark, and closes it again.
+pub fn guides_listed(tab: BrowserTab) -> List<Text> {
+  tab.click("Guides")
+  spines = tab.texts(css(".spine"))
+  tab.press("escape")
+  spines
 }
 
-pub fn names(tab: BrowserTab, name: Str) -> List<Text> {
-  tab.visit("/?who={name}")
-  tab.texts(css(".face :is(h2, h3)"))
-}
+// The people, the relationships and the unmasked, which show while nobody is picked.
+pub fn counts(tab: BrowserTab) -> Text { tab.texts(css(".counts dd")).join(" ") }
 
-// The verdict, and then each step.
-pub fn connection(tab: BrowserTab, from: Str, to: Str) -> List<Text> {
+// The names at the top of the profile that's open.
+pub fn profile_names(tab: BrowserTab) -> List<Text> { tab.texts(css(".face :is(h2, h3)")) }
+
+// Goes to a connection's address, and returns the verdict and then each step.
+pub fn visit_connection(tab: BrowserTab, from: Str, to: Str) -> List<Text> {
   tab.visit("/?who={from}&to={to}")
   tab.texts(css(".verdict, .hop > *"))
 }

@@ -1,7 +1,7 @@
 import test_tabs { css }
 import ./helpers {
-  attributes, choose, connection, counts, expect_alike, names, open_editor, open_guide, owl_guide,
-  sentences, watch,
+  attributes, choose, counts, expect_alike, open_editor, open_guide, owl_guide, profile_names,
+  sentences, visit_connection, watch,
 }
 import ./rules/entries { Fact, disguise }
 
@@ -9,18 +9,20 @@ with test_tabs
 
 test "two wearers of one mask are two people" {
   tab = open_guide(owl_guide([disguise(4, "Owl", "Ann"), disguise(4, "Owl", "Bo")]), 4, "fan")
-  expect names(tab, "Bo") == ["Bo"]
-  expect connection(tab, "Ann", "Bo")
+  tab.visit("/?who=Bo")
+  expect profile_names(tab) == ["Bo"]
+  expect visit_connection(tab, "Ann", "Bo")
     == ["They’re 1 step apart, as of episode 4.", "Ann is the mother of Bo"]
+  tab.visit("/")
   expect counts(tab) == "4 2 0"
 }
 
 test "a shared mask has a line to each wearer, which a connection can follow" {
   tab = open_guide(owl_guide([disguise(4, "Owl", "Ann"), disguise(4, "Owl", "Bo")]), 3, "fan")
-  expect connection(tab, "Cy", "Bo") == ["Nothing that you know of connects them."]
+  expect visit_connection(tab, "Cy", "Bo") == ["Nothing that you know of connects them."]
   expect tab.texts(css(".legend li")) == ["Family", "Enemies"]
   watch(tab, 4)
-  expect connection(tab, "Cy", "Bo")
+  expect visit_connection(tab, "Cy", "Bo")
     == ["They’re 2 steps apart, as of episode 4.", "Cy hunts Owl", "Owl is worn by Bo"]
   expect tab.texts(css(".caption text")) == ["hunts", "is worn by"]
   expect tab.texts(css(".legend li")) == ["Family", "Enemies", "Shared mask"]
@@ -43,10 +45,10 @@ test "a shared mask is worn, and not unmasked, in the news and in both profiles"
   tab.press("enter")
   expect tab.texts(css(".sentence")) == both + ["Cy hunts Owl"]
   tab.click(css(".sentence", text: "Owl is worn by Bo"))
-  expect tab.texts(css(".face :is(h2, h3)")) == ["Bo"]
+  expect profile_names(tab) == ["Bo"]
   expect tab.texts(css(".sentence")) == ["Owl is worn by Bo", "Ann is the mother of Bo"]
   tab.click(css(".sentence", text: "Owl is worn by Bo"))
-  expect tab.texts(css(".face :is(h2, h3)")) == ["Owl"]
+  expect profile_names(tab) == ["Owl"]
 }
 
 test "nothing shows that a mask is shared before its second wearer is revealed" {
@@ -59,19 +61,28 @@ test "a mask leaves its wearer when a second is revealed, and joins whoever is l
   is_disproved = each(false, true)
   facts = [if is_disproved { first.proved_false(5, "") } else { first }, disguise(4, "Owl", "Bo")]
   tab = open_guide(owl_guide(facts), 3, "fan")
-  expect counts(tab) == "3 2 1" and names(tab, "Ann") == ["Ann", "Also Owl"]
-  expect connection(tab, "Cy", "Ann") == ["They’re 1 step apart, as of episode 3.", "Cy hunts Owl"]
+  tab.visit("/")
+  expect counts(tab) == "3 2 1"
+  tab.visit("/?who=Ann")
+  expect profile_names(tab) == ["Ann", "Also Owl"]
+  expect visit_connection(tab, "Cy", "Ann")
+    == ["They’re 1 step apart, as of episode 3.", "Cy hunts Owl"]
 
   watch(tab, 4)
+  tab.visit("/")
   expect counts(tab) == "4 2 0"
-  expect connection(tab, "Ann", "Bo")[1..] == ["Ann is the mother of Bo"]
-  expect connection(tab, "Cy", "Bo")[1..] == ["Cy hunts Owl", "Owl is worn by Bo"]
+  expect visit_connection(tab, "Ann", "Bo")[1..] == ["Ann is the mother of Bo"]
+  expect visit_connection(tab, "Cy", "Bo")[1..] == ["Cy hunts Owl", "Owl is worn by Bo"]
   if not is_disproved { return }
 
   watch(tab, 5)
-  expect counts(tab) == "3 2 1" and names(tab, "Bo") == ["Bo", "Also Owl"]
+  tab.visit("/")
+  expect counts(tab) == "3 2 1"
+  tab.visit("/?who=Bo")
+  expect profile_names(tab) == ["Bo", "Also Owl"]
   expect sentences(tab, "Unmasked") == ["Owl is really Bo"]
-  expect names(tab, "Ann") == ["Ann"]
+  tab.visit("/?who=Ann")
+  expect profile_names(tab) == ["Ann"]
   expect sentences(tab, "Turned out false") == ["Owl is really Ann"]
 }
 
@@ -85,9 +96,15 @@ test "a mask over a mask is shared once the one under it is" {
   facts.swap(0, each(0, 1, 2))
   facts.swap(1, each(1, 2))
   tab = open_guide(owl_guide(facts + [disguise(4, "Owl", "Bo")], others: ["Fox"]), 2, "fan")
-  expect counts(tab) == "3 2 2" and names(tab, "Fox") == ["Ann", "Also Fox", "Also Owl"]
+  tab.visit("/")
+  expect counts(tab) == "3 2 2"
+  tab.visit("/?who=Fox")
+  expect profile_names(tab) == ["Ann", "Also Fox", "Also Owl"]
   watch(tab, 4)
-  expect counts(tab) == "5 2 0" and names(tab, "Fox") == ["Fox"]
+  tab.visit("/")
+  expect counts(tab) == "5 2 0"
+  tab.visit("/?who=Fox")
+  expect profile_names(tab) == ["Fox"]
   expect sentences(tab, "Shared masks") == ["Fox is worn by Ann", "Fox is worn by Owl"]
 }
 
@@ -103,5 +120,6 @@ test "the editor takes a second wearer, and says what that means" {
   tab.type("Revealed in episode", "4")
   tab.click("Save")
   tab.click("Done")
+  tab.visit("/")
   expect counts(tab) == "4 2 0"
 }

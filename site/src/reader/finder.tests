@@ -1,5 +1,5 @@
 import test_tabs { BrowserTab, css }
-import ../helpers { choose, found, open_guide, sample_at, watch }
+import ../helpers { choose, found, open_guide, profile_names, sample_at, watch }
 import ../rules/entries { Character, disguise, relationship }
 import ../rules/guide { Guide }
 import ../rules/model { Model }
@@ -64,7 +64,7 @@ test "the people who are offered are the model's" {
   }
 
   tab.press("enter")
-  expect tab.texts(css(".face :is(h2, h3)")).any(heading => heading.ends_with("R&to=Bo #1?"))
+  expect profile_names(tab).any(heading => heading.ends_with("R&to=Bo #1?"))
 }
 
 fn crew_of(count: Size) -> BrowserTab {

@@ -1,9 +1,7 @@
 import test_tabs { BrowserTab, css }
-import ../helpers { attributes, pick, sample_at, sentences, watch }
+import ../helpers { attributes, pick, profile_names, sample_at, sentences, watch }
 
 with test_tabs
-
-fn names(tab: BrowserTab) -> List<Text> { tab.texts(css(".face :is(h2, h3)")) }
 
 test "a visitor wanders from one person to the next, and Back retraces his steps" {
   tab = sample_at(1)
@@ -12,19 +10,19 @@ test "a visitor wanders from one person to the next, and Back retraces his steps
     == ["Captain Rook", "The Heron", "Tobias Ashby"]
   expect tab.count(css(".thread.lit")) == 2 and tab.count(css(".caption")) == 2
   tab.click(css(".sentence", text: "Captain Rook is hunting The Heron"))
-  expect names(tab) == ["Captain Rook"]
+  expect profile_names(tab) == ["Captain Rook"]
   tab.back()
-  expect names(tab) == ["The Heron"]
+  expect profile_names(tab) == ["The Heron"]
   tab.click("Everyone")
-  expect names(tab) == [] and tab.count(css(".lit")) == 0
+  expect profile_names(tab) == [] and tab.count(css(".lit")) == 0
   tab.press_in(css(".token[aria-label='Pip Marlow']"), "enter")
-  expect names(tab) == ["Pip Marlow"]
+  expect profile_names(tab) == ["Pip Marlow"]
 }
 
 test "two identities have separate pages until the reveal, and then one" {
   tab = sample_at(6)
   pick(tab, "The Heron")
-  expect names(tab) == ["The Heron"] and sentences(tab, "Known so far") == []
+  expect profile_names(tab) == ["The Heron"] and sentences(tab, "Known so far") == []
   expect sentences(tab, "Relationships") == [
     "Captain Rook is hunting The Heron",
     "The Heron leaves clues for Wren Ashby",
@@ -32,7 +30,7 @@ test "two identities have separate pages until the reveal, and then one" {
   ]
 
   watch(tab, 7)
-  expect names(tab) == ["Isolde Thorne", "Also The Heron"]
+  expect profile_names(tab) == ["Isolde Thorne", "Also The Heron"]
   expect sentences(tab, "Unmasked") == ["The Heron is really Isolde Thorne"]
   expect sentences(tab, "Known so far").size == 2
   expect sentences(tab, "Relationships").size == 7

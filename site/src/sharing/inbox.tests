@@ -2,12 +2,12 @@ import codec
 import gzip
 import test_tabs { BrowserTab, becomes_true, css, open_tab }
 import ../helpers {
-  attributes, counts, lines_under, open_editor, open_guide, owl_guide, remove_character, sample_at,
-  saved_guides, start_guide, store_shelf, store_text, watch,
+  attributes, counts, guides_listed, lines_under, open_editor, open_guide, owl_guide,
+  remove_character, sample_at, saved_guides, start_guide, store_shelf, store_text, watch,
 }
 import ../rules/entries { Character, death, disguise, note }
 import ../rules/shelf { Shelf }
-import ./steps { bookmarks, damaged_link, drop_in, link_from }
+import ./steps { damaged_link, drop_in, link_from }
 
 with test_tabs
 
@@ -28,7 +28,7 @@ test "a friend who follows a link starts with everything hidden" {
 
   friend.visit(link)
   expect becomes_true(5s, () => not friend.address().contains("#"))
-  expect bookmarks(friend) == ["1 of 10 watched", "1 of 3 watched"]
+  expect guides_listed(friend) == ["Saltlight 1 of 10 watched", "Moon Court 1 of 3 watched"]
 }
 
 test "a link that was cut short is refused" {
@@ -36,7 +36,7 @@ test "a link that was cut short is refused" {
   link = link_from(open_tab("/"))
   friend = open_tab(link[..link.size - each(1, 40, 41)], browser: "friend")
   expect becomes_true(5s, () => friend.is_visible(damaged_link))
-  expect bookmarks(friend) == ["1 of 10 watched"]
+  expect guides_listed(friend) == ["Saltlight 1 of 10 watched"]
 }
 
 test "a newer file can replace a friend's copy and keep his bookmark, or sit beside it" {
@@ -55,10 +55,11 @@ test "a newer file can replace a friend's copy and keep his bookmark, or sit bes
   expect friend.has_text(css("dialog"), "keeps your bookmark at episode 3,")
   if each(true, false) {
     friend.click("Replace mine")
-    expect bookmarks(friend) == ["3 of 10 watched"] and friend.texts(css(".counts dd"))[0] == "11"
+    expect guides_listed(friend) == ["Saltlight 3 of 10 watched"]
+      and friend.texts(css(".counts dd"))[0] == "11"
   } else {
     friend.click("Keep both")
-    expect bookmarks(friend) == ["3 of 10 watched", "0 of 10 watched"]
+    expect guides_listed(friend) == ["Saltlight 3 of 10 watched", "Saltlight 0 of 10 watched"]
   }
 }
 
@@ -66,7 +67,7 @@ test "a file that isn't a guide is refused" {
   tab = open_tab("/")
   drop_in(tab, `{"title":"Half a guide"}`)
   expect becomes_true(5s, () => tab.is_visible("That file isn’t a guide that this page can read."))
-  expect bookmarks(tab) == ["1 of 10 watched"]
+  expect guides_listed(tab) == ["Saltlight 1 of 10 watched"]
 }
 
 // A good guide, padded with spaces to just this size.
@@ -80,7 +81,7 @@ test "a file of 5 MB is taken, and one that's a byte larger isn't" {
   tab = open_tab("/")
   drop_in(tab, guide_of_size(5_000_001))
   expect becomes_true(20s, () => tab.is_visible("That file isn’t a guide that this page can read."))
-  expect bookmarks(tab) == ["1 of 10 watched"]
+  expect guides_listed(tab) == ["Saltlight 1 of 10 watched"]
   drop_in(tab, guide_of_size(5_000_000))
   expect becomes_true(20s, () => tab.is_visible("No spoilers here"))
 }
@@ -95,7 +96,7 @@ test "a short link can unpack to 5 MB, and no more, whether or not it opens on s
     20s,
     () => tab.is_visible(if is_taken { "No spoilers here" } else { damaged_link }),
   )
-  expect bookmarks(tab).size == if is_taken { 2 } else { 1 }
+  expect guides_listed(tab).size == if is_taken { 2 } else { 1 }
 }
 
 test "a guide isn't lost if the one that it replaces is removed meanwhile" {
@@ -109,7 +110,7 @@ test "a guide isn't lost if the one that it replaces is removed meanwhile" {
   other.click("Remove")
   expect becomes_true(5s, () => tab.texts(css("h1")) == ["Saltlight"])
   tab.click("Replace mine")
-  expect bookmarks(tab) == ["1 of 10 watched", "0 of 3 watched"]
+  expect guides_listed(tab) == ["Saltlight 1 of 10 watched", "Moon Court 0 of 3 watched"]
 }
 
 test "nor if it was removed while this tab was frozen" {
@@ -192,6 +193,7 @@ test "an earlier version's save, link and file read as they did" {
 
   expect becomes_true(5s, () => tab.is_visible("No spoilers here"))
   watch(tab, 4)
+  tab.visit("/")
   expect counts(tab) == "3 2 1" and tab.count(css(".unreadable, .dead")) == 0
   expect saved_guides(tab).last()
     == owl_guide([disguise(2, "Owl", "Ann").proved_false(5, "A trick."), note(3, "Ann", "Dies.")])

@@ -2,12 +2,12 @@
 import json
 import test_tabs { BrowserTab, becomes_true, css, open_tab, wait }
 import ../helpers {
-  attributes, choose, open_editor, open_guide, owl_guide, picture, saved_guides, saved_shelf,
-  sentences, store_guide, store_shelf, watch,
+  attributes, choose, guides_listed, open_editor, open_guide, owl_guide, picture, profile_names,
+  saved_guides, saved_shelf, sentences, store_guide, store_shelf, watch,
 }
 import ../rules/entries { Character, disguise, relationship }
 import ../rules/guide { Guide }
-import ./steps { bookmarks, damaged_link, drop_in, link_from }
+import ./steps { damaged_link, drop_in, link_from }
 
 with test_tabs
 
@@ -78,7 +78,7 @@ test "a link takes him there once for each time that he opens it" {
 
   friend.visit(link)
   expect becomes_true(5s, () => is_on(friend, "Bo"))
-  expect bookmarks(friend) == ["1 of 10 watched", "5 of 6 watched"]
+  expect guides_listed(friend) == ["Saltlight 1 of 10 watched", "Family 5 of 6 watched"]
 }
 
 test "a friend who has the guide goes straight to a connection, from another guide's profile" {
@@ -170,7 +170,7 @@ test "a ticked link that's cut short anywhere, or damaged in its pick, is refuse
     expect not friend.is_visible(damaged_link)
     friend.visit(damaged)
     expect becomes_true(5s, () => friend.is_visible(damaged_link))
-    expect bookmarks(friend) == ["1 of 10 watched"] and is_on_the_news(friend)
+    expect guides_listed(friend) == ["Saltlight 1 of 10 watched"] and is_on_the_news(friend)
   }
 }
 
@@ -211,7 +211,7 @@ test "a link to a mask doesn't lead to its wearer before the reveal, nor the oth
   for (episode, names) in [(2, picked), (3, "Ann, Also Owl")] {
     friend = newcomer(link, "at {episode}")
     watch(friend, episode)
-    expect friend.texts(css(".face :is(h2, h3)")).join(", ") == names
+    expect profile_names(friend).join(", ") == names
     expect friend.address() == "/?who={picked}"
   }
 }
@@ -226,7 +226,7 @@ test "nor does it when the mask's name is part of its wearer's" {
   choose(sender, "Search the cast", typed)
   friend = newcomer(link_from(sender, ticking: "Open on Joanna Reed"))
   watch(friend, 2)
-  expect friend.texts(css(".face :is(h2, h3)")) == [picked]
+  expect profile_names(friend) == [picked]
 }
 
 test "a link that's still waiting is forgotten when he goes his own way" {

@@ -24,13 +24,6 @@ pub fn link_from(tab: BrowserTab, ticking: Str? = none) -> Text {
   link[site.size..]
 }
 
-pub fn bookmarks(tab: BrowserTab) -> List<Text> {
-  tab.click("Guides")
-  spines = tab.texts(css(".spine small"))
-  tab.press("escape")
-  spines
-}
-
 pub fn drop_in(tab: BrowserTab, contents: [u8]) {
   tab.add_file("guide.json", "application/json", contents)
   tab.click("Guides")

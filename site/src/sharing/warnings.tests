@@ -1,6 +1,6 @@
 // What Share says when a link can open on someone who has several names.
 import test_tabs { BrowserTab, becomes_true, css, open_tab }
-import ../helpers { choose, open_guide, sample_at, watch }
+import ../helpers { choose, open_guide, profile_names, sample_at, watch }
 import ../rules/model { Model }
 import ../rules/sample { saltlight }
 import ../rules/stories { Story, episode_count }
@@ -53,7 +53,7 @@ test "doing as it says sends the mask, with no sign of who wears it" {
   friend = open_tab("/", browser: "friend")
   watch(friend, 3)
   friend.visit(link_from(sender, ticking: "Open on Isolde Thorne"))
-  expect becomes_true(5s, () => friend.texts(css(".face :is(h2, h3)")) == ["The Heron"])
+  expect becomes_true(5s, () => profile_names(friend) == ["The Heron"])
   expect friend.address() == "/?who=The%20Heron" and friend.count(css(".token.mask")) == 0
 }
 
