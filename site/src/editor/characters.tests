@@ -4,14 +4,9 @@ import ../helpers {
   saved_shelf, saved_text, status, store_guide, store_shelf, watch,
 }
 import ../rules/entries { disguise, note }
+import ./steps { editor_after }
 
 with test_tabs
-
-fn editor() -> BrowserTab {
-  tab = open_tab("/")
-  open_editor(tab)
-  tab
-}
 
 fn has_token(tab: BrowserTab, name: Str) -> Bool {
   tab.count(css(".token[aria-label='{name}']")) == 1
@@ -29,7 +24,7 @@ test "the editor warns before it shows later episodes, and a reload closes it" {
 }
 
 test "new characters appear in their episode" {
-  tab = editor()
+  tab = editor_after([])
   tab.click("Add a character")
   fill(tab, [("Name", "  Old   Salt "), ("First seen in episode", "2")])
   tab.click("Save and add another")
@@ -43,7 +38,7 @@ test "new characters appear in their episode" {
 }
 
 test "a mistake is explained, and what was typed stays" {
-  tab = editor()
+  tab = editor_after([])
   tab.click("Edit Felix Dray")
   for (name, debut, expected) in [
     (" ", "2", "Give the character a name."),
@@ -116,7 +111,7 @@ test "the question goes if the editor has to close" {
 }
 
 test "two tabs don't erase each other's work" {
-  (one, other) = (editor(), editor())
+  (one, other) = (editor_after([]), editor_after([]))
   remove_character(one, "Lord Vane")
   one.click("Edit Pip Marlow")
   other.click("Edit Pip Marlow")

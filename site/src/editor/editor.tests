@@ -2,6 +2,7 @@ import test_tabs { BrowserTab, css, open_tab }
 import ../helpers { open_editor, open_guide, owl_guide, saved_guide }
 import ../rules/entries { Character }
 import ../rules/stories { Story, episode_count }
+import ./steps { Place, editor_after, text_fields }
 
 with test_tabs
 
@@ -72,34 +73,9 @@ test "Remove asks just when other entries would go too, and counts them" {
   }
 }
 
-// The labels of the fields that take text, in the open form or else among the episodes' titles.
-fn text_fields(tab: BrowserTab) -> List<Text> {
-  place = if tab.count(css("dialog[open]")) > 0 { "dialog[open]" } else { ".titles" }
-  tab.texts(css("{place} label:not(:has(select, [type=checkbox]))"))
-}
-
-fn editor_after(clicks: [Text]) -> BrowserTab {
-  tab = open_tab("/")
-  open_editor(tab)
-  for target in clicks { tab.click(target) }
-  tab
-}
-
-const ways_to_a_field: List<List<Text>> = [
-  ["Add a character"],
-  ["Edit Pip Marlow"],
-  ["Relationships", "Add a relationship"],
-  ["Disguises", "Edit The Heron is really Felix Dray"],
-  ["Notes", "Add a note"],
-  ["Episodes"],
-  ["Episodes", "Change title or length"],
-  ["Guides", "Start my own guide"],
-  ["Deaths", "Add a death"],
-]
-
 test "the browser asks before a reload just when something has been typed, in any field" {
   set_time_limit(4m)
-  clicks = ways_to_a_field[each(0..ways_to_a_field.size)]
+  clicks = each(Place.all).clicks
   tab = editor_after(clicks)
   labels = text_fields(tab)
   expect labels.size > 1
@@ -115,14 +91,14 @@ test "the browser asks before a reload just when something has been typed, in an
 }
 
 test "it doesn't ask once what was typed has been saved or given up" {
-  (way, label, ending) = each(
-    (0, "Name", "Save"),
-    (0, "Name", "Save and add another"),
-    (0, "Name", "Cancel"),
-    (5, "Episode 3", "Done"),
-    (5, "Episode 3", "Change title or length"),
+  (place, label, ending): (Place, Str, Str) = each(
+    (:new_character, "Name", "Save"),
+    (:new_character, "Name", "Save and add another"),
+    (:new_character, "Name", "Cancel"),
+    (:episode_titles, "Episode 3", "Done"),
+    (:episode_titles, "Episode 3", "Change title or length"),
   )
-  tab = editor_after(ways_to_a_field[way])
+  tab = editor_after(place.clicks)
   tab.type(label, "Dawn")
   tab.click(ending)
   tab.reload()

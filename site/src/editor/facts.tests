@@ -5,18 +5,12 @@ import ../helpers {
 }
 import ../rules/entries { Character, note }
 import ../rules/guide { Guide }
+import ./steps { editor_after }
 
 with test_tabs
 
-fn editor_at(section: Str) -> BrowserTab {
-  tab = open_tab("/")
-  open_editor(tab)
-  tab.click(section)
-  tab
-}
-
 test "a false relationship is drawn from its reveal until its correction" {
-  tab = editor_at("Relationships")
+  tab = editor_after(["Relationships"])
   tab.click("Add a relationship")
   choose(tab, "Who", "pip")
   choose(tab, "To whom", "isolde")
@@ -36,7 +30,7 @@ test "a false relationship is drawn from its reveal until its correction" {
 }
 
 test "the table of disguises has their episodes, and one can be moved" {
-  tab = editor_at("Disguises")
+  tab = editor_after(["Disguises"])
   expect tab.texts(css("tbody td:not(:last-child)"))[..8] == [
     "The Heron is really Felix Dray", "Episode 4", "", "Episode 6",
     "The Heron is really Isolde Thorne", "Episode 7", "", "",
@@ -53,7 +47,7 @@ test "the table of disguises has their episodes, and one can be moved" {
 }
 
 test "the same note isn't added twice, and can be removed" {
-  tab = editor_at("Notes")
+  tab = editor_after(["Notes"])
   tab.click("Add a note")
   for _ in 0..2 {
     choose(tab, "About", "rook")
@@ -68,7 +62,7 @@ test "the same note isn't added twice, and can be removed" {
 }
 
 test "a double click on Remove doesn't take the next note too" {
-  tab = editor_at("Notes")
+  tab = editor_after(["Notes"])
   tab.double_click("Remove Wren Ashby: Wears half of a brass compass on a string.")
   expect tab.is_visible("Edit Tobias Ashby: Drowned on the night the lamp went out.")
 }
@@ -83,7 +77,7 @@ test "a note that a file has twice can be removed" {
 }
 
 test "a fact that's entered again as false doesn't stand out before its correction" {
-  tab = editor_at("Notes")
+  tab = editor_after(["Notes"])
   tab.click("Add a note")
   choose(tab, "About", "wren")
   tab.click("It turns out to be false")
@@ -109,7 +103,7 @@ test "Enter on a whole name doesn't pick one that only differs in its accents" {
 }
 
 test "the keyboard goes back to a fact's row once it's been edited" {
-  tab = editor_at("Notes")
+  tab = editor_after(["Notes"])
   tab.press_in("Edit Wren Ashby: Lights the lamp.", "enter")
   tab.type("What we learn", "Lights the lamp again.")
   tab.press_in("Save", "enter")

@@ -6,18 +6,12 @@ import ../helpers {
 }
 import ../rules/entries { Character, death, note, relationship }
 import ../rules/guide { Guide }
+import ./steps { Place, editor_after, text_fields }
 
 with test_tabs
 
-fn editor_after(clicks: [Text]) -> BrowserTab {
-  tab = open_guide(owl_guide([]), 6, "author")
-  open_editor(tab)
-  for target in clicks { tab.click(target) }
-  tab
-}
-
 test "a long note stays in its field, and is saved whole once it's been cut to the limit" {
-  tab = editor_after(["Notes", "Add a note"])
+  tab = editor_after(["Notes", "Add a note"], guide: owl_guide([]))
   fill(tab, [("About", "Ann"), ("Revealed in episode", "2")])
   text = "a".repeat(281) + " She is the killer, or so everyone wrongly thinks"
   tab.paste("What we learn", text)
@@ -32,7 +26,7 @@ test "a long note stays in its field, and is saved whole once it's been cut to t
 }
 
 test "a name of 61 characters is refused, and one of 60 is saved" {
-  tab = editor_after(["Add a character"])
+  tab = editor_after(["Add a character"], guide: owl_guide([]))
   tab.type("Name", "n".repeat(61))
   tab.click("Save")
   expect problem(tab) == "The limit for “Name” is 60 characters, and yours has 61."
@@ -46,7 +40,7 @@ test "a name of 61 characters is refused, and one of 60 is saved" {
 const title_reason = "The limit for an episode’s title is 80 characters, and yours has 81."
 
 test "a long title stays in its field with the reason, and the saved one is as it was" {
-  tab = editor_after(["Episodes"])
+  tab = editor_after(["Episodes"], guide: owl_guide([]))
   tab.type("Episode 2", "Dawn")
   tab.press("enter")
   tab.type("Episode 2", "t".repeat(81))
@@ -71,32 +65,23 @@ table limit_of(label: Str) -> Size? {
 }
 
 table good_answer(label: Str) -> Str {
-  "Who" or "About" or "The secret identity" => "Owl"
-  "To whom" or "Is really"                  => "Bo"
+  "Who" or "About" or "The secret identity" => "The Heron"
+  "To whom" or "Is really"                  => "Pip Marlow"
   "Ends in episode"                         => "3"
   "Proved false in episode"                 => "4"
-  "Number of episodes"                      => "7"
+  "Number of episodes"                      => "11"
   "First seen in episode"                   => "1"
   else                                      => "2"
 }
 
-const forms: List<List<Text>> = [
-  ["Add a character"],
-  ["Edit Ann"],
-  ["Relationships", "Add a relationship"],
-  ["Relationships", "Edit Cy hunts Owl"],
-  ["Disguises", "Add a disguise"],
-  ["Notes", "Add a note"],
-  ["Deaths", "Add a death"],
-  ["Episodes", "Change title or length"],
-  ["Guides", "Start my own guide"],
-]
-
 test "every field of every form holds all that's pasted, and Save keeps it all or says why not" {
   set_time_limit(4m)
-  tab = editor_after(forms[each(0..forms.size)])
-  for box in tab.texts(css("dialog[open] label:has([type=checkbox])")) { tab.click(box) }
-  labels = tab.texts(css("dialog[open] label:not(:has(select, [type=checkbox]))"))
+  tab = editor_after(each(Place.all.filter(it => it != :episode_titles)).clicks)
+  for box in tab.texts(css("dialog[open] label:has([type=checkbox])")) {
+    if not tab.is_checked(box) { tab.click(box) }
+  }
+
+  labels = text_fields(tab)
   expect labels.size > 1
   for label in labels { tab.type(label, good_answer(label)) }
 
@@ -136,7 +121,7 @@ fn replace_text(tab: BrowserTab, label: Str, text: Str) {
 
 test "however the author leaves a long title, she's told, and it's there when she comes back" {
   way = each("Done", "Notes", "Change title or length")
-  tab = editor_after(["Episodes"])
+  tab = editor_after(["Episodes"], guide: owl_guide([]))
   tab.paste("Episode 2", "t".repeat(81))
   tab.click(way)
   expect tab.is_visible("The title of episode 2 wasn’t saved. {title_reason}")
@@ -151,7 +136,7 @@ test "however the author leaves a long title, she's told, and it's there when sh
 }
 
 test "a long title doesn't follow the author into another guide" {
-  tab = editor_after(["Episodes"])
+  tab = editor_after(["Episodes"], guide: owl_guide([]))
   tab.paste("Episode 2", "t".repeat(81))
   start_guide(tab, "Moon Court", 3)
   tab.click("Episodes")
@@ -159,7 +144,7 @@ test "a long title doesn't follow the author into another guide" {
 }
 
 test "extra spaces never put a text over its limit" {
-  tab = editor_after(["Add a character"])
+  tab = editor_after(["Add a character"], guide: owl_guide([]))
   tab.paste("Name", " {"n".repeat(30)}  {"n".repeat(29)} ")
   tab.click("Save")
   expect saved_guide(tab).characters.last()?.name == "{"n".repeat(30)} {"n".repeat(29)}"
