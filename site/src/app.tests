@@ -4,6 +4,7 @@ import ./rules/entries { Character, Fact, death, disguise, note, relationship }
 import ./rules/guide { Guide }
 import ./rules/long_serial { long_serial }
 import ./rules/sample { saltlight }
+import ./twins { open_twins, tour }
 
 with test_tabs
 
@@ -38,35 +39,14 @@ fn with_another_ending(episode: Int) -> Guide {
   Guide("Saltlight", titles, characters.reversed(), facts.reversed())
 }
 
-// The picture, and the words of the news, the cast, each profile, a connection and some searches.
-fn tour(tab: BrowserTab) -> List<Text> {
-  tab.set_reduced_motion(true)  // Otherwise every pick starts a glide, which is slow.
-  var seen = picture(tab) + tab.texts(css("body"))
-  tab.click("Cast so far")
-  seen += tab.texts(css("body"))
-  for name in attributes(tab, ".token", "aria-label") {
-    tab.press_in(css(".token[aria-label='{name}']"), "enter")
-    seen += tab.texts(css("body"))
-  }
-
-  for address in ["/?who=Aardvark", "/?who=Pip%20Marlow&to=Isolde%20Thorne"] {
-    tab.visit(address)
-    seen += tab.texts(css("body"))
-  }
-
-  for query in ["a", "compass", "dream", "heron"] {
-    tab.type("Search the cast", query)
-    seen += tab.texts(css(".found"))
-  }
-
-  seen
-}
-
 test "the page is the same whatever happens in later episodes" {
   set_time_limit(3m)
   episode = each(1..10)
-  expect tour(open_guide(with_another_ending(episode), episode, "other"))
-    == tour(open_guide(saltlight, episode, "real"))
+  tabs = open_twins(saltlight, with_another_ending(episode), episode)
+  for tab in tabs { tab.set_reduced_motion(true) }  // Otherwise every pick starts a slow glide.
+  tour(tabs, ["a", "compass", "dream", "heron"], addresses: [
+    "/?who=Aardvark", "/?who=Pip%20Marlow&to=Isolde%20Thorne",
+  ])
 }
 
 test "the other ending does show once it's been watched" {

@@ -1,10 +1,11 @@
 import test_tabs { BrowserTab, css }
 import ./helpers {
-  attributes, choose, counts, expect_alike, fill, found, lines_under, open_editor, open_guide,
-  owl_guide, problem, saved_guide, sentences, visit_connection, watch,
+  attributes, choose, counts, fill, found, lines_under, open_editor, open_guide, owl_guide, problem,
+  saved_guide, sentences, visit_connection, watch,
 }
 import ./rules/entries { Character, Fact, death, disguise }
 import ./rules/guide { Guide }
+import ./twins { expect_alike }
 
 with test_tabs
 

@@ -1,10 +1,11 @@
 import test_tabs { BrowserTab, css }
 import ./helpers {
-  attributes, counts, expect_alike, found, lines_under, open_guide, owl_guide, profile_names,
-  sentences, visit_connection, watch,
+  attributes, counts, found, lines_under, open_guide, owl_guide, profile_names, sentences,
+  visit_connection, watch,
 }
 import ./rules/entries { Fact, disguise, note, relationship }
 import ./rules/guide { Guide }
+import ./twins { expect_alike }
 
 with test_tabs
 

@@ -152,31 +152,6 @@ pub fn visit_connection(tab: BrowserTab, from: Str, to: Str) -> List<Text> {
   tab.texts(css(".verdict, .hop > *"))
 }
 
-// The picture and the words, for the news, the cast and each profile.
-fn tour(tab: BrowserTab) -> List<Text> {
-  var seen = picture(tab) + tab.texts(css("body"))
-  tab.click("Cast so far")
-  seen += tab.texts(css("body"))
-  for label in attributes(tab, ".token", "aria-label") {
-    tab.press_in(css(".token[aria-label='{label}']"), "enter")
-    seen += picture(tab) + tab.texts(css("body")) + [tab.screen()]
-  }
-
-  seen
-}
-
-// Expects two guides to look the same at `episode`, to a visitor who has got as far as `watched`.
-pub fn expect_alike(one: Guide, other: Guide, episode: Int, watched: Size) {
-  tabs = [open_guide(one, watched, "one"), open_guide(other, watched, "other")]
-  for tab in tabs {
-    tab.set_reduced_motion(true)
-    tab.type("Look back at an episode", "{episode}")
-  }
-
-  wait(1s)
-  expect tour(tabs[0]) == tour(tabs[1])
-}
-
 // Each line of each row, in one of the panel's lists.
 pub fn lines_under(tab: BrowserTab, title: Str) -> List<Text> {
   tab.texts(css(".group[aria-label='{title}'] .words > *"))

@@ -9,6 +9,7 @@ import ./rules/long_serial { long_serial }
 import ./rules/model { Model }
 import ./rules/sample { saltlight }
 import ./rules/stories { Story, episode_count }
+import ./twins { in_both, look, open_twins, tour }
 
 with test_tabs
 
@@ -55,61 +56,30 @@ fn with_future(guide: Guide, episode: Int, sequel: Guide, seed: u64) -> Guide {
 
 fn sequel_for(seed: Int) -> Guide { Story.drawn(u64(seed + 1000)).guide() }
 
-fn open_both(one: Guide, other: Guide, watched: Size) -> List<BrowserTab> {
-  [open_guide(one, watched, "one"), open_guide(other, watched, "other")]
-}
-
-// The words, controls and address, the tab's title, the picture, and how many elements there are.
-fn look(tab: BrowserTab) -> Text {
-  "{tab.screen()}\n{tab.title()}\n{picture(tab)}\n{tab.count(css("*"))}"
-}
-
-// Both tabs take the step, and have to look the same after it.
-fn in_both(tabs: [BrowserTab], step: fn(BrowserTab)) {
-  for tab in tabs { step(tab) }
-  expect look(tabs[0]) == look(tabs[1])
-}
-
-// Goes through the cast, some searches, each profile and a connection. A search that finds nobody
-// would move the test to Chromium, which is too slow for many guides, so the last test has those.
-fn wander(tabs: [BrowserTab], model: Model) {
-  people = attributes(tabs[0], ".token:not(.mask)", "aria-label")
-  if people.is_empty() { return }
-
-  in_both(tabs, tab => tab.click("Cast so far"))
-  for typed in ["a", "owl"] {
-    if model.search(typed) != ([], []) { in_both(tabs, tab => tab.type("Search the cast", typed)) }
-  }
-
-  for name in people {
-    in_both(tabs, tab => tab.fire_event(css(".token[aria-label='{name}']"), "click"))
-  }
-
-  if people.size > 1 {
-    in_both(tabs, tab => tab.type("Find a connection to", people[0].replace(", dead", "")))
-    in_both(tabs, tab => tab.press("enter"))
-  }
+// Only searches that find someone are tried here. The last test has those that don't.
+fn searches_in(guide: Guide, episode: Int) -> List<Text> {
+  searches: List<Text> = ["a", "owl"]
+  searches.filter(typed => Model(guide, episode).search(typed) != ([], []))
 }
 
 test "nothing that a visitor does depends on a later episode" {
   set_time_limit(4m)
   seed = each(0..20)
   (guide, episode) = (Story.drawn(u64(seed)).guide(), seed % episode_count)
-  tabs = open_both(guide, with_future(guide, episode, sequel_for(seed), u64(seed)), episode)
+  tabs = open_twins(guide, with_future(guide, episode, sequel_for(seed), u64(seed)), episode)
   for button in ["Guides", "Edit", "I’ve watched more"] {
     in_both(tabs, tab => tab.click(button))
     in_both(tabs, tab => tab.press("escape"))
   }
 
-  wander(tabs, Model(guide, episode))
-  in_both(tabs, tab => tab.visit("/?who=Bo&to=Aardvark"))
+  tour(tabs, searches_in(guide, episode), addresses: ["/?who=Bo&to=Aardvark"])
 }
 
 test "nor does what he sees when he looks back" {
   set_time_limit(2m)
   seed = each(20..28)
   (guide, episode) = (Story.drawn(u64(seed)).guide(), 1 + seed % (episode_count - 1))
-  tabs = open_both(guide, with_future(guide, episode, sequel_for(seed), u64(seed)), episode_count)
+  tabs = open_twins(guide, with_future(guide, episode, sequel_for(seed), u64(seed)), episode_count)
   expect look(tabs[0]) != look(tabs[1])
   for tab in tabs {
     tab.set_frame_rate(4)
@@ -117,14 +87,13 @@ test "nor does what he sees when he looks back" {
   }
 
   wait(2s)
-  expect look(tabs[0]) == look(tabs[1])
-  wander(tabs, Model(guide, episode))
+  tour(tabs, searches_in(guide, episode))
 }
 
 test "nor do the dialogs for a whole guide, or a search for what's still to come" {
   set_time_limit(2m)
   episode = each(0, 1, 6)
-  tabs = open_both(saltlight, with_future(saltlight, episode, long_serial(10), 1), episode)
+  tabs = open_twins(saltlight, with_future(saltlight, episode, long_serial(10), 1), episode)
   in_both(tabs, tab => {
     tab.click("Share")
     expect becomes_true(5s, () => tab.is_enabled("Copy a link"))

@@ -1,9 +1,10 @@
 import test_tabs { css }
 import ./helpers {
-  attributes, choose, counts, expect_alike, open_editor, open_guide, owl_guide, profile_names,
-  sentences, visit_connection, watch,
+  attributes, choose, counts, open_editor, open_guide, owl_guide, profile_names, sentences,
+  visit_connection, watch,
 }
 import ./rules/entries { Fact, disguise }
+import ./twins { expect_alike }
 
 with test_tabs
 
@@ -52,6 +53,7 @@ test "a shared mask is worn, and not unmasked, in the news and in both profiles"
 }
 
 test "nothing shows that a mask is shared before its second wearer is revealed" {
+  set_time_limit(2m)
   both = owl_guide([disguise(2, "Owl", "Ann"), disguise(4, "Owl", "Bo")])
   expect_alike(both, owl_guide([disguise(2, "Owl", "Ann")]), 3, each(3, 6))
 }

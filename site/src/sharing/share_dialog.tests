@@ -8,6 +8,7 @@ import ../helpers {
 import ../rules/entries { Character, disguise, relationship }
 import ../rules/guide { Guide }
 import ./steps { damaged_link, drop_in, link_from }
+import ../twins { look }
 
 with test_tabs
 
@@ -178,10 +179,6 @@ fn with_latecomer() -> Guide {
   family().changed(:add_character(Character { name: "Delphine", debut: 3 }))
 }
 
-fn all_that_shows(tab: BrowserTab) -> List<Text> {
-  picture(tab) + tab.texts(css("body")) + [tab.address(), tab.title()]
-}
-
 test "until he has met someone, a link to them is just like a plain one" {
   set_time_limit(3m)
   (who, to) = each(("Delphine", ""), ("Ann", "Delphine"), ("Delphine", "Ann"))
@@ -192,9 +189,9 @@ test "until he has met someone, a link to them is just like a plain one" {
   expect not link.contains("Delphine")
 
   (friend, plain) = (newcomer(link), newcomer(link_from(sender), "plain"))
-  expect all_that_shows(friend) == all_that_shows(plain)
+  expect look(friend) == look(plain)
   for tab in [friend, plain] { watch(tab, 2) }
-  expect all_that_shows(friend) == all_that_shows(plain)
+  expect look(friend) == look(plain)
   watch(friend, 3)
   expect friend.texts(css(".panel h2")) == heading
 }
