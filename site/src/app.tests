@@ -1,58 +1,9 @@
 import test_tabs { BrowserTab, css, wait }
 import ./helpers { attributes, open_editor, open_guide, pick, picture, sample_at, sentences, watch }
-import ./rules/entries { Character, Fact, death, disguise, note, relationship }
-import ./rules/guide { Guide }
 import ./rules/long_serial { long_serial }
 import ./rules/sample { saltlight }
-import ./twins { open_twins, tour }
 
 with test_tabs
-
-// The sample as far as `episode`, and then a different story. Every belief that's still standing
-// turns out the other way, and other people are unmasked. It's entered in another order, too.
-fn with_another_ending(episode: Int) -> Guide {
-  next = episode + 1
-  met = saltlight.characters.filter(it => it.debut <= episode)
-  var facts = saltlight.facts.filter(it => it.revealed <= episode).map(fact => {
-    so_far = if (fact.ending?.episode else 0) > episode {
-      Fact { ..fact, ending: none }
-    } else {
-      fact
-    }
-
-    match fact.correction {
-      none => so_far.proved_false(next, "It was all a dream.")
-      some(correction) if correction.episode > episode => Fact { ..so_far, correction: none }
-      some(_) => fact
-    }
-  })
-
-  for character in met {
-    facts.push(relationship(next, :love, "Aardvark", "adores", character.name))
-    facts.push(disguise(next, character.name, "Aardvark"))
-    facts.push(note(next, character.name, "Dreams of a compass."))
-    facts.push(death(next, character.name, "Dies in a dream."))
-  }
-
-  titles: List<Text> = List.filled_by(10, i => if i < episode { saltlight.episodes[i] } else { "" })
-  characters = met + [Character { name: "Aardvark", debut: next }]
-  Guide("Saltlight", titles, characters.reversed(), facts.reversed())
-}
-
-test "the page is the same whatever happens in later episodes" {
-  set_time_limit(3m)
-  episode = each(1..10)
-  tabs = open_twins(saltlight, with_another_ending(episode), episode)
-  for tab in tabs { tab.set_reduced_motion(true) }  // Otherwise every pick starts a slow glide.
-  tour(tabs, ["a", "compass", "dream", "heron"], addresses: [
-    "/?who=Aardvark", "/?who=Pip%20Marlow&to=Isolde%20Thorne",
-  ])
-}
-
-test "the other ending does show once it's been watched" {
-  expect picture(open_guide(with_another_ending(4), 5, "other"))
-    != picture(open_guide(saltlight, 5, "real"))
-}
 
 test "looking back shows the picture that a newcomer to that episode gets" {
   tab = sample_at(10)

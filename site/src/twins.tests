@@ -20,15 +20,18 @@ pub fn in_both(tabs: [BrowserTab], step: fn(BrowserTab)) {
 }
 
 // Compares the twins at each step through the news, the cast, the `searches`, each person by a
-// click, a connection, each name by Enter, and the `addresses`. A search that finds nobody moves the
-// test to Chromium, which is too slow for many guides. To visit an address ends a look back.
+// click, a connection, each name by Enter, and the `addresses`. A search that finds nobody moves
+// the test to Chromium, which is too slow for many guides. To visit an address ends a look back.
 pub fn tour(tabs: [BrowserTab], searches: [Text], addresses: [Text] = []) {
   expect look(tabs[0]) == look(tabs[1])
   people = attributes(tabs[0], ".token:not(.mask)", "aria-label")
   if not people.is_empty() {
     in_both(tabs, tab => tab.click("Cast so far"))
     for typed in searches { in_both(tabs, tab => tab.type("Search the cast", typed)) }
-    for label in people { in_both(tabs, tab => tab.fire_event(token_with(label), "click")) }
+    for label in people {
+      in_both(tabs, tab => tab.fire_event(token_with(label), "click"))
+    }
+
     if people.size > 1 {
       in_both(tabs, tab => tab.type("Find a connection to", people[0].replace(", dead", "")))
       in_both(tabs, tab => tab.press("enter"))

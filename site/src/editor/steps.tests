@@ -14,18 +14,18 @@ pub fn editor_after(clicks: [Text], guide: Guide? = none) -> BrowserTab {
 
 // Everywhere that an author can type, and the clicks that lead there in the sample's editor. Each
 // is a form, apart from the episodes' titles.
-pub table Place | clicks: List<Text> {
-  new_character | ["Add a character"]
-  character | ["Edit Pip Marlow"]
+pub table Place    | clicks: List<Text> {
+  new_character    | ["Add a character"]
+  character        | ["Edit Pip Marlow"]
   new_relationship | ["Relationships", "Add a relationship"]
-  relationship | ["Relationships", "Edit Captain Rook is hunting The Heron"]
-  new_disguise | ["Disguises", "Add a disguise"]
-  false_disguise | ["Disguises", "Edit The Heron is really Felix Dray"]
-  new_note | ["Notes", "Add a note"]
-  new_death | ["Deaths", "Add a death"]
-  episode_titles | ["Episodes"]
-  serial | ["Episodes", "Change title or length"]
-  new_guide | ["Guides", "Start my own guide"]
+  relationship     | ["Relationships", "Edit Captain Rook is hunting The Heron"]
+  new_disguise     | ["Disguises", "Add a disguise"]
+  false_disguise   | ["Disguises", "Edit The Heron is really Felix Dray"]
+  new_note         | ["Notes", "Add a note"]
+  new_death        | ["Deaths", "Add a death"]
+  episode_titles   | ["Episodes"]
+  serial           | ["Episodes", "Change title or length"]
+  new_guide        | ["Guides", "Start my own guide"]
 }
 
 // The labels of the fields that take text, in the open form or else among the episodes' titles.
