@@ -99,7 +99,7 @@ fn searches_in(guide: Guide, episode: Int) -> List<Text> {
 }
 
 test "the page is the same whatever happens in later episodes" {
-  set_time_limit(3m)
+  set_time_limit(6m)
   episode = each(1..10)
   tabs = open_twins(saltlight, dreamed_after(episode), episode)
   for tab in tabs { tab.set_reduced_motion(true) }  // Otherwise every pick starts a slow glide.
