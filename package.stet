@@ -5,12 +5,11 @@ limits site
   may connect to self
 
   // A saved guide reaches three places whole: the module that cuts it down for the reader, the
-  // editor, and the dialog that packs it for a friend.
+  // editor, and the dialog that packs it for a friend. The editor's `desk.guide` is `internal`.
   only site/src/saving may use Storage
   only site/src/library may use site/src/saving.stet
   only site/src/reader/visit, site/src/editor/desk, site/src/sharing/share_dialog may use site/src/library.book
   only site/src/editor/desk may use site/src/library.change, site/src/library.restore, site/src/rules/pass.stet
-  only site/src/editor/ may use site/src/editor/desk.guide
 
   // What couldn't be read reaches only the notice that offers it as a file.
   only site/src/unread_notice may use site/src/library.unread

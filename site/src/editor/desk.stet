@@ -26,8 +26,11 @@ pub var status = ""
 // The titles that were too long to save. They outlast their fields, so that none is lost by Done.
 pub var long_titles = Map<Episode, Text>()
 
+// This has every episode, so it mustn't leave the editor's folder. A line in package.stet could say
+// so too, but would stop `stet test FILE` for a file that imports `browser` and not this module.
+internal live guide = library.book.guide
+
 pub live is_open = @pass is some(held) and held.admits(library.book)
-pub live guide = library.book.guide
 live is_as_left = @last_written is some((id, left)) and id == library.book.id and left == @guide
 pub live can_undo = @history.can_undo() and @is_as_left
 pub live can_redo = @history.can_redo() and @is_as_left
