@@ -3,7 +3,7 @@ import ../helpers {
   choose, fill, open_editor, open_guide, owl_guide, pick, problem, saved_guide, sentences, status,
   watch,
 }
-import ../rules/entries { Character, note }
+import ../rules/entries { Character, note, relationship }
 import ../rules/guide { Guide }
 import ./steps { editor_after }
 
@@ -139,4 +139,24 @@ test "an ending is taken only between the reveal and the correction, and the tab
   expect tab.value("What happens") == "She stops."
   for target in ["It comes to an end", "Save"] { tab.click(target) }
   expect saved_guide(tab) == owl_guide([hums])
+}
+
+test "Save and add another keeps only the episode, and leaves nothing to lose" {
+  tab = editor_after(["Relationships", "Add a relationship"], guide: owl_guide([]))
+  choose(tab, "Who", "Ann")
+  choose(tab, "To whom", "Bo")
+  fill(tab, [("How they’re related", "loves"), ("Kind", "Love"), ("Revealed in episode", "2")])
+  tab.click("It comes to an end")
+  tab.type("Ends in episode", "4")
+  tab.click("Save and add another")
+  expect saved_guide(tab) == owl_guide([relationship(2, :love, "Ann", "loves", "Bo").ended(4, "")])
+  expect tab.texts(css("dialog .alert")) == ["Added “Ann loves Bo”"]
+  labels = ["Who", "How they’re related", "To whom", "Kind", "Revealed in episode"]
+  expect labels.map(label => tab.value(label)) == ["", "", "", "friendship", "2"]
+  expect not tab.is_checked("It comes to an end") and tab.is_focused("Who")
+
+  tab.click("Save")
+  expect tab.texts(css("dialog .alert")) == ["Choose a character for each name."]
+  tab.reload()
+  expect tab.browser_messages() == []
 }

@@ -183,3 +183,22 @@ test "a guide that has longer texts still opens, and its entries can be saved wi
 
   expect tab.value("Episode 1") == long and tab.count(css(".titles small")) == 0
 }
+
+test "each long title is kept apart from the others, and from Undo" {
+  tab = editor_after(["Episodes"], guide: owl_guide([]))
+  long = "t".repeat(81)
+  for label in ["Episode 2", "Episode 3"] {
+    tab.paste(label, long)
+    tab.press("enter")
+  }
+
+  tab.type("Episode 2", "Dawn")
+  tab.press("enter")
+  for (title, can_undo) in [("Dawn", true), ("", false)] {
+    expect tab.value("Episode 2") == title and saved_guide(tab).episodes[1..3] == [title, ""]
+    expect tab.value("Episode 3") == long and tab.count(css(".titles small")) == 1
+    expect tab.texts(css(".titles > :nth-child(3) small")) == [title_reason]
+    expect tab.is_enabled("Undo") == can_undo
+    if can_undo { tab.click("Undo") }
+  }
+}

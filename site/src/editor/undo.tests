@@ -8,6 +8,7 @@ import ../helpers {
 import ../rules/entries { disguise }
 import ../rules/guide { Guide }
 import ../rules/shelf { Shelf }
+import ./steps { editor_after }
 
 with test_tabs
 
@@ -129,4 +130,21 @@ test "Undo and Redo retrace every edit since the guide was opened or changed fro
     expect tab.is_disabled("Undo") == past.is_empty()
       and tab.is_disabled("Redo") == future.is_empty()
   }
+}
+
+test "Undo goes back 100 steps" {
+  set_time_limit(4m)
+  tab = editor_after(["Add a character"], guide: Guide.blank("Crowd", 1))
+  for number in 1..=105 {
+    tab.type("Name", "Extra {number}")
+    tab.click("Save and add another")
+  }
+
+  tab.click("Cancel")
+  for _ in 0..100 {
+    expect tab.is_enabled("Undo")
+    tab.click("Undo")
+  }
+
+  expect tab.is_disabled("Undo") and saved_guide(tab).characters.size == 5
 }

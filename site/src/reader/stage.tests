@@ -251,3 +251,34 @@ test "a close-up still has a size when a keyboard leaves the stage no height" {
   view_box = (tab.attribute(css(".web"), "viewBox") else "").words().list()
   expect view_box[2..].all(side => 0.0 < (side.to_float() else 0.0) < 100000.0)
 }
+
+// The step between the two, in the picture's own units.
+fn from_wren_to_pip(tab: BrowserTab) -> Point {
+  ends = ["Wren Ashby", "Pip Marlow"].map(name => {
+    numbers = place_of(tab, name).words().list().filter_map(it => it.to_float())
+    Point { x: numbers[0], y: numbers[1] }
+  })
+
+  ends[1].minus(ends[0])
+}
+
+test "a close-up is stretched just if the window is 500 tall at most, and half again as wide" {
+  (size, is_stretched) = each(((750, 500), true), ((749, 500), false), ((752, 501), false))
+  tab = sized(saltlight, 10, size)
+  whole = from_wren_to_pip(tab)
+  choose(tab, "Search the cast", "Wren Ashby")
+  close_up = from_wren_to_pip(tab)
+  expect close_up.y == whole.y
+  expect if is_stretched { close_up.x / whole.x > 1.1 } else { close_up.x == whole.x }
+}
+
+test "the web is turned on its side just if the window is 600 wide at most" {
+  tab = sized(saltlight, 10, (1280, 800))
+  choose(tab, "Search the cast", "Wren Ashby")
+  unturned = from_wren_to_pip(tab)
+  for (width, expected) in [(600, unturned.quarter_turn()), (601, unturned)] {
+    tab.resize(width, 800)
+    wait(100ms)
+    expect from_wren_to_pip(tab) == expected
+  }
+}

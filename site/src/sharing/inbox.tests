@@ -198,3 +198,14 @@ test "an earlier version's save, link and file read as they did" {
   expect saved_guides(tab).last()
     == owl_guide([disguise(2, "Owl", "Ann").proved_false(5, "A trick."), note(3, "Ann", "Dies.")])
 }
+
+test "Escape at the question about a guide with the same title keeps both" {
+  set_time_limit(2m)
+  theirs = Guide.blank("Mine", 6).changed(:add_character(Character { name: "Io", debut: 1 }))
+  link = link_from(open_guide(theirs, 6, "sender"))
+  tab = open_guide(Guide.blank("Mine", 6), 6, "me")
+  tab.visit(link)
+  expect becomes_true(5s, () => tab.is_visible("You already have a guide to Mine"))
+  tab.press("escape")
+  expect guides_listed(tab) == ["Mine 6 of 6 watched", "Mine 0 of 6 watched"]
+}

@@ -5,6 +5,8 @@ import ../rules/model { Model }
 import ../rules/sample { saltlight }
 import ../rules/stories { Story, episode_count }
 import ./steps { link_from }
+import ../rules/entries { Character, disguise }
+import ../rules/guide { Guide }
 
 with test_tabs
 
@@ -97,4 +99,17 @@ test "whichever names are picked, Share gives all the others that the model know
       expect names_warned_of(tab) == expected.filter(it => it.size > 1)
     }
   }
+}
+
+test "someone who has two masks is warned of with both" {
+  set_time_limit(2m)
+  cast = ["Ann", "Owl", "Fox"].map(name => Character { name, debut: 1 })
+  guide = Guide("Masks", [""], cast, [disguise(1, "Owl", "Ann"), disguise(1, "Fox", "Ann")])
+  tab = open_guide(guide, 1, "sender")
+  choose(tab, "Search the cast", "Ann")
+  expect warnings(tab) == [
+    "With this ticked, a friend will land on Ann, who is also Fox and Owl. "
+      + "If they asked about one of those, that gives away the secret. "
+      + "To send that name instead, close this, type it in “Search the cast”, and share again.",
+  ]
 }
