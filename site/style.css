@@ -33,6 +33,7 @@ dialog h2 { font-size: 1.4rem; }
 .unreadable, .unsaved { margin: 0; border-radius: 0; }
 .unreadable p { flex: 1 1 18rem; margin: 0; }
 
+/* src/reader/viewport.stet copies the panel's width, and the width at which it goes below. */
 .reader {
   display: grid;
   grid-template: "stage panel" minmax(0, 1fr) "timeline timeline" auto / minmax(0, 1fr) 24rem;

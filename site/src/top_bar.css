@@ -1,3 +1,4 @@
+/* This bar's height is part of `bars_height` in reader/viewport.stet. */
 .top {
   display: flex;
   align-items: center;

@@ -9,7 +9,10 @@
 
 .stage :global(.zoomable-frame) { border: 0; border-radius: 0; background: none; }
 .stage :global(.zoomable > .zoomable-buttons) { display: none; }
+
+/* The buttons have zoomable's own styles, and viewport.stet copies their size. */
 .zoom-controls { position: relative; }
+
 .web { display: block; width: 100%; height: 100%; user-select: none; }
 
 .thread { fill: none; stroke: var(--bond); stroke-width: 2.5; opacity: 0.75; transition: opacity 0.25s; }
@@ -25,6 +28,7 @@
 .caption { text-anchor: middle; fill: var(--bond); pointer-events: none; }
 .caption text { fill: color-mix(in srgb, var(--bond) 55%, white); font-size: 13px; paint-order: stroke; stroke: var(--halo); stroke-linejoin: round; stroke-width: 3; }
 
+/* The legend's height is in `bars_height` and `legend_height`, in viewport.stet. */
 .legend {
   display: flex;
   flex-wrap: wrap;
@@ -46,6 +50,7 @@
   .thread { animation: appear 0.7s; }
 }
 
+/* viewport.stet copies this width, the stage's height and the picture's padding. */
 @media (max-width: 860px) {
   .stage { height: 64svh; }
   /* This leaves room for the zoom buttons. */

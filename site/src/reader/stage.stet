@@ -9,31 +9,27 @@ import ../rules/entries { Bond }
 import ../rules/name_tags { Area, hidden_parts, sides_for }
 import ../rules/point { Point }
 import ./token { Name, Token }
+import ./viewport { follow_the_window }
 import ./visit
 
 const glide_ms = 700.0
 const most_zoom = 8.0
-const panel_is_below = "(max-width: 860px)"
-
-// A phone is held upright or sideways, and anything larger is roomy.
-type Screen = roomy | upright | sideways
 
 pub view Stage() {
-  var screen = screen_now()
-  var room = room_for_the_web(@screen)
-  var buttons = corner_under_the_buttons()
+  live window = follow_the_window()
+  live screen = @window.viewport.screen
   var zoom = Zoom()
   var wants_whole = false
-  live lettering = Lettering(@screen == :upright)
-  live whole = Placement(visit.web, visit.layout, @screen == :upright)
+  live lettering = Lettering(@screen)
+  live whole = Placement(visit.web, visit.layout, @screen)
   live lit_names = visit.lit_people.map(position => visit.web.people[position].name)
   live is_close_up = not @lit_names.is_empty() and not @wants_whole
   live goal = if not @is_close_up {
     @whole
   } else if @screen == :sideways {
-    @whole.closed_in_sideways(@lit_names, @lettering, @room)
+    @whole.closed_in_sideways(@lit_names, @lettering, @window.viewport.room)
   } else {
-    @whole.closed_in(@lit_names, @lettering, @room)
+    @whole.closed_in(@lit_names, @lettering, @window.viewport.room)
   }
 
   var drawn = @goal
@@ -41,22 +37,13 @@ pub view Stage() {
   // Zooming in uses up the boost first, so that names in a crowd move apart.
   live boost = max(@drawn.boost / @zoom.scale, 1.0)
   live hidden: List<Area> = if @is_close_up and @screen == :sideways {
-    hidden_parts(@goal, @room, @buttons)
+    hidden_parts(@goal, @window.viewport)
   } else {
     []
   }
 
   live sides = sides_for(visit.web, visit.lit_people, visit.lit_links, @goal, @lettering, @hidden)
   live threads = threads_of(visit.web.all_links() + visit.past_steps)
-
-  task follow_the_window {
-    loop {
-      await Window.wait_for(["resize"])
-      @screen = screen_now()
-      @room = room_for_the_web(@screen)
-      @buttons = corner_under_the_buttons()
-    }
-  }
 
   // The visitor's own zoom would hide part of a new close-up, or of the whole web.
   task reset_zoom {
@@ -145,32 +132,6 @@ pub view Stage() {
     </div>
     <Legend/>
   </section>
-}
-
-fn screen_now() -> Screen {
-  (width, height) = Window.size()
-  if height <= 500 and 2 * width >= 3 * height { return :sideways }
-  if Window.matches_media("(max-width: 600px)") { :upright } else { :roomy }
-}
-
-// The pixels that style.css and stage.css leave for the picture, or a few less. A phone held
-// sideways has none to spare for a second line of the legend. Measuring it would make every page
-// test need a real browser.
-fn room_for_the_web(screen: Screen) -> Point {
-  (width, height) = Window.size()
-  room = if Window.matches_media(panel_is_below) {
-    Point { x: F64(width), y: F64(height) * 0.64 - (if screen == :sideways { 64.0 } else { 90.0 }) }
-  } else {
-    Point { x: F64(width) - 384.0, y: F64(height) - 170.0 }
-  }
-
-  // A keyboard can take all the height that there was.
-  room.at_least(Point { x: 50.0, y: 50.0 })
-}
-
-// How many pixels of the picture's bottom corner the zoom buttons cover.
-fn corner_under_the_buttons() -> Point {
-  Point { x: 116.0, y: if Window.matches_media(panel_is_below) { 8.0 } else { 40.0 } }
 }
 
 view Line(thread: Thread, curve: Curve) {

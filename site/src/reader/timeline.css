@@ -1,3 +1,4 @@
+/* This bar's height is part of `bars_height` in viewport.stet. */
 .timeline {
   grid-area: timeline;
   display: grid;

@@ -1,6 +1,7 @@
 // The geometry of the picture: where it's framed, and how its lines and labels run.
 import ./layout { Layout }
 import ./point { Point }
+import ./screen { Screen }
 import ./web { Link, Web }
 
 const margin = Point { x: 95.0, y: 85.0 }
@@ -19,17 +20,20 @@ const gap_between_parallels = 44.0
 // How names are set: the size of their type, and how many characters go on a line.
 pub data Lettering { size: F64, width: Size }
 
-pub fn Lettering.new(is_upright: Bool) -> Lettering {
-  if is_upright { Lettering { size: 25.0, width: 10 } } else { Lettering { size: 18.0, width: 16 } }
+pub fn Lettering.new(screen: Screen) -> Lettering {
+  match screen {
+    :roomy | :sideways => Lettering { size: 18.0, width: 16 }
+    :upright => Lettering { size: 25.0, width: 10 }
+  }
 }
 
 // Where each face is drawn, and the part of the plane that's in view. `boost` is how many times
 // larger than the others the names that stand out are drawn.
 pub data Placement { spots: Map<Text, Point>, middle: Point, size: Point, boost: F64 = 1.0 }
 
-// An upright placement is turned on its side, for a phone.
-pub fn Placement.new(web: Web, layout: Layout, is_upright: Bool) -> Placement {
-  points = layout.points.map(point => if is_upright { point.quarter_turn() } else { point })
+// The whole web. It's turned on its side for a phone that's held upright.
+pub fn Placement.new(web: Web, layout: Layout, screen: Screen) -> Placement {
+  points = layout.points.map(point => if screen == :upright { point.quarter_turn() } else { point })
   var spots = Map<Text, Point>()
   for position, person in web.people {
     for face in person.faces { spots[face.name] = points[position] }

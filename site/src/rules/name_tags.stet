@@ -1,6 +1,7 @@
 // Finds room for the names of the people who stand out in the picture.
 import ./drawing { Lettering, Placement, bulk_for, label_lines }
 import ./point { Point }
+import ./screen { Viewport }
 import ./web { Link, Web }
 
 pub const token_radius = 30.0
@@ -24,16 +25,16 @@ fn shared_length(apart: F64, one: F64, other: F64) -> F64 {
   ((one + other) / 2.0 - apart.abs()).clamp(0.0, min(one, other))
 }
 
-// Where a name would be clipped or covered in a close-up that fills its `room`: the very top and
-// bottom, and the corner that the zoom `buttons` take. Those two sizes are in pixels.
-pub fn hidden_parts(placement: Placement, room: Point, buttons: Point) -> List<Area> {
-  pixel = placement.size.y / room.y
+// Where a name would be clipped or covered in a close-up that fills its room: the very top and
+// bottom, and the corner that the zoom buttons take.
+pub fn hidden_parts(placement: Placement, viewport: Viewport) -> List<Area> {
+  pixel = placement.size.y / viewport.room.y
   half = placement.size.times(0.5)
   edge = Point { x: placement.size.x, y: 6.0 * pixel }
   [
     Area { middle: placement.middle.minus(Point { y: half.y }), size: edge },
     Area { middle: placement.middle.plus(Point { y: half.y }), size: edge },
-    Area { middle: placement.middle.plus(half), size: buttons.times(2.0 * pixel) },
+    Area { middle: placement.middle.plus(half), size: viewport.buttons.times(2.0 * pixel) },
   ]
 }
 
