@@ -6,7 +6,8 @@ import extra/zoomable/buttons { Buttons }
 import extra/zoomable/zoom { Extent }
 import ../rules/drawing { Curve, Lettering, Placement, Thread, bulk_for, label_lines, threads_of }
 import ../rules/entries { Bond }
-import ../rules/name_tags { Area, hidden_parts, sides_for }
+import ../rules/framing { Framing }
+import ../rules/name_tags { sides_for }
 import ../rules/point { Point }
 import ./token { Name, Token }
 import ./viewport { follow_the_window }
@@ -24,25 +25,19 @@ pub view Stage() {
   live whole = Placement(visit.web, visit.layout, @screen)
   live lit_names = visit.lit_people.map(position => visit.web.people[position].name)
   live is_close_up = not @lit_names.is_empty() and not @wants_whole
-  live goal = if not @is_close_up {
-    @whole
-  } else if @screen == :sideways {
-    @whole.closed_in_sideways(@lit_names, @lettering, @window.viewport.room)
+  live framing = if @is_close_up {
+    Framing.close_up(@whole, @lit_names, @window.viewport)
   } else {
-    @whole.closed_in(@lit_names, @lettering, @window.viewport.room)
+    Framing { placement: @whole }
   }
 
+  live goal = @framing.placement
   var drawn = @goal
 
   // Zooming in uses up the boost first, so that names in a crowd move apart.
   live boost = max(@drawn.boost / @zoom.scale, 1.0)
-  live hidden: List<Area> = if @is_close_up and @screen == :sideways {
-    hidden_parts(@goal, @window.viewport)
-  } else {
-    []
-  }
-
-  live sides = sides_for(visit.web, visit.lit_people, visit.lit_links, @goal, @lettering, @hidden)
+  live sides =
+    sides_for(visit.web, visit.lit_people, visit.lit_links, @goal, @lettering, @framing.hidden)
   live threads = threads_of(visit.web.all_links() + visit.past_steps)
 
   // The visitor's own zoom would hide part of a new close-up, or of the whole web.

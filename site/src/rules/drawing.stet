@@ -1,4 +1,4 @@
-// The geometry of the picture: where it's framed, and how its lines and labels run.
+// The geometry of the picture: where everyone stands, and how its lines and labels run.
 import ./layout { Layout }
 import ./point { Point }
 import ./screen { Screen }
@@ -7,13 +7,7 @@ import ./web { Link, Web }
 const margin = Point { x: 95.0, y: 85.0 }
 
 // A web of two or three people isn't blown up to fill the stage.
-const least_size = Point { x: 640.0, y: 520.0 }
-
-// In a close-up, the names that matter are at least this many pixels tall.
-const readable_pixels = 14.0
-
-// Sideways, a close-up is drawn at most this many times wider than its true shape.
-const most_stretch = 3.0
+internal const least_size = Point { x: 640.0, y: 520.0 }
 
 const gap_between_parallels = 44.0
 
@@ -44,70 +38,11 @@ pub fn Placement.new(web: Web, layout: Layout, screen: Screen) -> Placement {
 }
 
 // The middle and the size of the smallest box that holds the points.
-fn bounds_of(points: [Point]) -> (Point, Point) {
+internal fn bounds_of(points: [Point]) -> (Point, Point) {
   (xs, ys) = (points.map(it => it.x), points.map(it => it.y))
   low = Point { x: xs.min() else 0.0, y: ys.min() else 0.0 }
   high = Point { x: xs.max() else 0.0, y: ys.max() else 0.0 }
   (low.toward(high, 0.5), high.minus(low))
-}
-
-// Frames just these people, on a stage of `room` pixels or more. If they're too far apart for their
-// names to be read at that scale, the names are boosted.
-pub fn Placement.closed_in(self, names: [Text], lettering: Lettering, room: Point) -> Placement {
-  (middle, spread) = bounds_of(names.map(name => @spots[name]))
-
-  // The borders hold a token, with the largest of the names above it or below it.
-  (widest, tallest) = largest_label(names, lettering)
-  borders = Point { x: F64(max(widest, 7)), y: F64(5 + 2 * tallest) }.times(lettering.size)
-  readable_scale = readable_pixels / lettering.size
-  least_borders = borders.times(readable_scale)
-  stage = room.at_least(least_borders.times(1.2))
-  scale = min(
-    scale_to_fit(spread.plus(borders).at_least(least_size), stage),
-    scale_to_fit(spread, stage.minus(least_borders)),
-  )
-
-  boost = max(readable_scale / scale, 1.0)
-  Placement { spots: @spots, middle, size: stage.times(1.0 / scale), boost }
-}
-
-// The same for a phone held sideways, where borders for names above and below would take up most
-// of the stage. So the names get room at the sides, and the web is stretched to use the width.
-// Neither way is its scale less than the whole web's.
-pub fn Placement.closed_in_sideways(
-  self,
-  names: [Text],
-  lettering: Lettering,
-  room: Point,
-) -> Placement {
-  (middle, spread) = bounds_of(names.map(name => @spots[name]))
-  (widest, _) = largest_label(names, lettering)
-  readable_scale = readable_pixels / lettering.size
-  whole_scale = scale_to_fit(@size, room)
-  beside = F64(widest + 5) * readable_pixels
-  across = max(min((room.x - beside) / max(spread.x, 1.0), readable_scale), whole_scale)
-  scale = max(min(room.y / (spread.y + 130.0), across), whole_scale)
-  stretch = min(across / scale, most_stretch)
-
-  var spots = @spots
-  for _, edit spot in spots { spot.x = middle.x + (spot.x - middle.x) * stretch }
-  Placement {
-    spots,
-    middle,
-    size: room.times(1.0 / scale),
-    boost: max(readable_scale / scale, 1.0),
-  }
-}
-
-// The most characters on a line of any of these names, and the most lines.
-fn largest_label(names: [Text], lettering: Lettering) -> (Size, Size) {
-  labels = names.map(name => label_lines(name, lettering.width))
-  widest = labels.flat_map(lines => lines.map(line => line.char_count())).max() else 0
-  (widest, labels.map(lines => lines.size).max() else 0)
-}
-
-fn scale_to_fit(size: Point, room: Point) -> F64 {
-  min(room.x / max(size.x, 1.0), room.y / max(size.y, 1.0))
 }
 
 // Tokens and lines are boosted along with their names, but only so far, to leave the names room.

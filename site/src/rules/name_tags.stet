@@ -27,7 +27,7 @@ fn shared_length(apart: F64, one: F64, other: F64) -> F64 {
 
 // Where a name would be clipped or covered in a close-up that fills its room: the very top and
 // bottom, and the corner that the zoom buttons take.
-pub fn hidden_parts(placement: Placement, viewport: Viewport) -> List<Area> {
+internal fn hidden_parts(placement: Placement, viewport: Viewport) -> List<Area> {
   pixel = placement.size.y / viewport.room.y
   half = placement.size.times(0.5)
   edge = Point { x: placement.size.x, y: 6.0 * pixel }
