@@ -21,7 +21,7 @@ pub view Overview() {
   }
   <dl class="counts">
     <div><dt>"People"</dt><dd>"{visit.web.people.size}"</dd></div>
-    <div><dt>"Relationships"</dt><dd>"{visit.web.links.size}"</dd></div>
+    <div><dt>"Relationships"</dt><dd>"{visit.web.relationships.size}"</dd></div>
     <div><dt>"Unmasked"</dt><dd>"{visit.web.mask_count()}"</dd></div>
   </dl>
   <tabs.Tabs
@@ -83,7 +83,7 @@ view Cast() {
         <DeadMark name={person.name}/>
         <small>
           for mask in person.masks() key mask.name { "Also {mask.name} · " }
-          {visit.web.links_of(position).size.with_noun("relationship", "relationships")}
+          {visit.web.relationships_of(position).size.with_noun("relationship", "relationships")}
         </small>
       </Row>
     }

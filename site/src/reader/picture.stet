@@ -16,7 +16,7 @@ pub view Picture(framing: Framing, lettering: Lettering, zoom: F64) {
   live sides = sides_for(
     visit.web, visit.lit_people, visit.lit_links, framing.placement, lettering, framing.hidden,
   )
-  live threads = threads_of(visit.web.all_links() + visit.past_steps)
+  live threads = threads_of(visit.web.standing_links() + visit.past_steps)
 
   fn spot(name: Str) -> Point {
     @glide.drawn.spots.get(name) else framing.placement.spots.get(name) else Point {}

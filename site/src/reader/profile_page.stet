@@ -40,11 +40,11 @@ pub view ProfilePage(position: Size) {
     <SharedMasks beliefs={@profile.shared_masks} page_of={position}/>
     <Beliefs title="Known so far" beliefs={@profile.notes}/>
     <Group title="Relationships">
-      for i, link in @profile.links key i {
+      for i, link in @profile.relationships key i {
         statement = link.tie.statement()
         <FactRow statement={statement} since={link.since} leads_to={other_name(statement)}/>
       }
-      if @profile.links.is_empty() { <li class="none muted">"None that you know of."</li> }
+      if @profile.relationships.is_empty() { <li class="none muted">"None that you know of."</li> }
     </Group>
     if not @profile.ended.is_empty() {
       <Group title="No longer">

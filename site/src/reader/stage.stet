@@ -76,7 +76,7 @@ view ZoomButtons(edit zoom: Zoom, is_close_up: Bool, on.show_all) {
 
 view Legend() {
   <ul class="legend" aria-label="Kinds of relationship">
-    for bond in Bond.all if visit.web.links.any(link => link.tie.bond() == bond) {
+    for bond in Bond.all if visit.web.relationships.any(link => link.tie.bond() == bond) {
       <li data-bond={bond}>{bond.label}</li>
     }
     if not visit.web.mask_links.is_empty() { <li class="shared-mask">"Shared mask"</li> }

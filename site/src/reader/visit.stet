@@ -51,7 +51,7 @@ pub live trail = if (@selected, @goal) is (some(from), some(to)) {
 
 // The links that stand out in the picture.
 pub live lit_links = match (@selected, @goal) {
-  (some(position), none) => @web.all_links().filter(link => link.touches(position))
+  (some(position), none) => @web.standing_links().filter(link => link.touches(position))
   else => (@trail else []).map(step => step.link)
 }
 

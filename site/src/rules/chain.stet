@@ -12,7 +12,7 @@ pub fn shortest_chain(web: Web, from: Size, to: Size) -> List<Step>? {
   claim if result is some(steps) {
     every step in steps {
       if step.link.ending is none {
-        (web.links.has(step.link) or web.mask_links.has(step.link))
+        (web.relationships.has(step.link) or web.mask_links.has(step.link))
           and web.standing.has(belief_of(step.link))
       } else {
         web.ended.has(belief_of(step.link))
@@ -20,8 +20,8 @@ pub fn shortest_chain(web: Web, from: Size, to: Size) -> List<Step>? {
     }
   }
 
-  chain_along(web.all_links(), web.people.size, from, to)
-    else chain_along(web.all_links() + web.past_links(), web.people.size, from, to)
+  chain_along(web.standing_links(), web.people.size, from, to)
+    else chain_along(web.standing_links() + web.past_links(), web.people.size, from, to)
 }
 
 fn chain_along(links: [Link], people_count: Size, from: Size, to: Size) -> List<Step>? {

@@ -43,7 +43,7 @@ fn Layout.grown(self, web: Web) -> Layout {
 // Each pair of people that has a link, once.
 fn edges_of(web: Web) -> List<(Size, Size)> {
   var pairs = Set<(Size, Size)>()
-  for link in web.all_links() {
+  for link in web.standing_links() {
     if link.from != link.to { pairs.add(link.pair()) }
   }
 

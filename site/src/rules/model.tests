@@ -146,7 +146,7 @@ fn with_endings(facts: [Fact]) -> List<Text> {
 test "the people and the counts are the model's" (story: Story, episode: Watched) {
   (web, model) = (Web(Known(story.guide(), episode)), Model(story.guide(), episode))
   expect web.people.map(person => names_of(web, person.name)).sorted() == model.people()
-  expect [web.people.size, web.links.size, web.mask_count()] == model.counts()
+  expect [web.people.size, web.relationships.size, web.mask_count()] == model.counts()
   expect web.faces().map(((_, face)) => face.name).sorted() == model.met.map(it => it.name).sorted()
 }
 
@@ -196,7 +196,7 @@ test "a profile has all that's known of a person under any name" (story: Story, 
   for names in model.people() {
     profile = Profile(web, web.find(names[0]) else panic("they've been met"))
     believed = model.standing.filter(fact => is_about(fact.statement, names))
-    expect profile.links.map(it => dated(it.tie.statement(), it.since)).sorted()
+    expect profile.relationships.map(it => dated(it.tie.statement(), it.since)).sorted()
       == listed(believed.filter(it => it.statement is :relationship(_)))
     expect profile.unmaskings.map(it => dated(it.statement, it.since)).sorted()
       == listed(believed.filter(it => it.statement is :disguise(_) and not model.is_shared(it)))

@@ -112,7 +112,7 @@ pub proof fn the_layout_never_looks_ahead(
 // left out.
 pub proof fn the_web_is_what_he_could_know(guide: Guide, episode: Size) {
   claim if Web(Known(guide, episode)) returns web {
-    every link in web.links {
+    every link in web.relationships {
       any fact in guide.facts {
         fact.statement == link.tie.statement() and stands_at(fact, episode)
       }
@@ -134,7 +134,7 @@ pub proof fn the_web_is_what_he_could_know(guide: Guide, episode: Size) {
   }
 
   claim if Web(Known(guide, episode)) returns web {
-    web.links.size
+    web.relationships.size
       == guide.facts.count(it => it.statement is :relationship(_) and stands_at(it, episode))
   }
 

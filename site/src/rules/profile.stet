@@ -9,7 +9,7 @@ pub data Profile {
   shared_masks: List<Belief>,
   deaths: List<Belief>,
   notes: List<Belief>,
-  links: List<Link>,
+  relationships: List<Link>,
   ended: List<Belief>,
   mistakes: List<Mistake>,
 }
@@ -23,7 +23,7 @@ pub fn Profile.new(web: Web, position: Size) -> Profile {
     shared_masks: web.shared_masks().filter(it => is_about(it.statement, person)),
     deaths: beliefs.filter(it => it.statement is :death(_)),
     notes: beliefs.filter(it => it.statement is :note(_)),
-    links: web.links_of(position),
+    relationships: web.relationships_of(position),
     ended: web.ended.filter(it => is_about(it.statement, person)),
     mistakes: web.mistakes.filter(it => is_about(it.statement, person)),
   }

@@ -20,8 +20,9 @@ pub type Web {
   pub readonly episode: Size,
   pub readonly titles: List<Text>,
   pub readonly people: List<Person>,
-  pub readonly links: List<Link>,
-  // These run from each shared mask to those who still wear it, and aren't relationships.
+  // The web's lines are in these two. Nothing that has ended is in either.
+  pub readonly relationships: List<Link>,
+  // These run from each shared mask to those who still wear it.
   pub readonly mask_links: List<Link>,
   pub readonly joining: List<Disguise>,
   // Each belief is in one of these two.
@@ -32,8 +33,8 @@ pub type Web {
   claim every belief in @standing { belief.ending is none }
   claim every belief in @ended { belief.ending is not none }
   // There's one link for each relationship that stands, and no other.
-  claim @links.map(belief_of) == @standing.filter(it => it.statement is :relationship(_))
-  claim every link in @links { joins_its_people(link, @people) }
+  claim @relationships.map(belief_of) == @standing.filter(it => it.statement is :relationship(_))
+  claim every link in @relationships { joins_its_people(link, @people) }
   claim are_the_mask_links(@mask_links, @people, @standing)
   claim every link in @mask_links { link.tie is :shared_mask(it) and not @joining.has(it) }
   claim are_counted_once(@people)
@@ -107,7 +108,7 @@ pub fn Web.new(known: Known) -> Web {
   }
 
   // These are the three counts: of relationships, of people, and of the masks that they wear.
-  claim result.links.size
+  claim result.relationships.size
     == known.beliefs.count(it => it.statement is :relationship(_) and it.ending is none)
   claim result.people.sum(person => person.faces.size) == known.characters.size
 
@@ -129,7 +130,7 @@ pub fn Web.new(known: Known) -> Web {
     episode: known.episode,
     titles: known.titles,
     people,
-    links: links_between(people, standing),
+    relationships: relationships_between(people, standing),
     mask_links: mask_links_between(people, standing),
     joining: identities.joining,
     standing,
@@ -203,7 +204,7 @@ internal fn disguises_in(beliefs: [Belief]) -> List<Disguise> {
   beliefs.filter_map(it => if it.statement is :disguise(disguise) { disguise } else { none })
 }
 
-fn links_between(people: [Person], beliefs: [Belief]) -> List<Link> {
+fn relationships_between(people: [Person], beliefs: [Belief]) -> List<Link> {
   claim result.map(belief_of) == beliefs.filter(it => it.statement is :relationship(_))
   claim every link in result { joins_its_people(link, people) }
 
@@ -320,8 +321,8 @@ pub fn Web.shared_masks(self) -> List<Belief> {
   @standing.filter(belief => belief.statement is :disguise(it) and not @joining.has(it))
 }
 
-// Every line that's in the web, and that a connection tries first.
-pub fn Web.all_links(self) -> List<Link> { @links + @mask_links }
+// Every line that's in the web, and that a connection tries before the past.
+pub fn Web.standing_links(self) -> List<Link> { @relationships + @mask_links }
 
 // The lines that ended relationships and a shared mask's ended disguises would have.
 pub fn Web.past_links(self) -> List<Link> {
@@ -329,19 +330,18 @@ pub fn Web.past_links(self) -> List<Link> {
     @ended.has(belief_of(link)) and joins_its_people(link, @people)
   }
 
-  links_between(@people, @ended) + mask_links_between(@people, @ended)
+  relationships_between(@people, @ended) + mask_links_between(@people, @ended)
 }
 
-// Someone's relationships.
-pub fn Web.links_of(self, position: Int) -> List<Link> {
+pub fn Web.relationships_of(self, position: Int) -> List<Link> {
   claim if @people.get(position) is some(person) {
-    result == @links.filter(
+    result == @relationships.filter(
       it => person.goes_by(it.tie.statement().subject())
         or person.goes_by(it.tie.statement().object())
     )
   }
 
-  @links.filter(it => it.touches(position))
+  @relationships.filter(it => it.touches(position))
 }
 
 // Each face with its person's position. The masks come last, so that they're drawn on top.

@@ -14,7 +14,7 @@ fn faces(episode: Size, name: Str) -> List<Text> {
 fn neighbors(episode: Size, name: Str) -> List<Text> {
   web = web_at(episode)
   position = web.find(name) else return []
-  web.links_of(position).map(link => web.people[link.other_end(position)].name)
+  web.relationships_of(position).map(link => web.people[link.other_end(position)].name)
 }
 
 test "a mask is a separate person until it comes off" {
