@@ -1,7 +1,8 @@
 // How two people are connected, as far as the visitor knows.
 import ../rules/chain { Step }
+import ../rules/sentence { Sentence }
 import ../rules/web { Link }
-import ./rows { Group, Row, Sentence }
+import ./rows { Group, Row, Words }
 import ./visit
 
 pub view Connection(from: Size, to: Size) {
@@ -51,11 +52,7 @@ view Hop(step: Step) {
     class.ended={ending is not none}
     data-bond={tie.bond()}
   >
-    <Sentence
-      statement={tie.statement()}
-      is_shared={tie is :shared_mask(_)}
-      has_ended={ending is not none}
-    />
+    <Words sentence={Sentence.of_link(visit.web, step.link)}/>
     if ending is some(end) { <small>"Ended in episode {end.episode}"</small> }
   </li>
 }

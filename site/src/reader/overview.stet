@@ -2,7 +2,7 @@
 import text_search
 import widgets/tabs
 import ../rules/recap { Recap }
-import ./rows { Beliefs, DeadMark, EndedRow, Group, MistakeRow, Row, SharedMasks }
+import ./rows { Beliefs, DeadMark, Endings, Group, Mistakes, Row }
 import ./visit
 
 type Section = news | cast
@@ -47,22 +47,10 @@ view News() {
     <p class="empty">"The guide has nothing new for this episode."</p>
   }
   <Beliefs title="Unmasked" beliefs={@recap.unmaskings}/>
-  <SharedMasks beliefs={@recap.shared_masks}/>
+  <Beliefs title="Shared masks" beliefs={@recap.shared_masks}/>
   <Beliefs title="Deaths" beliefs={@recap.deaths}/>
-  if not @recap.ended.is_empty() {
-    <Group title="No longer">
-      for i, belief in @recap.ended key i {
-        <EndedRow belief={belief} leads_to={belief.statement.subject()}/>
-      }
-    </Group>
-  }
-  if not @recap.mistakes.is_empty() {
-    <Group title="Turned out false">
-      for i, mistake in @recap.mistakes key i {
-        <MistakeRow mistake={mistake} leads_to={mistake.statement.subject()}/>
-      }
-    </Group>
-  }
+  <Endings beliefs={@recap.ended}/>
+  <Mistakes mistakes={@recap.mistakes}/>
   if not @recap.newcomers.is_empty() {
     <Group title="New faces">
       for face in @recap.newcomers key face.name {

@@ -3,6 +3,7 @@ import ../rules/drawing { Curve, Lettering, Thread, bulk_for, label_lines, threa
 import ../rules/framing { Framing }
 import ../rules/name_tags { sides_for }
 import ../rules/point { Point }
+import ../rules/sentence { Sentence }
 import ./glide { glide_to }
 import ./token { Name, Token }
 import ./visit
@@ -76,7 +77,7 @@ view Line(thread: Thread, curve: Curve) {
 view Caption(thread: Thread, curve: Curve, bulk: F64) {
   (tip, angle) = curve.arrow(38.0 * bulk)
   tie = thread.link.tie
-  lines = label_lines(thread.link.phrase(), 14)
+  lines = label_lines(Sentence.of_link(visit.web, thread.link).phrase(), 14)
 
   <g
     class="caption"

@@ -1,19 +1,14 @@
 // One person's page in the panel.
 import icons { Icon }
 import ../portrait { Portrait }
-import ../rules/entries { Statement }
 import ../rules/profile { Profile }
 import ./finder { Finder }
-import ./rows { Beliefs, DeadMark, EndedRow, FactRow, Group, MistakeRow, SharedMasks }
+import ./rows { Beliefs, DeadMark, Endings, FactRow, Group, Mistakes }
 import ./visit
 
 pub view ProfilePage(position: Size) {
   live profile = Profile(visit.web, position)
   live person = @profile.person
-
-  fn other_name(statement: Statement) -> Text {
-    if @person.goes_by(statement.subject()) { statement.object() } else { statement.subject() }
-  }
 
   <article class="profile">
     for face in [@person.real_face()] + @person.masks() key face.name {
@@ -37,28 +32,15 @@ pub view ProfilePage(position: Size) {
     </div>
     <Beliefs title="Deaths" beliefs={@profile.deaths}/>
     <Beliefs title="Unmasked" beliefs={@profile.unmaskings}/>
-    <SharedMasks beliefs={@profile.shared_masks} page_of={position}/>
+    <Beliefs title="Shared masks" beliefs={@profile.shared_masks}/>
     <Beliefs title="Known so far" beliefs={@profile.notes}/>
     <Group title="Relationships">
       for i, link in @profile.relationships key i {
-        statement = link.tie.statement()
-        <FactRow statement={statement} since={link.since} leads_to={other_name(statement)}/>
+        <FactRow statement={link.tie.statement()} since={link.since}/>
       }
       if @profile.relationships.is_empty() { <li class="none muted">"None that you know of."</li> }
     </Group>
-    if not @profile.ended.is_empty() {
-      <Group title="No longer">
-        for i, belief in @profile.ended key i {
-          <EndedRow belief={belief} leads_to={other_name(belief.statement)}/>
-        }
-      </Group>
-    }
-    if not @profile.mistakes.is_empty() {
-      <Group title="Turned out false">
-        for i, mistake in @profile.mistakes key i {
-          <MistakeRow mistake={mistake} leads_to={other_name(mistake.statement)}/>
-        }
-      </Group>
-    }
+    <Endings beliefs={@profile.ended}/>
+    <Mistakes mistakes={@profile.mistakes}/>
   </article>
 }

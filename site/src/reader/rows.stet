@@ -1,8 +1,10 @@
-// The rows that the panel's lists are made of.
+// The panel's lists, and the rows that they're made of. A list of beliefs or of mistakes is drawn
+// only if it has some.
 import icons { Icon }
 import ../portrait { Portrait }
 import ../rules/entries { Statement }
 import ../rules/known { Belief, Mistake }
+import ../rules/sentence { Sentence }
 import ./visit
 
 pub view Group(title: Str, children: view(), ...section) {
@@ -34,73 +36,81 @@ pub view DeadMark(name: Str) {
   }
 }
 
-pub view FactRow(statement: Statement, since: Int, leads_to: Str, is_shared: Bool = false) {
-  <Row name={leads_to}>
-    <Sentence statement={statement} is_shared={is_shared}/>
+pub view Beliefs(title: Str, beliefs: [Belief]) {
+  if beliefs.is_empty() { return }
+
+  <Group title={title}>
+    for i, it in beliefs key i { <FactRow statement={it.statement} since={it.since}/> }
+  </Group>
+}
+
+pub view Endings(beliefs: [Belief]) {
+  if beliefs.is_empty() { return }
+
+  <Group title="No longer">
+    for i, it in beliefs key i { <EndedRow belief={it}/> }
+  </Group>
+}
+
+pub view Mistakes(mistakes: [Mistake]) {
+  if mistakes.is_empty() { return }
+
+  <Group title="Turned out false">
+    for i, it in mistakes key i { <MistakeRow mistake={it}/> }
+  </Group>
+}
+
+// For something that still stands.
+pub view FactRow(statement: Statement, since: Int) {
+  sentence = Sentence(visit.web, statement, none)
+
+  <SentenceRow sentence={sentence}>
+    <Words sentence={sentence}/>
     <small>
       if statement is :relationship(relationship) {
         <span class="bond" data-bond={relationship.bond}>"{relationship.bond.label} · "</span>
       }
       "Episode {since}"
     </small>
-  </Row>
+  </SentenceRow>
 }
 
-pub view Beliefs(title: Str, beliefs: [Belief]) {
-  if not beliefs.is_empty() {
-    <Group title={title}>
-      for i, it in beliefs key i {
-        <FactRow statement={it.statement} since={it.since} leads_to={it.statement.subject()}/>
-      }
-    </Group>
-  }
-}
-
-// Each row leads to the mask, or to its wearer if this is the page of whoever has the mask.
-pub view SharedMasks(beliefs: [Belief], page_of: Size? = none) {
-  if not beliefs.is_empty() {
-    <Group title="Shared masks">
-      for i, it in beliefs key i {
-        (mask, wearer) = (it.statement.subject(), it.statement.object())
-        leads_to = if visit.web.find(mask) == page_of { wearer } else { mask }
-        <FactRow statement={it.statement} since={it.since} leads_to={leads_to} is_shared={true}/>
-      }
-    </Group>
-  }
-}
-
-pub view EndedRow(belief: Belief, leads_to: Str) {
+view EndedRow(belief: Belief) {
   ending = belief.ending else return
+  sentence = Sentence(visit.web, belief.statement, ending)
 
-  <Row name={leads_to}>
-    <Sentence statement={belief.statement} has_ended={true}/>
+  <SentenceRow sentence={sentence}>
+    <Words sentence={sentence}/>
     if not ending.outcome.is_empty() { <span class="outcome">{ending.outcome}</span> }
     <small>"From episode {belief.since} until {ending.episode}"</small>
-  </Row>
+  </SentenceRow>
 }
 
-pub view MistakeRow(mistake: Mistake, leads_to: Str) {
-  <Row name={leads_to}>
-    <del><Sentence statement={mistake.statement}/></del>
+view MistakeRow(mistake: Mistake) {
+  sentence = Sentence.of_mistake(mistake)
+
+  <SentenceRow sentence={sentence}>
+    <del><Words sentence={sentence}/></del>
     if not mistake.correction.truth.is_empty() {
       <span class="truth">{mistake.correction.truth}</span>
     }
     <small>"Believed from episode {mistake.since} until {mistake.correction.episode}"</small>
-  </Row>
+  </SentenceRow>
 }
 
-// `is_shared` says that it's a disguise whose mask has several wearers.
-pub view Sentence(statement: Statement, is_shared: Bool = false, has_ended: Bool = false) {
+view SentenceRow(sentence: Sentence, children: view()) {
+  <Row name={sentence.leads_to(visit.web, visit.selected)}>children()</Row>
+}
+
+pub view Words(sentence: Sentence) {
+  statement = sentence.statement
+
   <span class="sentence">
     <b>{statement.subject()}</b>
     match statement {
-      :relationship(it) => { " {it.phrase} " <b>{it.to}</b> }
-      :disguise(it) => {
-        if has_ended { " was worn by " } else if is_shared { " is worn by " } else { " is really " }
-        <b>{it.wearer}</b>
-      }
-      :note(it) => ": {it.text}"
-      :death(_) => if has_ended { " was dead" } else { " is dead" }
+      :relationship(_) | :disguise(_) => { " {sentence.phrase()} " <b>{statement.object()}</b> }
+      :note(_) => ": {sentence.phrase()}"
+      :death(_) => " {sentence.phrase()}"
     }
   </span>
   if statement is :death(it) and not it.how.is_empty() { <span class="how">{it.how}</span> }

@@ -274,12 +274,6 @@ pub fn Tie.bond(self) -> Bond? {
 
 pub fn Link.has_ended(self) -> Bool { @ending is not none }
 
-// The words that go between its two names.
-pub fn Link.phrase(self) -> Str {
-  if @tie is :relationship(it) { return it.phrase }
-  if @has_ended() { "was worn by" } else { "is worn by" }
-}
-
 pub fn Link.touches(self, position: Int) -> Bool { @from == position or @to == position }
 
 // The two ends, whichever way the link runs.
