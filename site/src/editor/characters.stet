@@ -7,15 +7,13 @@ import ../portrait { Portrait }
 import ../rules/drafts { CharacterDraft }
 import ../rules/entries { Character }
 import ./desk
-import ./form { FormDialog, RowButtons }
+import ./form { Another, Form, FormDialog, RowButtons }
 
 data Row { name: Text, debut: Int, about: Text, emblem: Text }
 Row is fields.Fields
 
-type Form = closed | adding | editing(Character)
-
 pub view Characters() {
-  var form = Form.closed
+  var form: Form<Character> = :closed
   var removing: Text? = none
 
   live rows = desk.guide.characters.map(it => Row {
@@ -89,29 +87,13 @@ view CharacterForm(before: Character?, on.close) {
     CharacterDraft {}
   }
 
-  var untouched = @draft
-  var problem = ""
-  var added = ""
-
-  fn save(adds_another: Bool) {
-    save_character(@draft, before) catch refused {
-      @problem = refused.message
-      return
-    }
-
-    if not adds_another { return on.close() }
-    (@draft, @problem, @added) = (CharacterDraft { debut: @draft.debut }, "", desk.status)
-    @untouched = @draft
-    Window.focus("character-name")
-  }
+  another = Another { draft: CharacterDraft { debut: @draft.debut }, first_field: "character-name" }
 
   <FormDialog
     title={if before is none { "Add a character" } else { "Edit a character" }}
-    has_changes={@draft != @untouched}
-    problem={@problem}
-    added={@added}
-    offers_another={before is none}
-    on.save={save(value)}
+    draft={edit @draft}
+    save={typed => save_character(typed, before)}
+    another={if before is none { another } else { none }}
     on.close={on.close()}
   >
     <label>

@@ -3,33 +3,21 @@ import widgets/combobox
 import ../rules/entries { Bond, Fact }
 import ../rules/fact_drafts { FactDraft, Kind, names_to_offer }
 import ./desk
-import ./form { FormDialog }
+import ./form { Another, FormDialog }
 
 pub view FactForm(kind: Kind, before: Fact?, on.close) {
   var draft = if before is some(fact) { FactDraft.of(fact) } else { FactDraft { kind } }
-  var untouched = @draft
-  var problem = ""
-  var added = ""
 
-  fn save(adds_another: Bool) {
-    save_fact(@draft, before) catch refused {
-      @problem = refused.message
-      return
-    }
-
-    if not adds_another { return on.close() }
-    (@draft, @problem, @added) = (FactDraft { kind, revealed: @draft.revealed }, "", desk.status)
-    @untouched = @draft
-    Window.focus("fact-subject")
+  another = Another {
+    draft: FactDraft { kind, revealed: @draft.revealed },
+    first_field: "fact-subject",
   }
 
   <FormDialog
     title={if before is none { "Add a {kind.name}" } else { "Edit a {kind.name}" }}
-    has_changes={@draft != @untouched}
-    problem={@problem}
-    added={@added}
-    offers_another={before is none}
-    on.save={save(value)}
+    draft={edit @draft}
+    save={typed => save_fact(typed, before)}
+    another={if before is none { another } else { none }}
     on.close={on.close()}
   >
     <StatementFields draft={edit @draft}/>

@@ -6,12 +6,10 @@ import ../rules/entries { Fact }
 import ../rules/fact_drafts { Kind, kind_of }
 import ./desk
 import ./fact_form { FactForm }
-import ./form { RowButtons }
+import ./form { Form, RowButtons }
 
 data Row { position: Size, sentence: Text, revealed: Int, ends: Int?, corrected: Int? }
 Row is fields.Fields
-
-type Form = closed | adding | editing(Fact)
 
 table heading(kind: Kind) -> Str {
   :relationship => "Relationship"
@@ -28,7 +26,7 @@ table when_empty(kind: Kind) -> Str {
 }
 
 pub view Facts(kind: Kind) {
-  var form = Form.closed
+  var form: Form<Fact> = :closed
 
   live facts = desk.guide.facts.filter(fact => kind_of(fact.statement) == kind)
   live rows = List.filled_by(@facts.size, position => row_for(@facts[position], position))

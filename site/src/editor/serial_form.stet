@@ -7,24 +7,19 @@ import ./form { FormDialog }
 
 pub view SerialForm(before: Serial?, on.start: Serial, on.close) {
   var draft = if before is some(serial) { SerialDraft.of(serial) } else { SerialDraft {} }
-  var untouched = @draft
-  var problem = ""
 
-  fn save() {
-    serial = @draft.read(before)
+  fn save(typed: SerialDraft) {
+    serial = typed.read(before)
     match before {
       none => on.start(serial)
       some(earlier) => desk.apply(:describe(earlier, serial), "Saved {serial.title}.")
     }
-
-    on.close()
   }
 
   <FormDialog
     title={if before is none { "Start a guide" } else { "About the serial" }}
-    has_changes={@draft != @untouched}
-    problem={@problem}
-    on.save={save() catch refused { @problem = refused.message }}
+    draft={edit @draft}
+    save={typed => save(typed)}
     on.close={on.close()}
   >
     <label>
