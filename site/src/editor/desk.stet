@@ -1,9 +1,9 @@
-// The editor's state: which guide is open in it, and the changes that can be undone.
+// The editor's state: the pass that opens it, the changes that can be undone, and its status line.
 import extra/undo
 import widgets/dialog
 import widgets/toasts
 import ../library
-import ../rules/drafts { Field, Problem, explain }
+import ../rules/drafts { Problem, explain }
 import ../rules/entries { Episode }
 import ../rules/guide { Change, Guide }
 import ../rules/pass { Pass }
@@ -22,9 +22,6 @@ var last_written: (Int, Guide)? = none
 
 // What was done last, in words.
 pub var status = ""
-
-// The titles that were too long to save. They outlast their fields, so that none is lost by Done.
-pub var long_titles = Map<Episode, Text>()
 
 // This has every episode, so it mustn't leave the editor's folder. A line in package.stet could say
 // so too, but would stop `stet test FILE` for a file that imports `browser` and not this module.
@@ -64,12 +61,6 @@ task forget_if_outdated {
   @last_written = none
 }
 
-task forget_long_titles {
-  restart on library.book.id
-
-  @long_titles.clear()
-}
-
 // Whether to warn depends on the bookmark alone. To skip the warning when the later episodes have
 // no entries would itself give something away.
 pub action warn_and_open() {
@@ -97,23 +88,7 @@ pub fn apply_or_say_why(change: Change, description: Str) {
   apply(change, description) catch problem { @status = problem.message }
 }
 
-pub fn name_episode(episode: Episode, typed: Str, saved: Str) {
-  title = Field.episode_title.read(typed, saved) catch problem {
-    @long_titles[episode] = typed
-
-    // This press may also take the field, and the reason that's under it, off the screen.
-    toasts.show(
-      "The title of episode {episode} wasn’t saved. {problem.message}",
-      kind: :error,
-      duration: 10s,
-    )
-    @status = "The title of episode {episode} isn’t saved."
-    return
-  }
-
-  _ = @long_titles.swap_remove(episode)
-  apply_or_say_why(:name_episode(episode, title), "Saved the title of episode {episode}.")
-}
+internal fn report(news: Str) { @status = news }
 
 pub fn undo() {
   var restored = copy @guide

@@ -1,9 +1,9 @@
 // The author's side of the page, where every episode shows at once.
 import icons { Icon }
 import widgets/tabs
-import ../unsaved { AskBeforeClosing }
 import ./characters { Characters }
 import ./desk
+import ./episode_titles { GuardRefusedTitles }
 import ./episodes { Episodes }
 import ./facts { Facts }
 
@@ -62,7 +62,5 @@ pub view Editor() {
       </tabs.Panel>
     </div>
   </main>
-  if desk.long_titles.any((episode, _) => episode <= desk.guide.episodes.size) {
-    <AskBeforeClosing/>
-  }
+  <GuardRefusedTitles/>
 }

@@ -1,10 +1,9 @@
 // The editor's list of episodes, whose titles stay hidden until they've been watched.
 import icons { Icon }
-import ../rules/drafts { Field }
 import ../rules/entries { Episode }
 import ../rules/guide { Serial }
-import ../unsaved { AskBeforeClosing }
 import ./desk
+import ./episode_titles { TitleField }
 import ./serial_form { SerialForm }
 
 pub view Episodes() {
@@ -26,29 +25,4 @@ pub view Episodes() {
   if @describing is some(serial) {
     <SerialForm before={serial} on.close={@describing = none}/>
   }
-}
-
-// A title is saved when its field is left, so that it's one step to undo.
-view TitleField(episode: Episode, title: Str) {
-  var typed: Text? = none
-
-  live text = @typed else desk.long_titles.get(episode) else title
-  live problem = Field.episode_title.problem_with(@text, title)
-
-  fn save() { desk.name_episode(episode, @typed.take() else return, title) }
-
-  <div>
-    <label>
-      "Episode {episode}"
-      <input
-        aria-invalid={@problem is not none}
-        value={@text}
-        on.input={@typed = value}
-        on.keydown.enter={save()}
-        on.blur={save()}
-      />
-    </label>
-    if @problem is some(it) { <small class="danger">{it.message}</small> }
-  </div>
-  if @typed is not none { <AskBeforeClosing/> }
 }
