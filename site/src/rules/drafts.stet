@@ -22,19 +22,19 @@ pub table Field  | title: Str                | limit: Size {
   episode_title  | "an episode’s title"      | 80
 }
 
-// `saved` is what the field began with, which can stay however long it is.
-pub fn Field.problem_with(self, typed: Str, saved: Str) -> Problem? {
-  if typed == saved or tidy(typed).char_count() <= @limit { return none }
+// `original` is what the field began with, which can stay however long it is.
+pub fn Field.problem_with(self, typed: Str, original: Str) -> Problem? {
+  if typed == original or tidy(typed).char_count() <= @limit { return none }
   Problem {
     message: "The limit for {@title} is {@limit} characters, and yours has {typed.char_count()}.",
   }
 }
 
-pub fn Field.read(self, typed: Str, saved: Str) -> Text fails Problem {
-  claim fails == (typed != saved and tidy(typed).char_count() > @limit)
+pub fn Field.read(self, typed: Str, original: Str) -> Text fails Problem {
+  claim fails == (typed != original and tidy(typed).char_count() > @limit)
   claim if succeeds { result == tidy(typed) }
 
-  if @problem_with(typed, saved) is some(problem) { fail problem }
+  if @problem_with(typed, original) is some(problem) { fail problem }
   tidy(typed)
 }
 

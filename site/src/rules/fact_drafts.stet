@@ -79,10 +79,10 @@ pub fn FactDraft.read(self, guide: Guide, before: Fact? = none) -> Fact fails Pr
   claim if succeeds and result.ending is some(end) { end.outcome == tidy(@outcome) }
   claim if succeeds and result.correction is some(later) { later.truth == tidy(@truth) }
 
-  saved = if before is some(fact) { FactDraft.of(fact) } else { FactDraft { kind: @kind } }
-  statement = @read_statement(guide, saved.words)
+  original = if before is some(fact) { FactDraft.of(fact) } else { FactDraft { kind: @kind } }
+  statement = @read_statement(guide, original.words)
   revealed = read_episode(@revealed, guide)
-  ending = @read_ending(revealed, guide, saved.outcome)
+  ending = @read_ending(revealed, guide, original.outcome)
   if not @is_false { return Fact { statement, revealed, ending } }
 
   if @corrected is none {
@@ -98,7 +98,7 @@ pub fn FactDraft.read(self, guide: Guide, before: Fact? = none) -> Fact fails Pr
     fail Problem { message: "It can only end before episode {corrected}, which proves it false." }
   }
 
-  correction = Correction { episode: corrected, truth: Field.truth.read(@truth, saved.truth) }
+  correction = Correction { episode: corrected, truth: Field.truth.read(@truth, original.truth) }
   Fact { statement, revealed, ending, correction }
 }
 
@@ -111,7 +111,7 @@ spec fn has_all_of(statement: Statement, words: Str) -> Bool {
   }
 }
 
-fn FactDraft.read_ending(self, revealed: Episode, guide: Guide, saved: Str) -> Ending?
+fn FactDraft.read_ending(self, revealed: Episode, guide: Guide, original: Str) -> Ending?
     fails Problem {
   if not @has_ending { return none }
   if @ends is none { fail Problem { message: "Say which episode it ends in." } }
@@ -121,18 +121,18 @@ fn FactDraft.read_ending(self, revealed: Episode, guide: Guide, saved: Str) -> E
     fail Problem { message: "It can only end after episode {revealed}." }
   }
 
-  Ending { episode, outcome: Field.outcome.read(@outcome, saved) }
+  Ending { episode, outcome: Field.outcome.read(@outcome, original) }
 }
 
-fn FactDraft.read_statement(self, guide: Guide, saved: Str) -> Statement fails Problem {
+fn FactDraft.read_statement(self, guide: Guide, original: Str) -> Statement fails Problem {
   subject = read_name(@subject, guide)
   if @kind == :death {
-    return :death(Death { name: subject, how: Field.how.read(@words, saved) })
+    return :death(Death { name: subject, how: Field.how.read(@words, original) })
   }
 
   if @kind == :note {
     require_text(@words, "Write the note.")
-    return :note(Note { name: subject, text: Field.note.read(@words, saved) })
+    return :note(Note { name: subject, text: Field.note.read(@words, original) })
   }
 
   object = read_name(@object, guide)
@@ -140,7 +140,7 @@ fn FactDraft.read_statement(self, guide: Guide, saved: Str) -> Statement fails P
   if @kind == :disguise { return :disguise(Disguise { mask: subject, wearer: object }) }
 
   require_text(@words, "Say how they’re related, as in “is the sister of”.")
-  phrase = Field.phrase.read(@words, saved)
+  phrase = Field.phrase.read(@words, original)
   :relationship(Relationship { from: subject, phrase, to: object, bond: @bond })
 }
 
