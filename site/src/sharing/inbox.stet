@@ -9,25 +9,23 @@ import ../rules/guide { Guide }
 import ../rules/landing { Landing }
 import ../rules/shelf { Spine }
 import ../switching { switch_to }
-import ./packing { Parcel }
-
-pub const link_prefix = "guide="
+import ./packing { Packed, Parcel }
 
 pub view LinkWatcher() {
   task watch {
     restart on router.fragment()
 
-    if router.fragment().strip_prefix(link_prefix) is some(code) { open_link(code) }
+    if Packed.in_fragment(router.fragment()) is some(packed) { open_link(packed) }
   }
 }
 
-action open_link(code: Text) {
+action open_link(packed: Packed) {
   queue if running
 
   // Otherwise a reload would bring the same guide in again.
   router.replace("?")
   await receive(
-    await packing.unpack_link(code),
+    await packed.unpack(),
     "That link is damaged, or was cut short. Ask for the file instead.",
   )
 }

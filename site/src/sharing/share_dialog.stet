@@ -7,8 +7,7 @@ import widgets/dialog
 import ../library
 import ../reader/visit
 import ../rules/landing { Pick }
-import ./inbox { link_prefix }
-import ./packing
+import ./packing { Packed }
 
 // `pick` is what the link can open on.
 pub view ShareDialog(pick: Pick?, on.close) {
@@ -17,9 +16,11 @@ pub view ShareDialog(pick: Pick?, on.close) {
   var pick_code: Text? = none
   var notice = ""
 
-  live code = match (@guide_code, @pick_code) {
-    (some(guide), some(picked)) if @is_ticked => packing.with_pick(guide, picked)
-    else => if @is_ticked and pick is not none { none } else { @guide_code }
+  // This is none until each part that the link needs has been packed.
+  live packed: Packed? = if @is_ticked and pick is not none {
+    Packed { guide: try @guide_code, pick: try @pick_code }
+  } else {
+    Packed { guide: try @guide_code }
   }
 
   // The codes are made ahead, because some browsers only copy straight after a click.
@@ -40,7 +41,7 @@ pub view ShareDialog(pick: Pick?, on.close) {
   action copy_link() {
     skip if running
 
-    link = "{window.location.origin}{window.location.pathname}#{link_prefix}{@code else return}"
+    link = @packed?.link() else return
     was_copied = await Clipboard.write(link)
     @notice = if was_copied {
       "Copied."
@@ -61,7 +62,7 @@ pub view ShareDialog(pick: Pick?, on.close) {
         <PickBox pick={it} is_ticked={edit @is_ticked} on.change={@notice = ""}/>
       }
       <div class="row">
-        <button class="primary" disabled={@code is none} on.click={copy_link()}>
+        <button class="primary" disabled={@packed is none} on.click={copy_link()}>
           <Icon name={icons.link}/>"Copy a link"
         </button>
         <button on.click={download()}><Icon name={icons.download}/>"Save as a file"</button>
@@ -86,19 +87,22 @@ view PickBox(pick: Pick, edit is_ticked: Bool, ...label) {
     if pick.to is some(goal) { "Open on {pick.who} and {goal}" } else { "Open on {real_name}" }
   </label>
   if pick.to is some(goal) {
-    again = "close this, and find the connection again with it typed in"
-    <NameWarning name={pick.who} remedy="{again} “Search the cast”"/>
-    <NameWarning name={goal} remedy="{again} “Find a connection to”"/>
+    <NameWarning name={pick.who} place={:connection_start}/>
+    <NameWarning name={goal} place={:connection_goal}/>
   } else {
-    <NameWarning
-      name={pick.who}
-      remedy="close this, type it in “Search the cast”, and share again"
-    />
+    <NameWarning name={pick.who} place={:profile}/>
   }
 }
 
+// Where a name is in a pick, and how to put another there.
+table Place        | advice: Str {
+  profile          | "To send that name instead, close this, type it in “Search the cast”, and share again."
+  connection_start | "To send that name instead, close this, and find the connection again with it typed in “Search the cast”."
+  connection_goal  | "To send that name instead, close this, and find the connection again with it typed in “Find a connection to”."
+}
+
 // The page can't know which name the friend asked about, so any other name calls for a warning.
-view NameWarning(name: Str, remedy: Str) {
+view NameWarning(name: Str, place: Place) {
   others = visit.web.other_names(name)
 
   if others.is_empty() { return }
@@ -113,7 +117,7 @@ view NameWarning(name: Str, remedy: Str) {
         <b>{other}</b>
       }
       ". If they asked about {if others.size == 1 { others[0][..] } else { "one of those" }}, "
-      "that gives away the secret. To send that name instead, {remedy}."
+      "that gives away the secret. {place.advice}"
     </p>
   </div>
 }
