@@ -1,4 +1,5 @@
 // Works out who is marked as dead.
+import ./could_know { each_belief_is_a_fact }
 import ./entries { Character }
 import ./guide { Guide }
 import ./identities { are_chained }
@@ -63,12 +64,7 @@ pub proof fn a_death_marks_whoever_he_knows_by_that_name(
 
   if Web(Known(guide, episode)) returns web and names_of_the_dead(web) returns _ {
     known = Known(guide, episode)
-    prove every belief in web.standing {
-      any fact in guide.facts {
-        fact.statement == belief.statement and stands_at(fact, episode)
-      }
-    }
-
+    each_belief_is_a_fact(guide, episode)
     prove every fact in guide.facts {
       if stands_at(fact, episode) {
         web.standing.has(Belief { statement: fact.statement, since: fact.revealed })

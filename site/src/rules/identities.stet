@@ -163,6 +163,10 @@ fn Identities.join(edit self, disguise: Disguise) {
 }
 
 // The harm that mustn't happen: someone whom no known disguise names is taken for someone else.
+//
+// No other claim says all of this. The rule for who is joined rests on `are_chained`, and would
+// share a slip in that. The harm that `Web.new` rules out says that such a person is nobody's other
+// name, but not that nobody else takes theirs.
 pub proof fn nobody_is_joined_without_a_reveal(disguises: [Disguise], name: Str, other: Str) {
   require name != other
   require every disguise in disguises { disguise.mask != name and disguise.wearer != name }
