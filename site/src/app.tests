@@ -1,9 +1,24 @@
 import test_tabs { BrowserTab, css, wait }
-import ./helpers { attributes, open_editor, open_guide, pick, picture, sample_at, sentences, watch }
+import ./helpers {
+  attributes, choose, open_editor, open_guide, pick, picture, profile_names, sample_at, sentences,
+  watch,
+}
 import ./rules/long_serial { long_serial }
 import ./rules/sample { saltlight }
 
 with test_tabs
+
+test "the README's example works as shown" {
+  tab = sample_at(6)
+  choose(tab, "Search the cast", "heron")
+  expect profile_names(tab) == ["The Heron"]
+  expect sentences(tab, "Relationships").has("The Heron stole a necklace from Isolde Thorne")
+  watch(tab, 7)
+  expect profile_names(tab) == ["Isolde Thorne", "Also The Heron"]
+  expect attributes(tab, ".token.mask", "aria-label") == ["The Heron"]
+  tab.type("Look back at an episode", "4")
+  expect profile_names(tab) == ["Felix Dray", "Also The Heron"]
+}
 
 test "looking back shows the picture that a newcomer to that episode gets" {
   tab = sample_at(10)
