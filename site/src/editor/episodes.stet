@@ -1,6 +1,5 @@
 // The editor's list of episodes, whose titles stay hidden until they've been watched.
 import icons { Icon }
-import ../rules/entries { Episode }
 import ../rules/guide { Serial }
 import ./desk
 import ./episode_titles { TitleField }
