@@ -1,60 +1,54 @@
 // Draws the web: its lines, their words, and a token for each face.
-import ../rules/drawing { Curve, Lettering, Thread, bulk_for, label_lines, threads_of }
-import ../rules/framing { Framing }
-import ../rules/name_tags { sides_for }
-import ../rules/point { Point }
+import ../rules/drawing { Curve, Thread, bulk_for, label_lines, threads_of }
 import ../rules/sentence { Sentence }
-import ./glide { glide_to }
+import ./camera { camera }
 import ./token { Name, Token }
 import ./visit
 
-// `zoom` is how many times the visitor has enlarged it.
-pub view Picture(framing: Framing, lettering: Lettering, zoom: F64) {
-  live glide = glide_to(framing.placement)
-
-  // Zooming in uses up the boost first, so that names in a crowd move apart.
-  live boost = max(@glide.drawn.boost / zoom, 1.0)
-  live sides = sides_for(
-    visit.web, visit.lit_people, visit.lit_links, framing.placement, lettering, framing.hidden,
-  )
+pub view Picture(camera: camera) {
   live threads = threads_of(visit.web.standing_links() + visit.past_steps)
-
-  fn spot(name: Str) -> Point {
-    @glide.drawn.spots.get(name) else framing.placement.spots.get(name) else Point {}
-  }
 
   fn curve(thread: Thread) -> Curve {
     statement = thread.link.tie.statement()
-    Curve(spot(statement.subject()), spot(statement.object()), thread.bend)
+    Curve(camera.spot(statement.subject()), camera.spot(statement.object()), thread.bend)
   }
 
-  corner = @glide.drawn.corner()
+  corner = camera.drawn.corner()
 
   <svg
     class="web"
     class.spotlit={visit.selected is not none}
-    style.--bulk="{bulk_for(@boost)}"
-    viewBox="{corner.x} {corner.y} {@glide.drawn.size.x} {@glide.drawn.size.y}"
+    style.--bulk="{bulk_for(camera.boost)}"
+    viewBox="{corner.x} {corner.y} {camera.drawn.size.x} {camera.drawn.size.y}"
   >
     for i, thread in @threads key i { <Line thread={thread} curve={curve(thread)}/> }
     for i, thread in @threads if visit.lit_links.has(thread.link) key i {
-      <Caption thread={thread} curve={curve(thread)} bulk={bulk_for(@boost)}/>
+      <Caption thread={thread} curve={curve(thread)} bulk={bulk_for(camera.boost)}/>
     }
     for (position, face) in visit.web.faces() key face.name {
       <Token
         position={position}
         face={face}
-        at={spot(face.name)}
-        side={@sides.get(position)}
-        lettering={lettering}
-        boost={if @sides.has(position) { @boost } else { 1.0 }}
+        at={camera.spot(face.name)}
+        side={camera.sides.get(position)}
+        lettering={camera.lettering}
+        boost={if camera.sides.has(position) { camera.boost } else { 1.0 }}
       />
     }
     // These names are drawn again, so that no token covers one. The picked name is on top.
     for position in visit.lit_people.reversed() key position {
       name = visit.web.people[position].name
-      <g class="raised" transform="translate({spot(name).x} {spot(name).y})" aria-hidden="true">
-        <Name name={name} side={@sides[position]} lettering={lettering} boost={@boost}/>
+      <g
+        class="raised"
+        transform="translate({camera.spot(name).x} {camera.spot(name).y})"
+        aria-hidden="true"
+      >
+        <Name
+          name={name}
+          side={camera.sides[position]}
+          lettering={camera.lettering}
+          boost={camera.boost}
+        />
       </g>
     }
   </svg>

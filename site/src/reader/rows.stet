@@ -64,7 +64,7 @@ pub view Mistakes(mistakes: [Mistake]) {
 pub view FactRow(statement: Statement, since: Int) {
   sentence = Sentence(visit.web, statement, none)
 
-  <SentenceRow sentence={sentence}>
+  <Row name={leads_to(sentence)}>
     <Words sentence={sentence}/>
     <small>
       if statement is :relationship(relationship) {
@@ -72,35 +72,33 @@ pub view FactRow(statement: Statement, since: Int) {
       }
       "Episode {since}"
     </small>
-  </SentenceRow>
+  </Row>
 }
 
 view EndedRow(belief: Belief) {
   ending = belief.ending else return
   sentence = Sentence(visit.web, belief.statement, ending)
 
-  <SentenceRow sentence={sentence}>
+  <Row name={leads_to(sentence)}>
     <Words sentence={sentence}/>
     if not ending.outcome.is_empty() { <span class="outcome">{ending.outcome}</span> }
     <small>"From episode {belief.since} until {ending.episode}"</small>
-  </SentenceRow>
+  </Row>
 }
 
 view MistakeRow(mistake: Mistake) {
   sentence = Sentence.of_mistake(mistake)
 
-  <SentenceRow sentence={sentence}>
+  <Row name={leads_to(sentence)}>
     <del><Words sentence={sentence}/></del>
     if not mistake.correction.truth.is_empty() {
       <span class="truth">{mistake.correction.truth}</span>
     }
     <small>"Believed from episode {mistake.since} until {mistake.correction.episode}"</small>
-  </SentenceRow>
+  </Row>
 }
 
-view SentenceRow(sentence: Sentence, children: view()) {
-  <Row name={sentence.leads_to(visit.web, visit.selected)}>children()</Row>
-}
+fn leads_to(sentence: Sentence) -> Text { sentence.leads_to(visit.web, visit.selected) }
 
 pub view Words(sentence: Sentence) {
   statement = sentence.statement

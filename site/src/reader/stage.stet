@@ -1,38 +1,26 @@
-// The stage chooses between the whole web and a close-up, and lets the visitor zoom either one.
+// The stage: the picture of the web, which the visitor can zoom, and its legend.
 import icons { Icon }
 import extra/gestures { Motion }
 import extra/zoomable { Zoom, Zoomable }
 import extra/zoomable/buttons { Buttons }
 import extra/zoomable/zoom { Extent }
-import ../rules/drawing { Lettering, Placement }
 import ../rules/entries { Bond }
-import ../rules/framing { Framing }
+import ./camera { camera }
 import ./picture { Picture }
-import ./viewport { follow_the_window }
 import ./visit
 
 const most_zoom = 8.0
 
 pub view Stage() {
   var zoom = Zoom()
-  var wants_whole = false
 
-  live window = follow_the_window()
-  live screen = @window.viewport.screen
-  live whole = Placement(visit.web, visit.layout, @screen)
-  live lit_names = visit.lit_people.map(position => visit.web.people[position].name)
-  live is_close_up = not @lit_names.is_empty() and not @wants_whole
-  live framing = if @is_close_up {
-    Framing.close_up(@whole, @lit_names, @window.viewport)
-  } else {
-    Framing { placement: @whole }
-  }
+  live shot = camera(() => @zoom.scale)
 
   // The visitor's own zoom would hide part of a new close-up, or of the whole web.
   task reset_zoom {
     restart on visit.asked_name, visit.asked_goal
 
-    (@zoom, @wants_whole) = (Zoom(), false)
+    @zoom = Zoom()
   }
 
   <section class="stage dark" aria-label="The web">
@@ -43,13 +31,9 @@ pub view Stage() {
       fills={true}
       wheel_zooms={true}
     >
-      <Picture framing={@framing} lettering={Lettering(@screen)} zoom={@zoom.scale}/>
+      <Picture camera={@shot}/>
     </Zoomable>
-    <ZoomButtons
-      zoom={edit @zoom}
-      is_close_up={@is_close_up}
-      on.show_all={(@zoom, @wants_whole) = (Zoom(), true)}
-    />
+    <ZoomButtons zoom={edit @zoom} is_close_up={@shot.is_close_up} on.show_all={@shot.show_all()}/>
     <Legend/>
   </section>
 }
@@ -58,7 +42,10 @@ pub view Stage() {
 view ZoomButtons(edit zoom: Zoom, is_close_up: Bool, on.show_all) {
   // A factor of 0 means all the way out. One step out from a close-up is the whole web too.
   fn zoom_by(factor: F64) {
-    if factor == 0.0 or (factor < 1.0 and @zoom.scale == 1.0) { return on.show_all() }
+    if factor == 0.0 or (factor < 1.0 and @zoom.scale == 1.0) {
+      @zoom = Zoom()
+      return on.show_all()
+    }
 
     // The picture is just the size of its frame, so any unit will do.
     side = Extent(1.0, 1.0)
