@@ -1,4 +1,4 @@
-import test_tabs { BrowserTab, css, wait }
+import test_tabs { css, wait }
 import ./helpers {
   attributes, choose, open_editor, open_guide, pick, picture, profile_names, sample_at, sentences,
   watch,

@@ -1,8 +1,8 @@
 // Opens two guides that are the same as far as the visitor's episode, and expects that nothing he
 // does can tell them apart.
 import random
-import test_tabs { BrowserTab, becomes_true, css, wait }
-import ./helpers { attributes, open_guide, picture }
+import test_tabs { becomes_true, wait }
+import ./helpers { picture }
 import ./rules/entries { Character, Fact, death, disguise, note, relationship }
 import ./rules/guide { Guide }
 import ./rules/long_serial { long_serial }

@@ -1,4 +1,4 @@
-import test_tabs { BrowserTab, css, open_tab }
+import test_tabs { BrowserTab, css }
 import ../helpers { open_editor, open_guide, owl_guide, saved_guide }
 import ../rules/entries { Character }
 import ../rules/stories { Story, episode_count }

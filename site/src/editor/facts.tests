@@ -1,4 +1,4 @@
-import test_tabs { BrowserTab, css, open_tab }
+import test_tabs { css }
 import ../helpers {
   choose, fill, open_editor, open_guide, owl_guide, pick, problem, saved_guide, sentences, status,
   watch,

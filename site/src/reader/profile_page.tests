@@ -1,4 +1,4 @@
-import test_tabs { BrowserTab, css }
+import test_tabs { css }
 import ../helpers { attributes, pick, profile_names, sample_at, sentences, watch }
 
 with test_tabs

@@ -1,6 +1,6 @@
 import codec
 import gzip
-import test_tabs { BrowserTab, becomes_true, css, open_tab }
+import test_tabs { becomes_true, css, open_tab }
 import ../helpers {
   attributes, counts, guides_listed, lines_under, open_editor, open_guide, owl_guide,
   remove_character, sample_at, saved_guides, start_guide, store_shelf, store_text, watch,

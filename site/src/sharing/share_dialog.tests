@@ -2,7 +2,7 @@
 import json
 import test_tabs { BrowserTab, becomes_true, css, open_tab, wait }
 import ../helpers {
-  attributes, choose, guides_listed, open_editor, open_guide, owl_guide, picture, profile_names,
+  attributes, choose, guides_listed, open_editor, open_guide, owl_guide, profile_names,
   saved_guides, saved_shelf, sentences, store_guide, store_shelf, watch,
 }
 import ../rules/entries { Character, disguise, relationship }
